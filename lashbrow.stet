@@ -1,0 +1,1 @@
+// Finds appointment times for several beauty treatments in one visit.
