@@ -1,0 +1,62 @@
+// What the caller passes in: the salon as it stands, and the visit that a client wants.
+
+import ./span { Minutes, PositiveMinutes, Span }
+
+// In the smallest unit of the salon's currency, such as cents.
+pub type Price = Int where it >= 0, "a price can't be negative"
+
+// During a wait a product is working, and the technician is free for something else.
+pub type StepKind = hands_on | wait
+
+pub data Step {
+  name: Text,
+  kind: StepKind,
+  minutes: PositiveMinutes,
+  // What the step ties up, such as "lashes". Steps that share an area never overlap.
+  areas: List<Text> = [],
+}
+
+pub data Treatment {
+  name: Text,
+  skill: Text,
+  // These run back to back.
+  steps: List<Step>,
+  price: Price,
+  // The kind of skin test that the treatment needs, if any.
+  skin_test: Text? = none,
+  // Treatments that have to finish before this one starts, if they're in the same visit.
+  after: List<Text> = [],
+}
+
+// A test that the client has passed.
+pub data SkinTest { kind: Text, valid: Span }
+
+pub data Visit {
+  treatments: List<Treatment>,
+  skin_tests: List<SkinTest> = [],
+  // The longest that the client may lie between treatments, with nothing in progress.
+  max_pause: Minutes = 0,
+}
+
+pub data Technician { name: Text, skills: List<Text>, shifts: List<Span> }
+
+// One hands-on step. In an existing appointment, `treatment` and `step` are only labels.
+pub data Work { technician: Text, time: Span, treatment: Text = "", step: Text = "" }
+
+// The bed is reserved for all of `time`, and a technician is busy only during their own work.
+pub data Appointment { bed: Text, time: Span, timeline: List<Work> = [] }
+
+pub data Salon {
+  technicians: List<Technician>,
+  beds: List<Text>,
+  appointments: List<Appointment> = [],
+  // A free stretch that's shorter than this is too short to sell.
+  useful_gap: Minutes = 0,
+}
+
+pub fn Treatment.minutes(self) -> Int { @steps.sum(step => step.minutes) }
+
+// Whether two steps, of different treatments, can't be done to a client at the same time.
+pub fn Step.clashes_with(self, other: Step) -> Bool {
+  (@kind is :hands_on and other.kind is :hands_on) or @areas.any(area => other.areas.has(area))
+}

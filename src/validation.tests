@@ -1,0 +1,55 @@
+import ./samples { booked, brow_tint, lash_lift, small_salon, span, visit_for }
+
+fn validate_treatments(treatments: List<Treatment>) {
+  validate(small_salon(), visit_for(treatments))
+}
+
+fn validate_with(salon: Salon) { validate(salon, visit_for([lash_lift()])) }
+
+test "a visit needs treatments, each with steps and a name of its own" {
+  validate_treatments([lash_lift(), brow_tint()])
+  expect validate_treatments([]) fails :no_treatments
+  expect validate_treatments([Treatment { ..lash_lift(), steps: [] }]) fails :no_steps("lash lift")
+  expect validate_treatments([lash_lift(), lash_lift()]) fails :repeated_name("lash lift")
+}
+
+test "an order may name a treatment that's not in the visit, but can't be circular" {
+  tint = Treatment { ..brow_tint(), after: ["lash lift"] }
+  validate_treatments([tint])
+  validate_treatments([tint, lash_lift()])
+  expect validate_treatments([
+    tint,
+    Treatment { ..lash_lift(), after: ["brow tint"] },
+  ]) fails :circular_order
+  expect validate_treatments([
+    Treatment { ..lash_lift(), after: ["lash lift"] },
+  ]) fails :circular_order
+}
+
+test "a total price that overflows is refused" {
+  costly = Treatment { ..lash_lift(), price: Int.max_value() }
+  expect total_price([costly]) == Int.max_value()
+  expect validate_treatments([costly, brow_tint()]) fails :price_too_large
+}
+
+test "beds and technicians are listed once" {
+  salon = small_salon()
+  expect validate_with(Salon { ..salon, beds: ["back", "back"] }) fails :repeated_name("back")
+  expect validate_with(Salon {
+    ..salon,
+    technicians: salon.technicians + salon.technicians,
+  }) fails :repeated_name("Ana")
+}
+
+test "an appointment with a misspelled name is refused" {
+  salon = small_salon()
+  expect validate_with(Salon {
+    ..salon,
+    appointments: [booked("ana", "back", span(540, 600))],
+  }) fails :unknown_technician("ana")
+
+  expect validate_with(Salon {
+    ..salon,
+    appointments: [booked("Ana", "Back", span(540, 600))],
+  }) fails :unknown_bed("Back")
+}
