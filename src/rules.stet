@@ -1,0 +1,148 @@
+// The rules that every offer keeps. This shares no code with the search, which it judges.
+
+import ./offer { Offer, PlannedStep, PlannedTreatment }
+import ./request { Appointment, Salon, SkinTest, Treatment, Visit, Work }
+import ./span { Span }
+
+// A rule that an offer breaks.
+pub table Breach         | reason: Str {
+  wrong_treatments       | "its treatments or its price aren't the visit's"
+  wrong_steps            | "its steps don't run back to back for their exact times"
+  wrong_timeline         | "its timeline doesn't match its hands-on steps"
+  no_skin_test           | "a treatment isn't within the dates of its skin test"
+  clash                  | "two of its treatments clash, or are in the wrong order"
+  long_pause             | "the client would lie idle for too long"
+  technician_unavailable | "a technician lacks the skill, or isn't on shift"
+  technician_busy        | "a technician would have two hands-on steps at once"
+  bed_unavailable        | "the bed isn't the client's for the whole visit"
+}
+
+pub fn first_breach(salon: Salon, visit: Visit, offer: Offer) -> Breach? {
+  if not matches_visit(visit, offer) { return :wrong_treatments }
+  if not has_exact_steps(visit, offer) { return :wrong_steps }
+  if not has_true_timeline(offer) { return :wrong_timeline }
+  if not has_skin_tests(visit, offer) { return :no_skin_test }
+  if not has_no_clash(visit, offer) { return :clash }
+  if not has_short_pauses(visit, offer) { return :long_pause }
+  if not has_able_staff(salon, visit, offer) { return :technician_unavailable }
+  if not has_free_staff(salon, offer.appointment) { return :technician_busy }
+  if not has_own_bed(salon, offer) { return :bed_unavailable }
+  none
+}
+
+fn matches_visit(visit: Visit, offer: Offer) -> Bool {
+  offer.treatments.size == visit.treatments.size
+    and every i, treatment in visit.treatments { offer.treatments[i].name == treatment.name }
+    and offer.price == visit.treatments.sum(treatment => treatment.price)
+}
+
+fn has_exact_steps(visit: Visit, offer: Offer) -> Bool {
+  every i, treatment in visit.treatments { follows(offer.treatments[i], treatment) }
+}
+
+fn follows(planned: PlannedTreatment, treatment: Treatment) -> Bool {
+  steps = planned.steps
+  if steps.is_empty() or steps.size != treatment.steps.size { return false }
+
+  steps[0].time.start == planned.time.start
+    and steps[steps.size - 1].time.end == planned.time.end
+    and every i in 1..steps.size { steps[i].time.start == steps[i - 1].time.end }
+    and every i, step in treatment.steps {
+      steps[i].name == step.name
+        and steps[i].kind == step.kind
+        and steps[i].time.minutes() == step.minutes
+    }
+}
+
+fn has_true_timeline(offer: Offer) -> Bool {
+  timeline = offer.appointment.timeline
+  offer.treatments.all(planned => planned.steps.all(step => {
+    step.kind is :wait or timeline.any(work => is_work_for(work, planned, step))
+  }))
+    and timeline.all(work => offer.treatments.any(planned => {
+      planned.steps.any(step => step.kind is :hands_on and is_work_for(work, planned, step))
+    }))
+}
+
+fn is_work_for(work: Work, planned: PlannedTreatment, step: PlannedStep) -> Bool {
+  work.technician == planned.technician
+    and work.time == step.time
+    and work.treatment == planned.name
+    and work.step == step.name
+}
+
+fn has_skin_tests(visit: Visit, offer: Offer) -> Bool {
+  every i, treatment in visit.treatments {
+    is_tested_for(treatment, offer.treatments[i].time, visit.skin_tests)
+  }
+}
+
+fn is_tested_for(treatment: Treatment, time: Span, tests: [SkinTest]) -> Bool {
+  kind = treatment.skin_test else return true
+  tests.any(passed => passed.kind == kind and passed.valid.contains(time))
+}
+
+fn has_no_clash(visit: Visit, offer: Offer) -> Bool {
+  every i, first in visit.treatments {
+    every j, second in visit.treatments {
+      i == j or go_together(first, offer.treatments[i], second, offer.treatments[j])
+    }
+  }
+}
+
+fn go_together(
+  a: Treatment,
+  plan_a: PlannedTreatment,
+  b: Treatment,
+  plan_b: PlannedTreatment,
+) -> Bool {
+  if b.after.has(a.name) and plan_b.time.start < plan_a.time.end { return false }
+
+  every i, step_a in a.steps {
+    every j, step_b in b.steps {
+      not (step_a.clashes_with(step_b) and plan_a.steps[i].time.overlaps(plan_b.steps[j].time))
+    }
+  }
+}
+
+// The appointment begins and ends with a treatment, and each other one starts soon enough.
+fn has_short_pauses(visit: Visit, offer: Offer) -> Bool {
+  time = offer.appointment.time
+  offer.treatments.any(planned => planned.time.end == time.end) and offer.treatments.all(next => {
+    next.time.start == time.start or offer.treatments.any(earlier => {
+      earlier.time.start < next.time.start <= earlier.time.end + visit.max_pause
+    })
+  })
+}
+
+fn has_able_staff(salon: Salon, visit: Visit, offer: Offer) -> Bool {
+  every i, planned in offer.treatments {
+    salon.technicians.any(technician => {
+      technician.name == planned.technician
+        and technician.skills.has(visit.treatments[i].skill)
+        and covers(technician.shifts, planned.time)
+    })
+  }
+}
+
+// This goes by the minute, so that one shift can take over where another ends.
+fn covers(shifts: [Span], time: Span) -> Bool {
+  every minute in time.start..time.end { shifts.any(shift => shift.has(minute)) }
+}
+
+fn has_free_staff(salon: Salon, appointment: Appointment) -> Bool {
+  timeline = appointment.timeline
+  every i, work in timeline {
+    every j in 0..i { not collide(work, timeline[j]) }
+      and salon.appointments.all(other => other.timeline.all(booked => not collide(work, booked)))
+  }
+}
+
+fn collide(a: Work, b: Work) -> Bool { a.time.overlaps(b.time) and a.technician == b.technician }
+
+fn has_own_bed(salon: Salon, offer: Offer) -> Bool {
+  Appointment { bed, time, .. } = offer.appointment
+  salon.beds.has(bed)
+    and offer.treatments.all(planned => planned.steps.all(step => time.contains(step.time)))
+    and not salon.appointments.any(other => other.time.overlaps(time) and other.bed == bed)
+}
