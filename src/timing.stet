@@ -1,0 +1,142 @@
+// Interleaves a visit's treatments.
+//
+// A treatment's steps run back to back, so its start fixes all of them. And since the client has
+// one pair of hands on them at a time, no choice of technician for one treatment can block another.
+// So this search needs to know only when each treatment could start, and not with whom.
+
+import ./request { Treatment, Visit }
+import ./span { last_minute }
+import ./time_set { Run, TimeSet }
+
+// When each treatment starts, and when the last one ends, in minutes from the start of the visit.
+pub data Timing { offsets: List<Int>, minutes: Int }
+
+pub type Interleaver { shapes: List<Shape>, max_pause: Int }
+
+type Shape {
+  minutes: Int,
+  // For each treatment, the delays after this one's start at which it can't start.
+  bad_delays: List<TimeSet>,
+}
+
+// A treatment that's still to be placed, and the starts that are left for it.
+type Pending { index: Size, starts: TimeSet }
+
+type Progress {
+  start: Int,
+  offsets: List<Int>,
+  // A timing has to end by this time to be any better than `best`.
+  deadline: Int,
+  best: Timing? = none,
+}
+
+pub fn Interleaver.new(visit: Visit) -> Interleaver {
+  shapes = visit.treatments.map(treatment => Shape {
+    minutes: treatment.minutes(),
+    bad_delays: visit.treatments.map(other => bad_delays(treatment, other)),
+  })
+
+  Interleaver { shapes, max_pause: visit.max_pause }
+}
+
+// The shortest timing that begins at `start` and ends by `deadline`, in which each treatment starts
+// at one of its `allowed` times.
+pub fn Interleaver.shortest(self, allowed: [TimeSet], start: Int, deadline: Int) -> Timing? {
+  require allowed.size == @shapes.size
+
+  // No visit lasts longer than its treatments would one by one, with a full pause after each.
+  latest_end = min(deadline, start + @shapes.sum(shape => shape.minutes + @max_pause))
+  pending = List.filled_by(allowed.size, index => {
+    Pending { index, starts: allowed[index].between(start, latest_end) }
+  })
+
+  var progress = Progress { start, offsets: List.filled(allowed.size, 0), deadline: latest_end }
+  @place_next(edit progress, pending, latest_start: start, end: start)
+  progress.best
+}
+
+// Tries each pending treatment as the next to start, at each time up to `latest_start`. The ones
+// that are already placed finish at `end`.
+fn Interleaver.place_next(
+  self,
+  edit progress: Progress,
+  pending: [Pending],
+  latest_start: Int,
+  end: Int,
+) {
+  if pending.is_empty() {
+    progress.best = Timing { offsets: progress.offsets, minutes: end - progress.start }
+    progress.deadline = end - 1
+    return
+  }
+
+  for next in pending {
+    for run in next.starts.runs {
+      for start in run.start..min(run.end, latest_start + 1) {
+        new_end = max(end, start + @shapes[next.index].minutes)
+        if new_end > progress.deadline { break }
+        rest = @pending_after(pending, next.index, start, progress.deadline) else continue
+        progress.offsets[next.index] = start - progress.start
+        @place_next(edit progress, rest, latest_start: new_end + @max_pause, end: new_end)
+      }
+    }
+  }
+}
+
+// What's left once the treatment `placed` starts at `start`, or none if another then can't fit.
+fn Interleaver.pending_after(
+  self,
+  pending: [Pending],
+  placed: Size,
+  start: Int,
+  deadline: Int,
+) -> List<Pending>? {
+  var rest = List<Pending>()
+  for other in pending {
+    if other.index == placed { continue }
+    in_time = other.starts.between(start, deadline - @shapes[other.index].minutes + 1)
+    starts = in_time.without(@shapes[placed].bad_delays[other.index], shift: start)
+    if starts.is_empty() { return none }
+    rest.push(Pending { index: other.index, starts })
+  }
+
+  rest
+}
+
+// When a treatment needs its technician, in minutes from its start.
+pub fn hands_on_runs(treatment: Treatment) -> List<Run> {
+  var runs = List<Run>()
+  for i, run in step_runs(treatment) {
+    if treatment.steps[i].kind is :hands_on { runs.push(run) }
+  }
+
+  runs
+}
+
+fn step_runs(treatment: Treatment) -> List<Run> {
+  var runs = List<Run>(), start = 0
+  for step in treatment.steps {
+    runs.push(Run { start, end: start + step.minutes })
+    start += step.minutes
+  }
+
+  runs
+}
+
+// The delays after the start of `first` at which `second` can't start.
+fn bad_delays(first: Treatment, second: Treatment) -> TimeSet {
+  var delays = List<Run>()
+  if first.after.has(second.name) { delays.push(Run { start: 0, end: last_minute }) }
+  if second.after.has(first.name) { delays.push(Run { start: 0, end: first.minutes() }) }
+
+  second_runs = step_runs(second)
+  for i, a in step_runs(first) {
+    for j, b in second_runs {
+      if first.steps[i].clashes_with(second.steps[j]) {
+        delays.push(Run { start: a.start - b.end + 1, end: a.end - b.start })
+      }
+    }
+  }
+
+  TimeSet.of(delays)
+}
