@@ -1,9 +1,26 @@
 // Finds appointment times for several beauty treatments in one visit.
 
 import ./src/offer { Offer }
-import ./src/request { Salon, Visit }
+import ./src/request { Salon, Search, Visit }
 import ./src/rules { Breach, first_breach }
-import ./src/validation { Problem, validate }
+import ./src/search { propose_offers }
+import ./src/validation { Problem, total_price, validate, validate_skin_tests }
+
+// Returns offers for the visit, with at most one for each start time. They're alternatives, and
+// may overlap one another. The list is empty if the visit doesn't fit anywhere.
+export fn find_offers(salon: Salon, visit: Visit, search: Search) -> List<Offer> fails Problem {
+  validate(salon, visit)
+  validate_skin_tests(visit, search.window)
+
+  offers = propose_offers(salon, visit, search, total_price(visit.treatments))
+  for offer in offers {
+    if first_breach(salon, visit, offer) is some(breach) {
+      panic("the search proposed a bad offer: {breach.reason}")
+    }
+  }
+
+  offers
+}
 
 // Returns a rule that the offer breaks, or none if it can be booked. Call this with the latest
 // calendar when confirming, since another client may have taken the time since it was offered.

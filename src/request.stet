@@ -54,6 +54,16 @@ pub data Salon {
   useful_gap: Minutes = 0,
 }
 
+pub type OfferCount = Int where it >= 1, "a search must ask for at least one offer"
+
+pub data Search {
+  // The whole visit has to be inside this.
+  window: Span,
+  // Visits start at the window's start, and at this interval after it.
+  start_every: PositiveMinutes,
+  max_offers: OfferCount,
+}
+
 pub fn Treatment.minutes(self) -> Int { @steps.sum(step => step.minutes) }
 
 // Whether two steps, of different treatments, can't be done to a client at the same time.

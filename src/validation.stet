@@ -1,6 +1,7 @@
 // Refuses a request that's contradictory or ambiguous. The types already limit each single value.
 
 import ./request { Price, Salon, Treatment, Visit }
+import ./span { Span }
 
 pub type Problem =
   | no_treatments
@@ -10,6 +11,7 @@ pub type Problem =
   | price_too_large
   | unknown_bed(Text)
   | unknown_technician(Text)
+  | needs_skin_test(Text)
 
 Problem is Shown {
   fn text(self) -> Text {
@@ -21,6 +23,7 @@ Problem is Shown {
       :price_too_large => "the total price doesn't fit in 64 bits"
       :unknown_bed(name) => "an appointment is on \"{name}\", which isn't one of the beds"
       :unknown_technician(name) => "an appointment is with \"{name}\", who isn't a technician"
+      :needs_skin_test(kind) => "the client has no \"{kind}\" skin test that's valid on those dates"
     }
   }
 }
@@ -28,6 +31,16 @@ Problem is Shown {
 pub fn validate(salon: Salon, visit: Visit) fails Problem {
   validate_salon(salon)
   validate_visit(visit)
+}
+
+// Lets the caller tell a client who needs a skin test from one who has found the salon full.
+pub fn validate_skin_tests(visit: Visit, window: Span) fails Problem {
+  for treatment in visit.treatments {
+    kind = treatment.skin_test else continue
+    if not visit.skin_tests.any(passed => passed.kind == kind and passed.valid.overlaps(window)) {
+      fail :needs_skin_test(kind)
+    }
+  }
 }
 
 pub fn total_price(treatments: [Treatment]) -> Price fails Problem {
