@@ -6,8 +6,9 @@ import ./src/rules { Breach, first_breach }
 import ./src/search { propose_offers }
 import ./src/validation { Problem, total_price, validate, validate_skin_tests }
 
-// Returns offers for the visit, with at most one for each start time. They're alternatives, and
-// may overlap one another. The list is empty if the visit doesn't fit anywhere.
+// Returns the shortest way to do the visit from each start time. Those that strand the fewest
+// minutes come first, then the shortest, then the earliest. They're alternatives, and may overlap
+// one another. The list is empty if the visit doesn't fit anywhere.
 export fn find_offers(salon: Salon, visit: Visit, search: Search) -> List<Offer> fails Problem {
   validate(salon, visit)
   validate_skin_tests(visit, search.window)

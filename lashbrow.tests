@@ -79,6 +79,42 @@ test "starts are counted from the window's start, and only so many are returned"
   expect starts_of(find_offers(small_salon(), lift_and_tint(), search)) == [548, 563, 578]
 }
 
+test "times that leave no unusable gap come first" {
+  salon = Salon {
+    technicians: [technician("Ana", [span(540, 660)])],
+    beds: ["back"],
+    appointments: [booked("Ana", "back", span(540, 600))],
+    useful_gap: 20,
+  }
+
+  offers = offers_in(salon, visit_for([quick("wax", 40)]))
+  expect starts_of(offers) == [600, 620, 605, 610, 615]
+  expect offers.map(offer => offer.stranded_minutes) == [0, 0, 40, 40, 40]
+}
+
+test "the technician and the bed whose gap the visit fills are chosen" {
+  salon = Salon {
+    technicians: [technician("Ana", [span(540, 1020)]), technician("Bea", [span(540, 1020)])],
+    beds: ["window", "back"],
+    appointments: [booked("Bea", "back", span(540, 600)), booked("Bea", "back", span(615, 700))],
+    useful_gap: 20,
+  }
+
+  best = offers_in(salon, visit_for([quick("wax", 15)]))[0]
+  expect best.appointment.time == span(600, 615) and best.stranded_minutes == -30
+  expect best.appointment.bed == "back" and best.treatments[0].technician == "Bea"
+}
+
+test "one technician does both treatments, where sharing them would strand no less" {
+  technicians: List<Technician> = [
+    Technician { name: "Ana", skills: ["lashes"], shifts: [span(540, 1020)] },
+    technician("Bea", [span(540, 1020)]),
+  ]
+  salon = Salon { ..small_salon(), technicians, useful_gap: each(0, 20) }
+  best = offers_in(salon, lift_and_tint())[0]
+  expect best.treatments.map(planned => planned.technician) == ["Bea", "Bea"]
+}
+
 test "a search may cover all of time" {
   shifts: List<Span> = [span(last_minute - 45, last_minute), span(0, 45)]
   salon = Salon { ..small_salon(), technicians: [technician("Ana", shifts)] }

@@ -1,18 +1,24 @@
 // Works out when each technician and bed is free, and when each treatment could start.
 
+import ./gaps { FreeTime }
 import ./request { Salon, SkinTest, Technician, Treatment, Visit }
 import ./span { Span, last_minute }
 import ./time_set { Run, TimeSet }
 import ./timing { hands_on_runs }
 
 pub data TechnicianTime {
-  name: Text,
+  free: FreeTime,
   // For each treatment, when this technician could start it.
   starts: List<TimeSet>,
 }
 
-pub data BedTime { name: Text, unreserved: TimeSet }
+pub data BedTime {
+  unreserved: TimeSet,
+  // A bed can be sold only while somebody is on shift.
+  free: FreeTime,
+}
 
+// The lists are in the order of the salon's, and of the visit's.
 pub data Availability {
   technicians: List<TechnicianTime>,
   beds: List<BedTime>,
@@ -28,14 +34,19 @@ pub fn Availability.new(salon: Salon, visit: Visit) -> Availability {
   }
 
   technicians = salon.technicians.map(technician => {
-    technician_time(technician, work.get(technician.name) else [], visit.treatments)
+    technician_time(
+      technician,
+      work.get(technician.name) else [],
+      visit.treatments,
+      salon.useful_gap,
+    )
   })
 
+  open = TimeSet.of_spans(salon.technicians.flat_map(technician => technician.shifts))
   beds = salon.beds.map(name => {
-    BedTime {
-      name,
-      unreserved: all_time().without(TimeSet.of_spans(reservations.get(name) else [])),
-    }
+    reserved = TimeSet.of_spans(reservations.get(name) else [])
+    free = FreeTime { minutes: open.without(reserved), useful_gap: salon.useful_gap }
+    BedTime { unreserved: all_time().without(reserved), free }
   })
 
   starts = List.filled_by(visit.treatments.size, i => {
@@ -51,14 +62,24 @@ pub fn Availability.bed_free_until(self, start: Int) -> Int? {
   @beds.filter_map(bed => bed.unreserved.run_at(start)?.end).max()
 }
 
-pub fn BedTime.is_free(self, start: Int, end: Int) -> Bool {
-  @unreserved.run_at(start) is some(run) and end <= run.end
+// The fewest minutes that a stay strands on a bed that's free for it, and that bed's position.
+pub fn Availability.best_bed(self, stay: Run) -> (Int, Size)? {
+  booking = TimeSet.of([stay])
+  var choices = List<(Int, Size)>()
+  for position, bed in @beds {
+    if bed.unreserved.run_at(stay.start) is some(run) and stay.end <= run.end {
+      choices.push((bed.free.stranded_by(booking), position))
+    }
+  }
+
+  choices.min()
 }
 
 fn technician_time(
   technician: Technician,
   work: [Span],
   treatments: [Treatment],
+  useful_gap: Int,
 ) -> TechnicianTime {
   on_shift = TimeSet.of_spans(technician.shifts)
   free = on_shift.without(TimeSet.of_spans(work))
@@ -72,7 +93,7 @@ fn technician_time(
     fitting
   })
 
-  TechnicianTime { name: technician.name, starts }
+  TechnicianTime { free: FreeTime { minutes: free, useful_gap }, starts }
 }
 
 // Each test counts alone, so a treatment can't begin under one and end under another.

@@ -13,6 +13,9 @@ pub data Offer {
   // In the order of the visit's treatments.
   treatments: List<PlannedTreatment>,
   price: Price,
+  // How many more minutes, of technicians and of beds, would be in gaps too short to sell. It's
+  // negative if the visit uses up more such minutes than it makes.
+  stranded_minutes: Int = 0,
 }
 
 // Lays out a treatment's steps back to back.

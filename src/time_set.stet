@@ -71,6 +71,19 @@ pub fn TimeSet.without(self, other: TimeSet, shift: Int = 0) -> TimeSet {
   TimeSet { runs }
 }
 
+// The whole of each run that shares a minute with `other`.
+pub fn TimeSet.runs_touched_by(self, other: TimeSet) -> TimeSet {
+  var runs = List<Run>()
+  for part in other.runs {
+    for run in @runs_from(part.start) {
+      if run.start >= part.end { break }
+      if runs.last() != run { runs.push(run) }
+    }
+  }
+
+  TimeSet { runs }
+}
+
 // The times at which something can start, if `part` of it has to be inside this set. The part is
 // relative to that start.
 pub fn TimeSet.starts_that_fit(self, part: Run) -> TimeSet {
