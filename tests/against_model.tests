@@ -1,0 +1,172 @@
+// Compares the library with the model, in small random salons. Their shifts and bookings come in
+// any order, and may touch or overlap.
+
+import random
+import /lashbrow { check_offer, find_offers }
+import /src/offer { Offer, appointment_for, plan_treatment }
+import /src/request {
+  Appointment, Salon, Search, SkinTest, Step, Technician, Treatment, Visit, Work,
+}
+import /src/span { Span }
+import ./model { Plan, Slot, all_plans, day_end, stay, stranded }
+
+const names: List<Text> = ["a", "b", "c"]
+
+fn some_of(edit rng: random.Rng, items: [Text], percent: Int) -> List<Text> {
+  items.filter(_ => rng.below(100) < percent)
+}
+
+fn one_of(edit rng: random.Rng, items: [Text]) -> Text { items[rng.below(items.size)] }
+
+fn random_span(edit rng: random.Rng, shortest: Int, longest: Int) -> Span {
+  minutes = shortest + rng.below(longest - shortest + 1)
+  start = rng.below(day_end - minutes + 1)
+  Span { start, end: start + minutes }
+}
+
+fn random_salon(edit rng: random.Rng) -> Salon {
+  staff = names[..1 + rng.below(3)]
+  beds = names[..1 + rng.below(2)]
+  technicians = staff.map(name => Technician {
+    name,
+    skills: some_of(edit rng, ["lashes", "brows"], 85),
+    shifts: List.filled_by(1 + rng.below(3), _ => random_span(edit rng, 4, 18)),
+  })
+
+  appointments = List.filled_by(rng.below(4), _ => Appointment {
+    bed: one_of(edit rng, beds),
+    time: random_span(edit rng, 1, 4),
+    timeline: List.filled_by(rng.below(4), _ => {
+      Work { technician: one_of(edit rng, staff), time: random_span(edit rng, 1, 2) }
+    }),
+  })
+
+  Salon { technicians, beds, appointments, useful_gap: rng.below(7) }
+}
+
+fn random_visit(edit rng: random.Rng) -> Visit {
+  var treatments = List.filled_by(1 + rng.below(3), i => Treatment {
+    name: names[i],
+    skill: one_of(edit rng, ["lashes", "brows"]),
+    steps: List.filled_by(1 + rng.below(3), j => Step {
+      name: names[j],
+      kind: if rng.below(5) < 3 { :hands_on } else { :wait },
+      minutes: 1 + rng.below(3),
+      areas: some_of(edit rng, ["lashes", "brows"], 20),
+    }),
+    price: rng.below(100),
+    skin_test: if rng.below(4) == 0 { "tint" } else { none },
+    after: some_of(edit rng, names[..i], 20),
+  })
+
+  rng.shuffle(edit treatments)
+
+  skin_tests = List.filled_by(rng.below(4), _ => {
+    SkinTest {
+      kind: one_of(edit rng, ["tint", "tint", "glue"]),
+      valid: random_span(edit rng, 4, 20),
+    }
+  })
+
+  Visit { treatments, skin_tests, max_pause: rng.below(3) }
+}
+
+fn plan_of(offer: Offer) -> Plan {
+  slots = offer.treatments.map(planned => {
+    Slot { start: planned.time.start, technician: planned.technician }
+  })
+
+  Plan { slots, bed: offer.appointment.bed }
+}
+
+fn starts_of(plan: Plan) -> List<Int> { plan.slots.map(slot => slot.start) }
+
+// Returns whether there were any offers.
+fn compare_search(seed: Int) -> Bool {
+  var rng = random.new(u64(seed))
+  salon = random_salon(edit rng)
+  visit = random_visit(edit rng)
+  search = Search {
+    window: random_span(edit rng, 16, 24),
+    start_every: 1 + rng.below(3),
+    max_offers: 99,
+  }
+
+  plans = all_plans(salon, visit).filter(plan => {
+    (start, end) = stay(visit, plan.slots)
+    search.window.start <= start
+      and end <= search.window.end
+      and (start - search.window.start) % search.start_every == 0
+  })
+
+  offers = find_offers(salon, visit, search) catch :needs_skin_test(_) {
+    expect plans.is_empty()
+    return false
+  }
+
+  // Each start that has a plan is offered once, with the earliest end.
+  stays = offers.map(offer => (Int(offer.appointment.time.start), Int(offer.appointment.time.end)))
+  var earliest = plans.map(plan => stay(visit, plan.slots)).sorted()
+  earliest.dedup_by(times => times.0)
+  expect stays.sorted() == earliest
+
+  before = stranded(salon, visit, none)
+  for offer in offers {
+    plan = plan_of(offer)
+    expect plans.has(plan)
+    after = stranded(salon, visit, plan)
+    expect offer.stranded_minutes == after - before
+    for rival in plans {
+      if starts_of(rival) == starts_of(plan) { expect stranded(salon, visit, rival) >= after }
+    }
+  }
+
+  ranks = List.filled_by(
+    offers.size,
+    i => (offers[i].stranded_minutes, stays[i].1 - stays[i].0, stays[i].0),
+  )
+  expect ranks.is_sorted()
+  expect find_offers(salon, visit, Search { ..search, max_offers: 2 }) == offers.first_items(2)
+  not offers.is_empty()
+}
+
+test "the search agrees with trying every plan" {
+  set_time_limit(120s)
+  var with_offers = 0
+  for seed in 0..600 {
+    if compare_search(seed) { with_offers += 1 }
+  }
+
+  expect with_offers > 250
+}
+
+test "a plan passes the check exactly if the model allows it" {
+  set_time_limit(120s)
+  var allowed = 0, refused = 0
+  for seed in 0..300 {
+    var rng = random.new(u64(seed))
+    salon = random_salon(edit rng)
+    visit = random_visit(edit rng)
+    plans = all_plans(salon, visit)
+
+    // Each is a good plan with a small change, so that it's near the edge of some rule.
+    for _ in 0..20 {
+      var plan = copy (rng.choice(plans) else break)
+      edit slot = plan.slots[rng.below(plan.slots.size)]
+      slot.start = max(0, slot.start + rng.below(5) - 2)
+      if rng.below(3) == 0 { slot.technician = one_of(edit rng, names) }
+      if rng.below(3) == 0 { plan.bed = one_of(edit rng, names) }
+
+      treatments = List.filled_by(plan.slots.size, i => {
+        plan_treatment(visit.treatments[i], plan.slots[i].technician, plan.slots[i].start)
+      })
+
+      price = visit.treatments.sum(treatment => treatment.price)
+      offer = Offer { appointment: appointment_for(treatments, plan.bed), treatments, price }
+      expect (check_offer(salon, visit, offer) is none) == plans.has(plan)
+      if plans.has(plan) { allowed += 1 } else { refused += 1 }
+    }
+  }
+
+  expect allowed > 500 and refused > 500
+}

@@ -1,0 +1,164 @@
+// A slow model of the rules, which goes minute by minute and tries every plan. It calls none of the
+// library's functions.
+
+import /src/request { Salon, Step, Treatment, Visit }
+import /src/span { Span }
+
+// The model only looks at minutes before this one.
+pub const day_end = 24
+
+pub data Slot { start: Int, technician: Text }
+
+// One slot for each treatment.
+pub data Plan { slots: List<Slot>, bed: Text }
+
+pub fn all_plans(salon: Salon, visit: Visit) -> List<Plan> {
+  var partial: List<List<Slot>> = [[]]
+  for treatment in visit.treatments {
+    var longer = List<List<Slot>>()
+    for start in 0..day_end {
+      for technician in salon.technicians {
+        slot = Slot { start, technician: technician.name }
+        if not can_do(salon, visit, treatment, slot) { continue }
+        for slots in partial {
+          if every i, other in slots {
+            are_compatible(visit.treatments[i], other, treatment, slot)
+          } {
+            longer.push(slots + [slot])
+          }
+        }
+      }
+    }
+
+    partial = longer
+  }
+
+  partial
+    .filter(slots => longest_pause(visit, slots) <= visit.max_pause)
+    .flat_map(slots => salon.beds.map(bed => Plan { slots, bed }))
+    .filter(plan => {
+      (start, end) = stay(visit, plan.slots)
+      every minute in start..end { not is_reserved(salon, plan.bed, minute) }
+    })
+}
+
+// When the client arrives and leaves.
+pub fn stay(visit: Visit, slots: [Slot]) -> (Int, Int) {
+  var start = slots[0].start, end = 0
+  for i, slot in slots {
+    start = min(start, slot.start)
+    end = max(end, end_of(visit.treatments[i], slot))
+  }
+
+  (start, end)
+}
+
+// The minutes in unusable gaps in the whole day, once the plan is booked.
+pub fn stranded(salon: Salon, visit: Visit, plan: Plan?) -> Int {
+  by_staff = salon.technicians.sum(technician => short_runs(salon.useful_gap, minute => {
+    is_given_work = plan is some(chosen) and any i, slot in chosen.slots {
+      slot.technician == technician.name
+        and step_at(visit.treatments[i], slot, minute)?.kind == :hands_on
+    }
+
+    is_in(technician.shifts, minute)
+      and not is_working(salon, technician.name, minute)
+      and not is_given_work
+  }))
+
+  by_beds = salon.beds.sum(bed => {
+    (start, end) = if plan is some(chosen) and chosen.bed == bed {
+      stay(visit, chosen.slots)
+    } else {
+      (0, 0)
+    }
+
+    short_runs(salon.useful_gap, minute => {
+      is_open = salon.technicians.any(technician => is_in(technician.shifts, minute))
+      is_open and not is_reserved(salon, bed, minute) and not (start <= minute < end)
+    })
+  })
+
+  by_staff + by_beds
+}
+
+fn short_runs(useful_gap: Int, is_free: fn(Int) -> Bool) -> Int {
+  var total = 0, run = 0
+  for minute in 0..=day_end {
+    if is_free(minute) {
+      run += 1
+    } else {
+      if run < useful_gap { total += run }
+      run = 0
+    }
+  }
+
+  total
+}
+
+fn can_do(salon: Salon, visit: Visit, treatment: Treatment, slot: Slot) -> Bool {
+  technician = salon.technicians.first_where(each => each.name == slot.technician) else return false
+  end = end_of(treatment, slot)
+  is_tested = treatment.skin_test is none or visit.skin_tests.any(passed => {
+    passed.kind == treatment.skin_test
+      and every minute in slot.start..end { is_in([passed.valid], minute) }
+  })
+
+  is_tested and technician.skills.has(treatment.skill) and every minute in slot.start..end {
+    is_in(technician.shifts, minute)
+      and not (step_at(treatment, slot, minute)?.kind == :hands_on
+        and is_working(salon, slot.technician, minute))
+  }
+}
+
+fn are_compatible(a: Treatment, at_a: Slot, b: Treatment, at_b: Slot) -> Bool {
+  if a.after.has(b.name) and at_a.start < end_of(b, at_b) { return false }
+  if b.after.has(a.name) and at_b.start < end_of(a, at_a) { return false }
+
+  for minute in at_a.start..end_of(a, at_a) {
+    x = step_at(a, at_a, minute) else continue
+    y = step_at(b, at_b, minute) else continue
+    if x.kind == :hands_on and y.kind == :hands_on { return false }
+    if x.areas.any(area => y.areas.has(area)) { return false }
+  }
+
+  true
+}
+
+fn longest_pause(visit: Visit, slots: [Slot]) -> Int {
+  (start, end) = stay(visit, slots)
+  var longest = 0, pause = 0
+  for minute in start..end {
+    is_busy = any i, slot in slots { step_at(visit.treatments[i], slot, minute) is not none }
+    pause = if is_busy { 0 } else { pause + 1 }
+    longest = max(longest, pause)
+  }
+
+  longest
+}
+
+fn step_at(treatment: Treatment, slot: Slot, minute: Int) -> read Step? {
+  var left = minute - slot.start
+  for step in treatment.steps {
+    if 0 <= left < step.minutes { return step }
+    left -= step.minutes
+  }
+
+  none
+}
+
+fn end_of(treatment: Treatment, slot: Slot) -> Int {
+  slot.start + treatment.steps.sum(step => step.minutes)
+}
+
+fn is_in(spans: [Span], minute: Int) -> Bool { spans.any(time => time.start <= minute < time.end) }
+
+fn is_reserved(salon: Salon, bed: Str, minute: Int) -> Bool {
+  salon.appointments.any(other => other.bed == bed and is_in([other.time], minute))
+}
+
+fn is_working(salon: Salon, name: Str, minute: Int) -> Bool {
+  salon.appointments.any(other => {
+    other.timeline.any(work => work.technician == name and is_in([work.time], minute))
+  })
+}
