@@ -29,3 +29,7 @@ export fn check_offer(salon: Salon, visit: Visit, offer: Offer) -> Breach? fails
   validate(salon, visit)
   first_breach(salon, visit, offer)
 }
+
+export fn problem_message(problem: Problem) -> Text { "{problem}" }
+
+export fn breach_message(breach: Breach) -> Text { breach.reason }

@@ -1,7 +1,7 @@
 // Times and lengths of time, in whole minutes.
 
 // The start of the year 10000.
-pub const last_minute = 4_223_371_680
+export const last_minute = 4_223_371_680
 
 // Minutes since 1970 began in UTC. A change of the clocks can't stretch a wait that's counted so.
 pub type Minute = Int where 0 <= it <= last_minute, "a time must be in the years 1970 to 9999"

@@ -1,0 +1,3 @@
+module lashbrow
+
+go 1.24

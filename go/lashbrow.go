@@ -1,0 +1,49 @@
+// Package lashbrow finds appointment times for several beauty treatments in one visit.
+//
+// It keeps no state, and any number of goroutines may call it at once.
+package lashbrow
+
+// #include "library.h"
+import "C"
+
+import (
+	"context"
+	"errors"
+	"unsafe"
+)
+
+// Test for these with errors.Is. Each error's text has the details.
+var (
+	// ErrInvalid means that an argument is out of range, or contradicts another.
+	ErrInvalid = errors.New("lashbrow: invalid request")
+	// ErrNeedsSkinTest means that a test that the visit needs isn't valid anywhere in the window.
+	ErrNeedsSkinTest = errors.New("lashbrow: skin test needed")
+)
+
+// FindOffers returns the shortest way to do the visit from each start time. Those that strand the
+// fewest minutes come first, then the shortest, then the earliest. They're alternatives, and may
+// overlap one another. There are none if the visit doesn't fit anywhere.
+//
+// The work grows exponentially with the number of treatments, so give ctx a deadline.
+func FindOffers(ctx context.Context, salon Salon, visit Visit, search Search) ([]Offer, error) {
+	c := beginCall()
+	defer c.end()
+	cSalon, cVisit, cSearch := c.salon(salon), c.visit(visit), c.search(search)
+	if c.err != nil {
+		return nil, c.err
+	}
+
+	var result C.lashbrow_OfferListOrProblem
+	err := cancelable(ctx, func() C.lashbrow_TryStatus {
+		return C.lashbrow_try_find_offers(c.heap, &cSalon, &cVisit, &cSearch, &result)
+	})
+	if err != nil {
+		return nil, err
+	}
+	if result.kind == C.lashbrow_OfferListOrProblem_failed {
+		return nil, c.problem((*C.lashbrow_Problem)(unsafe.Pointer(&result.anon0)))
+	}
+
+	offers := (*C.lashbrow_OfferList)(unsafe.Pointer(&result.anon0))
+	return decodeAll(offers.data, offers.size, decoder{search.Window.Start.Location()}.offer), nil
+}

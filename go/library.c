@@ -1,0 +1,2 @@
+#include "lib/lashbrow_rt.c"
+#include "lib/lashbrow_try.c"

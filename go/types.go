@@ -1,0 +1,121 @@
+package lashbrow
+
+import "time"
+
+// Span is the time from Start up to End. The next thing may begin at End.
+// Every time and duration in this package has to be a whole number of minutes.
+type Span struct{ Start, End time.Time }
+
+// StepKind says whether a step needs its technician.
+type StepKind uint8
+
+const (
+	// HandsOn is a step that keeps the technician busy.
+	HandsOn StepKind = iota
+	// Wait is a step in which a product works, and the technician is free.
+	Wait
+)
+
+// Step is one stage of a treatment.
+type Step struct {
+	Name     string
+	Kind     StepKind
+	Duration time.Duration
+	// Areas are what the step ties up, such as "lashes". Steps that share one never overlap.
+	Areas []string
+}
+
+// Treatment is an item on the salon's menu. One technician does all of it.
+type Treatment struct {
+	Name  string
+	Skill string
+	// Steps run back to back.
+	Steps []Step
+	// Price is in the smallest unit of the currency, such as cents.
+	Price int64
+	// SkinTest is the kind of test that the treatment needs, or "" if it needs none.
+	SkinTest string
+	// After names treatments that have to finish first, if they're in the same visit.
+	After []string
+}
+
+// SkinTest is a test that the client has passed.
+type SkinTest struct {
+	Kind  string
+	Valid Span
+}
+
+// Visit is what one client wants.
+type Visit struct {
+	Treatments []Treatment
+	SkinTests  []SkinTest
+	// MaxPause is the longest that the client may lie between treatments, with nothing in progress.
+	MaxPause time.Duration
+}
+
+// Technician is a member of staff. Leave their breaks out of Shifts.
+type Technician struct {
+	Name   string
+	Skills []string
+	Shifts []Span
+}
+
+// Work is one hands-on step. In an existing appointment, Treatment and Step are only labels.
+type Work struct {
+	Technician string
+	Time       Span
+	Treatment  string
+	Step       string
+}
+
+// Appointment reserves its bed for all of Time, and each technician only for their own Work.
+type Appointment struct {
+	Bed      string
+	Time     Span
+	Timeline []Work
+}
+
+// Salon is the staff, the beds and the calendar.
+type Salon struct {
+	Technicians  []Technician
+	Beds         []string
+	Appointments []Appointment
+	// UsefulGap is the shortest free stretch that can be sold. With 0, no gap counts as unusable.
+	UsefulGap time.Duration
+}
+
+// Search says where to look for offers.
+type Search struct {
+	// Window has to hold the whole visit. Offers' times are in the location of its Start.
+	Window Span
+	// Visits start at Window.Start, and at each StartEvery after it.
+	StartEvery time.Duration
+	MaxOffers  int
+}
+
+// PlannedStep is a step at its time.
+type PlannedStep struct {
+	Name string
+	Kind StepKind
+	Time Span
+}
+
+// PlannedTreatment is a treatment at its time.
+type PlannedTreatment struct {
+	Name       string
+	Technician string
+	Time       Span
+	Steps      []PlannedStep
+}
+
+// Offer is one way to do a visit.
+type Offer struct {
+	// Appointment is what to add to the calendar if the client accepts. Its Timeline is in order.
+	Appointment
+	// Treatments are in the order of the visit's.
+	Treatments []PlannedTreatment
+	Price      int64
+	// StrandedMinutes is how many more minutes, of technicians and of beds, would be in gaps shorter
+	// than UsefulGap. It's negative if the visit uses up more such minutes than it makes.
+	StrandedMinutes int64
+}
