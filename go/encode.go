@@ -167,3 +167,27 @@ func (e *encoder) search(s Search) C.lashbrow_Search {
 		max_offers:  C.int64_t(s.MaxOffers),
 	}
 }
+
+func (e *encoder) plannedStep(s PlannedStep) C.lashbrow_PlannedStep {
+	return C.lashbrow_PlannedStep{name: e.text(s.Name), kind: e.stepKind(s.Kind), time: e.span(s.Time)}
+}
+
+func (e *encoder) plannedTreatment(t PlannedTreatment) C.lashbrow_PlannedTreatment {
+	out := C.lashbrow_PlannedTreatment{
+		name:       e.text(t.Name),
+		technician: e.text(t.Technician),
+		time:       e.span(t.Time),
+	}
+	out.steps.data, out.steps.size = encodeAll(e, t.Steps, e.plannedStep)
+	return out
+}
+
+func (e *encoder) offer(o Offer) C.lashbrow_Offer {
+	out := C.lashbrow_Offer{
+		appointment:      e.appointment(o.Appointment),
+		price:            e.price(o.Price),
+		stranded_minutes: C.int64_t(o.StrandedMinutes),
+	}
+	out.treatments.data, out.treatments.size = encodeAll(e, o.Treatments, e.plannedTreatment)
+	return out
+}

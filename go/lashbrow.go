@@ -9,6 +9,7 @@ import "C"
 import (
 	"context"
 	"errors"
+	"fmt"
 	"unsafe"
 )
 
@@ -18,6 +19,8 @@ var (
 	ErrInvalid = errors.New("lashbrow: invalid request")
 	// ErrNeedsSkinTest means that a test that the visit needs isn't valid anywhere in the window.
 	ErrNeedsSkinTest = errors.New("lashbrow: skin test needed")
+	// ErrCannotBook means that an offer breaks a rule, usually because its time has been taken.
+	ErrCannotBook = errors.New("lashbrow: the offer can't be booked")
 )
 
 // FindOffers returns the shortest way to do the visit from each start time. Those that strand the
@@ -46,4 +49,36 @@ func FindOffers(ctx context.Context, salon Salon, visit Visit, search Search) ([
 
 	offers := (*C.lashbrow_OfferList)(unsafe.Pointer(&result.anon0))
 	return decodeAll(offers.data, offers.size, decoder{search.Window.Start.Location()}.offer), nil
+}
+
+// CheckOffer returns nil if the offer can be booked. Call it with the latest calendar, under the
+// same lock or transaction that saves the appointment, since another client may have taken the time.
+func CheckOffer(ctx context.Context, salon Salon, visit Visit, offer Offer) error {
+	c := beginCall()
+	defer c.end()
+	cSalon, cVisit, cOffer := c.salon(salon), c.visit(visit), c.offer(offer)
+	if c.err != nil {
+		return c.err
+	}
+
+	var result C.lashbrow_BreachOrNoneOrProblem
+	err := cancelable(ctx, func() C.lashbrow_TryStatus {
+		return C.lashbrow_try_check_offer(c.heap, &cSalon, &cVisit, &cOffer, &result)
+	})
+	if err != nil {
+		return err
+	}
+	if result.kind == C.lashbrow_BreachOrNoneOrProblem_failed {
+		return c.problem((*C.lashbrow_Problem)(unsafe.Pointer(&result.anon0)))
+	}
+
+	breach := (*C.lashbrow_BreachOrNone)(unsafe.Pointer(&result.anon0))
+	if !breach.is_some {
+		return nil
+	}
+	var message C.lashbrow_Text
+	if err := stopped(C.lashbrow_try_breach_message(c.heap, breach.value, &message)); err != nil {
+		return err
+	}
+	return fmt.Errorf("%w: %s", ErrCannotBook, decodeText(message))
 }

@@ -156,14 +156,19 @@ func TestInvalidRequests(t *testing.T) {
 	}
 }
 
-func TestADeadlineStopsAHopelessSearch(t *testing.T) {
+// hopeless has far too many treatments for a search to finish.
+func hopeless() request {
 	r := liftAndTint()
 	for i := range 30 {
 		r.Treatments = append(r.Treatments, treatment(fmt.Sprint(i), "brows", 0, 2+i%3, 3+i, 2))
 	}
+	return r
+}
+
+func TestADeadlineStopsAHopelessSearch(t *testing.T) {
 	ctx, cancel := context.WithTimeout(t.Context(), 50*time.Millisecond)
 	defer cancel()
-	if _, err := r.find(ctx); err != context.DeadlineExceeded {
+	if _, err := hopeless().find(ctx); err != context.DeadlineExceeded {
 		t.Errorf("got %v", err)
 	}
 	liftAndTint().best(t)

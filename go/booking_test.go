@@ -1,0 +1,108 @@
+package lashbrow
+
+import (
+	"context"
+	"errors"
+	"slices"
+	"strings"
+	"sync"
+	"testing"
+	"time"
+)
+
+func TestAnOfferGoesStale(t *testing.T) {
+	r := liftAndTint()
+	offer := r.best(t)
+	if err := CheckOffer(t.Context(), r.Salon, r.Visit, offer); err != nil {
+		t.Fatal(err)
+	}
+
+	r.Appointments = []Appointment{{Bed: offer.Bed, Time: at(23, 25)}}
+	err := CheckOffer(t.Context(), r.Salon, r.Visit, offer)
+	if !errors.Is(err, ErrCannotBook) || !strings.Contains(err.Error(), "the bed") {
+		t.Errorf("got %v", err)
+	}
+
+	r.Beds = nil
+	if err := CheckOffer(t.Context(), r.Salon, r.Visit, offer); !errors.Is(err, ErrInvalid) {
+		t.Errorf("got %v", err)
+	}
+}
+
+// Each client searches a copy of the calendar, and confirms under a lock, until the day is full.
+// Meanwhile others give up on their searches, which mustn't stop anyone else's.
+func TestClientsBookAtTheSameTime(t *testing.T) {
+	var lock sync.Mutex
+	var calendar []Appointment
+	book := func() (full bool) {
+		r := liftAndTint()
+		lock.Lock()
+		r.Appointments = slices.Clone(calendar)
+		lock.Unlock()
+		offers, err := r.find(t.Context())
+		if err != nil {
+			t.Error(err)
+		}
+		if len(offers) == 0 {
+			return true
+		}
+
+		lock.Lock()
+		defer lock.Unlock()
+		r.Appointments = calendar
+		if err := CheckOffer(t.Context(), r.Salon, r.Visit, offers[0]); err == nil {
+			calendar = append(calendar, offers[0].Appointment)
+		} else if !errors.Is(err, ErrCannotBook) {
+			t.Error(err)
+			return true
+		}
+		return false
+	}
+
+	var clients sync.WaitGroup
+	for i := range 8 {
+		clients.Add(2)
+		go func() {
+			defer clients.Done()
+			for !book() {
+			}
+		}()
+		go func() {
+			defer clients.Done()
+			ctx, cancel := context.WithTimeout(t.Context(), time.Duration(i)*time.Millisecond)
+			defer cancel()
+			if _, err := hopeless().find(ctx); err != context.DeadlineExceeded {
+				t.Errorf("got %v", err)
+			}
+		}()
+	}
+	clients.Wait()
+
+	if len(calendar) < 480/45 {
+		t.Errorf("only %d visits were booked", len(calendar))
+	}
+	expectNoDoubleBooking(t, calendar)
+}
+
+func expectNoDoubleBooking(t *testing.T, calendar []Appointment) {
+	t.Helper()
+	type use struct {
+		who    string
+		minute int64
+	}
+	taken := map[use]bool{}
+	take := func(who string, span Span) {
+		for now := span.Start; now.Before(span.End); now = now.Add(time.Minute) {
+			if taken[use{who, now.Unix()}] {
+				t.Fatalf("%s is booked twice at %v", who, now)
+			}
+			taken[use{who, now.Unix()}] = true
+		}
+	}
+	for _, appointment := range calendar {
+		take("the bed "+appointment.Bed, appointment.Time)
+		for _, work := range appointment.Timeline {
+			take(work.Technician, work.Time)
+		}
+	}
+}
