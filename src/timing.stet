@@ -15,6 +15,7 @@ pub type Interleaver { shapes: List<Shape>, max_pause: Int }
 
 type Shape {
   minutes: Int,
+  hands_on_minutes: Int,
   // For each treatment, the delays after this one's start at which it can't start.
   bad_delays: List<TimeSet>,
 }
@@ -28,11 +29,14 @@ type Progress {
   // A timing has to end by this time to be any better than `best`.
   deadline: Int,
   best: Timing? = none,
+  // What was left to place, and when the rest finished, in each case that has been searched.
+  tried: Set<(List<Pending>, Int)> = Set(),
 }
 
 pub fn Interleaver.new(visit: Visit) -> Interleaver {
   shapes = visit.treatments.map(treatment => Shape {
     minutes: treatment.minutes(),
+    hands_on_minutes: hands_on_runs(treatment).sum(run => run.end - run.start),
     bad_delays: visit.treatments.map(other => bad_delays(treatment, other)),
   })
 
@@ -57,6 +61,7 @@ pub fn Interleaver.shortest(self, allowed: [TimeSet], start: Int, deadline: Int)
 
 // Tries each pending treatment as the next to start, at each time up to `latest_start`. The ones
 // that are already placed finish at `end`.
+// allow(may-not-terminate): each level of the recursion has one treatment fewer.
 fn Interleaver.place_next(
   self,
   edit progress: Progress,
@@ -70,11 +75,17 @@ fn Interleaver.place_next(
     return
   }
 
+  // Many orders of the earlier treatments leave the same choices for the rest.
+  if not progress.tried.add((copy pending, end)) { return }
+
+  // Hands-on steps never overlap, so all of these minutes have to fit after the next start.
+  work_left = pending.sum(next => @shapes[next.index].hands_on_minutes)
+
   for next in pending {
     for run in next.starts.runs {
       for start in run.start..min(run.end, latest_start + 1) {
         new_end = max(end, start + @shapes[next.index].minutes)
-        if new_end > progress.deadline { break }
+        if max(new_end, start + work_left) > progress.deadline { break }
         rest = @pending_after(pending, next.index, start, progress.deadline) else continue
         progress.offsets[next.index] = start - progress.start
         @place_next(edit progress, rest, latest_start: new_end + @max_pause, end: new_end)

@@ -10,7 +10,7 @@ import /src/request {
 import /src/span { Span }
 import ./model { Plan, Slot, all_plans, day_end, stay, stranded }
 
-const names: List<Text> = ["a", "b", "c"]
+const names: List<Text> = ["a", "b", "c", "d"]
 
 fn some_of(edit rng: random.Rng, items: [Text], percent: Int) -> List<Text> {
   items.filter(_ => rng.below(100) < percent)
@@ -45,7 +45,7 @@ fn random_salon(edit rng: random.Rng) -> Salon {
 }
 
 fn random_visit(edit rng: random.Rng) -> Visit {
-  var treatments = List.filled_by(1 + rng.below(3), i => Treatment {
+  var treatments = List.filled_by(1 + rng.below(4), i => Treatment {
     name: names[i],
     skill: one_of(edit rng, ["lashes", "brows"]),
     steps: List.filled_by(1 + rng.below(3), j => Step {
@@ -133,11 +133,11 @@ fn compare_search(seed: Int) -> Bool {
 test "the search agrees with trying every plan" {
   set_time_limit(120s)
   var with_offers = 0
-  for seed in 0..600 {
+  for seed in 0..1000 {
     if compare_search(seed) { with_offers += 1 }
   }
 
-  expect with_offers > 250
+  expect with_offers > 400
 }
 
 test "a plan passes the check exactly if the model allows it" {

@@ -1,0 +1,94 @@
+package lashbrow
+
+import (
+	"context"
+	"fmt"
+	"math/rand"
+	"testing"
+	"time"
+)
+
+const days = 28
+
+func menu() []Treatment {
+	lashTint := treatment("lash tint", "lashes", 2000, 6, 9, 4)
+	lashTint.After = []string{"lash lift"}
+	browTint := treatment("brow tint", "brows", 2500, 8, 7, 5)
+	browTint.After = []string{"lamination"}
+	return []Treatment{
+		treatment("lash lift", "lashes", 6500, 15, 10, 5, 10, 5),
+		browTint,
+		treatment("lamination", "brows", 5500, 7, 8, 4, 8, 6),
+		lashTint,
+		treatment("lip wax", "wax", 1200, 7),
+		treatment("mask", "wax", 1800, 3, 15, 3),
+		treatment("chin wax", "wax", 1200, 6),
+		treatment("lip mask", "wax", 900, 2, 10, 1),
+	}
+}
+
+// largeSalon has eight technicians and six beds for four weeks, and tries to book so many visits a day.
+func largeSalon(t testing.TB, visitsADay int) Salon {
+	salon := Salon{Beds: []string{"1", "2", "3", "4", "5", "6"}, UsefulGap: 20 * time.Minute}
+	skills := []string{"lashes", "brows", "wax", "lashes", "brows"}
+	for i := range 8 {
+		technician := Technician{Name: fmt.Sprint("technician ", i), Skills: skills[i%3 : i%3+2+i%2]}
+		for day := range days {
+			start, lunch := day*1440, day*1440+180+15*i
+			technician.Shifts = append(technician.Shifts, at(start, lunch), at(lunch+30, start+600))
+		}
+		salon.Technicians = append(salon.Technicians, technician)
+	}
+
+	random := rand.New(rand.NewSource(1))
+	for day := range days {
+		today := salon
+		today.Appointments = nil
+		for range visitsADay {
+			first, start := random.Intn(5), day*1440+5*random.Intn(110)
+			visit := Visit{Treatments: menu()[first : first+1+random.Intn(2)]}
+			offers, err := FindOffers(t.Context(), today, visit, Search{at(start, start+90), 5 * time.Minute, 1})
+			if err != nil {
+				t.Fatal(err)
+			}
+			if len(offers) > 0 {
+				today.Appointments = append(today.Appointments, offers[0].Appointment)
+			}
+		}
+		salon.Appointments = append(salon.Appointments, today.Appointments...)
+	}
+	return salon
+}
+
+// With -v, this prints how long each search takes.
+func TestFourWeeksOfALargeSalon(t *testing.T) {
+	for _, visitsADay := range []int{0, 30, 55} {
+		salon := largeSalon(t, visitsADay)
+		expectNoDoubleBooking(t, salon.Appointments)
+		for count := 2; count <= 6; count++ {
+			visit := Visit{Treatments: menu()[:count], MaxPause: 5 * time.Minute}
+			ctx, cancel := context.WithTimeout(t.Context(), time.Minute)
+			began := time.Now()
+			offers, err := FindOffers(ctx, salon, visit, Search{at(0, days*1440), 5 * time.Minute, 10})
+			cancel()
+			t.Logf("%d appointments, %d treatments: %v", len(salon.Appointments), count, time.Since(began))
+			if len(offers) != 10 {
+				t.Errorf("got %d offers and the error %v", len(offers), err)
+			}
+		}
+	}
+}
+
+// These can go in any order, and the search mustn't try them all.
+func TestEightTreatmentsWithoutWaits(t *testing.T) {
+	visit := Visit{MaxPause: 5 * time.Minute}
+	for i := range 8 {
+		visit.Treatments = append(visit.Treatments, treatment(fmt.Sprint("wax ", i), "wax", 1000, 5+i))
+	}
+	ctx, cancel := context.WithTimeout(t.Context(), time.Minute)
+	defer cancel()
+	offers, err := FindOffers(ctx, largeSalon(t, 30), visit, Search{at(0, 7*1440), 5 * time.Minute, 10})
+	if len(offers) != 10 {
+		t.Errorf("got %d offers and the error %v", len(offers), err)
+	}
+}
