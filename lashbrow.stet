@@ -1,6 +1,7 @@
 // Finds appointment times for several beauty treatments in one visit.
 
 import ./src/offer { Offer }
+import ./src/promises { keeps_promises }
 import ./src/request { Salon, Search, Visit }
 import ./src/rules { Breach, first_breach }
 import ./src/search { propose_offers }
@@ -10,6 +11,10 @@ import ./src/validation { Problem, total_price, validate, validate_skin_tests }
 // minutes come first, then the shortest, then the earliest. They're alternatives, and may overlap
 // one another. The list is empty if the visit doesn't fit anywhere.
 export fn find_offers(salon: Salon, visit: Visit, search: Search) -> List<Offer> fails Problem {
+  claim if succeeds {
+    every offer in result { keeps_promises(salon, visit, offer) }
+  }
+
   validate(salon, visit)
   validate_skin_tests(visit, search.window)
 
@@ -26,6 +31,8 @@ export fn find_offers(salon: Salon, visit: Visit, search: Search) -> List<Offer>
 // Returns a rule that the offer breaks, or none if it can be booked. Call this with the latest
 // calendar when confirming, since another client may have taken the time since it was offered.
 export fn check_offer(salon: Salon, visit: Visit, offer: Offer) -> Breach? fails Problem {
+  claim if succeeds and result is none { keeps_promises(salon, visit, offer) }
+
   validate(salon, visit)
   first_breach(salon, visit, offer)
 }

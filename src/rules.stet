@@ -1,6 +1,7 @@
 // The rules that every offer keeps. This shares no code with the search, which it judges.
 
 import ./offer { Offer, PlannedStep, PlannedTreatment }
+import ./promises
 import ./request { Appointment, Salon, SkinTest, Treatment, Visit, Work }
 import ./span { Span }
 
@@ -18,6 +19,8 @@ pub table Breach         | reason: Str {
 }
 
 pub fn first_breach(salon: Salon, visit: Visit, offer: Offer) -> Breach? {
+  claim if result is none { promises.keeps_promises(salon, visit, offer) }
+
   if not matches_visit(visit, offer) { return :wrong_treatments }
   if not has_exact_steps(visit, offer) { return :wrong_steps }
   if not has_true_timeline(offer) { return :wrong_timeline }
@@ -31,12 +34,17 @@ pub fn first_breach(salon: Salon, visit: Visit, offer: Offer) -> Breach? {
 }
 
 fn matches_visit(visit: Visit, offer: Offer) -> Bool {
+  claim result == promises.is_what_was_asked(visit, offer)
+
   offer.treatments.size == visit.treatments.size
     and every i, treatment in visit.treatments { offer.treatments[i].name == treatment.name }
     and offer.price == visit.treatments.sum(treatment => treatment.price)
 }
 
 fn has_exact_steps(visit: Visit, offer: Offer) -> Bool {
+  proved require offer.treatments.size == visit.treatments.size
+  claim if result { promises.no_wait_is_stretched(visit, offer) }
+
   every i, treatment in visit.treatments { follows(offer.treatments[i], treatment) }
 }
 
@@ -55,6 +63,8 @@ fn follows(planned: PlannedTreatment, treatment: Treatment) -> Bool {
 }
 
 fn has_true_timeline(offer: Offer) -> Bool {
+  claim if result { promises.timeline_has_all_work(offer) }
+
   timeline = offer.appointment.timeline
   offer.treatments.all(planned => planned.steps.all(step => {
     step.kind is :wait or timeline.any(work => is_work_for(work, planned, step))
@@ -72,6 +82,9 @@ fn is_work_for(work: Work, planned: PlannedTreatment, step: PlannedStep) -> Bool
 }
 
 fn has_skin_tests(visit: Visit, offer: Offer) -> Bool {
+  proved require offer.treatments.size == visit.treatments.size
+  claim if result { promises.skin_tests_are_valid(visit, offer) }
+
   every i, treatment in visit.treatments {
     is_tested_for(treatment, offer.treatments[i].time, visit.skin_tests)
   }
@@ -83,6 +96,9 @@ fn is_tested_for(treatment: Treatment, time: Span, tests: [SkinTest]) -> Bool {
 }
 
 fn has_no_clash(visit: Visit, offer: Offer) -> Bool {
+  proved require promises.no_wait_is_stretched(visit, offer)
+  claim if result { promises.nothing_clashes(visit, offer) }
+
   every i, first in visit.treatments {
     every j, second in visit.treatments {
       i == j or go_together(first, offer.treatments[i], second, offer.treatments[j])
@@ -96,6 +112,9 @@ fn go_together(
   b: Treatment,
   plan_b: PlannedTreatment,
 ) -> Bool {
+  proved require plan_a.steps.size == a.steps.size, plan_b.steps.size == b.steps.size
+  claim if result { promises.keep_apart(a, plan_a, b, plan_b) }
+
   if b.after.has(a.name) and plan_b.time.start < plan_a.time.end { return false }
 
   every i, step_a in a.steps {
@@ -116,6 +135,9 @@ fn has_short_pauses(visit: Visit, offer: Offer) -> Bool {
 }
 
 fn has_able_staff(salon: Salon, visit: Visit, offer: Offer) -> Bool {
+  proved require offer.treatments.size == visit.treatments.size
+  claim if result { promises.staff_are_able(salon, visit, offer) }
+
   every i, planned in offer.treatments {
     salon.technicians.any(technician => {
       technician.name == planned.technician
@@ -131,6 +153,8 @@ fn covers(shifts: [Span], time: Span) -> Bool {
 }
 
 fn has_free_staff(salon: Salon, appointment: Appointment) -> Bool {
+  claim if result { promises.nobody_works_twice(salon, appointment) }
+
   timeline = appointment.timeline
   every i, work in timeline {
     every j in 0..i { not collide(work, timeline[j]) }
@@ -141,6 +165,8 @@ fn has_free_staff(salon: Salon, appointment: Appointment) -> Bool {
 fn collide(a: Work, b: Work) -> Bool { a.time.overlaps(b.time) and a.technician == b.technician }
 
 fn has_own_bed(salon: Salon, offer: Offer) -> Bool {
+  claim if result { promises.bed_stays_reserved(salon, offer) }
+
   Appointment { bed, time, .. } = offer.appointment
   salon.beds.has(bed)
     and offer.treatments.all(planned => planned.steps.all(step => time.contains(step.time)))

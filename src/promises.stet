@@ -1,0 +1,133 @@
+// What an offer promises, minute by minute, in the words of NOTES.md. Only claims use this.
+
+import ./offer { Offer, PlannedStep, PlannedTreatment }
+import ./request { Appointment, Salon, Treatment, Visit, Work }
+import ./span { Span }
+
+pub spec fn keeps_promises(salon: Salon, visit: Visit, offer: Offer) -> Bool {
+  is_what_was_asked(visit, offer)
+    and no_wait_is_stretched(visit, offer)
+    and timeline_has_all_work(offer)
+    and skin_tests_are_valid(visit, offer)
+    and nothing_clashes(visit, offer)
+    and staff_are_able(salon, visit, offer)
+    and nobody_works_twice(salon, offer.appointment)
+    and bed_stays_reserved(salon, offer)
+}
+
+pub spec fn is_what_was_asked(visit: Visit, offer: Offer) -> Bool {
+  offer.treatments.size == visit.treatments.size
+    and every i, treatment in visit.treatments { offer.treatments[i].name == treatment.name }
+    and offer.price == visit.treatments.sum(treatment => treatment.price)
+}
+
+pub spec fn no_wait_is_stretched(visit: Visit, offer: Offer) -> Bool {
+  offer.treatments.size == visit.treatments.size
+    and every i, treatment in visit.treatments { runs_exactly(treatment, offer.treatments[i]) }
+}
+
+// Each step takes its own time, and the next one begins the minute that it ends.
+pub spec fn runs_exactly(treatment: Treatment, planned: PlannedTreatment) -> Bool {
+  steps = planned.steps
+  steps.size == treatment.steps.size
+    and steps.size > 0
+    and steps[0].time.start == planned.time.start
+    and steps[steps.size - 1].time.end == planned.time.end
+    and every i in 1..steps.size { steps[i].time.start == steps[i - 1].time.end }
+    and every i, step in treatment.steps {
+      steps[i].kind == step.kind and steps[i].time.end == steps[i].time.start + step.minutes
+    }
+}
+
+pub spec fn timeline_has_all_work(offer: Offer) -> Bool {
+  every planned in offer.treatments {
+    every step in planned.steps {
+      step.kind is :wait or any work in offer.appointment.timeline {
+        work.technician == planned.technician and work.time == step.time
+      }
+    }
+  }
+}
+
+pub spec fn skin_tests_are_valid(visit: Visit, offer: Offer) -> Bool {
+  offer.treatments.size == visit.treatments.size and every i, treatment in visit.treatments {
+    if treatment.skin_test is some(kind) {
+      any passed in visit.skin_tests {
+        passed.kind == kind and is_inside(offer.treatments[i].time, passed.valid)
+      }
+    }
+  }
+}
+
+pub spec fn nothing_clashes(visit: Visit, offer: Offer) -> Bool {
+  offer.treatments.size == visit.treatments.size and every i, first in visit.treatments {
+    every j, second in visit.treatments {
+      i == j or keep_apart(first, offer.treatments[i], second, offer.treatments[j])
+    }
+  }
+}
+
+pub spec fn keep_apart(
+  a: Treatment,
+  plan_a: PlannedTreatment,
+  b: Treatment,
+  plan_b: PlannedTreatment,
+) -> Bool {
+  plan_a.steps.size == a.steps.size
+    and plan_b.steps.size == b.steps.size
+    and (not b.after.has(a.name) or plan_a.time.end <= plan_b.time.start)
+    and every i, step_a in a.steps {
+      every j, step_b in b.steps {
+        if share_a_minute(plan_a.steps[i].time, plan_b.steps[j].time) {
+          (step_a.kind is :wait or step_b.kind is :wait)
+            and every area in step_a.areas { not step_b.areas.has(area) }
+        }
+      }
+    }
+}
+
+pub spec fn staff_are_able(salon: Salon, visit: Visit, offer: Offer) -> Bool {
+  offer.treatments.size == visit.treatments.size and every i, planned in offer.treatments {
+    any technician in salon.technicians {
+      technician.name == planned.technician
+        and technician.skills.has(visit.treatments[i].skill)
+        and every minute in planned.time.start..planned.time.end {
+          any shift in technician.shifts { is_during(minute, shift) }
+        }
+    }
+  }
+}
+
+pub spec fn nobody_works_twice(salon: Salon, appointment: Appointment) -> Bool {
+  every i, work in appointment.timeline {
+    every j, other in appointment.timeline { i == j or not is_double_booked(work, other) }
+      and every existing in salon.appointments {
+        every other in existing.timeline { not is_double_booked(work, other) }
+      }
+  }
+}
+
+pub spec fn is_double_booked(a: Work, b: Work) -> Bool {
+  a.technician == b.technician and share_a_minute(a.time, b.time)
+}
+
+pub spec fn bed_stays_reserved(salon: Salon, offer: Offer) -> Bool {
+  ours = offer.appointment
+  salon.beds.has(ours.bed)
+    and every planned in offer.treatments {
+      every step in planned.steps { is_inside(step.time, ours.time) }
+    }
+    and every existing in salon.appointments {
+      existing.bed != ours.bed or not share_a_minute(existing.time, ours.time)
+    }
+}
+
+pub spec fn is_during(minute: Int, time: Span) -> Bool { time.start <= minute < time.end }
+
+pub spec fn is_inside(inner: Span, outer: Span) -> Bool {
+  every minute in inner.start..inner.end { is_during(minute, outer) }
+}
+
+pub spec fn share_a_minute(a: Span, b: Span) -> Bool {
+  any minute in a.start..a.end { is_during(minute, b) }
+}
