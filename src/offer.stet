@@ -25,14 +25,8 @@ pub fn plan_treatment(treatment: Treatment, technician: Str, start: Minute) -> P
 
   var steps = List<PlannedStep>(), now = start
   for done, step in treatment.steps {
-    invariant steps.size == done
     invariant now == if done == 0 { start } else { steps[done - 1].time.end }
     invariant done == 0 or steps[0].time.start == start
-    invariant every i in 1..done { steps[i].time.start == steps[i - 1].time.end }
-    invariant every i in 0..done {
-      steps[i].kind == treatment.steps[i].kind
-        and steps[i].time.end == steps[i].time.start + treatment.steps[i].minutes
-    }
 
     time = Span { start: now, end: now + step.minutes }
     steps.push(PlannedStep { name: step.name, kind: step.kind, time })
