@@ -25,3 +25,28 @@ SPEC.md leaves these open. Each has the answer that the library gives today.
    as something that it clashes with.
 6. The client gets every treatment that they asked for, and the price is the sum of those.
 7. A time at which the visit fits is never missed.
+
+## Other rules that a user would notice
+- Visits start at the window's start and at each `start_every` after it. Later treatments in a visit
+  may start at any minute.
+- Each start time gets at most one offer: the shortest visit from that time. If several interleavings
+  are as short, the first one found is used, even if another would strand fewer minutes.
+- For that interleaving, the staff that strand the fewest minutes are chosen, and on a tie the fewest
+  people. The bed is the one that strands the fewest, and on a tie the first listed.
+- Offers are ranked by stranded minutes, then by length, then by start. A technician's minute and a
+  bed's count the same, and using up an existing unusable gap counts in an offer's favor.
+- The offers from one search are alternatives, and may overlap.
+- The client never lies with nothing in progress for longer than the visit's `max_pause`, which is 0
+  unless the caller sets it.
+- Any bed suits any treatment. Its gaps count only while some technician is on shift. An appointment
+  with no timeline blocks a bed, as for cleaning.
+- Shifts that touch or overlap count as one. Existing appointments are taken as they are, even if they
+  overlap one another or are outside a shift.
+- Appointments don't name their client, so the caller keeps a client's own visits apart.
+- Names are compared exactly. An appointment with an unknown bed or technician is refused, and so is a
+  bed, technician or treatment that's listed twice. To search for one technician, list the others
+  with no skills.
+- A name in a treatment's `after` that isn't in the visit is ignored, and a circular order is refused.
+- "Needs a skin test" is reported when no test of that kind is valid at any time in the window. If one
+  is, but the treatment doesn't fit inside it, there are just no offers.
+- A time that isn't a whole minute, or is outside the years 1970 to 9999, is refused and not rounded.
