@@ -8,11 +8,14 @@ pub spec fn keeps_promises(salon: Salon, visit: Visit, offer: Offer) -> Bool {
   is_what_was_asked(visit, offer)
     and no_wait_is_stretched(visit, offer)
     and timeline_has_all_work(offer)
+    and timeline_has_nothing_else(offer)
     and skin_tests_are_valid(visit, offer)
     and nothing_clashes(visit, offer)
     and staff_are_able(salon, visit, offer)
     and nobody_works_twice(salon, offer.appointment)
     and bed_stays_reserved(salon, offer)
+    and bed_is_held_no_longer(offer)
+    and pauses_are_short(visit, offer)
 }
 
 pub spec fn is_what_was_asked(visit: Visit, offer: Offer) -> Bool {
@@ -35,17 +38,36 @@ pub spec fn runs_exactly(treatment: Treatment, planned: PlannedTreatment) -> Boo
     and steps[steps.size - 1].time.end == planned.time.end
     and every i in 1..steps.size { steps[i].time.start == steps[i - 1].time.end }
     and every i, step in treatment.steps {
-      steps[i].kind == step.kind and steps[i].time.end == steps[i].time.start + step.minutes
+      steps[i].name == step.name
+        and steps[i].kind == step.kind
+        and steps[i].time.end == steps[i].time.start + step.minutes
     }
 }
 
 pub spec fn timeline_has_all_work(offer: Offer) -> Bool {
   every planned in offer.treatments {
     every step in planned.steps {
-      step.kind is :wait or any work in offer.appointment.timeline {
-        work.technician == planned.technician and work.time == step.time
-      }
+      step.kind is :wait
+        or any work in offer.appointment.timeline { describes(work, planned, step) }
     }
+  }
+}
+
+// No step is there twice either, since its technician would then work twice.
+pub spec fn timeline_has_nothing_else(offer: Offer) -> Bool {
+  every work in offer.appointment.timeline {
+    any planned in offer.treatments {
+      any step in planned.steps { step.kind is :hands_on and describes(work, planned, step) }
+    }
+  }
+}
+
+spec fn describes(work: Work, planned: PlannedTreatment, step: PlannedStep) -> Bool {
+  work == Work {
+    technician: planned.technician,
+    time: step.time,
+    treatment: planned.name,
+    step: step.name,
   }
 }
 
@@ -120,6 +142,25 @@ pub spec fn bed_stays_reserved(salon: Salon, offer: Offer) -> Bool {
     and every existing in salon.appointments {
       existing.bed != ours.bed or not share_a_minute(existing.time, ours.time)
     }
+}
+
+// A treatment is in progress in the appointment's first minute, and in its last.
+pub spec fn bed_is_held_no_longer(offer: Offer) -> Bool {
+  time = offer.appointment.time
+  is_treated_in(offer, time.start, time.start + 1) and is_treated_in(offer, time.end - 1, time.end)
+}
+
+// Any stretch of the appointment that's longer than `max_pause` has something in progress.
+pub spec fn pauses_are_short(visit: Visit, offer: Offer) -> Bool {
+  time = offer.appointment.time
+  every minute in time.start..time.end - visit.max_pause {
+    is_treated_in(offer, minute, minute + visit.max_pause + 1)
+  }
+}
+
+// Whether a treatment is in progress at some time from `start` up to `end`.
+pub spec fn is_treated_in(offer: Offer, start: Int, end: Int) -> Bool {
+  any planned in offer.treatments { planned.time.start < end and start < planned.time.end }
 }
 
 pub spec fn is_during(minute: Int, time: Span) -> Bool { time.start <= minute < time.end }

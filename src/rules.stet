@@ -63,7 +63,9 @@ fn follows(planned: PlannedTreatment, treatment: Treatment) -> Bool {
 }
 
 fn has_true_timeline(offer: Offer) -> Bool {
-  claim if result { promises.timeline_has_all_work(offer) }
+  claim if result {
+    promises.timeline_has_all_work(offer) and promises.timeline_has_nothing_else(offer)
+  }
 
   timeline = offer.appointment.timeline
   offer.treatments.all(planned => planned.steps.all(step => {
@@ -126,12 +128,41 @@ fn go_together(
 
 // The appointment begins and ends with a treatment, and each other one starts soon enough.
 fn has_short_pauses(visit: Visit, offer: Offer) -> Bool {
+  claim if result { promises.bed_is_held_no_longer(offer) }
+  claim if result { promises.pauses_are_short(visit, offer) }
+
   time = offer.appointment.time
-  offer.treatments.any(planned => planned.time.end == time.end) and offer.treatments.all(next => {
-    next.time.start == time.start or offer.treatments.any(earlier => {
-      earlier.time.start < next.time.start <= earlier.time.end + visit.max_pause
+  is_prompt = offer.treatments.any(planned => planned.time.end == time.end)
+    and offer.treatments.all(next => {
+      next.time.start == time.start or offer.treatments.any(earlier => {
+        earlier.time.start < next.time.start <= earlier.time.end + visit.max_pause
+      })
     })
-  })
+
+  proof one_is_next(offer.treatments, -1)
+  prove every minute in time.start..time.end {
+    if is_prompt {
+      promises.is_treated_in(offer, minute, minute + visit.max_pause + 1)
+    }
+  } by {
+    one_is_next(offer.treatments, minute)
+  }
+
+  is_prompt
+}
+
+// Of the treatments that aren't over by this minute, one is the first to start.
+proof fn one_is_next(treatments: [PlannedTreatment], minute: Int) {
+  claim if any planned in treatments { minute < planned.time.end } {
+    any next in treatments {
+      minute < next.time.end and every other in treatments {
+        other.time.end <= minute or next.time.start <= other.time.start
+      }
+    }
+  }
+
+  left = treatments.filter(planned => minute < planned.time.end)
+  if left.min_by(planned => planned.time.start) is some(next) { prove treatments.has(next) }
 }
 
 fn has_able_staff(salon: Salon, visit: Visit, offer: Offer) -> Bool {

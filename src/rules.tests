@@ -55,6 +55,21 @@ test "the timeline has every hands-on step, and nothing else" {
   expect judge(short) == :wrong_timeline and judge(padded) == :wrong_timeline
 }
 
+test "the timeline has no wait, no wrong label and no step twice" {
+  var waiting = good_offer(), mislabeled = good_offer(), doubled = good_offer()
+  waiting.appointment.timeline.push(Work {
+    technician: "Ana",
+    time: span(615, 625),
+    treatment: "lash lift",
+    step: "lift",
+  })
+
+  mislabeled.appointment.timeline[0].treatment = "brow tint"
+  doubled.appointment.timeline.push(doubled.appointment.timeline[0])
+  expect judge(waiting) == :wrong_timeline and judge(mislabeled) == :wrong_timeline
+  expect judge(doubled) == :technician_busy
+}
+
 fn judge_with_test(kind: Str, valid: Span) -> Breach? {
   judge_visit(Visit { ..lift_and_tint(), skin_tests: [SkinTest { kind, valid }] }, [600, 617])
 }
