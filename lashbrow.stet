@@ -31,7 +31,7 @@ export fn find_offers(salon: Salon, visit: Visit, search: Search) -> List<Offer>
 // Returns a rule that the offer breaks, or none if it can be booked. Call this with the latest
 // calendar when confirming, since another client may have taken the time since it was offered.
 export fn check_offer(salon: Salon, visit: Visit, offer: Offer) -> Breach? fails Problem {
-  claim if succeeds and result is none { keeps_promises(salon, visit, offer) }
+  claim if succeeds { (result is none) == keeps_promises(salon, visit, offer) }
 
   validate(salon, visit)
   first_breach(salon, visit, offer)

@@ -166,9 +166,15 @@ pub spec fn is_treated_in(offer: Offer, start: Int, end: Int) -> Bool {
 pub spec fn is_during(minute: Int, time: Span) -> Bool { time.start <= minute < time.end }
 
 pub spec fn is_inside(inner: Span, outer: Span) -> Bool {
+  claim result == (outer.start <= inner.start and inner.end <= outer.end)
+
   every minute in inner.start..inner.end { is_during(minute, outer) }
 }
 
 pub spec fn share_a_minute(a: Span, b: Span) -> Bool {
+  claim result == (a.start < b.end and b.start < a.end)
+
+  prove if a.start < b.end and b.start < a.end { is_during(max(a.start, b.start), b) }
+
   any minute in a.start..a.end { is_during(minute, b) }
 }

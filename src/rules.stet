@@ -19,7 +19,7 @@ pub table Breach         | reason: Str {
 }
 
 pub fn first_breach(salon: Salon, visit: Visit, offer: Offer) -> Breach? {
-  claim if result is none { promises.keeps_promises(salon, visit, offer) }
+  claim (result is none) == promises.keeps_promises(salon, visit, offer)
 
   if not matches_visit(visit, offer) { return :wrong_treatments }
   if not has_exact_steps(visit, offer) { return :wrong_steps }
@@ -43,7 +43,7 @@ fn matches_visit(visit: Visit, offer: Offer) -> Bool {
 
 fn has_exact_steps(visit: Visit, offer: Offer) -> Bool {
   proved require offer.treatments.size == visit.treatments.size
-  claim if result { promises.no_wait_is_stretched(visit, offer) }
+  claim result == promises.no_wait_is_stretched(visit, offer)
 
   every i, treatment in visit.treatments { follows(offer.treatments[i], treatment) }
 }
@@ -63,9 +63,8 @@ fn follows(planned: PlannedTreatment, treatment: Treatment) -> Bool {
 }
 
 fn has_true_timeline(offer: Offer) -> Bool {
-  claim if result {
-    promises.timeline_has_all_work(offer) and promises.timeline_has_nothing_else(offer)
-  }
+  claim result
+    == (promises.timeline_has_all_work(offer) and promises.timeline_has_nothing_else(offer))
 
   timeline = offer.appointment.timeline
   offer.treatments.all(planned => planned.steps.all(step => {
@@ -85,7 +84,7 @@ fn is_work_for(work: Work, planned: PlannedTreatment, step: PlannedStep) -> Bool
 
 fn has_skin_tests(visit: Visit, offer: Offer) -> Bool {
   proved require offer.treatments.size == visit.treatments.size
-  claim if result { promises.skin_tests_are_valid(visit, offer) }
+  claim result == promises.skin_tests_are_valid(visit, offer)
 
   every i, treatment in visit.treatments {
     is_tested_for(treatment, offer.treatments[i].time, visit.skin_tests)
@@ -99,7 +98,7 @@ fn is_tested_for(treatment: Treatment, time: Span, tests: [SkinTest]) -> Bool {
 
 fn has_no_clash(visit: Visit, offer: Offer) -> Bool {
   proved require promises.no_wait_is_stretched(visit, offer)
-  claim if result { promises.nothing_clashes(visit, offer) }
+  claim result == promises.nothing_clashes(visit, offer)
 
   every i, first in visit.treatments {
     every j, second in visit.treatments {
@@ -115,7 +114,7 @@ fn go_together(
   plan_b: PlannedTreatment,
 ) -> Bool {
   proved require plan_a.steps.size == a.steps.size, plan_b.steps.size == b.steps.size
-  claim if result { promises.keep_apart(a, plan_a, b, plan_b) }
+  claim result == promises.keep_apart(a, plan_a, b, plan_b)
 
   if b.after.has(a.name) and plan_b.time.start < plan_a.time.end { return false }
 
@@ -128,8 +127,15 @@ fn go_together(
 
 // The appointment begins and ends with a treatment, and each other one starts soon enough.
 fn has_short_pauses(visit: Visit, offer: Offer) -> Bool {
-  claim if result { promises.bed_is_held_no_longer(offer) }
-  claim if result { promises.pauses_are_short(visit, offer) }
+  claim if result {
+    promises.bed_is_held_no_longer(offer) and promises.pauses_are_short(visit, offer)
+  }
+
+  claim if promises.bed_is_held_no_longer(offer)
+      and promises.pauses_are_short(visit, offer)
+      and every planned in offer.treatments { offer.appointment.time.contains(planned.time) } {
+    result
+  }
 
   time = offer.appointment.time
   is_prompt = offer.treatments.any(planned => planned.time.end == time.end)
@@ -146,6 +152,13 @@ fn has_short_pauses(visit: Visit, offer: Offer) -> Bool {
     }
   } by {
     one_is_next(offer.treatments, minute)
+  }
+
+  prove every next in offer.treatments {
+    if promises.pauses_are_short(visit, offer)
+        and time.start + visit.max_pause < next.time.start <= time.end {
+      promises.is_treated_in(offer, next.time.start - visit.max_pause - 1, next.time.start)
+    }
   }
 
   is_prompt
@@ -167,7 +180,7 @@ proof fn one_is_next(treatments: [PlannedTreatment], minute: Int) {
 
 fn has_able_staff(salon: Salon, visit: Visit, offer: Offer) -> Bool {
   proved require offer.treatments.size == visit.treatments.size
-  claim if result { promises.staff_are_able(salon, visit, offer) }
+  claim result == promises.staff_are_able(salon, visit, offer)
 
   every i, planned in offer.treatments {
     salon.technicians.any(technician => {
@@ -184,7 +197,7 @@ fn covers(shifts: [Span], time: Span) -> Bool {
 }
 
 fn has_free_staff(salon: Salon, appointment: Appointment) -> Bool {
-  claim if result { promises.nobody_works_twice(salon, appointment) }
+  claim result == promises.nobody_works_twice(salon, appointment)
 
   timeline = appointment.timeline
   every i, work in timeline {
@@ -196,7 +209,7 @@ fn has_free_staff(salon: Salon, appointment: Appointment) -> Bool {
 fn collide(a: Work, b: Work) -> Bool { a.time.overlaps(b.time) and a.technician == b.technician }
 
 fn has_own_bed(salon: Salon, offer: Offer) -> Bool {
-  claim if result { promises.bed_stays_reserved(salon, offer) }
+  claim result == promises.bed_stays_reserved(salon, offer)
 
   Appointment { bed, time, .. } = offer.appointment
   salon.beds.has(bed)
