@@ -1,9 +1,9 @@
 // Finds appointment times for several beauty treatments in one visit.
 
 import ./src/offer { Offer }
-import ./src/promises { keeps_promises }
+import ./src/promises { is_when_asked, keeps_promises }
 import ./src/request { Salon, Search, Visit }
-import ./src/rules { Breach, first_breach }
+import ./src/rules { Breach, first_breach, matches_search }
 import ./src/search { propose_offers }
 import ./src/validation { Problem, total_price, validate, validate_skin_tests }
 
@@ -12,7 +12,9 @@ import ./src/validation { Problem, total_price, validate, validate_skin_tests }
 // one another. The list is empty if the visit doesn't fit anywhere.
 export fn find_offers(salon: Salon, visit: Visit, search: Search) -> List<Offer> fails Problem {
   claim if succeeds {
-    every offer in result { keeps_promises(salon, visit, offer) }
+    every offer in result {
+      keeps_promises(salon, visit, offer) and is_when_asked(search, offer)
+    }
   }
 
   validate(salon, visit)
@@ -22,6 +24,10 @@ export fn find_offers(salon: Salon, visit: Visit, search: Search) -> List<Offer>
   for offer in offers {
     if first_breach(salon, visit, offer) is some(breach) {
       panic("the search proposed a bad offer: {breach.reason}")
+    }
+
+    if not matches_search(search, offer) {
+      panic("the search proposed a time that wasn't asked for")
     }
   }
 

@@ -1,7 +1,7 @@
 // What an offer promises, minute by minute, in the words of NOTES.md. Only claims use this.
 
 import ./offer { Offer, PlannedStep, PlannedTreatment }
-import ./request { Appointment, Salon, Treatment, Visit, Work }
+import ./request { Appointment, Salon, Search, Treatment, Visit, Work }
 import ./span { Span }
 
 pub spec fn keeps_promises(salon: Salon, visit: Visit, offer: Offer) -> Bool {
@@ -16,6 +16,12 @@ pub spec fn keeps_promises(salon: Salon, visit: Visit, offer: Offer) -> Bool {
     and bed_stays_reserved(salon, offer)
     and bed_is_held_no_longer(offer)
     and pauses_are_short(visit, offer)
+}
+
+// The visit is inside the search's window, and starts a whole number of intervals into it.
+pub spec fn is_when_asked(search: Search, offer: Offer) -> Bool {
+  time = offer.appointment.time
+  is_inside(time, search.window) and (time.start - search.window.start) % search.start_every == 0
 }
 
 pub spec fn is_what_was_asked(visit: Visit, offer: Offer) -> Bool {

@@ -2,7 +2,7 @@
 
 import ./offer { Offer, PlannedStep, PlannedTreatment }
 import ./promises
-import ./request { Appointment, Salon, SkinTest, Treatment, Visit, Work }
+import ./request { Appointment, Salon, Search, SkinTest, Treatment, Visit, Work }
 import ./span { Span }
 
 // A rule that an offer breaks.
@@ -31,6 +31,15 @@ pub fn first_breach(salon: Salon, visit: Visit, offer: Offer) -> Breach? {
   if not has_free_staff(salon, offer.appointment) { return :technician_busy }
   if not has_own_bed(salon, offer) { return :bed_unavailable }
   none
+}
+
+// This isn't a Breach, since an offer can be booked whichever search it came from.
+pub fn matches_search(search: Search, offer: Offer) -> Bool {
+  claim result == promises.is_when_asked(search, offer)
+
+  time = offer.appointment.time
+  search.window.contains(time)
+    and time.start % search.start_every == search.window.start % search.start_every
 }
 
 fn matches_visit(visit: Visit, offer: Offer) -> Bool {

@@ -119,3 +119,13 @@ test "the bed is taken even while nobody works on the client" {
   expect judge_in(salon_with(Appointment { bed: "back", time: span(615, 617) })) == :bed_unavailable
   expect judge_in(Salon { ..small_salon(), beds: ["window"] }) == :bed_unavailable
 }
+
+fn is_good_offer_in(window: Span, start_every: Int) -> Bool {
+  matches_search(Search { window, start_every, max_offers: 1 }, good_offer())
+}
+
+test "an offer is inside the window, at an interval from the window's start" {
+  expect is_good_offer_in(span(600, 645), 1000) and is_good_offer_in(span(586, 645), 7)
+  expect not is_good_offer_in(each(span(601, 645), span(600, 644)), 1)
+  expect not is_good_offer_in(span(586, 645), 5)
+}
