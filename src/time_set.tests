@@ -4,7 +4,7 @@ fn set_of(pairs: [(Small, Small)]) -> TimeSet {
   TimeSet.of(pairs.map(((start, end)) => Run { start, end }))
 }
 
-fn is_in(pairs: [(Small, Small)], minute: Int) -> Bool {
+fn is_listed(pairs: [(Small, Small)], minute: Int) -> Bool {
   pairs.any(((start, end)) => start <= minute < end)
 }
 
@@ -16,23 +16,32 @@ fn expect_minutes(set: TimeSet, is_member: fn(Int) -> Bool) {
 }
 
 test "a set has the minutes of its runs" (pairs: List<(Small, Small)>) {
-  expect_minutes(set_of(pairs), minute => is_in(pairs, minute))
+  expect_minutes(set_of(pairs), minute => is_listed(pairs, minute))
 }
 
 test "a part of a set" (pairs: List<(Small, Small)>, start: Small, end: Small) {
   part = set_of(pairs).between(start, end)
-  expect_minutes(part, minute => is_in(pairs, minute) and start <= minute < end)
+  expect_minutes(part, minute => is_listed(pairs, minute) and start <= minute < end)
 }
 
 test "two sets combine" (a: List<(Small, Small)>, b: List<(Small, Small)>, shift: Small) {
-  expect_minutes(set_of(a).intersection(set_of(b)), minute => is_in(a, minute) and is_in(b, minute))
+  expect_minutes(
+    set_of(a).intersection(set_of(b)),
+    minute => is_listed(a, minute) and is_listed(b, minute),
+  )
   rest = set_of(a).without(set_of(b), shift)
-  expect_minutes(rest, minute => is_in(a, minute) and not is_in(b, minute - shift))
+  expect_minutes(rest, minute => is_listed(a, minute) and not is_listed(b, minute - shift))
 }
 
 test "the starts that fit a part" (pairs: List<(Small, Small)>, offset: Small) {
   part = Run { start: offset, end: offset + each(1, 2, 5) }
   expect_minutes(set_of(pairs).starts_that_fit(part), start => {
-    every minute in part.start..part.end { is_in(pairs, start + minute) }
+    every minute in part.start..part.end { is_listed(pairs, start + minute) }
+  })
+}
+
+test "the runs that another set touches" (a: List<(Small, Small)>, b: List<(Small, Small)>) {
+  expect set_of(a).runs_touched_by(set_of(b)).runs == set_of(a).runs.filter(run => {
+    any minute in run.start..run.end { is_listed(b, minute) }
   })
 }
