@@ -26,7 +26,8 @@ fn random_span(edit rng: random.Rng, shortest: Int, longest: Int) -> Span {
 
 fn random_salon(edit rng: random.Rng) -> Salon {
   staff = names[..1 + rng.below(3)]
-  beds = names[..1 + rng.below(2)]
+  var beds = copy names[..1 + rng.below(3)]
+  rng.shuffle(edit beds)  // So that the first one listed isn't always the first by name.
   technicians = staff.map(name => Technician {
     name,
     skills: some_of(edit rng, ["lashes", "brows"], 85),
@@ -81,8 +82,17 @@ fn plan_of(offer: Offer) -> Plan {
 
 fn starts_of(plan: Plan) -> List<Int> { plan.slots.map(slot => slot.start) }
 
-// Returns whether there were any offers.
-fn compare_search(seed: Int) -> Bool {
+// How often each case came up, so that the test can't pass by never meeting it.
+data Seen { searches_with_offers: Int = 0, staff_ties: Int = 0, bed_ties: Int = 0 }
+
+// Among plans with the same times, lower is better.
+fn cost(salon: Salon, visit: Visit, plan: Plan) -> (Int, Int, Int) {
+  people = Set.of(plan.slots.map(slot => slot.technician)).size
+  bed = salon.beds.find(plan.bed) else panic("a plan's bed is the salon's")
+  (stranded(salon, visit, plan), people, bed)
+}
+
+fn compare_search(seed: Int, edit seen: Seen) {
   var rng = random.new(u64(seed))
   salon = random_salon(edit rng)
   visit = random_visit(edit rng)
@@ -101,7 +111,7 @@ fn compare_search(seed: Int) -> Bool {
 
   offers = find_offers(salon, visit, search) catch :needs_skin_test(_) {
     expect plans.is_empty()
-    return false
+    return
   }
 
   // Each start that has a plan is offered once, with the earliest end.
@@ -114,10 +124,14 @@ fn compare_search(seed: Int) -> Bool {
   for offer in offers {
     plan = plan_of(offer)
     expect plans.has(plan)
-    after = stranded(salon, visit, plan)
+    (after, people, bed) = cost(salon, visit, plan)
     expect offer.stranded_minutes == after - before
     for rival in plans {
-      if starts_of(rival) == starts_of(plan) { expect stranded(salon, visit, rival) >= after }
+      if starts_of(rival) != starts_of(plan) { continue }
+      theirs = cost(salon, visit, rival)
+      expect theirs >= (after, people, bed)
+      if theirs.0 == after and theirs.1 != people { seen.staff_ties += 1 }
+      if theirs.0 == after and theirs.2 != bed { seen.bed_ties += 1 }
     }
   }
 
@@ -127,17 +141,14 @@ fn compare_search(seed: Int) -> Bool {
   )
   expect ranks.is_sorted()
   expect find_offers(salon, visit, Search { ..search, max_offers: 2 }) == offers.first_items(2)
-  not offers.is_empty()
+  if not offers.is_empty() { seen.searches_with_offers += 1 }
 }
 
 test "the search agrees with trying every plan" {
   set_time_limit(120s)
-  var with_offers = 0
-  for seed in 0..1000 {
-    if compare_search(seed) { with_offers += 1 }
-  }
-
-  expect with_offers > 400
+  var seen = Seen {}
+  for seed in 0..1000 { compare_search(seed, edit seen) }
+  expect seen.searches_with_offers > 400 and seen.staff_ties > 500 and seen.bed_ties > 500
 }
 
 test "a plan passes the check exactly if the model allows it" {
