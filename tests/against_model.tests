@@ -8,7 +8,7 @@ import /src/request {
   Appointment, Salon, Search, SkinTest, Step, Technician, Treatment, Visit, Work,
 }
 import /src/span { Span }
-import ./model { Plan, Slot, all_plans, day_end, stay, stranded }
+import ./model { Plan, Slot, all_plans, day_end, plan_of, stay, stranded }
 
 const names: List<Text> = ["a", "b", "c", "d"]
 
@@ -70,14 +70,6 @@ fn random_visit(edit rng: random.Rng) -> Visit {
   })
 
   Visit { treatments, skin_tests, max_pause: rng.below(3) }
-}
-
-fn plan_of(offer: Offer) -> Plan {
-  slots = offer.treatments.map(planned => {
-    Slot { start: planned.time.start, technician: planned.technician }
-  })
-
-  Plan { slots, bed: offer.appointment.bed }
 }
 
 fn starts_of(plan: Plan) -> List<Int> { plan.slots.map(slot => slot.start) }

@@ -1,6 +1,7 @@
 // A slow model of the rules, which goes minute by minute and tries every plan. It calls none of the
 // library's functions.
 
+import /src/offer { Offer }
 import /src/request { Salon, Step, Treatment, Visit }
 import /src/span { Span }
 
@@ -54,8 +55,13 @@ pub fn stay(visit: Visit, slots: [Slot]) -> (Int, Int) {
 }
 
 // The minutes in unusable gaps in the whole day, once the plan is booked.
-pub fn stranded(salon: Salon, visit: Visit, plan: Plan?) -> Int {
-  by_staff = salon.technicians.sum(technician => short_runs(salon.useful_gap, minute => {
+pub fn stranded(
+  salon: Salon,
+  visit: Visit,
+  plan: Plan?,
+  day: Span = Span { start: 0, end: day_end },
+) -> Int {
+  by_staff = salon.technicians.sum(technician => short_runs(day, salon.useful_gap, minute => {
     is_given_work = plan is some(chosen) and any i, slot in chosen.slots {
       slot.technician == technician.name
         and step_at(visit.treatments[i], slot, minute)?.kind == :hands_on
@@ -73,7 +79,7 @@ pub fn stranded(salon: Salon, visit: Visit, plan: Plan?) -> Int {
       (0, 0)
     }
 
-    short_runs(salon.useful_gap, minute => {
+    short_runs(day, salon.useful_gap, minute => {
       is_open = salon.technicians.any(technician => is_in(technician.shifts, minute))
       is_open and not is_reserved(salon, bed, minute) and not (start <= minute < end)
     })
@@ -82,9 +88,9 @@ pub fn stranded(salon: Salon, visit: Visit, plan: Plan?) -> Int {
   by_staff + by_beds
 }
 
-fn short_runs(useful_gap: Int, is_free: fn(Int) -> Bool) -> Int {
+fn short_runs(day: Span, useful_gap: Int, is_free: fn(Int) -> Bool) -> Int {
   var total = 0, run = 0
-  for minute in 0..=day_end {
+  for minute in day.start..=day.end {
     if is_free(minute) {
       run += 1
     } else {
@@ -111,7 +117,7 @@ fn can_do(salon: Salon, visit: Visit, treatment: Treatment, slot: Slot) -> Bool 
   }
 }
 
-fn are_compatible(a: Treatment, at_a: Slot, b: Treatment, at_b: Slot) -> Bool {
+pub fn are_compatible(a: Treatment, at_a: Slot, b: Treatment, at_b: Slot) -> Bool {
   if a.after.has(b.name) and at_a.start < end_of(b, at_b) { return false }
   if b.after.has(a.name) and at_b.start < end_of(a, at_a) { return false }
 
@@ -125,7 +131,7 @@ fn are_compatible(a: Treatment, at_a: Slot, b: Treatment, at_b: Slot) -> Bool {
   true
 }
 
-fn longest_pause(visit: Visit, slots: [Slot]) -> Int {
+pub fn longest_pause(visit: Visit, slots: [Slot]) -> Int {
   (start, end) = stay(visit, slots)
   var longest = 0, pause = 0
   for minute in start..end {
@@ -137,7 +143,7 @@ fn longest_pause(visit: Visit, slots: [Slot]) -> Int {
   longest
 }
 
-fn step_at(treatment: Treatment, slot: Slot, minute: Int) -> read Step? {
+pub fn step_at(treatment: Treatment, slot: Slot, minute: Int) -> read Step? {
   var left = minute - slot.start
   for step in treatment.steps {
     if 0 <= left < step.minutes { return step }
@@ -147,11 +153,13 @@ fn step_at(treatment: Treatment, slot: Slot, minute: Int) -> read Step? {
   none
 }
 
-fn end_of(treatment: Treatment, slot: Slot) -> Int {
+pub fn end_of(treatment: Treatment, slot: Slot) -> Int {
   slot.start + treatment.steps.sum(step => step.minutes)
 }
 
-fn is_in(spans: [Span], minute: Int) -> Bool { spans.any(time => time.start <= minute < time.end) }
+pub fn is_in(spans: [Span], minute: Int) -> Bool {
+  spans.any(time => time.start <= minute < time.end)
+}
 
 fn is_reserved(salon: Salon, bed: Str, minute: Int) -> Bool {
   salon.appointments.any(other => other.bed == bed and is_in([other.time], minute))
@@ -161,4 +169,12 @@ fn is_working(salon: Salon, name: Str, minute: Int) -> Bool {
   salon.appointments.any(other => {
     other.timeline.any(work => work.technician == name and is_in([work.time], minute))
   })
+}
+
+pub fn plan_of(offer: Offer) -> Plan {
+  slots = offer.treatments.map(planned => {
+    Slot { start: planned.time.start, technician: planned.technician }
+  })
+
+  Plan { slots, bed: offer.appointment.bed }
 }
