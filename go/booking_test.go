@@ -106,3 +106,36 @@ func expectNoDoubleBooking(t *testing.T, calendar []Appointment) {
 		}
 	}
 }
+
+func TestEachBreachReachesTheCaller(t *testing.T) {
+	for want, change := range map[string]func(*request, *Offer){
+		"its price":      func(_ *request, o *Offer) { o.Price++ },
+		"back to back":   func(_ *request, o *Offer) { o.Treatments[0].Steps[1].Time = at(15, 26) },
+		"its timeline":   func(_ *request, o *Offer) { o.Timeline = o.Timeline[1:] },
+		"skin test":      func(r *request, _ *Offer) { r.SkinTests[0].Valid = at(0, 34) },
+		"wrong order":    func(r *request, _ *Offer) { r.Treatments[1].After = []string{"lift"} },
+		"lie idle":       func(_ *request, o *Offer) { o.Time = at(0, 46) },
+		"isn't on shift": func(r *request, _ *Offer) { r.Technicians[0].Shifts[0] = at(1, 480) },
+		"two hands-on": func(r *request, _ *Offer) {
+			r.Appointments = []Appointment{{"back", at(0, 5), []Work{{Technician: "Ana", Time: at(0, 5)}}}}
+		},
+		"the bed": func(r *request, _ *Offer) { r.Beds = r.Beds[1:] },
+	} {
+		r := liftAndTint()
+		offer := r.best(t)
+		change(&r, &offer)
+		err := CheckOffer(t.Context(), r.Salon, r.Visit, offer)
+		if !errors.Is(err, ErrCannotBook) || !strings.Contains(err.Error(), want) {
+			t.Errorf("got %v, want %q", err, want)
+		}
+	}
+}
+
+func TestAnOfferWithABadValueIsInvalid(t *testing.T) {
+	r := liftAndTint()
+	offer := r.best(t)
+	offer.Time.End = offer.Time.End.Add(time.Second)
+	if err := CheckOffer(t.Context(), r.Salon, r.Visit, offer); !errors.Is(err, ErrInvalid) {
+		t.Errorf("got %v", err)
+	}
+}
