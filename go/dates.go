@@ -9,11 +9,21 @@ func Dates(first, last time.Time, salon *time.Location) Span {
 }
 
 func startOfDay(date time.Time, daysLater int, salon *time.Location) time.Time {
-	year, month, day := date.Date()
-	midnight := time.Date(year, month, day+daysLater, 0, 0, 0, 0, salon)
-	// Where the clocks skip midnight, time.Date can give the evening before.
-	if midnight.Hour() > 12 {
-		_, midnight = midnight.ZoneBounds()
+	day := dateOf(date).AddDate(0, 0, daysLater)
+	start := time.Date(day.Year(), day.Month(), day.Day(), 0, 0, 0, 0, salon)
+	// Where the clocks skip midnight, time.Date can give the day before.
+	for dateOf(start).Before(day) {
+		start = start.Add(time.Minute)
 	}
-	return midnight
+	// Where they repeat it, it can give the second one.
+	for !dateOf(start.Add(-time.Minute)).Before(day) {
+		start = start.Add(-time.Minute)
+	}
+	return start
+}
+
+// dateOf is the date that t shows, in a form that can be compared with another location's.
+func dateOf(t time.Time) time.Time {
+	year, month, day := t.Date()
+	return time.Date(year, month, day, 0, 0, 0, 0, time.UTC)
 }

@@ -43,6 +43,14 @@ func TestADayWhoseMidnightIsSkipped(t *testing.T) {
 	}
 }
 
+func TestASkinTestEndsAtTheFirstOfTwoMidnights(t *testing.T) {
+	last := time.Date(2021, 10, 28, 0, 0, 0, 0, time.UTC)
+	end := Dates(last, last, location(t, "Asia/Amman")).End
+	if got := end.Format(time.RFC3339); got != "2021-10-29T00:00:00+03:00" {
+		t.Errorf("got %s", got)
+	}
+}
+
 func TestAChangeOfTheClocksDoesNotStretchAWait(t *testing.T) {
 	r := liftAndTint()
 	r.Treatments = r.Treatments[:1]
@@ -53,5 +61,27 @@ func TestAChangeOfTheClocksDoesNotStretchAWait(t *testing.T) {
 	wait := r.best(t).Treatments[0].Steps[1].Time
 	if got := wait.Start.Format("15:04 MST ") + wait.End.Format("15:04 MST"); got != "01:55 BST 01:05 GMT" {
 		t.Errorf("got %s", got)
+	}
+}
+
+// These places have changed their clocks at or near midnight, in one direction or both.
+func TestEachDayBeginsWhenItsDateIsFirstShown(t *testing.T) {
+	for _, name := range []string{
+		"Africa/Cairo", "America/Havana", "America/Nuuk", "America/Santiago", "America/St_Johns", "Asia/Amman",
+		"Asia/Beirut", "Asia/Gaza", "Atlantic/Azores", "Australia/Lord_Howe", "Europe/London", "Pacific/Apia",
+	} {
+		salon := location(t, name)
+		// This goes through time by quarter hours, and so needs no knowledge of the rules.
+		now := time.Date(2011, 11, 30, 0, 0, 0, 0, time.UTC).In(salon)
+		for day := time.Date(2011, 12, 2, 0, 0, 0, 0, time.UTC); day.Year() < 2030; day = day.AddDate(0, 0, 1) {
+			for y, m, d := now.Date(); time.Date(y, m, d, 0, 0, 0, 0, time.UTC).Before(day); y, m, d = now.Date() {
+				now = now.Add(15 * time.Minute)
+			}
+			yesterday := day.AddDate(0, 0, -1)
+			start, end := Dates(day, day, salon).Start, Dates(yesterday, yesterday, salon).End
+			if !start.Equal(now) || !end.Equal(now) {
+				t.Errorf("%s: got %v and %v, want %v", name, start, end, now)
+			}
+		}
 	}
 }
