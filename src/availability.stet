@@ -1,9 +1,10 @@
 // Works out when each technician and bed is free, and when each treatment could start.
 
+import ./fitting { can_do, is_hands_on, is_in_any, is_reserved, is_tested, is_working, length_of }
 import ./gaps { FreeTime }
 import ./request { Salon, SkinTest, Technician, Treatment, Visit }
 import ./span { Span, last_minute }
-import ./time_set { Run, TimeSet }
+import ./time_set { Run, TimeSet, has_all, is_in, one_run_has_all }
 import ./timing { hands_on_runs }
 
 pub data TechnicianTime {
@@ -27,21 +28,14 @@ pub data Availability {
 }
 
 pub fn Availability.new(salon: Salon, visit: Visit) -> Availability {
-  var work = Map<Text, List<Span>>(), reservations = Map<Text, List<Span>>()
-  for appointment in salon.appointments {
-    reservations.get_or_insert(appointment.bed, []).push(appointment.time)
-    for step in appointment.timeline { work.get_or_insert(step.technician, []).push(step.time) }
-  }
+  claim result.has_every_start(salon, visit) and result.has_every_free_bed(salon)
 
+  work = work_by_technician(salon)
   technicians = salon.technicians.map(technician => {
-    technician_time(
-      technician,
-      work.get(technician.name) else [],
-      visit.treatments,
-      salon.useful_gap,
-    )
+    technician_time(salon, technician, work.get(technician.name) else [], visit.treatments)
   })
 
+  reservations = reservations_by_bed(salon)
   open = TimeSet.of_spans(salon.technicians.flat_map(technician => technician.shifts))
   beds = salon.beds.map(name => {
     reserved = TimeSet.of_spans(reservations.get(name) else [])
@@ -50,15 +44,42 @@ pub fn Availability.new(salon: Salon, visit: Visit) -> Availability {
   })
 
   starts = List.filled_by(visit.treatments.size, i => {
-    staffed = TimeSet.of(technicians.flat_map(technician => technician.starts[i].runs))
+    staffed = TimeSet.union(technicians.map(technician => technician.starts[i]))
     staffed.intersection(tested_starts(visit.treatments[i], visit.skin_tests))
   })
 
   Availability { technicians, beds, starts }
 }
 
+pub spec fn Availability.has_every_start(self, salon: Salon, visit: Visit) -> Bool {
+  @starts.size == visit.treatments.size and every i, treatment in visit.treatments {
+    every technician in salon.technicians {
+      every start: Int {
+        if can_do(salon, technician, treatment, start)
+            and is_tested(visit.skin_tests, treatment, start) {
+          is_in(start, @starts[i].runs)
+        }
+      }
+    }
+  }
+}
+
+pub spec fn Availability.has_every_free_bed(self, salon: Salon) -> Bool {
+  @beds.size == salon.beds.size and every i, bed in salon.beds {
+    every minute in 0..last_minute {
+      is_reserved(salon, bed, minute) or is_in(minute, @beds[i].unreserved.runs)
+    }
+  }
+}
+
 // The latest that a client who arrives at `start` can stay on one bed, or none if all are taken.
 pub fn Availability.bed_free_until(self, start: Int) -> Int? {
+  claim every bed in @beds {
+    every run in bed.unreserved.runs {
+      if run.start <= start < run.end { result is some(latest) and run.end <= latest }
+    }
+  }
+
   @beds.filter_map(bed => bed.unreserved.run_at(start)?.end).max()
 }
 
@@ -75,35 +96,114 @@ pub fn Availability.best_bed(self, stay: Run) -> (Int, Size)? {
   choices.min()
 }
 
+fn work_by_technician(salon: Salon) -> Map<Text, List<Span>> {
+  claim has_only_real_work(salon, result)
+
+  var work = Map<Text, List<Span>>()
+  for appointment in salon.appointments {
+    invariant has_only_real_work(salon, work)
+
+    for step in appointment.timeline {
+      invariant has_only_real_work(salon, work)
+
+      work.get_or_insert(step.technician, []).push(step.time)
+    }
+  }
+
+  work
+}
+
+spec fn has_only_real_work(salon: Salon, work: Map<Text, List<Span>>) -> Bool {
+  every name, times in work { is_real_work(salon, name, times) }
+}
+
+spec fn is_real_work(salon: Salon, name: Text, times: [Span]) -> Bool {
+  every time in times {
+    every minute in time.start..time.end { is_working(salon, name, minute) }
+  }
+}
+
+fn reservations_by_bed(salon: Salon) -> Map<Text, List<Span>> {
+  claim every bed, times in result {
+    every time in times {
+      every minute in time.start..time.end { is_reserved(salon, bed, minute) }
+    }
+  }
+
+  var reservations = Map<Text, List<Span>>()
+  for appointment in salon.appointments {
+    reservations.get_or_insert(appointment.bed, []).push(appointment.time)
+  }
+
+  reservations
+}
+
 fn technician_time(
+  salon: Salon,
   technician: Technician,
   work: [Span],
   treatments: [Treatment],
-  useful_gap: Int,
 ) -> TechnicianTime {
+  claim result.starts.size == treatments.size
+  claim if is_real_work(salon, technician.name, work) {
+    every i, treatment in treatments {
+      every start: Int {
+        if can_do(salon, technician, treatment, start) { is_in(start, result.starts[i].runs) }
+      }
+    }
+  }
+
   on_shift = TimeSet.of_spans(technician.shifts)
   free = on_shift.without(TimeSet.of_spans(work))
   starts = treatments.map(treatment => {
     if not technician.skills.has(treatment.skill) { return TimeSet.of([]) }
-    var fitting = on_shift.starts_that_fit(whole(treatment))
-    for run in hands_on_runs(treatment) {
-      fitting = fitting.intersection(free.starts_that_fit(run))
-    }
-
-    fitting
+    workable_starts(treatment, on_shift, free)
   })
 
-  TechnicianTime { free: FreeTime { minutes: free, useful_gap }, starts }
+  TechnicianTime { free: FreeTime { minutes: free, useful_gap: salon.useful_gap }, starts }
+}
+
+fn workable_starts(treatment: Treatment, on_shift: TimeSet, free: TimeSet) -> TimeSet {
+  claim every start: Int {
+    if is_workable(treatment, on_shift, free, start) { is_in(start, result.runs) }
+  }
+
+  var fitting = on_shift.starts_that_fit(whole(treatment))
+  for run in hands_on_runs(treatment) {
+    invariant every start: Int {
+      if is_workable(treatment, on_shift, free, start) { is_in(start, fitting.runs) }
+    }
+
+    fitting = fitting.intersection(free.starts_that_fit(run))
+  }
+
+  fitting
+}
+
+spec fn is_workable(treatment: Treatment, on_shift: TimeSet, free: TimeSet, start: Int) -> Bool {
+  every minute in start..start + length_of(treatment.steps) {
+    is_in(minute, on_shift.runs)
+      and (is_in(minute, free.runs) or not is_hands_on(treatment.steps, minute - start))
+  }
 }
 
 // Each test counts alone, so a treatment can't begin under one and end under another.
 fn tested_starts(treatment: Treatment, tests: [SkinTest]) -> TimeSet {
+  claim every start: Int {
+    is_in(start, result.runs) == is_tested(tests, treatment, start)
+  }
+
   kind = treatment.skin_test else return all_time()
-  TimeSet.of(tests.filter(passed => passed.kind == kind).flat_map(passed => {
-    TimeSet.of_spans([passed.valid]).starts_that_fit(whole(treatment)).runs
+  minutes = treatment.minutes()
+  TimeSet.of(tests.filter(passed => passed.kind == kind).map(passed => {
+    Run { start: passed.valid.start, end: passed.valid.end - minutes + 1 }
   }))
 }
 
 fn whole(treatment: Treatment) -> Run { Run { start: 0, end: treatment.minutes() } }
 
-fn all_time() -> TimeSet { TimeSet.of([Run { start: 0, end: last_minute }]) }
+fn all_time() -> TimeSet {
+  claim every minute: Int { is_in(minute, result.runs) == (0 <= minute < last_minute) }
+
+  TimeSet.of([Run { start: 0, end: last_minute }])
+}

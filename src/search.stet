@@ -16,7 +16,7 @@ pub fn propose_offers(salon: Salon, visit: Visit, search: Search, price: Price) 
   window = search.window
 
   var best = Heap<Candidate>()
-  any_start = TimeSet.of(availability.starts.flat_map(starts => starts.runs))
+  any_start = TimeSet.union(availability.starts)
   for run in any_start.between(window.start, window.end).runs {
     first = window.start + (run.start - window.start).round_up(search.start_every)
     for start in first..run.end by search.start_every {

@@ -54,6 +54,14 @@ pub fn TimeSet.of_spans(spans: [Span]) -> TimeSet {
   TimeSet.of(spans.map(span => Run { start: span.start, end: span.end }))
 }
 
+pub fn TimeSet.union(sets: [TimeSet]) -> TimeSet {
+  claim every minute: Int {
+    is_in(minute, result.runs) == any set in sets { is_in(minute, set.runs) }
+  }
+
+  TimeSet.of(sets.flat_map(set => set.runs))
+}
+
 pub fn TimeSet.is_empty(self) -> Bool {
   claim result == every minute: Int { not is_in(minute, @runs) }
 

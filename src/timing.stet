@@ -4,9 +4,10 @@
 // one pair of hands on them at a time, no choice of technician for one treatment can block another.
 // So this search needs to know only when each treatment could start, and not with whom.
 
+import ./fitting { is_hands_on, length_of, offset_of, offsets_rise }
 import ./request { Treatment, Visit }
 import ./span { last_minute }
-import ./time_set { Run, TimeSet }
+import ./time_set { Run, TimeSet, is_in }
 
 // When each treatment starts, and when the last one ends, in minutes from the start of the visit.
 pub data Timing { offsets: List<Int>, minutes: Int }
@@ -116,8 +117,19 @@ fn Interleaver.pending_after(
 
 // When a treatment needs its technician, in minutes from its start.
 pub fn hands_on_runs(treatment: Treatment) -> List<Run> {
+  claim every run in result { 0 <= run.start < run.end <= length_of(treatment.steps) }
+  claim every run in result {
+    every minute in run.start..run.end { is_hands_on(treatment.steps, minute) }
+  }
+
+  proof offsets_rise(treatment.steps)
   var runs = List<Run>()
   for i, run in step_runs(treatment) {
+    invariant every kept in runs { 0 <= kept.start < kept.end <= length_of(treatment.steps) }
+    invariant every kept in runs {
+      every minute in kept.start..kept.end { is_hands_on(treatment.steps, minute) }
+    }
+
     if treatment.steps[i].kind is :hands_on { runs.push(run) }
   }
 
@@ -125,8 +137,18 @@ pub fn hands_on_runs(treatment: Treatment) -> List<Run> {
 }
 
 fn step_runs(treatment: Treatment) -> List<Run> {
+  claim result.size == treatment.steps.size and every i, run in result {
+    run.start == offset_of(treatment.steps, i) and run.end == offset_of(treatment.steps, i + 1)
+  }
+
+  proof offsets_rise(treatment.steps)
   var runs = List<Run>(), start = 0
-  for step in treatment.steps {
+  for done, step in treatment.steps {
+    invariant runs.size == done and start == offset_of(treatment.steps, done)
+    invariant every i, run in runs {
+      run.start == offset_of(treatment.steps, i) and run.end == offset_of(treatment.steps, i + 1)
+    }
+
     runs.push(Run { start, end: start + step.minutes })
     start += step.minutes
   }
