@@ -4,21 +4,39 @@
 // one pair of hands on them at a time, no choice of technician for one treatment can block another.
 // So this search needs to know only when each treatment could start, and not with whom.
 
-import ./fitting { is_hands_on, length_of, offset_of, offsets_rise }
-import ./request { Treatment, Visit }
+part timing_bounds, timing_choices
+
+import ./fitting {
+  Plan, comes_soon_after, is_bad_delay, is_good_plan, is_hands_on, length_of, offset_of,
+  offsets_rise, work_in,
+}
+import ./request { Step, Treatment, Visit }
 import ./span { last_minute }
 import ./time_set { Run, TimeSet, is_in }
 
 // When each treatment starts, and when the last one ends, in minutes from the start of the visit.
 pub data Timing { offsets: List<Int>, minutes: Int }
 
-pub type Interleaver { shapes: List<Shape>, max_pause: Int }
+pub type Interleaver { shapes: List<Shape>, max_pause: Int, pub readonly visit: ProofOnly<Visit> }
+  claim @max_pause == @visit.max_pause and @shapes.size == @visit.treatments.size
+  claim every i, shape in @shapes { shape.describes(@visit.treatments[i], @visit) }
 
 type Shape {
   minutes: Int,
   hands_on_minutes: Int,
   // For each treatment, the delays after this one's start at which it can't start.
   bad_delays: List<TimeSet>,
+}
+
+spec fn Shape.describes(self, treatment: Treatment, visit: Visit) -> Bool {
+  @minutes == length_of(treatment.steps)
+    and @hands_on_minutes == work_in(treatment.steps)
+    and @bad_delays.size == visit.treatments.size
+    and every i, other in visit.treatments {
+      every delay: Int {
+        if is_in(delay, @bad_delays[i].runs) { is_bad_delay(treatment, other, delay) }
+      }
+    }
 }
 
 // A treatment that's still to be placed, and the starts that are left for it.
@@ -35,25 +53,51 @@ type Progress {
 }
 
 pub fn Interleaver.new(visit: Visit) -> Interleaver {
+  claim result.visit == visit
+
   shapes = visit.treatments.map(treatment => Shape {
     minutes: treatment.minutes(),
-    hands_on_minutes: hands_on_runs(treatment).sum(run => run.end - run.start),
+    hands_on_minutes: treatment.steps.sum(step => if step.kind is :hands_on {
+      Int(step.minutes)
+    } else {
+      0
+    }),
     bad_delays: visit.treatments.map(other => bad_delays(treatment, other)),
   })
 
-  Interleaver { shapes, max_pause: visit.max_pause }
+  Interleaver { shapes, max_pause: visit.max_pause, visit: proof_only(visit) }
 }
 
 // The shortest timing that begins at `start` and ends by `deadline`, in which each treatment starts
 // at one of its `allowed` times.
 pub fn Interleaver.shortest(self, allowed: [TimeSet], start: Int, deadline: Int) -> Timing? {
   require allowed.size == @shapes.size
+  claim every plan: Plan {
+    if is_good_plan(@visit, plan)
+        and plan.start == start
+        and plan.end <= deadline
+        and every i, starts in allowed { is_in(plan.starts[i], starts.runs) } {
+      result is some(timing) and start + timing.minutes <= plan.end
+    }
+  }
 
   // No visit lasts longer than its treatments would one by one, with a full pause after each.
   latest_end = min(deadline, start + @shapes.sum(shape => shape.minutes + @max_pause))
   pending = List.filled_by(allowed.size, index => {
     Pending { index, starts: allowed[index].between(start, latest_end) }
   })
+
+  prove every plan: Plan {
+    if is_good_plan(@visit, plan)
+        and plan.start == start
+        and plan.end <= deadline
+        and every i, starts in allowed { is_in(plan.starts[i], starts.runs) } {
+      plan.end <= latest_end
+        and @completes(plan, Stage { pending, latest_start: start, end: start })
+    }
+  } by {
+    no_plan_is_longer(self, plan)
+  }
 
   var progress = Progress { start, offsets: List.filled(allowed.size, 0), deadline: latest_end }
   @place_next(edit progress, pending, latest_start: start, end: start)
@@ -70,6 +114,20 @@ fn Interleaver.place_next(
   latest_start: Int,
   end: Int,
 ) {
+  spec stage = Stage { pending, latest_start, end }
+  proved require are_distinct(pending, @shapes.size) and latest_start <= end + @max_pause
+  proved require @remembers_only_dead_ends(progress, pending.size)
+  claim @is_dead_end(stage, progress.deadline)
+  claim if end <= (old progress).deadline or not pending.is_empty() {
+    progress.improves_on(old progress)
+  }
+
+  claim every case in progress.tried {
+    (old progress).tried.has(case)
+      or (case.0 == pending and case.1 == end)
+      or @is_later_dead_end(case, pending.size, progress.deadline)
+  }
+
   if pending.is_empty() {
     progress.best = Timing { offsets: progress.offsets, minutes: end - progress.start }
     progress.deadline = end - 1
@@ -77,22 +135,58 @@ fn Interleaver.place_next(
   }
 
   // Many orders of the earlier treatments leave the same choices for the rest.
-  if not progress.tried.add((copy pending, end)) { return }
+  if not progress.tried.add((copy pending, end)) {
+    proof fewer_starts_are_no_better(self, stage, progress.deadline)
+    return
+  }
 
   // Hands-on steps never overlap, so all of these minutes have to fit after the next start.
   work_left = pending.sum(next => @shapes[next.index].hands_on_minutes)
 
-  for next in pending {
-    for run in next.starts.runs {
+  spec entry = progress
+  for done, next in pending {
+    invariant @has_searched_on(entry, progress, pending.size)
+    invariant @cannot_lead(stage, done, progress.deadline)
+
+    proof leader_is_in_a_run(self, stage, done, progress.deadline, 0)
+    for runs_done, run in next.starts.runs {
+      invariant @has_searched_on(entry, progress, pending.size)
+      invariant @cannot_lead(stage, done, progress.deadline)
+      invariant runs_done == 0
+        or @cannot_lead_before(stage, done, next.starts.runs[runs_done - 1].end, progress.deadline)
+
+      proof leader_is_in_a_run(self, stage, done, progress.deadline, runs_done)
       for start in run.start..min(run.end, latest_start + 1) {
+        invariant @has_searched_on(entry, progress, pending.size)
+        invariant @cannot_lead(stage, done, progress.deadline)
+        invariant @cannot_lead_before(stage, done, start, progress.deadline)
+
         new_end = max(end, start + @shapes[next.index].minutes)
-        if max(new_end, start + work_left) > progress.deadline { break }
-        rest = @pending_after(pending, next.index, start, progress.deadline) else continue
+        if max(new_end, start + work_left) > progress.deadline {
+          proof too_late_to_lead(self, stage, done, start, run.end, progress.deadline)
+          break
+        }
+
+        rest = @pending_after(pending, next.index, start, progress.deadline) else {
+          proof no_room_rules_out_start(self, stage, done, start, progress.deadline)
+          continue
+        }
+
         progress.offsets[next.index] = start - progress.start
+        spec before = progress
         @place_next(edit progress, rest, latest_start: new_end + @max_pause, end: new_end)
+        proof dead_end_rules_out_start(
+          self, stage, done, start, rest, before.deadline, progress.deadline,
+        )
       }
+
+      proof leader_starts_in_time(self, stage, done, run.end, progress.deadline)
     }
+
+    proof leader_is_in_a_run(self, stage, done, progress.deadline, next.starts.runs.size)
   }
+
+  proof something_leads(self, stage, progress.deadline)
 }
 
 // What's left once the treatment `placed` starts at `start`, or none if another then can't fit.
@@ -103,8 +197,27 @@ fn Interleaver.pending_after(
   start: Int,
   deadline: Int,
 ) -> List<Pending>? {
+  proved require are_distinct(pending, @shapes.size), placed < @shapes.size
+  claim if result is some(rest) {
+    are_distinct(rest, @shapes.size) and @is_rest_of(rest, pending, placed, start, deadline)
+  } else {
+    any other in pending {
+      other.index != placed
+        and every minute: Int { not @is_left(other, minute, placed, start, deadline) }
+    }
+  }
+
+  claim if result is some(rest) and any next in pending { next.index == placed } {
+    rest.size < pending.size
+  }
+
   var rest = List<Pending>()
-  for other in pending {
+  for done, other in pending {
+    invariant are_distinct(rest, @shapes.size)
+    invariant @is_rest_of(rest, pending[..done], placed, start, deadline)
+    invariant rest.size <= done
+      and (rest.size < done or every i in 0..done { pending[i].index != placed })
+
     if other.index == placed { continue }
     in_time = other.starts.between(start, deadline - @shapes[other.index].minutes + 1)
     starts = in_time.without(@shapes[placed].bad_delays[other.index], shift: start)
@@ -158,13 +271,25 @@ fn step_runs(treatment: Treatment) -> List<Run> {
 
 // The delays after the start of `first` at which `second` can't start.
 fn bad_delays(first: Treatment, second: Treatment) -> TimeSet {
+  claim every delay: Int {
+    if is_in(delay, result.runs) { is_bad_delay(first, second, delay) }
+  }
+
   var delays = List<Run>()
   if first.after.has(second.name) { delays.push(Run { start: 0, end: last_minute }) }
   if second.after.has(first.name) { delays.push(Run { start: 0, end: first.minutes() }) }
 
   second_runs = step_runs(second)
   for i, a in step_runs(first) {
+    invariant every run in delays {
+      every delay in run.start..run.end { is_bad_delay(first, second, delay) }
+    }
+
     for j, b in second_runs {
+      invariant every run in delays {
+        every delay in run.start..run.end { is_bad_delay(first, second, delay) }
+      }
+
       if first.steps[i].clashes_with(second.steps[j]) {
         delays.push(Run { start: a.start - b.end + 1, end: a.end - b.start })
       }

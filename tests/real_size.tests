@@ -5,7 +5,6 @@ import /lashbrow { find_offers }
 import /src/offer { Offer, appointment_for, plan_treatment }
 import /src/request { Appointment, Salon, Search, SkinTest, Technician, Treatment, Visit }
 import /src/samples { brow_tint, hands_on, lash_lift, quick, span, wait }
-import /src/span as spans { Span }
 import ./long_model { shortest_stays }
 import ./model { plan_of, stranded }
 

@@ -1,0 +1,174 @@
+// Why the two bounds that prune the search lose no plan.
+
+part of timing
+
+// No visit lasts longer than its treatments would one by one, with a full pause after each.
+proof fn no_plan_is_longer(interleaver: Interleaver, plan: Plan) {
+  require is_good_plan(interleaver.visit, plan)
+
+  spec shapes = interleaver.shapes
+  spec pause = interleaver.max_pause
+  claim plan.end <= plan.start + shapes.sum(shape => shape.minutes + pause)
+
+  prove every shape in shapes { shape.minutes >= 0 }
+  prove every i, shape in shapes {
+    plan.starts[i] + shape.minutes <= plan.start + shapes.sum(each => each.minutes + pause)
+  } by {
+    ends_within_those_begun(interleaver, plan, i)
+    prove time_begun_by(interleaver, plan, plan.starts[i], shapes.size)
+        <= shapes[..shapes.size].sum(each => each.minutes + pause) by {
+      time_begun_is_part_of_all(interleaver, plan, plan.starts[i], shapes.size)
+    }
+  }
+}
+
+// The minutes, with a pause after each, of those of the first `count` treatments that have started.
+spec fn time_begun_by(interleaver: Interleaver, plan: Plan, minute: Int, count: Int) -> Int {
+  shape = interleaver.shapes.get(count - 1) else return 0
+  start = plan.starts.get(count - 1) else return 0
+  time_begun_by(interleaver, plan, minute, count - 1)
+    + if start <= minute { shape.minutes + interleaver.max_pause } else { 0 }
+}
+
+proof fn time_begun_is_part_of_all(interleaver: Interleaver, plan: Plan, minute: Int, count: Int) {
+  require 0 <= count <= interleaver.shapes.size == plan.starts.size
+  claim time_begun_by(interleaver, plan, minute, count)
+    <= interleaver.shapes[..count].sum(shape => shape.minutes + interleaver.max_pause)
+
+  if count > 0 {
+    time_begun_is_part_of_all(interleaver, plan, minute, count - 1)
+  }
+}
+
+proof fn starting_adds_time(
+  interleaver: Interleaver,
+  plan: Plan,
+  earlier: Int,
+  next: Int,
+  count: Int,
+) {
+  require 0 <= count <= interleaver.shapes.size == plan.starts.size
+  require 0 <= next < plan.starts.size, earlier < plan.starts[next]
+
+  spec before = time_begun_by(interleaver, plan, earlier, count)
+  spec added = if next < count {
+    interleaver.shapes[next].minutes + interleaver.max_pause
+  } else {
+    0
+  }
+
+  claim before >= 0 and time_begun_by(interleaver, plan, plan.starts[next], count) >= before + added
+
+  if count > 0 {
+    starting_adds_time(interleaver, plan, earlier, next, count - 1)
+  }
+}
+
+proof fn ends_within_those_begun(interleaver: Interleaver, plan: Plan, next: Int) {
+  require is_good_plan(interleaver.visit, plan), 0 <= next < plan.starts.size
+  decreases plan.starts[next] - plan.start
+
+  spec count = plan.starts.size
+  claim plan.starts[next] + interleaver.shapes[next].minutes + interleaver.max_pause
+    <= plan.start + time_begun_by(interleaver, plan, plan.starts[next], count)
+
+  starting_adds_time(interleaver, plan, plan.starts[next] - 1, next, count)
+  if range_list(0, count).first_where(i => comes_soon_after(interleaver.visit, plan, next, i))
+      is some(earlier) {
+    ends_within_those_begun(interleaver, plan, earlier)
+    starting_adds_time(interleaver, plan, plan.starts[earlier], next, count)
+  }
+}
+
+// Hands-on steps never overlap, so treatments need at least the sum of those minutes.
+proof fn work_needs_time(interleaver: Interleaver, plan: Plan, pending: [Pending], start: Int) {
+  require is_good_plan(interleaver.visit, plan), are_distinct(pending, plan.starts.size)
+  require start <= plan.end, every next in pending { start <= plan.starts[next.index] }
+  claim start + pending.sum(next => interleaver.shapes[next.index].hands_on_minutes) <= plan.end
+
+  no_more_work_than_minutes(interleaver.visit, plan, pending, start, plan.end)
+  all_work_is_done(interleaver, plan, pending)
+}
+
+spec fn are_distinct(pending: [Pending], count: Int) -> Bool {
+  every j, next in pending {
+    next.index < count and every i in 0..j { pending[i].index != next.index }
+  }
+}
+
+// The hands-on minutes of a treatment, before this minute from its start.
+spec fn work_before(steps: [Step], minute: Int) -> Int {
+  claim minute > 0 or result == 0
+  claim minute < length_of(steps) or result == work_in(steps)
+
+  last = steps.last() else return 0
+  earlier = steps[..steps.size - 1]
+  work_before(earlier, minute)
+    + if last.kind is :wait { 0 } else { (minute - length_of(earlier)).clamp(0, last.minutes) }
+}
+
+spec fn all_work_before(visit: Visit, plan: Plan, pending: [Pending], minute: Int) -> Int {
+  last = pending.last() else return 0
+  treatment = visit.treatments.get(last.index) else return 0
+  start = plan.starts.get(last.index) else return 0
+  all_work_before(visit, plan, pending[..pending.size - 1], minute)
+    + work_before(treatment.steps, minute - start)
+}
+
+proof fn all_work_is_done(interleaver: Interleaver, plan: Plan, pending: [Pending]) {
+  require is_good_plan(interleaver.visit, plan), are_distinct(pending, plan.starts.size)
+  claim all_work_before(interleaver.visit, plan, pending, plan.end)
+    == pending.sum(next => interleaver.shapes[next.index].hands_on_minutes)
+
+  if not pending.is_empty() {
+    all_work_is_done(interleaver, plan, pending[..pending.size - 1])
+  }
+}
+
+proof fn no_more_work_than_minutes(
+  visit: Visit,
+  plan: Plan,
+  pending: [Pending],
+  start: Int,
+  end: Int,
+) {
+  require is_good_plan(visit, plan), are_distinct(pending, plan.starts.size)
+  require start <= end, every next in pending { start <= plan.starts[next.index] }
+  decreases end - start
+  claim all_work_before(visit, plan, pending, end) <= end - start
+
+  if start < end {
+    no_more_work_than_minutes(visit, plan, pending, start, end - 1)
+  }
+
+  one_step_at_a_time(visit, plan, pending, end - 1)
+}
+
+proof fn one_step_at_a_time(visit: Visit, plan: Plan, pending: [Pending], minute: Int) {
+  require is_good_plan(visit, plan), are_distinct(pending, plan.starts.size)
+
+  spec before = all_work_before(visit, plan, pending, minute)
+  spec after = all_work_before(visit, plan, pending, minute + 1)
+  claim after == 0 or any next in pending { plan.starts[next.index] <= minute }
+  claim after <= before
+    or (after == before + 1 and any next in pending {
+      is_hands_on(visit.treatments[next.index].steps, minute - plan.starts[next.index])
+    })
+
+  if pending.last() is some(last) {
+    one_step_at_a_time(visit, plan, pending[..pending.size - 1], minute)
+    only_hands_on_adds_work(visit.treatments[last.index].steps, minute - plan.starts[last.index])
+  }
+}
+
+proof fn only_hands_on_adds_work(steps: [Step], minute: Int) {
+  spec added = work_before(steps, minute + 1) - work_before(steps, minute)
+  claim added == 0 or (added == 1 and is_hands_on(steps, minute))
+
+  if not steps.is_empty() {
+    spec earlier = steps[..steps.size - 1]
+    only_hands_on_adds_work(earlier, minute)
+    offsets_rise(steps)
+    prove every i in 0..steps.size { offset_of(earlier, i) == offset_of(steps, i) }
+  }
+}

@@ -1,0 +1,316 @@
+// Why the search of the choices loses no plan. In any plan, some pending treatment starts first, or
+// "leads". The search rules out each treatment as the leader, one start after another.
+
+part of timing
+
+// What's still to be placed, the latest that the next may start, and when the rest finish.
+spec data Stage { pending: List<Pending>, latest_start: Int, end: Int }
+
+// Whether the plan is one of the ways to go on from this stage.
+spec fn Interleaver.completes(self, plan: Plan, stage: Stage) -> Bool {
+  is_good_plan(@visit, plan) and stage.end <= plan.end and every next in stage.pending {
+    next.index < plan.starts.size
+      and is_in(plan.starts[next.index], next.starts.runs)
+      and (plan.starts[next.index] <= stage.latest_start
+        or any other in stage.pending { comes_soon_after(@visit, plan, next.index, other.index) })
+  }
+}
+
+spec fn Interleaver.is_dead_end(self, stage: Stage, deadline: Int) -> Bool {
+  every plan: Plan {
+    if @completes(plan, stage) { plan.end > deadline }
+  }
+}
+
+spec fn Interleaver.leads(self, plan: Plan, stage: Stage, position: Int, deadline: Int) -> Bool {
+  @completes(plan, stage)
+    and plan.end <= deadline
+    and 0 <= position < stage.pending.size
+    and every other in stage.pending {
+      plan.starts[stage.pending[position].index] <= plan.starts[other.index]
+    }
+}
+
+// None of the first `count` pending treatments leads a plan that ends by the deadline.
+spec fn Interleaver.cannot_lead(self, stage: Stage, count: Int, deadline: Int) -> Bool {
+  every plan: Plan {
+    every position in 0..count { not @leads(plan, stage, position, deadline) }
+  }
+}
+
+spec fn Interleaver.cannot_lead_before(
+  self,
+  stage: Stage,
+  position: Int,
+  minute: Int,
+  deadline: Int,
+) -> Bool {
+  every plan: Plan {
+    if @leads(plan, stage, position, deadline) {
+      minute <= plan.starts[stage.pending[position].index]
+    }
+  }
+}
+
+// Whether `other` can still start at this minute, once `placed` has started at `start`.
+spec fn Interleaver.is_left(
+  self,
+  other: Pending,
+  minute: Int,
+  placed: Int,
+  start: Int,
+  deadline: Int,
+) -> Bool {
+  is_in(minute, other.starts.runs)
+    and @shapes.get(other.index) is some(shape)
+    and start <= minute <= deadline - shape.minutes
+    and @shapes.get(placed) is some(first)
+    and first.bad_delays.get(other.index) is some(delays)
+    and not is_in(minute - start, delays.runs)
+}
+
+spec fn Interleaver.is_rest_of(
+  self,
+  rest: [Pending],
+  pending: [Pending],
+  placed: Int,
+  start: Int,
+  deadline: Int,
+) -> Bool {
+  every other in pending {
+    other.index == placed or any kept in rest { kept.index == other.index }
+  }
+    and every kept in rest {
+      kept.index != placed and any other in pending {
+        other.index == kept.index and every minute: Int {
+          if @is_left(other, minute, placed, start, deadline) { is_in(minute, kept.starts.runs) }
+        }
+      }
+    }
+}
+
+// The deadline moves only to just before the end of the best timing.
+spec fn Progress.improves_on(self, before: Progress) -> Bool {
+  @start == before.start
+    and @deadline <= before.deadline
+    and ((@deadline == before.deadline and @best == before.best)
+      or (@best is some(timing) and @start + timing.minutes == @deadline + 1))
+}
+
+spec fn Interleaver.is_later_dead_end(
+  self,
+  case: (List<Pending>, Int),
+  size: Int,
+  deadline: Int,
+) -> Bool {
+  case.0.size < size
+    and @is_dead_end(
+      Stage { pending: case.0, latest_start: case.1 + @max_pause, end: case.1 },
+      deadline,
+    )
+}
+
+// The cases that have more than `size` treatments left may be ones that are still being searched.
+spec fn Interleaver.remembers_only_dead_ends(self, progress: Progress, size: Int) -> Bool {
+  every case in progress.tried {
+    case.0.size > size or @is_later_dead_end(case, size + 1, progress.deadline)
+  }
+}
+
+spec fn Interleaver.has_searched_on(self, before: Progress, progress: Progress, size: Int) -> Bool {
+  progress.improves_on(before)
+    and @remembers_only_dead_ends(progress, size - 1)
+    and every case in progress.tried {
+      before.tried.has(case) or @is_later_dead_end(case, size, progress.deadline)
+    }
+}
+
+proof fn fewer_starts_are_no_better(interleaver: Interleaver, stage: Stage, deadline: Int) {
+  spec latest_start = stage.end + interleaver.max_pause
+
+  require stage.latest_start <= latest_start,
+    interleaver.is_dead_end(Stage { ..stage, latest_start }, deadline)
+
+  claim interleaver.is_dead_end(stage, deadline)
+}
+
+proof fn something_leads(interleaver: Interleaver, stage: Stage, deadline: Int) {
+  require stage.pending.size > 0, interleaver.cannot_lead(stage, stage.pending.size, deadline)
+  claim interleaver.is_dead_end(stage, deadline)
+
+  prove every plan: Plan {
+    if interleaver.completes(plan, stage) { plan.end > deadline }
+  } by {
+    prove not interleaver.leads(plan, stage, first_to_start(plan, stage.pending), deadline)
+  }
+}
+
+spec fn first_to_start(plan: Plan, pending: [Pending]) -> Int {
+  require pending.size > 0, every next in pending { next.index < plan.starts.size }
+  claim 0 <= result < pending.size
+  claim every other in pending {
+    plan.starts[pending[result].index] <= plan.starts[other.index]
+  }
+
+  last = pending.size - 1
+  if last == 0 { return 0 }
+  first = first_to_start(plan, pending[..last])
+  if plan.starts[pending[last].index] < plan.starts[pending[first].index] { last } else { first }
+}
+
+proof fn leader_is_in_a_run(
+  interleaver: Interleaver,
+  stage: Stage,
+  position: Int,
+  deadline: Int,
+  done: Int,
+) {
+  require 0 <= position < stage.pending.size, interleaver.cannot_lead(stage, position, deadline)
+
+  spec runs = stage.pending[position].starts.runs
+
+  require 0 <= done <= runs.size
+  require done == 0 or interleaver.cannot_lead_before(stage, position, runs[done - 1].end, deadline)
+
+  claim if done < runs.size {
+    interleaver.cannot_lead_before(stage, position, runs[done].start, deadline)
+  }
+
+  claim if done == runs.size { interleaver.cannot_lead(stage, position + 1, deadline) }
+}
+
+proof fn leader_starts_in_time(
+  interleaver: Interleaver,
+  stage: Stage,
+  position: Int,
+  minute: Int,
+  deadline: Int,
+) {
+  require interleaver.cannot_lead_before(
+    stage,
+    position,
+    min(minute, stage.latest_start + 1),
+    deadline,
+  )
+  claim interleaver.cannot_lead_before(stage, position, minute, deadline)
+}
+
+proof fn too_late_to_lead(
+  interleaver: Interleaver,
+  stage: Stage,
+  position: Int,
+  start: Int,
+  minute: Int,
+  deadline: Int,
+) {
+  spec shapes = interleaver.shapes
+
+  require are_distinct(stage.pending, shapes.size), 0 <= position < stage.pending.size
+  require interleaver.cannot_lead_before(stage, position, start, deadline)
+
+  spec work = stage.pending.sum(next => shapes[next.index].hands_on_minutes)
+
+  require max(stage.end, start + max(shapes[stage.pending[position].index].minutes, work))
+    > deadline
+
+  claim interleaver.cannot_lead_before(
+    stage,
+    position,
+    min(minute, stage.latest_start + 1),
+    deadline,
+  )
+
+  prove every plan: Plan {
+    if interleaver.leads(plan, stage, position, deadline) { start + work > deadline }
+  }
+
+  prove every plan: Plan {
+    if interleaver.leads(plan, stage, position, deadline) { start + work <= deadline }
+  } by {
+    work_needs_time(interleaver, plan, stage.pending, start)
+  }
+}
+
+proof fn leader_leaves_the_others(
+  interleaver: Interleaver,
+  plan: Plan,
+  stage: Stage,
+  position: Int,
+  deadline: Int,
+) {
+  require interleaver.leads(plan, stage, position, deadline)
+
+  spec placed = stage.pending[position].index
+  claim every other in stage.pending {
+    other.index == placed
+      or interleaver.is_left(other, plan.starts[other.index], placed, plan.starts[placed], deadline)
+  }
+}
+
+proof fn no_room_rules_out_start(
+  interleaver: Interleaver,
+  stage: Stage,
+  position: Int,
+  start: Int,
+  deadline: Int,
+) {
+  require 0 <= position < stage.pending.size,
+    interleaver.cannot_lead_before(stage, position, start, deadline)
+
+  spec placed = stage.pending[position].index
+
+  require any other in stage.pending {
+    other.index != placed and every minute: Int {
+      not interleaver.is_left(other, minute, placed, start, deadline)
+    }
+  }
+
+  claim interleaver.cannot_lead_before(stage, position, start + 1, deadline)
+
+  prove every plan: Plan {
+    if interleaver.leads(plan, stage, position, deadline) { plan.starts[placed] != start }
+  } by {
+    leader_leaves_the_others(interleaver, plan, stage, position, deadline)
+  }
+}
+
+proof fn dead_end_rules_out_start(
+  interleaver: Interleaver,
+  stage: Stage,
+  position: Int,
+  start: Int,
+  rest: [Pending],
+  old_deadline: Int,
+  deadline: Int,
+) {
+  require 0 <= position < stage.pending.size, are_distinct(stage.pending, interleaver.shapes.size)
+  require deadline <= old_deadline, stage.latest_start <= stage.end + interleaver.max_pause
+
+  spec placed = stage.pending[position].index
+  spec end = max(stage.end, start + interleaver.shapes[placed].minutes)
+  spec next = Stage { pending: rest, latest_start: end + interleaver.max_pause, end }
+
+  require interleaver.is_rest_of(rest, stage.pending, placed, start, old_deadline),
+    interleaver.is_dead_end(next, deadline)
+  require interleaver.cannot_lead(stage, position, old_deadline),
+    interleaver.cannot_lead_before(stage, position, start, old_deadline)
+
+  claim interleaver.cannot_lead(stage, position, deadline)
+  claim interleaver.cannot_lead_before(stage, position, start + 1, deadline)
+
+  prove every plan: Plan {
+    every i in 0..stage.pending.size {
+      if interleaver.leads(plan, stage, i, deadline) {
+        interleaver.leads(plan, stage, i, old_deadline)
+      }
+    }
+  }
+
+  prove every plan: Plan {
+    if interleaver.leads(plan, stage, position, old_deadline) and plan.starts[placed] == start {
+      interleaver.completes(plan, next)
+    }
+  } by {
+    leader_leaves_the_others(interleaver, plan, stage, position, old_deadline)
+  }
+}
