@@ -1,7 +1,7 @@
 // Finds appointment times for several beauty treatments in one visit.
 
 import ./src/offer { Offer }
-import ./src/promises { is_when_asked, keeps_promises }
+import ./src/promises { is_shortest, is_when_asked, keeps_promises, misses_no_time }
 import ./src/request { Salon, Search, Visit }
 import ./src/rules { Breach, first_breach, matches_search }
 import ./src/search { propose_offers }
@@ -14,6 +14,16 @@ export fn find_offers(salon: Salon, visit: Visit, search: Search) -> List<Offer>
   claim if succeeds {
     every offer in result {
       keeps_promises(salon, visit, offer) and is_when_asked(search, offer)
+    }
+  }
+
+  claim if succeeds {
+    result.size <= search.max_offers and misses_no_time(salon, visit, search, result)
+  }
+
+  claim if succeeds {
+    every offer in result {
+      is_shortest(salon, visit, search, offer.appointment.time.start, offer.appointment.time.end)
     }
   }
 

@@ -24,6 +24,29 @@ pub spec fn is_when_asked(search: Search, offer: Offer) -> Bool {
   is_inside(time, search.window) and (time.start - search.window.start) % search.start_every == 0
 }
 
+// Whether the search could rightly return this offer, whoever made it.
+pub spec fn is_an_answer(salon: Salon, visit: Visit, search: Search, offer: Offer) -> Bool {
+  keeps_promises(salon, visit, offer) and is_when_asked(search, offer)
+}
+
+// Every time at which the visit fits is offered, unless the caller has all that they asked for.
+pub spec fn misses_no_time(salon: Salon, visit: Visit, search: Search, offers: [Offer]) -> Bool {
+  offers.size == search.max_offers or every rival: Offer {
+    if is_an_answer(salon, visit, search, rival) {
+      any offer in offers { offer.appointment.time.start == rival.appointment.time.start }
+    }
+  }
+}
+
+// No visit that starts at the same time could end sooner.
+pub spec fn is_shortest(salon: Salon, visit: Visit, search: Search, start: Int, end: Int) -> Bool {
+  every rival: Offer {
+    if is_an_answer(salon, visit, search, rival) and rival.appointment.time.start == start {
+      end <= rival.appointment.time.end
+    }
+  }
+}
+
 pub spec fn is_what_was_asked(visit: Visit, offer: Offer) -> Bool {
   offer.treatments.size == visit.treatments.size
     and every i, treatment in visit.treatments { offer.treatments[i].name == treatment.name }

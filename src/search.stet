@@ -2,33 +2,148 @@
 
 import ./availability { Availability }
 import ./offer { Offer, appointment_for, plan_treatment }
+import ./offer_plans { a_bed_is_available, offer_is_a_good_plan, plan_of, starts_are_available }
+import ./promises { is_an_answer, is_shortest, misses_no_time }
 import ./request { Price, Salon, Search, Visit }
 import ./staffing { Job, Staffing, best_staffing }
-import ./time_set { Run, TimeSet }
+import ./time_set { Run, TimeSet, is_in }
 import ./timing { Interleaver, Timing, hands_on_runs }
 
 // The way to do the visit from one start time.
 type Candidate { start: Int, timing: Timing, staffing: Staffing, bed: Size, stranded_minutes: Int }
 
 pub fn propose_offers(salon: Salon, visit: Visit, search: Search, price: Price) -> List<Offer> {
+  claim result.size <= search.max_offers and misses_no_time(salon, visit, search, result)
+  claim every offer in result {
+    is_shortest(salon, visit, search, offer.appointment.time.start, offer.appointment.time.end)
+  }
+
+  best = best_candidates(salon, visit, search)
+  ranked = best.unordered().sorted_by(candidate => candidate.rank())
+  ranked.map(candidate => candidate.offer(salon, visit, price))
+}
+
+fn best_candidates(salon: Salon, visit: Visit, search: Search) -> Heap<Candidate> {
+  claim are_shortest(salon, visit, search, result.items())
+  claim misses_none_before(salon, visit, search, result.items(), search.window.end)
+
   availability = Availability.new(salon, visit)
   interleaver = Interleaver.new(visit)
   window = search.window
 
   var best = Heap<Candidate>()
-  any_start = TimeSet.union(availability.starts)
-  for run in any_start.between(window.start, window.end).runs {
-    first = window.start + (run.start - window.start).round_up(search.start_every)
-    for start in first..run.end by search.start_every {
-      deadline = min(window.end, availability.bed_free_until(start) else continue)
-      timing = interleaver.shortest(availability.starts, start, deadline) else continue
-      best.push(candidate_for(visit, availability, start, timing), is_worse)
-      if best.size > search.max_offers { _ = best.pop(is_worse) }
+  runs = possible_starts(salon, visit, search, availability).runs
+  for done, run in runs {
+    invariant are_shortest(salon, visit, search, best.items())
+    invariant done == 0
+      or misses_none_before(salon, visit, search, best.items(), runs[done - 1].end)
+
+    var start = window.start + (run.start - window.start).round_up(search.start_every)
+    prove misses_none_before(salon, visit, search, best.items(), run.start)
+    proof none_start_between(salon, visit, search, best.items(), run.start, start)
+    while start < run.end {
+      invariant (start - window.start) % search.start_every == 0
+      invariant are_shortest(salon, visit, search, best.items())
+      invariant misses_none_before(salon, visit, search, best.items(), start)
+
+      if shortest_from(salon, visit, search, availability, interleaver, start) is some(timing) {
+        best.push(candidate_for(visit, availability, start, timing), is_worse)
+        if best.size > search.max_offers { _ = best.pop(is_worse) }
+      }
+
+      prove misses_none_before(salon, visit, search, best.items(), start + 1)
+      proof none_start_between(
+        salon,
+        visit,
+        search,
+        best.items(),
+        start + 1,
+        start + search.start_every,
+      )
+      start += search.start_every
     }
   }
 
-  ranked = best.unordered().sorted_by(candidate => candidate.rank())
-  ranked.map(candidate => candidate.offer(salon, visit, price))
+  best
+}
+
+spec fn are_shortest(salon: Salon, visit: Visit, search: Search, candidates: [Candidate]) -> Bool {
+  candidates.size <= search.max_offers and every candidate in candidates {
+    is_shortest(salon, visit, search, candidate.start, candidate.start + candidate.timing.minutes)
+  }
+}
+
+spec fn misses_none_before(
+  salon: Salon,
+  visit: Visit,
+  search: Search,
+  candidates: [Candidate],
+  minute: Int,
+) -> Bool {
+  candidates.size == search.max_offers or every rival: Offer {
+    if is_an_answer(salon, visit, search, rival) and rival.appointment.time.start < minute {
+      any candidate in candidates { candidate.start == rival.appointment.time.start }
+    }
+  }
+}
+
+// No visit starts between two of the search's intervals.
+proof fn none_start_between(
+  salon: Salon,
+  visit: Visit,
+  search: Search,
+  candidates: [Candidate],
+  minute: Int,
+  next: Int,
+) {
+  require misses_none_before(salon, visit, search, candidates, minute)
+  require (next - search.window.start) % search.start_every == 0, next - search.start_every < minute
+  claim misses_none_before(salon, visit, search, candidates, next)
+}
+
+// The minutes of the window at which some treatment could start.
+fn possible_starts(
+  salon: Salon,
+  visit: Visit,
+  search: Search,
+  availability: Availability,
+) -> TimeSet {
+  proved require availability.has_every_start(salon, visit)
+  claim every rival: Offer {
+    if is_an_answer(salon, visit, search, rival) {
+      is_in(rival.appointment.time.start, result.runs)
+    }
+  } by {
+    offer_is_a_good_plan(salon, visit, rival)
+    starts_are_available(salon, visit, rival, availability)
+  }
+
+  TimeSet.union(availability.starts).between(search.window.start, search.window.end)
+}
+
+fn shortest_from(
+  salon: Salon,
+  visit: Visit,
+  search: Search,
+  availability: Availability,
+  interleaver: Interleaver,
+  start: Int,
+) -> Timing? {
+  proved require availability.has_every_start(salon, visit),
+    availability.has_every_free_bed(salon),
+    interleaver.visit == visit
+  claim every rival: Offer {
+    if is_an_answer(salon, visit, search, rival) and rival.appointment.time.start == start {
+      result is some(timing) and start + timing.minutes <= rival.appointment.time.end
+    }
+  } by {
+    offer_is_a_good_plan(salon, visit, rival)
+    starts_are_available(salon, visit, rival, availability)
+    a_bed_is_available(salon, visit, rival, availability)
+  }
+
+  deadline = min(search.window.end, try availability.bed_free_until(start))
+  interleaver.shortest(availability.starts, start, deadline)
 }
 
 // Chooses the staff and the bed that strand the fewest minutes.
@@ -38,6 +153,8 @@ fn candidate_for(
   start: Int,
   take timing: Timing,
 ) -> Candidate {
+  claim result.start == start and result.timing == old timing
+
   jobs = List.filled_by(visit.treatments.size, i => {
     at = start + timing.offsets[i]
     hands_on = hands_on_runs(visit.treatments[i])
@@ -62,6 +179,10 @@ fn Candidate.rank(self) -> (Int, Int, Int) { (@stranded_minutes, @timing.minutes
 fn is_worse(a: Candidate, b: Candidate) -> Bool { a.rank() > b.rank() }
 
 fn Candidate.offer(self, salon: Salon, visit: Visit, price: Price) -> Offer {
+  claim result.appointment.time.start == @start
+    and result.appointment.time.end == @start + @timing.minutes
+  claim result.stranded_minutes == @stranded_minutes
+
   treatments = List.filled_by(visit.treatments.size, i => {
     position = @staffing.technicians[i] else panic("the best staffing covers every job")
     plan_treatment(
@@ -72,5 +193,9 @@ fn Candidate.offer(self, salon: Salon, visit: Visit, price: Price) -> Offer {
   })
 
   appointment = appointment_for(treatments, salon.beds[@bed])
+  if appointment.time.start != @start or appointment.time.minutes() != @timing.minutes {
+    panic("an offer isn't for the stay that was ranked")
+  }
+
   Offer { appointment, treatments, price, stranded_minutes: @stranded_minutes }
 }
