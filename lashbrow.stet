@@ -1,7 +1,7 @@
 // Finds appointment times for several beauty treatments in one visit.
 
 import ./src/offer { Offer }
-import ./src/promises { is_shortest, is_when_asked, keeps_promises, misses_no_time }
+import ./src/promises { are_ranked, is_shortest, is_when_asked, keeps_promises, misses_no_time }
 import ./src/request { Salon, Search, Visit }
 import ./src/rules { Breach, first_breach, matches_search }
 import ./src/search { propose_offers }
@@ -26,6 +26,8 @@ export fn find_offers(salon: Salon, visit: Visit, search: Search) -> List<Offer>
       is_shortest(salon, visit, search, offer.appointment.time.start, offer.appointment.time.end)
     }
   }
+
+  claim if succeeds { are_ranked(result) }
 
   validate(salon, visit)
   validate_skin_tests(visit, search.window)

@@ -47,6 +47,22 @@ pub spec fn is_shortest(salon: Salon, visit: Visit, search: Search, start: Int, 
   }
 }
 
+// Each start is offered once. The fewest stranded minutes come first, then the shortest, and then
+// the earliest.
+pub spec fn are_ranked(offers: [Offer]) -> Bool {
+  every j, later in offers {
+    every i in 0..j {
+      offers[i].appointment.time.start != later.appointment.time.start
+        and rank_of(offers[i]) < rank_of(later)
+    }
+  }
+}
+
+pub spec fn rank_of(offer: Offer) -> (Int, Int, Int) {
+  time = offer.appointment.time
+  (offer.stranded_minutes, time.end - time.start, time.start)
+}
+
 pub spec fn is_what_was_asked(visit: Visit, offer: Offer) -> Bool {
   offer.treatments.size == visit.treatments.size
     and every i, treatment in visit.treatments { offer.treatments[i].name == treatment.name }

@@ -3,7 +3,7 @@
 import ./availability { Availability }
 import ./offer { Offer, appointment_for, plan_treatment }
 import ./offer_plans { a_bed_is_available, offer_is_a_good_plan, plan_of, starts_are_available }
-import ./promises { is_an_answer, is_shortest, misses_no_time }
+import ./promises { are_ranked, is_an_answer, is_shortest, misses_no_time }
 import ./request { Price, Salon, Search, Visit }
 import ./staffing { Job, Staffing, best_staffing }
 import ./time_set { Run, TimeSet, is_in }
@@ -13,6 +13,7 @@ import ./timing { Interleaver, Timing, hands_on_runs }
 type Candidate { start: Int, timing: Timing, staffing: Staffing, bed: Size, stranded_minutes: Int }
 
 pub fn propose_offers(salon: Salon, visit: Visit, search: Search, price: Price) -> List<Offer> {
+  claim are_ranked(result)
   claim result.size <= search.max_offers and misses_no_time(salon, visit, search, result)
   claim every offer in result {
     is_shortest(salon, visit, search, offer.appointment.time.start, offer.appointment.time.end)
@@ -24,6 +25,7 @@ pub fn propose_offers(salon: Salon, visit: Visit, search: Search, price: Price) 
 }
 
 fn best_candidates(salon: Salon, visit: Visit, search: Search) -> Heap<Candidate> {
+  claim start_apart(result.items())
   claim are_shortest(salon, visit, search, result.items())
   claim misses_none_before(salon, visit, search, result.items(), search.window.end)
 
@@ -35,6 +37,8 @@ fn best_candidates(salon: Salon, visit: Visit, search: Search) -> Heap<Candidate
   runs = possible_starts(salon, visit, search, availability).runs
   for done, run in runs {
     invariant are_shortest(salon, visit, search, best.items())
+    invariant start_apart(best.items())
+      and every kept in best.items() { done > 0 and kept.start < runs[done - 1].end }
     invariant done == 0
       or misses_none_before(salon, visit, search, best.items(), runs[done - 1].end)
 
@@ -44,6 +48,8 @@ fn best_candidates(salon: Salon, visit: Visit, search: Search) -> Heap<Candidate
     while start < run.end {
       invariant (start - window.start) % search.start_every == 0
       invariant are_shortest(salon, visit, search, best.items())
+      invariant start_apart(best.items())
+        and every kept in best.items() { kept.start < min(start, run.end) }
       invariant misses_none_before(salon, visit, search, best.items(), start)
 
       if shortest_from(salon, visit, search, availability, interleaver, start) is some(timing) {
@@ -65,6 +71,12 @@ fn best_candidates(salon: Salon, visit: Visit, search: Search) -> Heap<Candidate
   }
 
   best
+}
+
+spec fn start_apart(candidates: [Candidate]) -> Bool {
+  every j, later in candidates {
+    every i in 0..j { candidates[i].start != later.start }
+  }
 }
 
 spec fn are_shortest(salon: Salon, visit: Visit, search: Search, candidates: [Candidate]) -> Bool {
