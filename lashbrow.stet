@@ -1,7 +1,10 @@
 // Finds appointment times for several beauty treatments in one visit.
 
 import ./src/offer { Offer }
-import ./src/promises { are_ranked, is_shortest, is_when_asked, keeps_promises, misses_no_time }
+import ./src/promises {
+  are_ranked, has_clear_names, is_an_answer, makes_sense, is_shortest, is_when_asked,
+  keeps_promises, misses_no_time,
+}
 import ./src/request { Salon, Search, Visit }
 import ./src/rules { Breach, first_breach, matches_search }
 import ./src/search { propose_offers }
@@ -28,6 +31,10 @@ export fn find_offers(salon: Salon, visit: Visit, search: Search) -> List<Offer>
   }
 
   claim if succeeds { are_ranked(result) }
+  claim if succeeds { has_clear_names(salon, visit) }
+  claim every rival: Offer {
+    if makes_sense(salon, visit) and is_an_answer(salon, visit, search, rival) { succeeds }
+  }
 
   validate(salon, visit)
   validate_skin_tests(visit, search.window)
@@ -50,6 +57,8 @@ export fn find_offers(salon: Salon, visit: Visit, search: Search) -> List<Offer>
 // calendar when confirming, since another client may have taken the time since it was offered.
 export fn check_offer(salon: Salon, visit: Visit, offer: Offer) -> Breach? fails Problem {
   claim if succeeds { (result is none) == keeps_promises(salon, visit, offer) }
+  claim if succeeds { has_clear_names(salon, visit) }
+  claim if makes_sense(salon, visit) and keeps_promises(salon, visit, offer) { succeeds }
 
   validate(salon, visit)
   first_breach(salon, visit, offer)

@@ -63,6 +63,34 @@ pub spec fn rank_of(offer: Offer) -> (Int, Int, Int) {
   (offer.stranded_minutes, time.end - time.start, time.start)
 }
 
+// Nothing is listed twice, and the calendar names only the salon's own beds and technicians.
+pub spec fn has_clear_names(salon: Salon, visit: Visit) -> Bool {
+  has_no_repeats(salon.beds)
+    and has_no_repeats(salon.technicians.map(technician => technician.name))
+    and has_no_repeats(visit.treatments.map(treatment => treatment.name))
+    and has_known_names(salon)
+}
+
+pub spec fn has_known_names(salon: Salon) -> Bool {
+  every appointment in salon.appointments {
+    salon.beds.has(appointment.bed) and every work in appointment.timeline {
+      any technician in salon.technicians { technician.name == work.technician }
+    }
+  }
+}
+
+pub spec fn has_no_repeats(names: [Text]) -> Bool {
+  every j, name in names {
+    every i in 0..j { names[i] != name }
+  }
+}
+
+// A request like this is refused only if no offer could meet it.
+pub spec fn makes_sense(salon: Salon, visit: Visit) -> Bool {
+  has_clear_names(salon, visit)
+    and every treatment in visit.treatments { not treatment.after.has(treatment.name) }
+}
+
 pub spec fn is_what_was_asked(visit: Visit, offer: Offer) -> Bool {
   offer.treatments.size == visit.treatments.size
     and every i, treatment in visit.treatments { offer.treatments[i].name == treatment.name }

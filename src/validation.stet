@@ -1,5 +1,9 @@
 // Refuses a request that's contradictory or ambiguous. The types already limit each single value.
 
+import ./offer { Offer }
+import ./promises {
+  has_clear_names, has_known_names, has_no_repeats, keeps_promises, makes_sense, share_a_minute,
+}
 import ./request { Price, Salon, Treatment, Visit }
 import ./span { Span }
 
@@ -29,12 +33,25 @@ Problem is Shown {
 }
 
 pub fn validate(salon: Salon, visit: Visit) fails Problem {
+  claim if succeeds { has_clear_names(salon, visit) }
+  claim every offer: Offer {
+    if makes_sense(salon, visit) and keeps_promises(salon, visit, offer) { succeeds }
+  }
+
   validate_salon(salon)
   validate_visit(visit)
 }
 
 // Lets the caller tell a client who needs a skin test from one who has found the salon full.
 pub fn validate_skin_tests(visit: Visit, window: Span) fails Problem {
+  claim succeeds == every treatment in visit.treatments {
+    if treatment.skin_test is some(kind) {
+      any passed in visit.skin_tests {
+        passed.kind == kind and share_a_minute(passed.valid, window)
+      }
+    }
+  }
+
   for treatment in visit.treatments {
     kind = treatment.skin_test else continue
     if not visit.skin_tests.any(passed => passed.kind == kind and passed.valid.overlaps(window)) {
@@ -45,6 +62,7 @@ pub fn validate_skin_tests(visit: Visit, window: Span) fails Problem {
 
 pub fn total_price(treatments: [Treatment]) -> Price fails Problem {
   claim if succeeds { result == treatments.sum(treatment => treatment.price) }
+  claim succeeds == (treatments.sum(treatment => treatment.price) <= Int.max_value())
 
   var total: Price = 0
   for treatment in treatments {
@@ -55,6 +73,11 @@ pub fn total_price(treatments: [Treatment]) -> Price fails Problem {
 }
 
 fn validate_salon(salon: Salon) fails Problem {
+  claim succeeds
+    == (has_no_repeats(salon.beds)
+      and has_no_repeats(salon.technicians.map(technician => technician.name))
+      and has_known_names(salon))
+
   beds = distinct_names(salon.beds)
   technicians = distinct_names(salon.technicians.map(technician => technician.name))
 
@@ -68,6 +91,12 @@ fn validate_salon(salon: Salon) fails Problem {
 }
 
 fn validate_visit(visit: Visit) fails Problem {
+  spec names = visit.treatments.map(treatment => treatment.name)
+  claim if succeeds { has_no_repeats(names) }
+  claim every offer: Offer {
+    if has_no_repeats(names) and can_be_ordered(visit, offer) { succeeds }
+  }
+
   if visit.treatments.is_empty() { fail :no_treatments }
   for treatment in visit.treatments {
     if treatment.steps.is_empty() { fail :no_steps(treatment.name) }
@@ -77,6 +106,16 @@ fn validate_visit(visit: Visit) fails Problem {
 
   var waiting = distinct_names(visit.treatments.map(treatment => treatment.name))
   while not waiting.is_empty() {
+    invariant every name in waiting { names.has(name) }
+
+    prove every offer: Offer {
+      if can_be_ordered(visit, offer) {
+        any treatment in visit.treatments { is_ready(treatment, waiting) }
+      }
+    } by {
+      one_is_ready(visit, offer, waiting)
+    }
+
     ready = visit.treatments.first_where(treatment => {
       waiting.has(treatment.name) and not treatment.after.any(name => waiting.has(name))
     }) else fail :circular_order
@@ -86,11 +125,79 @@ fn validate_visit(visit: Visit) fails Problem {
 }
 
 fn distinct_names(names: [Text]) -> Set<Text> fails Problem {
+  claim succeeds == has_no_repeats(names)
+  claim if succeeds {
+    every name: Text { result.has(name) == names.has(name) }
+  }
+
   var seen = Set<Text>()
-  for name in names {
+  for done, name in names {
+    invariant has_no_repeats(names[..done])
+      and every other: Text { seen.has(other) == names[..done].has(other) }
+
     if seen.has(name) { fail :repeated_name(name) }
     seen.add(name)
   }
 
   seen
+}
+
+// What an offer shows about its visit. In particular, the order has no circle, since each treatment
+// starts later than those that it comes after.
+spec fn can_be_ordered(visit: Visit, offer: Offer) -> Bool {
+  0 < visit.treatments.size == offer.treatments.size
+    and offer.price == visit.treatments.sum(treatment => treatment.price)
+    and every j, later in visit.treatments {
+      later.steps.size > 0 and every i, earlier in visit.treatments {
+        if later.after.has(earlier.name) {
+          offer.treatments[i].time.start < offer.treatments[j].time.start
+        }
+      }
+    }
+}
+
+spec fn is_ready(treatment: Treatment, waiting: Set<Text>) -> Bool {
+  waiting.has(treatment.name) and every name in treatment.after { not waiting.has(name) }
+}
+
+proof fn one_is_ready(visit: Visit, offer: Offer, waiting: Set<Text>) {
+  require can_be_ordered(visit, offer), not waiting.is_empty()
+  require every name in waiting {
+    any treatment in visit.treatments { treatment.name == name }
+  }
+
+  claim any treatment in visit.treatments { is_ready(treatment, waiting) }
+
+  prove every i, treatment in visit.treatments {
+    if waiting.has(treatment.name) {
+      any other in visit.treatments { is_ready(other, waiting) }
+    }
+  } by {
+    it_or_an_earlier_one_is_ready(visit, offer, waiting, i)
+  }
+}
+
+proof fn it_or_an_earlier_one_is_ready(
+  visit: Visit,
+  offer: Offer,
+  waiting: Set<Text>,
+  position: Int,
+) {
+  require can_be_ordered(visit, offer), 0 <= position < visit.treatments.size
+  require every name in waiting {
+    any treatment in visit.treatments { treatment.name == name }
+  }
+
+  require waiting.has(visit.treatments[position].name)
+  decreases offer.treatments[position].time.start
+  claim any treatment in visit.treatments { is_ready(treatment, waiting) }
+
+  spec later = visit.treatments[position]
+  if visit.treatments.find_where(
+    earlier => waiting.has(earlier.name) and later.after.has(earlier.name)
+  ) is some(earlier) {
+    it_or_an_earlier_one_is_ready(visit, offer, waiting, earlier)
+  } else {
+    prove is_ready(later, waiting)
+  }
 }
