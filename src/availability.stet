@@ -101,13 +101,7 @@ fn work_by_technician(salon: Salon) -> Map<Text, List<Span>> {
 
   var work = Map<Text, List<Span>>()
   for appointment in salon.appointments {
-    invariant has_only_real_work(salon, work)
-
-    for step in appointment.timeline {
-      invariant has_only_real_work(salon, work)
-
-      work.get_or_insert(step.technician, []).push(step.time)
-    }
+    for step in appointment.timeline { work.get_or_insert(step.technician, []).push(step.time) }
   }
 
   work
@@ -169,13 +163,7 @@ fn workable_starts(treatment: Treatment, on_shift: TimeSet, free: TimeSet) -> Ti
   }
 
   var fitting = on_shift.starts_that_fit(whole(treatment))
-  for run in hands_on_runs(treatment) {
-    invariant every start: Int {
-      if is_workable(treatment, on_shift, free, start) { is_in(start, fitting.runs) }
-    }
-
-    fitting = fitting.intersection(free.starts_that_fit(run))
-  }
+  for run in hands_on_runs(treatment) { fitting = fitting.intersection(free.starts_that_fit(run)) }
 
   fitting
 }

@@ -47,11 +47,6 @@ pub proof fn offer_is_a_good_plan(salon: Salon, visit: Visit, offer: Offer) {
   } by {
     spec idle_from = max(plan.start, plan.starts[i] - visit.max_pause - 1)
     prove is_treated_in(offer, idle_from, plan.starts[i])
-    prove every j, planned in offer.treatments {
-      if planned.time.start < plan.starts[i] and idle_from < planned.time.end {
-        comes_soon_after(visit, plan, i, j)
-      }
-    }
   }
 }
 
@@ -86,13 +81,8 @@ pub proof fn a_bed_is_available(
     any run in bed.unreserved.runs { run.start <= time.start and time.end <= run.end }
   }
 
-  prove every minute in time.start..time.end {
-    not is_reserved(salon, offer.appointment.bed, minute)
-  }
-
   if salon.beds.find(offer.appointment.bed) is some(position) {
     spec runs = availability.beds[position].unreserved.runs
-    prove has_all(runs, time.start, time.end)
     one_run_has_all(runs, time.start, time.end)
   }
 }
@@ -105,7 +95,6 @@ proof fn steps_are_at_their_offsets(treatment: Treatment, planned: PlannedTreatm
       and step.time.end == planned.time.start + offset_of(treatment.steps, i + 1)
   }
 
-  offsets_rise(treatment.steps)
   prove every i in 0..planned.steps.size {
     planned.steps[i].time.start == planned.time.start + offset_of(treatment.steps, i)
   }

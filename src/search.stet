@@ -36,14 +36,12 @@ fn best_candidates(salon: Salon, visit: Visit, search: Search) -> Heap<Candidate
   var best = Heap<Candidate>()
   runs = possible_starts(salon, visit, search, availability).runs
   for done, run in runs {
-    invariant are_shortest(salon, visit, search, best.items())
     invariant start_apart(best.items())
       and every kept in best.items() { done > 0 and kept.start < runs[done - 1].end }
     invariant done == 0
       or misses_none_before(salon, visit, search, best.items(), runs[done - 1].end)
 
     var start = window.start + (run.start - window.start).round_up(search.start_every)
-    prove misses_none_before(salon, visit, search, best.items(), run.start)
     proof none_start_between(salon, visit, search, best.items(), run.start, start)
     while start < run.end {
       invariant (start - window.start) % search.start_every == 0
@@ -58,14 +56,6 @@ fn best_candidates(salon: Salon, visit: Visit, search: Search) -> Heap<Candidate
       }
 
       prove misses_none_before(salon, visit, search, best.items(), start + 1)
-      proof none_start_between(
-        salon,
-        visit,
-        search,
-        best.items(),
-        start + 1,
-        start + search.start_every,
-      )
       start += search.start_every
     }
   }

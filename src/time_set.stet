@@ -28,7 +28,6 @@ pub fn TimeSet.of(take runs: List<Run>) -> TimeSet {
   runs.sort_by(run => run.start)
   var merged = List<Run>()
   for done, run in runs {
-    invariant is_canonical(merged)
     invariant every kept in merged {
       every i in done..runs.size { kept.start <= runs[i].start }
     }
@@ -114,11 +113,7 @@ pub fn TimeSet.intersection(self, other: TimeSet) -> TimeSet {
 
   var runs = List<Run>()
   for done, run in @runs {
-    invariant is_canonical(runs)
     invariant every kept in runs { done > 0 and kept.end <= @runs[done - 1].end }
-    invariant every minute: Int {
-      is_in(minute, runs) == (is_in(minute, @runs[..done]) and is_in(minute, other.runs))
-    }
 
     runs.append(other.between(run.start, run.end).runs)
   }
@@ -135,7 +130,6 @@ pub fn TimeSet.without(self, other: TimeSet, shift: Int = 0) -> TimeSet {
   var runs = List<Run>()
   for done, run in @runs {
     invariant is_canonical(runs)
-    invariant every kept in runs { done > 0 and kept.end <= @runs[done - 1].end }
     invariant every minute: Int {
       is_in(minute, runs)
         == (is_in(minute, @runs[..done]) and not is_in(minute - shift, other.runs))
@@ -145,7 +139,6 @@ pub fn TimeSet.without(self, other: TimeSet, shift: Int = 0) -> TimeSet {
     holes = other.runs_from(run.start - shift)
     for passed, hole in holes {
       invariant start == if passed == 0 { run.start } else { holes[passed - 1].end + shift }
-      invariant is_canonical(runs)
       invariant every kept in runs { kept.end < start and kept.end <= run.end }
       invariant every minute: Int {
         is_in(minute, runs)
@@ -174,9 +167,6 @@ pub fn TimeSet.runs_touched_by(self, other: TimeSet) -> TimeSet {
   for done, part in other.runs {
     invariant is_canonical(runs)
     invariant every run in runs { @runs.has(run) and touches(run, other.runs[..done]) }
-    invariant every run in @runs {
-      if touches(run, other.runs[..done]) { runs.has(run) }
-    }
 
     rest = @runs_from(part.start)
     for passed, run in rest {
@@ -184,10 +174,6 @@ pub fn TimeSet.runs_touched_by(self, other: TimeSet) -> TimeSet {
       invariant every kept in runs { @runs.has(kept) and touches(kept, other.runs[..done + 1]) }
       invariant every kept in runs {
         kept.start < part.start or (passed > 0 and kept.start <= rest[passed - 1].start)
-      }
-
-      invariant every ours in @runs {
-        if touches(ours, other.runs[..done]) { runs.has(ours) }
       }
 
       invariant every i in 0..passed { runs.has(rest[i]) }
@@ -234,7 +220,6 @@ pub proof fn one_run_has_all(runs: [Run], start: Int, end: Int) {
   claim has_all(runs, start, end) == any run in runs { run.start <= start and end <= run.end }
 
   if has_all(runs, start, end) {
-    prove is_in(start, runs)
     prove every run in runs { not is_in(run.end, runs) }
   }
 }

@@ -135,27 +135,20 @@ fn Interleaver.place_next(
   }
 
   // Many orders of the earlier treatments leave the same choices for the rest.
-  if not progress.tried.add((copy pending, end)) {
-    proof fewer_starts_are_no_better(self, stage, progress.deadline)
-    return
-  }
+  if not progress.tried.add((copy pending, end)) { return }
 
   // Hands-on steps never overlap, so all of these minutes have to fit after the next start.
   work_left = pending.sum(next => @shapes[next.index].hands_on_minutes)
 
   spec entry = progress
   for done, next in pending {
-    invariant @has_searched_on(entry, progress, pending.size)
+    // No plan that would beat the best so far begins with a treatment that has been tried here.
     invariant @cannot_lead(stage, done, progress.deadline)
 
-    proof leader_is_in_a_run(self, stage, done, progress.deadline, 0)
     for runs_done, run in next.starts.runs {
-      invariant @has_searched_on(entry, progress, pending.size)
-      invariant @cannot_lead(stage, done, progress.deadline)
       invariant runs_done == 0
         or @cannot_lead_before(stage, done, next.starts.runs[runs_done - 1].end, progress.deadline)
 
-      proof leader_is_in_a_run(self, stage, done, progress.deadline, runs_done)
       for start in run.start..min(run.end, latest_start + 1) {
         invariant @has_searched_on(entry, progress, pending.size)
         invariant @cannot_lead(stage, done, progress.deadline)
@@ -179,11 +172,7 @@ fn Interleaver.place_next(
           self, stage, done, start, rest, before.deadline, progress.deadline,
         )
       }
-
-      proof leader_starts_in_time(self, stage, done, run.end, progress.deadline)
     }
-
-    proof leader_is_in_a_run(self, stage, done, progress.deadline, next.starts.runs.size)
   }
 
   proof something_leads(self, stage, progress.deadline)
@@ -213,7 +202,6 @@ fn Interleaver.pending_after(
 
   var rest = List<Pending>()
   for done, other in pending {
-    invariant are_distinct(rest, @shapes.size)
     invariant @is_rest_of(rest, pending[..done], placed, start, deadline)
     invariant rest.size <= done
       and (rest.size < done or every i in 0..done { pending[i].index != placed })
@@ -235,14 +223,8 @@ pub fn hands_on_runs(treatment: Treatment) -> List<Run> {
     every minute in run.start..run.end { is_hands_on(treatment.steps, minute) }
   }
 
-  proof offsets_rise(treatment.steps)
   var runs = List<Run>()
   for i, run in step_runs(treatment) {
-    invariant every kept in runs { 0 <= kept.start < kept.end <= length_of(treatment.steps) }
-    invariant every kept in runs {
-      every minute in kept.start..kept.end { is_hands_on(treatment.steps, minute) }
-    }
-
     if treatment.steps[i].kind is :hands_on { runs.push(run) }
   }
 
@@ -254,13 +236,9 @@ fn step_runs(treatment: Treatment) -> List<Run> {
     run.start == offset_of(treatment.steps, i) and run.end == offset_of(treatment.steps, i + 1)
   }
 
-  proof offsets_rise(treatment.steps)
   var runs = List<Run>(), start = 0
   for done, step in treatment.steps {
     invariant runs.size == done and start == offset_of(treatment.steps, done)
-    invariant every i, run in runs {
-      run.start == offset_of(treatment.steps, i) and run.end == offset_of(treatment.steps, i + 1)
-    }
 
     runs.push(Run { start, end: start + step.minutes })
     start += step.minutes
@@ -286,10 +264,6 @@ fn bad_delays(first: Treatment, second: Treatment) -> TimeSet {
     }
 
     for j, b in second_runs {
-      invariant every run in delays {
-        every delay in run.start..run.end { is_bad_delay(first, second, delay) }
-      }
-
       if first.steps[i].clashes_with(second.steps[j]) {
         delays.push(Run { start: a.start - b.end + 1, end: a.end - b.start })
       }

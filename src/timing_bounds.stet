@@ -15,10 +15,6 @@ proof fn no_plan_is_longer(interleaver: Interleaver, plan: Plan) {
     plan.starts[i] + shape.minutes <= plan.start + shapes.sum(each => each.minutes + pause)
   } by {
     ends_within_those_begun(interleaver, plan, i)
-    prove time_begun_by(interleaver, plan, plan.starts[i], shapes.size)
-        <= shapes[..shapes.size].sum(each => each.minutes + pause) by {
-      time_begun_is_part_of_all(interleaver, plan, plan.starts[i], shapes.size)
-    }
   }
 }
 
@@ -28,16 +24,6 @@ spec fn time_begun_by(interleaver: Interleaver, plan: Plan, minute: Int, count: 
   start = plan.starts.get(count - 1) else return 0
   time_begun_by(interleaver, plan, minute, count - 1)
     + if start <= minute { shape.minutes + interleaver.max_pause } else { 0 }
-}
-
-proof fn time_begun_is_part_of_all(interleaver: Interleaver, plan: Plan, minute: Int, count: Int) {
-  require 0 <= count <= interleaver.shapes.size == plan.starts.size
-  claim time_begun_by(interleaver, plan, minute, count)
-    <= interleaver.shapes[..count].sum(shape => shape.minutes + interleaver.max_pause)
-
-  if count > 0 {
-    time_begun_is_part_of_all(interleaver, plan, minute, count - 1)
-  }
 }
 
 proof fn starting_adds_time(
@@ -168,7 +154,5 @@ proof fn only_hands_on_adds_work(steps: [Step], minute: Int) {
   if not steps.is_empty() {
     spec earlier = steps[..steps.size - 1]
     only_hands_on_adds_work(earlier, minute)
-    offsets_rise(steps)
-    prove every i in 0..steps.size { offset_of(earlier, i) == offset_of(steps, i) }
   }
 }

@@ -125,15 +125,6 @@ spec fn Interleaver.has_searched_on(self, before: Progress, progress: Progress, 
     }
 }
 
-proof fn fewer_starts_are_no_better(interleaver: Interleaver, stage: Stage, deadline: Int) {
-  spec latest_start = stage.end + interleaver.max_pause
-
-  require stage.latest_start <= latest_start,
-    interleaver.is_dead_end(Stage { ..stage, latest_start }, deadline)
-
-  claim interleaver.is_dead_end(stage, deadline)
-}
-
 proof fn something_leads(interleaver: Interleaver, stage: Stage, deadline: Int) {
   require stage.pending.size > 0, interleaver.cannot_lead(stage, stage.pending.size, deadline)
   claim interleaver.is_dead_end(stage, deadline)
@@ -156,43 +147,6 @@ spec fn first_to_start(plan: Plan, pending: [Pending]) -> Int {
   if last == 0 { return 0 }
   first = first_to_start(plan, pending[..last])
   if plan.starts[pending[last].index] < plan.starts[pending[first].index] { last } else { first }
-}
-
-proof fn leader_is_in_a_run(
-  interleaver: Interleaver,
-  stage: Stage,
-  position: Int,
-  deadline: Int,
-  done: Int,
-) {
-  require 0 <= position < stage.pending.size, interleaver.cannot_lead(stage, position, deadline)
-
-  spec runs = stage.pending[position].starts.runs
-
-  require 0 <= done <= runs.size
-  require done == 0 or interleaver.cannot_lead_before(stage, position, runs[done - 1].end, deadline)
-
-  claim if done < runs.size {
-    interleaver.cannot_lead_before(stage, position, runs[done].start, deadline)
-  }
-
-  claim if done == runs.size { interleaver.cannot_lead(stage, position + 1, deadline) }
-}
-
-proof fn leader_starts_in_time(
-  interleaver: Interleaver,
-  stage: Stage,
-  position: Int,
-  minute: Int,
-  deadline: Int,
-) {
-  require interleaver.cannot_lead_before(
-    stage,
-    position,
-    min(minute, stage.latest_start + 1),
-    deadline,
-  )
-  claim interleaver.cannot_lead_before(stage, position, minute, deadline)
 }
 
 proof fn too_late_to_lead(
@@ -221,29 +175,9 @@ proof fn too_late_to_lead(
   )
 
   prove every plan: Plan {
-    if interleaver.leads(plan, stage, position, deadline) { start + work > deadline }
-  }
-
-  prove every plan: Plan {
     if interleaver.leads(plan, stage, position, deadline) { start + work <= deadline }
   } by {
     work_needs_time(interleaver, plan, stage.pending, start)
-  }
-}
-
-proof fn leader_leaves_the_others(
-  interleaver: Interleaver,
-  plan: Plan,
-  stage: Stage,
-  position: Int,
-  deadline: Int,
-) {
-  require interleaver.leads(plan, stage, position, deadline)
-
-  spec placed = stage.pending[position].index
-  claim every other in stage.pending {
-    other.index == placed
-      or interleaver.is_left(other, plan.starts[other.index], placed, plan.starts[placed], deadline)
   }
 }
 
@@ -266,12 +200,6 @@ proof fn no_room_rules_out_start(
   }
 
   claim interleaver.cannot_lead_before(stage, position, start + 1, deadline)
-
-  prove every plan: Plan {
-    if interleaver.leads(plan, stage, position, deadline) { plan.starts[placed] != start }
-  } by {
-    leader_leaves_the_others(interleaver, plan, stage, position, deadline)
-  }
 }
 
 proof fn dead_end_rules_out_start(
@@ -299,18 +227,8 @@ proof fn dead_end_rules_out_start(
   claim interleaver.cannot_lead_before(stage, position, start + 1, deadline)
 
   prove every plan: Plan {
-    every i in 0..stage.pending.size {
-      if interleaver.leads(plan, stage, i, deadline) {
-        interleaver.leads(plan, stage, i, old_deadline)
-      }
-    }
-  }
-
-  prove every plan: Plan {
     if interleaver.leads(plan, stage, position, old_deadline) and plan.starts[placed] == start {
       interleaver.completes(plan, next)
     }
-  } by {
-    leader_leaves_the_others(interleaver, plan, stage, position, old_deadline)
   }
 }

@@ -106,8 +106,6 @@ fn validate_visit(visit: Visit) fails Problem {
 
   var waiting = distinct_names(visit.treatments.map(treatment => treatment.name))
   while not waiting.is_empty() {
-    invariant every name in waiting { names.has(name) }
-
     prove every offer: Offer {
       if can_be_ordered(visit, offer) {
         any treatment in visit.treatments { is_ready(treatment, waiting) }
@@ -197,7 +195,5 @@ proof fn it_or_an_earlier_one_is_ready(
     earlier => waiting.has(earlier.name) and later.after.has(earlier.name)
   ) is some(earlier) {
     it_or_an_earlier_one_is_ready(visit, offer, waiting, earlier)
-  } else {
-    prove is_ready(later, waiting)
   }
 }
