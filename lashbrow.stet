@@ -2,8 +2,8 @@
 
 import ./src/offer { Offer }
 import ./src/promises {
-  are_ranked, has_clear_names, is_an_answer, makes_sense, is_shortest, is_when_asked,
-  keeps_promises, misses_no_time,
+  are_ranked, has_clear_names, is_an_answer, is_shortest, is_when_asked, keeps_promises,
+  makes_sense, misses_no_time,
 }
 import ./src/request { Salon, Search, Visit }
 import ./src/rules { Breach, first_breach, matches_search }
@@ -14,12 +14,14 @@ import ./src/validation { Problem, total_price, validate, validate_skin_tests }
 // minutes come first, then the shortest, then the earliest. They're alternatives, and may overlap
 // one another. The list is empty if the visit doesn't fit anywhere.
 export fn find_offers(salon: Salon, visit: Visit, search: Search) -> List<Offer> fails Problem {
+  // This holds because each offer is checked below.
   claim if succeeds {
     every offer in result {
       keeps_promises(salon, visit, offer) and is_when_asked(search, offer)
     }
   }
 
+  // If the list is full, that it has the best of the times is only tested.
   claim if succeeds {
     result.size <= search.max_offers and misses_no_time(salon, visit, search, result)
   }
@@ -32,6 +34,8 @@ export fn find_offers(salon: Salon, visit: Visit, search: Search) -> List<Offer>
 
   claim if succeeds { are_ranked(result) }
   claim if succeeds { has_clear_names(salon, visit) }
+
+  // A client who could be booked is never turned away with an error.
   claim every rival: Offer {
     if makes_sense(salon, visit) and is_an_answer(salon, visit, search, rival) { succeeds }
   }

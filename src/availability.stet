@@ -1,10 +1,10 @@
 // Works out when each technician and bed is free, and when each treatment could start.
 
-import ./fitting { can_do, is_hands_on, is_in_any, is_reserved, is_tested, is_working, length_of }
+import ./fitting { can_do, is_hands_on, is_reserved, is_tested, is_working, length_of }
 import ./gaps { FreeTime }
 import ./request { Salon, SkinTest, Technician, Treatment, Visit }
 import ./span { Span, last_minute }
-import ./time_set { Run, TimeSet, has_all, is_in, one_run_has_all }
+import ./time_set { Run, TimeSet, is_in }
 import ./timing { hands_on_runs }
 
 pub data TechnicianTime {

@@ -21,16 +21,6 @@ pub spec fn is_hands_on(steps: [Step], minute: Int) -> Bool {
   }
 }
 
-pub proof fn offsets_rise(steps: [Step]) {
-  claim offset_of(steps, 0) == 0 and offset_of(steps, steps.size) == length_of(steps)
-  claim every i, step in steps {
-    offset_of(steps, i + 1) == offset_of(steps, i) + step.minutes
-  }
-
-  claim every i in 0..=steps.size { offset_of(steps, i) <= length_of(steps) }
-  claim length_of(steps) >= steps.size
-}
-
 pub spec fn is_in_any(minute: Int, times: [Span]) -> Bool {
   any time in times { is_during(minute, time) }
 }

@@ -2,13 +2,13 @@
 
 import ./availability { Availability }
 import ./fitting {
-  Plan, can_do, comes_soon_after, is_bad_delay, is_good_plan, is_hands_on, is_reserved, is_tested,
-  is_working, length_of, offset_of, offsets_rise,
+  Plan, can_do, comes_soon_after, is_bad_delay, is_good_plan, is_hands_on, is_tested, is_working,
+  length_of, offset_of,
 }
 import ./offer { Offer, PlannedTreatment }
 import ./promises { is_treated_in, keep_apart, keeps_promises, runs_exactly }
 import ./request { Salon, Treatment, Visit }
-import ./time_set { has_all, is_in, one_run_has_all }
+import ./time_set { is_in, one_run_has_all }
 
 pub spec fn plan_of(offer: Offer) -> Plan {
   claim result.starts.size == offer.treatments.size

@@ -66,6 +66,10 @@ pub data Search {
 
 pub fn Treatment.minutes(self) -> Int { @steps.sum(step => step.minutes) }
 
+pub fn Treatment.hands_on_minutes(self) -> Int {
+  @steps.sum(step => if step.kind is :hands_on { Int(step.minutes) } else { 0 })
+}
+
 // Whether two steps, of different treatments, can't be done to a client at the same time.
 pub fn Step.clashes_with(self, other: Step) -> Bool {
   (@kind is :hands_on and other.kind is :hands_on) or @areas.any(area => other.areas.has(area))

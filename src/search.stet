@@ -2,7 +2,7 @@
 
 import ./availability { Availability }
 import ./offer { Offer, appointment_for, plan_treatment }
-import ./offer_plans { a_bed_is_available, offer_is_a_good_plan, plan_of, starts_are_available }
+import ./offer_plans { a_bed_is_available, offer_is_a_good_plan, starts_are_available }
 import ./promises { are_ranked, is_an_answer, is_shortest, misses_no_time }
 import ./request { Price, Salon, Search, Visit }
 import ./staffing { Job, Staffing, best_staffing }

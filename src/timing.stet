@@ -7,8 +7,7 @@
 part timing_bounds, timing_choices
 
 import ./fitting {
-  Plan, comes_soon_after, is_bad_delay, is_good_plan, is_hands_on, length_of, offset_of,
-  offsets_rise, work_in,
+  Plan, comes_soon_after, is_bad_delay, is_good_plan, is_hands_on, length_of, offset_of, work_in,
 }
 import ./request { Step, Treatment, Visit }
 import ./span { last_minute }
@@ -57,11 +56,7 @@ pub fn Interleaver.new(visit: Visit) -> Interleaver {
 
   shapes = visit.treatments.map(treatment => Shape {
     minutes: treatment.minutes(),
-    hands_on_minutes: treatment.steps.sum(step => if step.kind is :hands_on {
-      Int(step.minutes)
-    } else {
-      0
-    }),
+    hands_on_minutes: treatment.hands_on_minutes(),
     bad_delays: visit.treatments.map(other => bad_delays(treatment, other)),
   })
 
@@ -114,6 +109,7 @@ fn Interleaver.place_next(
   latest_start: Int,
   end: Int,
 ) {
+  // When it returns, no way to go on from here beats the best timing. See timing_choices.stet.
   spec stage = Stage { pending, latest_start, end }
   proved require are_distinct(pending, @shapes.size) and latest_start <= end + @max_pause
   proved require @remembers_only_dead_ends(progress, pending.size)
