@@ -18,17 +18,20 @@ SPEC.md leaves these open. Each has the answer that the library gives today.
 
 ## Rules that must always hold
 1. No technician has two hands-on steps in the same minute, in one visit or across the calendar.
-2. The client's bed is theirs alone, from the first step to the last.
+2. The client's bed is theirs alone, from the first step to the last, and is held for no longer.
 3. A product is left on for exactly its waiting time, never longer or shorter.
 4. A treatment that needs a skin test happens only within that test's valid dates.
 5. Each treatment is done by someone who has the skill and is on shift, and never at the same time
    as something that it clashes with.
 6. The client gets every treatment that they asked for, and the price is the sum of those.
-7. A time at which the visit fits is never missed.
+7. A time at which the visit fits is never missed, unless the search has all the offers it asked for.
+8. An offer is inside the search's window, and starts at the window's start or a whole number of
+   `start_every` after it.
+9. The client never lies with nothing in progress for longer than the visit's `max_pause`.
+10. An offer's timeline has each of its hands-on steps once, and nothing else.
 
 ## Other rules that a user would notice
-- Visits start at the window's start and at each `start_every` after it. Later treatments in a visit
-  may start at any minute.
+- Only a visit's start is tied to `start_every`. Later treatments in it may start at any minute.
 - Each start time gets at most one offer: the shortest visit from that time. If several interleavings
   are as short, the first one found is used, even if another would strand fewer minutes.
 - For that interleaving, the staff that strand the fewest minutes are chosen, and on a tie the fewest
@@ -36,8 +39,7 @@ SPEC.md leaves these open. Each has the answer that the library gives today.
 - Offers are ranked by stranded minutes, then by length, then by start. A technician's minute and a
   bed's count the same, and using up an existing unusable gap counts in an offer's favor.
 - The offers from one search are alternatives, and may overlap.
-- The client never lies with nothing in progress for longer than the visit's `max_pause`, which is 0
-  unless the caller sets it.
+- `max_pause` is 0 unless the caller sets it.
 - Any bed suits any treatment. Its gaps count only while some technician is on shift. An appointment
   with no timeline blocks a bed, as for cleaning.
 - Shifts that touch or overlap count as one. Existing appointments are taken as they are, even if they
@@ -50,3 +52,5 @@ SPEC.md leaves these open. Each has the answer that the library gives today.
 - "Needs a skin test" is reported when no test of that kind is valid at any time in the window. If one
   is, but the treatment doesn't fit inside it, there are just no offers.
 - A time that isn't a whole minute, or is outside the years 1970 to 9999, is refused and not rounded.
+- For `Dates`, a day begins when the salon's clocks first show its date, even if they skip or repeat
+  midnight.

@@ -42,25 +42,51 @@ weeks of eight technicians and six beds, every five minutes, took about 15 ms fo
 0.1 s for four, 1 s for six and 15 s for eight. A call that needs over 1 GiB fails with an error.
 
 ## What's proved, and what isn't
+The proofs are of the Stet code, and of calls that return. They don't rule out an error from a
+deadline, the memory limit or a failed check. [src/promises.stet](src/promises.stet) has their terms.
+
 **Checked on every call.** `FindOffers` puts each offer through the same check as `CheckOffer`, and
 returns an error if its own search ever proposes a bad one. It's proved that the check can't be
-skipped, and that in any offer that passes it:
+skipped, and that an offer passes it exactly if all of these hold:
 - No technician has two hands-on steps in the same minute, counting the appointments passed in.
-- One bed is the client's alone, through every step.
+- One bed is the client's alone, from the start of the first step to the end of the last, and is held
+  for no longer.
 - Each step takes exactly its time, and the next begins as it ends, so no wait is stretched.
 - A treatment that needs a skin test is wholly within the dates of one test of that kind.
 - Each treatment's technician has the skill, and is on shift throughout.
 - Two hands-on steps, or two steps on one area, never overlap, and the required order is kept.
+- The client never lies with nothing in progress for longer than `MaxPause`.
+- The timeline has each hands-on step once, and nothing else.
 - It has exactly the treatments that were asked for, and its price is their sum.
 
-It's also proved that adding such an offer to a calendar with no double booking leaves it with none.
+`FindOffers` also checks that each offer is inside the window, starts on the interval, and has the
+start and the length that the search chose. It's proved that those checks can't be skipped either.
+
+**Proved,** for any salon, visit and window:
+- No time is missed. If any offer would pass those checks, one with the same start is returned,
+  unless the list already has `MaxOffers`. It never has more.
+- No visit from the same start could end sooner than the one that's offered.
+- The offers are in order of their `StrandedMinutes`, length and start, and no start is there twice.
+- A request that some offer could meet isn't refused, even for a skin test, unless its names are
+  unclear or a treatment comes after itself. Names are unclear if a bed, a technician or a treatment
+  is listed twice, or an appointment has an unknown bed or technician. That's always refused.
+- Adding an offer that passes the check to a calendar with no double booking leaves it with none.
+- The sets of minutes that the search uses stay in order, with no run empty or touching another, and
+  each operation on them gives exactly the right minutes.
 
 **Only tested.** These are compared with a model that tries every plan in small salons:
-- Every start time that fits is found, each with its shortest visit, inside the search's window.
-- The ranking, the count of stranded minutes, and the choice of staff and bed.
-- The check accepts every good offer, and limits the client's pauses.
+- The search never proposes a bad offer, which would make the call fail.
+- The count of stranded minutes, and that a full list has the best of the times.
+- The choice of staff and bed, with its ties: the fewest people, and the first bed listed.
 
-The refusal of bad input, the timeline's order and all of the Go code, including its conversion of
-times and dates, have example tests. So do cancellation, and several clients booking at once.
+A second model compares the starts and lengths for a real menu, with up to three treatments over four
+weeks and up to five over two days. The stranded minutes of a few offers from each such search are
+recounted too. The timeline's order, which reason is given for a refusal, and the refusal of a request
+that can't be met, such as one with a circular order, have example tests.
+
+Nothing in the Go package is proved. Its tests copy random values through every field, in and out,
+and put a bad value in each, and they fail if Go's fields and Stet's differ. `Dates` is tried on every
+day from 2012 to 2029 in twelve time zones. Cancellation, each kind of error for a bad request or
+offer, and several clients booking at once have example tests.
 
 [NOTES.md](NOTES.md) has the decisions that the specification left open.
