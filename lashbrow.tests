@@ -1,4 +1,4 @@
-import ./src/request { Appointment, SkinTest, Technician }
+import ./src/request { Appointment, SkinTest, Technician, Treatment }
 import ./src/samples {
   booked, brow_tint, lash_lift, quick, small_salon, span, technician, visit_for,
 }
@@ -103,6 +103,32 @@ test "the technician and the bed whose gap the visit fills are chosen" {
   best = offers_in(salon, visit_for([quick("wax", 15)]))[0]
   expect best.appointment.time == span(600, 615) and best.stranded_minutes == -30
   expect best.appointment.bed == "back" and best.treatments[0].technician == "Bea"
+}
+
+test "a wax goes in whichever of a lift's waits leaves no unusable gap" {
+  technicians: List<Technician> = [
+    Technician { name: "Ana", skills: ["lashes"], shifts: [span(600, 645), span(700, 745)] },
+    Technician { name: "Bea", skills: ["brows"], shifts: [span(600, 640), span(715, 740)] },
+  ]
+  salon = Salon { ..small_salon(), technicians, useful_gap: 20 }
+
+  // Ana's two waits strand 20 minutes at either time.
+  offers = offers_in(salon, visit_for([lash_lift(), quick("wax", 10)]))
+  expect starts_of(offers) == [600, 700] and offers[0].treatments[1].time == span(630, 640)
+  expect offers.map(offer => offer.stranded_minutes) == [20, 35]
+}
+
+test "two treatments go in the order that leaves no unusable gap, however they're listed" {
+  technicians: List<Technician> = [
+    Technician { name: "Ana", skills: ["lashes"], shifts: [span(600, 700)] },
+    Technician { name: "Bea", skills: ["brows"], shifts: [span(520, 620)] },
+  ]
+  salon = Salon { ..small_salon(), technicians, useful_gap: 20 }
+  treatments: List<Treatment> = [quick("comb", 10, "lashes"), quick("wax", 10)]
+
+  best = offers_in(salon, visit_for(each(treatments, treatments.reversed())), span(600, 620))[0]
+  expect best.appointment.timeline.map(work => work.step) == ["comb", "wax"]
+  expect best.stranded_minutes == 0
 }
 
 test "one technician does both treatments, where sharing them would strand no less" {
