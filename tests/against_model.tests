@@ -75,9 +75,21 @@ fn random_visit(edit rng: random.Rng) -> Visit {
 fn starts_of(plan: Plan) -> List<Int> { plan.slots.map(slot => slot.start) }
 
 // How often each case came up, so that the test can't pass by never meeting it.
-data Seen { searches_with_offers: Int = 0, staff_ties: Int = 0, bed_ties: Int = 0 }
+data Seen {
+  searches_with_offers: Int = 0,
+  staff_ties: Int = 0,
+  bed_ties: Int = 0,
+  costlier_timings: Int = 0,
+}
 
-// Among plans with the same times, lower is better.
+// An offer has to be as good as each of its rivals. For two treatments, those are all the plans
+// that start and end when it does. For more, they're the ones with its own timing.
+fn are_rivals(visit: Visit, a: Plan, b: Plan) -> Bool {
+  if visit.treatments.size > 2 { return starts_of(a) == starts_of(b) }
+  stay(visit, a.slots) == stay(visit, b.slots)
+}
+
+// Among rivals, lower is better.
 fn cost(salon: Salon, visit: Visit, plan: Plan) -> (Int, Int, Int) {
   people = Set.of(plan.slots.map(slot => slot.technician)).size
   bed = salon.beds.find(plan.bed) else panic("a plan's bed is the salon's")
@@ -119,11 +131,12 @@ fn compare_search(seed: Int, edit seen: Seen) {
     (after, people, bed) = cost(salon, visit, plan)
     expect offer.stranded_minutes == after - before
     for rival in plans {
-      if starts_of(rival) != starts_of(plan) { continue }
+      if not are_rivals(visit, plan, rival) { continue }
       theirs = cost(salon, visit, rival)
       expect theirs >= (after, people, bed)
       if theirs.0 == after and theirs.1 != people { seen.staff_ties += 1 }
       if theirs.0 == after and theirs.2 != bed { seen.bed_ties += 1 }
+      if theirs.0 > after and starts_of(rival) != starts_of(plan) { seen.costlier_timings += 1 }
     }
   }
 
@@ -141,6 +154,7 @@ test "the search agrees with trying every plan" {
   var seen = Seen {}
   for seed in 0..1000 { compare_search(seed, edit seen) }
   expect seen.searches_with_offers > 400 and seen.staff_ties > 500 and seen.bed_ties > 500
+  expect seen.costlier_timings > 500
 }
 
 test "a plan passes the check exactly if the model allows it" {
