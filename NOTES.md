@@ -15,6 +15,11 @@ SPEC.md leaves these open. Each has the answer that the library gives today.
   The caller passes only tests that the client passed, and works out their valid dates.
 - **What is an unusable gap?** A free stretch, of a technician or a bed, that is shorter than the
   salon's `useful_gap`.
+- **For three or more treatments, is it worth a slower search to leave fewer gaps?** No. Of the
+  interleavings that are as short, the first one found is used, so the order in which the treatments
+  are listed can change the offers. In the large test salon, comparing them all saved about five
+  minutes in 30% of searches. But five waxes, or two in a third treatment's 30-minute wait, then took
+  14 s or more for four weeks, and not 0.3 s. A limit on how many are compared would be in between.
 
 ## Rules that must always hold
 1. No technician has two hands-on steps in the same minute, in one visit or across the calendar.
@@ -32,9 +37,9 @@ SPEC.md leaves these open. Each has the answer that the library gives today.
 
 ## Other rules that a user would notice
 - Only a visit's start is tied to `start_every`. Later treatments in it may start at any minute.
-- Each start time gets at most one offer: the shortest visit from that time. If several interleavings
-  are as short, the first one found is used, even if another would strand fewer minutes.
-- For that interleaving, the staff that strand the fewest minutes are chosen, and on a tie the fewest
+- Each start time gets at most one offer: the shortest visit from that time. For two treatments, all
+  the interleavings that are as short are compared. For more, the first one found is used.
+- The interleaving and the staff that strand the fewest minutes are chosen, and on a tie the fewest
   people. The bed is the one that strands the fewest, and on a tie the first listed.
 - Offers are ranked by stranded minutes, then by length, then by start. A technician's minute and a
   bed's count the same, and using up an existing unusable gap counts in an offer's favor.

@@ -78,6 +78,8 @@ start and the length that the search chose. It's proved that those checks can't 
 - The search never proposes a bad offer, which would make the call fail.
 - The count of stranded minutes, and that a full list has the best of the times.
 - The choice of staff and bed, with its ties: the fewest people, and the first bed listed.
+- For two treatments, no other interleaving that's as short would strand fewer minutes. For three or
+  more, one might.
 
 A second model compares the starts and lengths for a real menu, with up to three treatments over four
 weeks and up to five over two days. The stranded minutes of a few offers from each such search are

@@ -51,7 +51,7 @@ fn best_candidates(salon: Salon, visit: Visit, search: Search) -> Heap<Candidate
       invariant misses_none_before(salon, visit, search, best.items(), start)
 
       if shortest_from(salon, visit, search, availability, interleaver, start) is some(timing) {
-        best.push(candidate_for(visit, availability, start, timing), is_worse)
+        best.push(best_from(visit, availability, interleaver, start, timing), is_worse)
         if best.size > search.max_offers { _ = best.pop(is_worse) }
       }
 
@@ -146,6 +146,21 @@ fn shortest_from(
 
   deadline = min(search.window.end, try availability.bed_free_until(start))
   interleaver.shortest(availability.starts, start, deadline)
+}
+
+// Chooses among the timings that are as short. The bed is the same for all, so the staff decide.
+fn best_from(
+  visit: Visit,
+  availability: Availability,
+  interleaver: Interleaver,
+  start: Int,
+  shortest: Timing,
+) -> Candidate {
+  claim result.start == start and result.timing.minutes == shortest.minutes
+
+  timings = interleaver.choices(availability.starts, start, shortest)
+  candidates = timings.map(timing => candidate_for(visit, availability, start, timing))
+  candidates.min_by(each => each.staffing.cost()) else panic("the shortest timing is a choice")
 }
 
 // Chooses the staff and the bed that strand the fewest minutes.

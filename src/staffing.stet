@@ -63,7 +63,8 @@ fn Staffing.with_share(self, share: [Size], technician: Size, stranded: Int) -> 
   }
 }
 
-fn Staffing.cost(self) -> (Int, Int) { (@stranded_minutes, @head_count) }
+// Lower is better.
+pub fn Staffing.cost(self) -> (Int, Int) { (@stranded_minutes, @head_count) }
 
 fn keep_if_best(edit best: Map<List<Bool>, Staffing>, take staffing: Staffing) {
   staffed = staffing.technicians.map(technician => technician is not none)

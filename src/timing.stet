@@ -99,6 +99,31 @@ pub fn Interleaver.shortest(self, allowed: [TimeSet], start: Int, deadline: Int)
   progress.best
 }
 
+// The timings from `start` that are worth comparing, given one of the shortest. For two treatments,
+// that's all those that are as short. More than two can have thousands, so it's just the one.
+pub fn Interleaver.choices(self, allowed: [TimeSet], start: Int, shortest: Timing) -> List<Timing> {
+  claim every timing in result { timing.minutes == shortest.minutes }
+
+  if @shapes.size != 2 { return [shortest] }
+
+  minutes = shortest.minutes
+  var timings = List<Timing>()
+  for (first, second) in [(0, 1), (1, 0)] {
+    leader = @shapes[first]
+    if not allowed[first].has(start) or leader.minutes > minutes { continue }
+
+    longest_delay = min(leader.minutes + @max_pause, minutes - @shapes[second].minutes)
+    in_time = allowed[second].between(start, start + longest_delay + 1)
+    for run in in_time.without(leader.bad_delays[second], shift: start).runs {
+      for delay in run.start - start..run.end - start {
+        timings.push(Timing { offsets: if first == 0 { [0, delay] } else { [delay, 0] }, minutes })
+      }
+    }
+  }
+
+  timings
+}
+
 // Tries each pending treatment as the next to start, at each time up to `latest_start`. The ones
 // that are already placed finish at `end`.
 // allow(may-not-terminate): each level of the recursion has one treatment fewer.
