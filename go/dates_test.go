@@ -1,6 +1,7 @@
 package lashbrow
 
 import (
+	"errors"
 	"testing"
 	"time"
 	_ "time/tzdata"
@@ -83,5 +84,35 @@ func TestEachDayBeginsWhenItsDateIsFirstShown(t *testing.T) {
 				t.Errorf("%s: got %v and %v, want %v", name, start, end, now)
 			}
 		}
+	}
+}
+
+// A database often says "never expires" by the last day of 9999.
+func TestASkinTestThatNeverExpires(t *testing.T) {
+	r := liftAndTint()
+	r.SkinTests[0].Valid = Dates(date(1, 1), time.Date(9999, 12, 31, 0, 0, 0, 0, time.UTC), location(t, "America/New_York"))
+	r.best(t)
+}
+
+// Go code often says it by the largest Time, which is out of range.
+func TestTheLargestTimeIsRefused(t *testing.T) {
+	r := liftAndTint()
+	r.SkinTests[0].Valid = promptDates(t, date(1, 1), time.Unix(1<<63-62135596801, 999999999), zone)
+	if _, err := r.find(t.Context()); !errors.Is(err, ErrInvalid) {
+		t.Errorf("got %v", err)
+	}
+}
+
+// promptDates is Dates, but fails the test if that hangs.
+func promptDates(t *testing.T, first, last time.Time, salon *time.Location) Span {
+	t.Helper()
+	done := make(chan Span, 1)
+	go func() { done <- Dates(first, last, salon) }()
+	select {
+	case span := <-done:
+		return span
+	case <-time.After(20 * time.Second):
+		t.Fatalf("Dates(%v, %v, %v) hangs", first, last, salon)
+		return Span{}
 	}
 }
