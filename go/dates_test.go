@@ -2,6 +2,7 @@ package lashbrow
 
 import (
 	"errors"
+	"math"
 	"testing"
 	"time"
 	_ "time/tzdata"
@@ -114,5 +115,37 @@ func promptDates(t *testing.T, first, last time.Time, salon *time.Location) Span
 	case <-time.After(20 * time.Second):
 		t.Fatalf("Dates(%v, %v, %v) hangs", first, last, salon)
 		return Span{}
+	}
+}
+
+func TestDatesAreAcceptedExactlyIfTheirYearsAre(t *testing.T) {
+	end := time.Date(10000, 1, 1, 0, 0, 0, 0, time.UTC)
+	days := []time.Time{{}, date(3, 5)}
+	for _, edge := range []time.Time{epoch, end, time.Unix(math.MinInt64, 0), time.Unix(1<<63-62135596801, 0)} {
+		for offset := -2; offset <= 1; offset++ {
+			days = append(days, edge.UTC().AddDate(0, 0, offset))
+		}
+	}
+	isInRange := func(day time.Time) bool { return 1970 <= day.Year() && day.Year() <= 9999 }
+
+	for hours := -12; hours <= 14; hours++ {
+		salon := time.FixedZone("salon", hours*3600)
+		for _, first := range days {
+			for _, last := range days {
+				got := promptDates(t, first, last, salon)
+				var e encoder
+				e.span(got)
+				if (e.err == nil) != (isInRange(first) && isInRange(last) && !last.Before(first)) {
+					t.Fatalf("%v to %v at UTC%+d: got %v and %v", first, last, hours, got, e.err)
+				}
+
+				// It has every minute of those days that could be booked, and no other.
+				from := max(first.Unix()-int64(hours)*3600, 0)
+				until := min(last.Unix()+int64(24-hours)*3600, end.Unix())
+				if e.err == nil && (got.Start.Unix() != from || got.End.Unix() != until) {
+					t.Fatalf("%v to %v at UTC%+d: got %v", first, last, hours, got)
+				}
+			}
+		}
 	}
 }
