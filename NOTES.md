@@ -56,6 +56,6 @@ SPEC.md leaves these open. Each has the answer that the library gives today.
 - A name in a treatment's `after` that isn't in the visit is ignored, and a circular order is refused.
 - "Needs a skin test" is reported when no test of that kind is valid at any time in the window. If one
   is, but the treatment doesn't fit inside it, there are just no offers.
-- A time that isn't a whole minute, or is outside the years 1970 to 9999, is refused and not rounded.
+- A time that isn't a whole minute, or is outside UTC's years 1970 to 9999, is refused and not rounded.
 - For `Dates`, a day begins when the salon's clocks first show its date, even if they skip or repeat
-  midnight.
+  midnight. It takes any date from 1970 to 9999, in any time zone.

@@ -88,7 +88,8 @@ that can't be met, such as one with a circular order, have example tests.
 
 Nothing in the Go package is proved. Its tests copy random values through every field, in and out,
 and put a bad value in each, and they fail if Go's fields and Stet's differ. `Dates` is tried on every
-day from 2012 to 2029 in twelve time zones. Cancellation, each kind of error for a bad request or
-offer, and several clients booking at once have example tests.
+day from 2012 to 2029 in twelve time zones, and on the first and last dates that it takes.
+Cancellation, each kind of error for a bad request or offer, and several clients booking at once have
+example tests.
 
 [NOTES.md](NOTES.md) has the decisions that the specification left open.
