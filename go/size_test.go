@@ -3,6 +3,7 @@ package lashbrow
 import (
 	"context"
 	"fmt"
+	"math"
 	"math/rand"
 	"testing"
 	"time"
@@ -90,5 +91,50 @@ func TestEightTreatmentsWithoutWaits(t *testing.T) {
 	offers, err := FindOffers(ctx, largeSalon(t, 30), visit, Search{at(0, 7*1440), 5 * time.Minute, 10})
 	if len(offers) != 10 {
 		t.Errorf("got %d offers and the error %v", len(offers), err)
+	}
+}
+
+// repeated has the salon's four weeks so many times over.
+func repeated(salon Salon, times int) Salon {
+	long := Salon{Beds: salon.Beds, UsefulGap: salon.UsefulGap}
+	for _, technician := range salon.Technicians {
+		long.Technicians = append(long.Technicians, Technician{Name: technician.Name, Skills: technician.Skills})
+	}
+	for round := range times {
+		shift := time.Duration(round) * days * 24 * time.Hour
+		later := func(span Span) Span { return Span{span.Start.Add(shift), span.End.Add(shift)} }
+		for i, technician := range salon.Technicians {
+			for _, span := range technician.Shifts {
+				long.Technicians[i].Shifts = append(long.Technicians[i].Shifts, later(span))
+			}
+		}
+		for _, appointment := range salon.Appointments {
+			moved := Appointment{Bed: appointment.Bed, Time: later(appointment.Time)}
+			for _, work := range appointment.Timeline {
+				moved.Timeline = append(moved.Timeline, Work{Technician: work.Technician, Time: later(work.Time)})
+			}
+			long.Appointments = append(long.Appointments, moved)
+		}
+	}
+	return long
+}
+
+// timeOf is how long it takes to search the first weeks of a salon, four weeks to a round.
+func timeOf(t *testing.T, salon Salon, rounds, treatments, maxOffers int) time.Duration {
+	t.Helper()
+	long, visit := repeated(salon, rounds), Visit{Treatments: menu()[:treatments]}
+	began := time.Now()
+	offers, err := FindOffers(t.Context(), long, visit, Search{at(0, rounds*days*1440), 5 * time.Minute, maxOffers})
+	if len(offers) < 10 {
+		t.Fatalf("got %d offers and the error %v", len(offers), err)
+	}
+	return time.Since(began)
+}
+
+// A page that shows which days have room has to ask for every offer.
+func TestEveryOfferInAYear(t *testing.T) {
+	salon := largeSalon(t, 30)
+	if few, all := timeOf(t, salon, 13, 2, 10), timeOf(t, salon, 13, 2, math.MaxInt); all > 10*few {
+		t.Errorf("ten offers took %v, and all of them took %v", few, all)
 	}
 }
