@@ -120,9 +120,9 @@ func repeated(salon Salon, times int) Salon {
 }
 
 // timeOf is how long it takes to search the first weeks of a salon, four weeks to a round.
-func timeOf(t *testing.T, salon Salon, rounds, treatments, maxOffers int) time.Duration {
+func timeOf(t *testing.T, salon Salon, rounds, maxOffers int) time.Duration {
 	t.Helper()
-	long, visit := repeated(salon, rounds), Visit{Treatments: menu()[:treatments]}
+	long, visit := repeated(salon, rounds), Visit{Treatments: menu()[:2]}
 	began := time.Now()
 	offers, err := FindOffers(t.Context(), long, visit, Search{at(0, rounds*days*1440), 5 * time.Minute, maxOffers})
 	if len(offers) < 10 {
@@ -131,10 +131,21 @@ func timeOf(t *testing.T, salon Salon, rounds, treatments, maxOffers int) time.D
 	return time.Since(began)
 }
 
-// A page that shows which days have room has to ask for every offer.
-func TestEveryOfferInAYear(t *testing.T) {
-	salon := largeSalon(t, 30)
-	if few, all := timeOf(t, salon, 13, 2, 10), timeOf(t, salon, 13, 2, math.MaxInt); all > 10*few {
-		t.Errorf("ten offers took %v, and all of them took %v", few, all)
+// A page that shows which days have room has to ask for every offer. Sixteen times the calendar
+// should take 16 times as long, and work that grows with its square would take 256 times.
+func TestTimeGrowsWithTheCalendarAndNotItsSquare(t *testing.T) {
+	for _, visitsADay := range []int{0, 30, 55} {
+		salon := largeSalon(t, visitsADay)
+		for _, maxOffers := range []int{10, math.MaxInt} {
+			// It gets three tries, since another program may slow one down.
+			var short, long time.Duration
+			for try := 0; try == 0 || (try < 3 && long > 64*short); try++ {
+				short = timeOf(t, salon, 1, maxOffers)
+				long = timeOf(t, salon, 16, maxOffers)
+			}
+			if long > 64*short {
+				t.Errorf("%d visits a day, up to %d offers: %v grew to %v", visitsADay, maxOffers, short, long)
+			}
+		}
 	}
 }
