@@ -1,5 +1,6 @@
 // Finds appointment times for several beauty treatments in one visit.
 
+import ./src/excerpt { Excerpt }
 import ./src/offer { Offer }
 import ./src/promises {
   are_ranked, has_clear_names, is_an_answer, is_shortest, is_when_asked, keeps_promises,
@@ -14,7 +15,7 @@ import ./src/validation { Problem, total_price, validate, validate_skin_tests }
 // minutes come first, then the shortest, then the earliest. They're alternatives, and may overlap
 // one another. The list is empty if the visit doesn't fit anywhere.
 export fn find_offers(salon: Salon, visit: Visit, search: Search) -> List<Offer> fails Problem {
-  // This holds because each offer is checked below.
+  // This holds because `check_proposals` checks each offer.
   claim if succeeds {
     every offer in result {
       keeps_promises(salon, visit, offer) and is_when_asked(search, offer)
@@ -44,8 +45,24 @@ export fn find_offers(salon: Salon, visit: Visit, search: Search) -> List<Offer>
   validate_skin_tests(visit, search.window)
 
   offers = propose_offers(salon, visit, search, total_price(visit.treatments))
-  for offer in offers {
-    if first_breach(salon, visit, offer) is some(breach) {
+  check_proposals(salon, visit, search, offers)
+  offers
+}
+
+// Each offer is checked against just its own day, since there can be thousands of them.
+fn check_proposals(salon: Salon, visit: Visit, search: Search, offers: [Offer]) {
+  claim every offer in offers { is_an_answer(salon, visit, search, offer) }
+
+  in_order = offers.sorted_by(offer => offer.appointment.time.start)
+  first = in_order.first() else return
+  var excerpt = Excerpt.new(salon, first.appointment.time)
+  for done, offer in in_order {
+    invariant excerpt.stands_for(salon)
+    invariant every checked in in_order[..done] { is_an_answer(salon, visit, search, checked) }
+
+    time = offer.appointment.time
+    if not excerpt.days.contains(time) { excerpt = Excerpt.new(salon, time) }
+    if first_breach(excerpt.salon, visit, offer) is some(breach) {
       panic("the search proposed a bad offer: {breach.reason}")
     }
 
@@ -53,8 +70,6 @@ export fn find_offers(salon: Salon, visit: Visit, search: Search) -> List<Offer>
       panic("the search proposed a time that wasn't asked for")
     }
   }
-
-  offers
 }
 
 // Returns a rule that the offer breaks, or none if it can be booked. Call this with the latest
