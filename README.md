@@ -67,9 +67,11 @@ start and the length that the search chose. It's proved that those checks can't 
   unless the list already has `MaxOffers`. It never has more.
 - No visit from the same start could end sooner than the one that's offered.
 - The offers are in order of their `StrandedMinutes`, length and start, and no start is there twice.
-- A request that some offer could meet isn't refused, even for a skin test, unless its names are
-  unclear or a treatment comes after itself. Names are unclear if a bed, a technician or a treatment
-  is listed twice, or an appointment has an unknown bed or technician. That's always refused.
+- A visit that any salon could do in the window isn't refused, even if this one is full, unless its
+  names are unclear or a treatment comes after itself. Names are unclear if a bed, a technician or a
+  treatment is listed twice, or an appointment has an unknown bed or technician. That's always refused.
+- With those same exceptions, an offer that has gone stale can't be booked, but isn't called invalid.
+- A search is always refused if a skin test that it needs isn't valid anywhere in the window.
 - Adding an offer that passes the check to a calendar with no double booking leaves it with none.
 - The sets of minutes that the search uses stay in order, with no run empty or touching another, and
   each operation on them gives exactly the right minutes.

@@ -3,8 +3,8 @@
 import ./src/excerpt { Excerpt }
 import ./src/offer { Offer }
 import ./src/promises {
-  are_ranked, has_clear_names, is_an_answer, is_shortest, is_when_asked, keeps_promises,
-  makes_sense, misses_no_time,
+  are_ranked, has_clear_names, has_tests_in, is_an_answer, is_shortest, is_when_asked,
+  keeps_promises, makes_sense, misses_no_time,
 }
 import ./src/request { Salon, Search, Visit }
 import ./src/rules { Breach, first_breach, matches_search }
@@ -36,9 +36,14 @@ export fn find_offers(salon: Salon, visit: Visit, search: Search) -> List<Offer>
   claim if succeeds { are_ranked(result) }
   claim if succeeds { has_clear_names(salon, visit) }
 
-  // A client who could be booked is never turned away with an error.
-  claim every rival: Offer {
-    if makes_sense(salon, visit) and is_an_answer(salon, visit, search, rival) { succeeds }
+  // A client who needs a skin test is told so, and not just that there's no room.
+  claim if succeeds { has_tests_in(search.window, visit) }
+
+  // A client whom some salon could book isn't turned away with an error, even if this one is full.
+  claim every elsewhere: Salon {
+    every rival: Offer {
+      if makes_sense(salon, visit) and is_an_answer(elsewhere, visit, search, rival) { succeeds }
+    }
   }
 
   validate(salon, visit)
@@ -77,7 +82,11 @@ fn check_proposals(salon: Salon, visit: Visit, search: Search, offers: [Offer]) 
 export fn check_offer(salon: Salon, visit: Visit, offer: Offer) -> Breach? fails Problem {
   claim if succeeds { (result is none) == keeps_promises(salon, visit, offer) }
   claim if succeeds { has_clear_names(salon, visit) }
-  claim if makes_sense(salon, visit) and keeps_promises(salon, visit, offer) { succeeds }
+
+  // An offer that has gone stale breaks a rule. It doesn't make the request invalid.
+  claim every earlier: Salon {
+    if makes_sense(salon, visit) and keeps_promises(earlier, visit, offer) { succeeds }
+  }
 
   validate(salon, visit)
   first_breach(salon, visit, offer)

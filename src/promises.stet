@@ -85,7 +85,18 @@ pub spec fn has_no_repeats(names: [Text]) -> Bool {
   }
 }
 
-// A request like this is refused only if no offer could meet it.
+// Each kind of skin test that the visit needs is valid at some time in the window.
+pub spec fn has_tests_in(window: Span, visit: Visit) -> Bool {
+  every treatment in visit.treatments {
+    if treatment.skin_test is some(kind) {
+      any passed in visit.skin_tests {
+        passed.kind == kind and share_a_minute(passed.valid, window)
+      }
+    }
+  }
+}
+
+// A request like this is refused only if no salon could meet it.
 pub spec fn makes_sense(salon: Salon, visit: Visit) -> Bool {
   has_clear_names(salon, visit)
     and every treatment in visit.treatments { not treatment.after.has(treatment.name) }

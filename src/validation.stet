@@ -2,7 +2,7 @@
 
 import ./offer { Offer }
 import ./promises {
-  has_clear_names, has_known_names, has_no_repeats, keeps_promises, makes_sense, share_a_minute,
+  has_clear_names, has_known_names, has_no_repeats, has_tests_in, keeps_promises, makes_sense,
 }
 import ./request { Price, Salon, Treatment, Visit }
 import ./span { Span }
@@ -34,8 +34,10 @@ Problem is Shown {
 
 pub fn validate(salon: Salon, visit: Visit) fails Problem {
   claim if succeeds { has_clear_names(salon, visit) }
-  claim every offer: Offer {
-    if makes_sense(salon, visit) and keeps_promises(salon, visit, offer) { succeeds }
+  claim every elsewhere: Salon {
+    every offer: Offer {
+      if makes_sense(salon, visit) and keeps_promises(elsewhere, visit, offer) { succeeds }
+    }
   }
 
   validate_salon(salon)
@@ -44,13 +46,7 @@ pub fn validate(salon: Salon, visit: Visit) fails Problem {
 
 // Lets the caller tell a client who needs a skin test from one who has found the salon full.
 pub fn validate_skin_tests(visit: Visit, window: Span) fails Problem {
-  claim succeeds == every treatment in visit.treatments {
-    if treatment.skin_test is some(kind) {
-      any passed in visit.skin_tests {
-        passed.kind == kind and share_a_minute(passed.valid, window)
-      }
-    }
-  }
+  claim succeeds == has_tests_in(window, visit)
 
   for treatment in visit.treatments {
     kind = treatment.skin_test else continue
