@@ -109,12 +109,11 @@ pub fn Interleaver.choices(self, allowed: [TimeSet], start: Int, shortest: Timin
   minutes = shortest.minutes
   var timings = List<Timing>()
   for (first, second) in [(0, 1), (1, 0)] {
-    leader = @shapes[first]
-    if not allowed[first].has(start) or leader.minutes > minutes { continue }
+    if not allowed[first].has(start) { continue }
 
-    longest_delay = min(leader.minutes + @max_pause, minutes - @shapes[second].minutes)
-    in_time = allowed[second].between(start, start + longest_delay + 1)
-    for run in in_time.without(leader.bad_delays[second], shift: start).runs {
+    // A pause that's too long would make the visit longer than `shortest`, so this rules it out.
+    in_time = allowed[second].between(start, start + minutes - @shapes[second].minutes + 1)
+    for run in in_time.without(@shapes[first].bad_delays[second], shift: start).runs {
       for delay in run.start - start..run.end - start {
         timings.push(Timing { offsets: if first == 0 { [0, delay] } else { [delay, 0] }, minutes })
       }
