@@ -78,15 +78,17 @@ start and the length that the search chose. It's proved that those checks can't 
 
 **Only tested.** These are compared with a model that tries every plan in small salons:
 - The search never proposes a bad offer, which would make the call fail.
-- The count of stranded minutes, and that a full list has the best of the times.
+- The count of stranded minutes, and that a full list has the best of the times. Most searches fill
+  their list, so this is usually what decides which times are offered.
+- The timeline is in order of time.
 - The choice of staff and bed, with its ties: the fewest people, and the first bed listed.
 - For two treatments, no other interleaving that's as short would strand fewer minutes. For three or
   more, one might.
 
 A second model compares the starts and lengths for a real menu, with up to three treatments over four
 weeks and up to five over two days. The stranded minutes of a few offers from each such search are
-recounted too. The timeline's order, which reason is given for a refusal, and the refusal of a request
-that can't be met, such as one with a circular order, have example tests.
+recounted too. Circular orders are tried in every way among three treatments. Which reason is given
+for a refusal, and the refusal of other requests that can't be met, have example tests.
 
 Nothing in the Go package is proved. Its tests copy random values through every field, in and out,
 and put a bad value in each, and they fail if Go's fields and Stet's differ. `Dates` is tried on every

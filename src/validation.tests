@@ -26,6 +26,39 @@ test "an order may name a treatment that's not in the visit, but can't be circul
   ]) fails :circular_order
 }
 
+test "an order among three treatments is refused exactly if it has a circle" {
+  // Each of nine bits says whether one treatment comes after another, or after itself.
+  bits = each(0..512)
+  names: List<Text> = ["0", "1", "2"]
+  treatments = List.filled_by(3, i => {
+    after = names.filter(name => {
+      earlier = names.find(name) else panic("it's one of the names")
+      ((bits >> (3 * i + earlier)) & 1) == 1
+    })
+
+    Treatment { ..lash_lift(), name: names[i], after }
+  })
+
+  orders: List<Text> = ["012", "021", "102", "120", "201", "210"]
+  can_be_done = orders.any(order => treatments.all(later => {
+    (done_before, _) = order.cut_text(later.name)
+    later.after.all(name => done_before.contains(name))
+  }))
+
+  if can_be_done {
+    validate_treatments(treatments)
+  } else {
+    expect validate_treatments(treatments) fails :circular_order
+  }
+}
+
+test "the skin test that's named is the one that's missing" {
+  glued = Treatment { ..lash_lift(), skin_test: "glue" }
+  treatments: List<Treatment> = [brow_tint(), glued]
+  visit = visit_for(each(treatments, treatments.reversed()))
+  expect validate_skin_tests(visit, span(0, 1440)) fails :needs_skin_test("glue")
+}
+
 test "a total price that overflows is refused" {
   costly = Treatment { ..lash_lift(), price: Int.max_value() }
   expect total_price([costly]) == Int.max_value()

@@ -128,6 +128,7 @@ fn compare_search(seed: Int, edit seen: Seen) {
   for offer in offers {
     plan = plan_of(offer)
     expect plans.has(plan)
+    expect offer.appointment.timeline.map(work => work.time.start).is_sorted()
     (after, people, bed) = cost(salon, visit, plan)
     expect offer.stranded_minutes == after - before
     for rival in plans {
