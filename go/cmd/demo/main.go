@@ -46,10 +46,11 @@ func main() {
 	}
 	search := lashbrow.Search{Window: morning, StartEvery: 5 * time.Minute, MaxOffers: 3}
 
-	// This salon's tint test is valid from two days after it's taken, for six months.
+	// This salon's tint test is valid from the 2nd day after it's taken through the 180th.
+	// Take care with months: by AddDate, six months after 31 August is in March.
 	taken := friday(0, 0).AddDate(0, -1, 0)
 	tested := []lashbrow.SkinTest{
-		{Kind: "tint", Valid: lashbrow.Dates(taken.AddDate(0, 0, 2), taken.AddDate(0, 6, 0), time.Local)},
+		{Kind: "tint", Valid: lashbrow.Dates(taken.AddDate(0, 0, 2), taken.AddDate(0, 0, 180), time.Local)},
 	}
 
 	for _, client := range []struct {
