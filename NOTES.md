@@ -5,7 +5,8 @@ SPEC.md leaves these open. Each has the answer that the library gives today.
 
 - **Which steps are compatible?** The client has one pair of hands on them at a time, so a hands-on
   step only overlaps another treatment's wait. Steps that name the same area, such as "lashes",
-  never overlap. Should two technicians ever work on one client at once?
+  never overlap, but a wait that names no area keeps nothing away. Should two technicians ever work
+  on one client at once?
 - **May a treatment change hands partway?** No. One technician does all of its steps, and is on
   shift through its waits too, since a product is on the client. Different treatments in a visit may
   have different technicians.
@@ -20,6 +21,21 @@ SPEC.md leaves these open. Each has the answer that the library gives today.
   are listed can change the offers. In the large test salon, comparing them all saved about five
   minutes in 30% of searches. But five waxes, or two in a third treatment's 30-minute wait, then took
   14 s or more for four weeks, and not 0.3 s. A limit on how many are compared would be in between.
+- **May a longer visit be offered if it leaves fewer gaps?** No. Each start gets its shortest visit.
+- **Does time before the window count as free?** Yes, since the library doesn't know what time it is
+  now. If the window opens now, at 10:00, a start at 10:15 strands nothing when the technician has
+  been free since 9:00. To count those 15 minutes, the caller has to cut the past out of the shifts.
+- **Should an existing appointment with a missing or misplaced timeline be refused?** No. Only the
+  timeline makes a technician busy, so if the caller drops it, or moves an appointment without it,
+  that technician can be booked twice. Work outside its appointment's time could be refused, and
+  blocking a bed could need a mark of its own.
+- **Should a misspelled name in a treatment be refused?** No, since the library isn't given the menu.
+  One in `after` or in a step's areas is ignored, so the order or the clash isn't kept. One in `skill`
+  looks like a full salon.
+- **Should a client be told when only their skin test's dates stand in the way?** Only if no test of
+  that kind is valid at any time in the window. If one is, but runs out before there's room, there are
+  just no offers, though a new test would help. Telling those apart would take a second search.
+- **May a client lie through a pause with nobody on shift?** Yes, if `max_pause` allows it.
 
 ## Rules that must always hold
 1. No technician has two hands-on steps in the same minute, in one visit or across the calendar.
@@ -54,8 +70,6 @@ SPEC.md leaves these open. Each has the answer that the library gives today.
   bed, technician or treatment that's listed twice. To search for one technician, list the others
   with no skills.
 - A name in a treatment's `after` that isn't in the visit is ignored, and a circular order is refused.
-- "Needs a skin test" is reported when no test of that kind is valid at any time in the window. If one
-  is, but the treatment doesn't fit inside it, there are just no offers.
 - A time that isn't a whole minute, or is outside UTC's years 1970 to 9999, is refused and not rounded.
 - For `Dates`, a day begins when the salon's clocks first show its date, even if they skip or repeat
   midnight. It takes any date from 1970 to 9999, in any time zone.

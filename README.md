@@ -27,6 +27,7 @@ client has a 45-minute lash lift and a 20-minute brow tint, in 45 minutes:
 In your service's module, with DIR as this folder, run
 `go mod edit -require lashbrow@v0.0.0 -replace lashbrow=DIR/go`, and then import `"lashbrow"`.
 [go/types.go](go/types.go) describes each field. Times and durations are whole minutes.
+`go mod vendor` leaves out the C files in go/lib, so a service can't vendor this package.
 
 1. `FindOffers(ctx, salon, visit, search)` returns the best offers, or none if there's no room. It
    fails with `ErrNeedsSkinTest` if the client needs a test first, and `ErrInvalid` for bad input.
@@ -37,9 +38,10 @@ In your service's module, with DIR as this folder, run
 
 `Dates(first, last, location)` makes a skin test's valid span from its first and last days.
 
-The work grows exponentially with the number of treatments, so give `ctx` a deadline. Searching four
-weeks of eight technicians and six beds, every five minutes, took about 15 ms for two treatments,
-0.1 s for four, 1 s for six and 15 s for eight. A call that needs over 1 GiB fails with an error.
+The work grows with the number of start times, and exponentially with the number of treatments, so
+give `ctx` a deadline. Searching four weeks of eight technicians and six beds, every five minutes,
+took about 40 ms for two treatments (up to 1 s if one has an hour's wait), 0.1 s for four, 1 s for six
+and 15 s for eight. A call that needs over 1 GiB fails with an error.
 
 ## What's proved, and what isn't
 The proofs are of the Stet code, and of calls that return. They don't rule out an error from a
@@ -47,10 +49,10 @@ deadline, the memory limit or a failed check. [src/promises.stet](src/promises.s
 
 **Checked on every call.** `FindOffers` puts each offer through the same check as `CheckOffer`, and
 returns an error if its own search ever proposes a bad one. It's proved that the check can't be
-skipped, and that an offer passes it exactly if all of these hold:
-- No technician has two hands-on steps in the same minute, counting the appointments passed in.
-- One bed is the client's alone, from the start of the first step to the end of the last, and is held
-  for no longer.
+skipped, and that if the request isn't refused, an offer passes exactly if all of these hold:
+- No technician has two hands-on steps in the same minute, counting the timelines passed in.
+- One of the salon's beds is the client's alone, from the start of the first step to the end of the
+  last, and is held for no longer.
 - Each step takes exactly its time, and the next begins as it ends, so no wait is stretched.
 - A treatment that needs a skin test is wholly within the dates of one test of that kind.
 - Each treatment's technician has the skill, and is on shift throughout.

@@ -1,4 +1,5 @@
-// The rules that every offer keeps. This shares no code with the search, which it judges.
+// The rules that every offer keeps. This judges the search. They share a few small helpers, such as
+// `Step.clashes_with`, but the claims here are in terms of promises.stet, which doesn't use those.
 
 import ./offer { Offer, PlannedStep, PlannedTreatment }
 import ./promises
