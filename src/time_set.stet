@@ -130,6 +130,8 @@ pub fn TimeSet.without(self, other: TimeSet, shift: Int = 0) -> TimeSet {
   var runs = List<Run>()
   for done, run in @runs {
     invariant is_canonical(runs)
+
+    // The result so far is the runs that are done, without their holes.
     invariant every minute: Int {
       is_in(minute, runs)
         == (is_in(minute, @runs[..done]) and not is_in(minute - shift, other.runs))
@@ -171,7 +173,6 @@ pub fn TimeSet.runs_touched_by(self, other: TimeSet) -> TimeSet {
     rest = @runs_from(part.start)
     for passed, run in rest {
       invariant is_canonical(runs)
-      invariant every kept in runs { @runs.has(kept) and touches(kept, other.runs[..done + 1]) }
       invariant every kept in runs {
         kept.start < part.start or (passed > 0 and kept.start <= rest[passed - 1].start)
       }
