@@ -36,7 +36,7 @@ export fn find_offers(salon: Salon, visit: Visit, search: Search) -> List<Offer>
   claim if succeeds { are_ranked(result) }
   claim if succeeds { has_clear_names(salon, visit) }
 
-  // A client who needs a skin test is told so, and not just that there's no room.
+  // A client with no skin test for these dates is refused, and not told that there's no room.
   claim if succeeds { has_tests_in(search.window, visit) }
 
   // A client whom some salon could book isn't turned away with an error, even if this one is full.
