@@ -1,0 +1,137 @@
+package lashbrow
+
+import (
+	"errors"
+	"regexp"
+	"slices"
+	"testing"
+	"time"
+)
+
+// Days of March 2027.
+const (
+	monday = 1 + iota
+	tuesday
+	wednesday
+	thursday
+	friday
+)
+
+func march(day, hour, minute int) time.Time {
+	return time.Date(2027, 3, day, hour, minute, 0, 0, time.UTC)
+}
+
+// on takes its times as a clock shows them, so 1415 is a quarter past two.
+func on(day, start, end int) Span {
+	return Span{march(day, start/100, start%100), march(day, end/100, end%100)}
+}
+
+func wholeDays(first, last int) Span { return Span{march(first, 0, 0), march(last+1, 0, 0)} }
+
+func withoutAreas(name, skinTest string, minutes ...int) Treatment {
+	t := treatment(name, name, 1000, minutes...)
+	t.SkinTest = skinTest
+	for i := range t.Steps {
+		t.Steps[i].Areas = nil
+	}
+	return t
+}
+
+func plainWax() Treatment  { return withoutAreas("wax", "", 15) }
+func plainTint() Treatment { return withoutAreas("tint", "tint", 10, 5, 5) }
+
+// anasWeek searches an empty week, in which Ana works from 9:00 to 17:00 each day.
+func anasWeek(treatments ...Treatment) request {
+	ana := Technician{Name: "Ana", Skills: []string{"wax", "tint", "lift"}}
+	for day := monday; day <= friday; day++ {
+		ana.Shifts = append(ana.Shifts, on(day, 900, 1700))
+	}
+	return request{
+		Salon{Technicians: []Technician{ana}, Beds: []string{"north", "south"}},
+		Visit{Treatments: treatments},
+		Search{Window: wholeDays(monday, friday), StartEvery: 20 * time.Minute, MaxOffers: 10},
+	}
+}
+
+func onNorth(stay, work Span) Appointment {
+	return Appointment{"north", stay, []Work{{Technician: "Ana", Time: work}}}
+}
+
+// expectRefusal wants an error of just this kind, which quotes just these names, in this order.
+func expectRefusal(t *testing.T, err, want error, names ...string) {
+	t.Helper()
+	for _, kind := range []error{ErrInvalid, ErrNeedsSkinTest, ErrCannotBook} {
+		if errors.Is(err, kind) != (kind == want) {
+			t.Errorf("got %v, want %v", err, want)
+			return
+		}
+	}
+	var quoted []string
+	for _, match := range regexp.MustCompile(`"(.*?)"`).FindAllStringSubmatch(err.Error(), -1) {
+		quoted = append(quoted, match[1])
+	}
+	if !slices.Equal(quoted, names) {
+		t.Errorf("got %v, want it to name %q", err, names)
+	}
+}
+
+func (r request) expectOnlyOffer(t *testing.T, stay Span, bed string) {
+	t.Helper()
+	offers, err := r.find(t.Context())
+	if err != nil || len(offers) != 1 || offers[0].Time != stay || offers[0].Bed != bed {
+		t.Errorf("got %v and %v, want just %v on %s", offers, err, stay, bed)
+	}
+}
+
+func (r request) expectRefused(t *testing.T, want error, names ...string) {
+	t.Helper()
+	_, err := r.find(t.Context())
+	expectRefusal(t, err, want, names...)
+}
+
+func TestAnAppointmentThatMovedWithoutItsTimeline(t *testing.T) {
+	r := anasWeek(plainWax())
+	r.Window = on(monday, 1400, 1415)
+	offer := r.best(t)
+	offer.Bed = "south"
+
+	r.Appointments = []Appointment{onNorth(on(monday, 1400, 1500), on(monday, 1000, 1100))}
+	r.expectRefused(t, ErrInvalid, "Ana", "north")
+	expectRefusal(t, CheckOffer(t.Context(), r.Salon, r.Visit, offer), ErrInvalid, "Ana", "north")
+
+	r.Window = wholeDays(friday, friday)
+	r.expectRefused(t, ErrInvalid, "Ana", "north")
+
+	r.Treatments = []Treatment{plainTint()} // The client has no test for this.
+	r.expectRefused(t, ErrInvalid, "Ana", "north")
+}
+
+func TestWorkMayFillItsAppointmentButNotOverrunIt(t *testing.T) {
+	r := anasWeek(plainWax())
+	r.Window = on(monday, 1400, 1515)
+	stay := on(monday, 1400, 1500)
+	r.Appointments = []Appointment{onNorth(stay, stay)}
+	r.expectOnlyOffer(t, on(monday, 1500, 1515), "north")
+
+	for _, work := range []Span{on(monday, 1359, 1500), on(monday, 1400, 1501)} {
+		r.Appointments = []Appointment{onNorth(stay, work)}
+		r.expectRefused(t, ErrInvalid, "Ana", "north")
+	}
+}
+
+func TestAnAppointmentWithNoTimelineBlocksOnlyItsBed(t *testing.T) {
+	r := anasWeek(plainWax())
+	r.Window = on(monday, 1400, 1515)
+	r.Appointments = []Appointment{{Bed: "north", Time: on(monday, 1400, 1500)}}
+	if got := r.best(t); got.Time != on(monday, 1400, 1415) || got.Bed != "south" {
+		t.Errorf("got %v", got)
+	}
+}
+
+func TestAnOfferWithAMisplacedTimelineCannotBeBooked(t *testing.T) {
+	r := anasWeek(plainWax())
+	r.Window = on(monday, 900, 915)
+	offer := r.best(t)
+	offer.Timeline[0].Time = on(monday, 1000, 1015)
+	expectRefusal(t, CheckOffer(t.Context(), r.Salon, r.Visit, offer), ErrCannotBook)
+}
