@@ -3,8 +3,8 @@
 import ./src/excerpt { Excerpt }
 import ./src/offer { Offer }
 import ./src/promises {
-  are_ranked, has_clear_names, has_tests_in, is_an_answer, is_shortest, is_when_asked,
-  keeps_promises, makes_sense, misses_no_time,
+  are_ranked, has_clear_names, has_tests_in, has_work_in_place, is_an_answer, is_shortest,
+  is_when_asked, keeps_promises, makes_sense, misses_no_time,
 }
 import ./src/request { Salon, Search, Visit }
 import ./src/rules { Breach, first_breach, matches_search }
@@ -35,6 +35,7 @@ export fn find_offers(salon: Salon, visit: Visit, search: Search) -> List<Offer>
 
   claim if succeeds { are_ranked(result) }
   claim if succeeds { has_clear_names(salon, visit) }
+  claim if succeeds { has_work_in_place(salon.appointments) }
 
   // A client with no skin test for these dates is refused, and not told that there's no room.
   claim if succeeds { has_tests_in(search.window, visit) }
@@ -82,6 +83,7 @@ fn check_proposals(salon: Salon, visit: Visit, search: Search, offers: [Offer]) 
 export fn check_offer(salon: Salon, visit: Visit, offer: Offer) -> Breach? fails Problem {
   claim if succeeds { (result is none) == keeps_promises(salon, visit, offer) }
   claim if succeeds { has_clear_names(salon, visit) }
+  claim if succeeds { has_work_in_place(salon.appointments) }
 
   // An offer that has gone stale breaks a rule. It doesn't make the request invalid.
   claim every earlier: Salon {

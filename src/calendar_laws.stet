@@ -1,7 +1,7 @@
 // The harm that must never happen, said of the whole calendar and not of one offer.
 
 import ./offer { Offer }
-import ./promises { keeps_promises }
+import ./promises { has_work_in_place, keeps_promises }
 import ./request { Appointment, Salon, Visit }
 
 // Whenever a technician is at work, it's on one step of one appointment.
@@ -40,4 +40,9 @@ pub proof fn booking_an_offer_double_books_nothing(salon: Salon, visit: Visit, o
   }
 
   claim if each_bed_has_one_client(salon.appointments) { each_bed_has_one_client(booked) }
+}
+
+pub proof fn booking_an_offer_misplaces_no_work(salon: Salon, visit: Visit, offer: Offer) {
+  require keeps_promises(salon, visit, offer), has_work_in_place(salon.appointments)
+  claim has_work_in_place(salon.appointments + [offer.appointment])
 }

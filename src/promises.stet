@@ -79,6 +79,13 @@ pub spec fn has_known_names(salon: Salon) -> Bool {
   }
 }
 
+// Whenever a timeline has a technician at work, its client is there.
+pub spec fn has_work_in_place(calendar: [Appointment]) -> Bool {
+  every appointment in calendar {
+    every work in appointment.timeline { is_inside(work.time, appointment.time) }
+  }
+}
+
 pub spec fn has_no_repeats(names: [Text]) -> Bool {
   every j, name in names {
     every i in 0..j { names[i] != name }
