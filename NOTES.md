@@ -25,10 +25,6 @@ SPEC.md leaves these open. Each has the answer that the library gives today.
 - **Does time before the window count as free?** Yes, since the library doesn't know what time it is
   now. If the window opens now, at 10:00, a start at 10:15 strands nothing when the technician has
   been free since 9:00. To count those 15 minutes, the caller has to cut the past out of the shifts.
-- **Should an existing appointment with a missing or misplaced timeline be refused?** No. Only the
-  timeline makes a technician busy, so if the caller drops it, or moves an appointment without it,
-  that technician can be booked twice. Work outside its appointment's time could be refused, and
-  blocking a bed could need a mark of its own.
 - **Should a misspelled name in a treatment be refused?** No, since the library isn't given the menu.
   One in `after` or in a step's areas is ignored, so the order or the clash isn't kept. One in `skill`
   looks like a full salon.
@@ -50,6 +46,8 @@ SPEC.md leaves these open. Each has the answer that the library gives today.
    `start_every` after it.
 9. The client never lies with nothing in progress for longer than the visit's `max_pause`.
 10. An offer's timeline has each of its hands-on steps once, and nothing else.
+11. No time is offered or confirmed from a calendar that has work outside its own appointment, and
+    saving an offer that passed the check never makes a calendar like that.
 
 ## Other rules that a user would notice
 - Only a visit's start is tied to `start_every`. Later treatments in it may start at any minute.
@@ -65,6 +63,8 @@ SPEC.md leaves these open. Each has the answer that the library gives today.
   with no timeline blocks a bed, as for cleaning.
 - Shifts that touch or overlap count as one. Existing appointments are taken as they are, even if they
   overlap one another or are outside a shift.
+- Work may begin as its appointment begins, and end as it ends. If several are misplaced, the first
+  listed is named. An offer whose own timeline is misplaced can't be booked, but isn't invalid.
 - Appointments don't name their client, so the caller keeps a client's own visits apart.
 - Names are compared exactly. An appointment with an unknown bed or technician is refused, and so is a
   bed, technician or treatment that's listed twice. To search for one technician, list the others

@@ -36,6 +36,11 @@ In your service's module, with DIR as this folder, run
 3. Under the same lock or transaction, save `offer.Appointment`. Pass it in with its timeline from
    then on, so that other clients can be fitted into its waits.
 
+When you move an appointment, move its timeline too. If any work in the calendar isn't wholly inside
+its own appointment, both calls fail with `ErrInvalid`, naming the technician and the bed, before any
+error about a skin test. But an appointment with no timeline just blocks its bed. The library can't
+tell that from a timeline that was dropped, so if you drop one, its technician can be booked twice.
+
 `Dates(first, last, location)` makes a skin test's valid span from its first and last days.
 
 The work grows with the number of start times, and exponentially with the number of treatments, so
@@ -70,10 +75,13 @@ start and the length that the search chose. It's proved that those checks can't 
 - No visit from the same start could end sooner than the one that's offered.
 - The offers are in order of their `StrandedMinutes`, length and start, and no start is there twice.
 - A visit that any salon could do in the window isn't refused, even if this one is full, unless its
-  names are unclear or a treatment comes after itself. Names are unclear if a bed, a technician or a
-  treatment is listed twice, or an appointment has an unknown bed or technician. That's always refused.
+  names are unclear, a treatment comes after itself, or the calendar has misplaced work. Names are
+  unclear if a bed, a technician or a treatment is listed twice, or an appointment has an unknown bed
+  or technician. That's always refused.
 - With those same exceptions, an offer that has gone stale can't be booked, but isn't called invalid.
 - A search is always refused if a skin test that it needs isn't valid anywhere in the window.
+- A calendar with work outside its own appointment is always refused, by both calls. Adding an offer
+  that passes the check never makes a calendar like that.
 - Adding an offer that passes the check to a calendar with no double booking leaves it with none.
 - The sets of minutes that the search uses stay in order, with no run empty or touching another, and
   each operation on them gives exactly the right minutes.

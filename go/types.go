@@ -69,6 +69,7 @@ type Work struct {
 }
 
 // Appointment reserves its bed for all of Time, and each technician only for their own Work.
+// All of that Work has to be within Time, so move the Timeline whenever Time moves.
 type Appointment struct {
 	Bed      string
 	Time     Span

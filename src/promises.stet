@@ -106,6 +106,7 @@ pub spec fn has_tests_in(window: Span, visit: Visit) -> Bool {
 // A request like this is refused only if no salon could meet it.
 pub spec fn makes_sense(salon: Salon, visit: Visit) -> Bool {
   has_clear_names(salon, visit)
+    and has_work_in_place(salon.appointments)
     and every treatment in visit.treatments { not treatment.after.has(treatment.name) }
 }
 

@@ -2,9 +2,10 @@
 
 import ./offer { Offer }
 import ./promises {
-  has_clear_names, has_known_names, has_no_repeats, has_tests_in, keeps_promises, makes_sense,
+  has_clear_names, has_known_names, has_no_repeats, has_tests_in, has_work_in_place, keeps_promises,
+  makes_sense,
 }
-import ./request { Price, Salon, Treatment, Visit }
+import ./request { Appointment, Price, Salon, Treatment, Visit }
 import ./span { Span }
 
 pub type Problem =
@@ -15,6 +16,7 @@ pub type Problem =
   | price_too_large
   | unknown_bed(Text)
   | unknown_technician(Text)
+  | misplaced_work(technician: Text, bed: Text)
   | needs_skin_test(Text)
 
 Problem is Shown {
@@ -27,13 +29,19 @@ Problem is Shown {
       :price_too_large => "the total price doesn't fit in 64 bits"
       :unknown_bed(name) => "an appointment is on \"{name}\", which isn't one of the beds"
       :unknown_technician(name) => "an appointment is with \"{name}\", who isn't a technician"
+      :misplaced_work(technician, bed) => {
+        "work by \"{technician}\" is outside the time of its appointment on \"{bed}\""
+      }
       :needs_skin_test(kind) => "the client has no \"{kind}\" skin test that's valid on those dates"
     }
   }
 }
 
 pub fn validate(salon: Salon, visit: Visit) fails Problem {
-  claim if succeeds { has_clear_names(salon, visit) }
+  claim if succeeds {
+    has_clear_names(salon, visit) and has_work_in_place(salon.appointments)
+  }
+
   claim every elsewhere: Salon {
     every offer: Offer {
       if makes_sense(salon, visit) and keeps_promises(elsewhere, visit, offer) { succeeds }
@@ -42,6 +50,7 @@ pub fn validate(salon: Salon, visit: Visit) fails Problem {
 
   validate_salon(salon)
   validate_visit(visit)
+  validate_timelines(salon.appointments)
 }
 
 // Lets the caller tell a client who needs a skin test from one who has found the salon full.
@@ -82,6 +91,19 @@ fn validate_salon(salon: Salon) fails Problem {
     if not beds.has(appointment.bed) { fail :unknown_bed(appointment.bed) }
     for work in appointment.timeline {
       if not technicians.has(work.technician) { fail :unknown_technician(work.technician) }
+    }
+  }
+}
+
+// If an appointment has moved without its timeline, its technician would look free at the new time.
+fn validate_timelines(calendar: [Appointment]) fails Problem {
+  claim succeeds == has_work_in_place(calendar)
+
+  for appointment in calendar {
+    for work in appointment.timeline {
+      if not appointment.time.contains(work.time) {
+        fail :misplaced_work(work.technician, appointment.bed)
+      }
     }
   }
 }

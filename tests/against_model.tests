@@ -8,7 +8,7 @@ import /src/request {
   Appointment, Salon, Search, SkinTest, Step, Technician, Treatment, Visit, Work,
 }
 import /src/span { Span }
-import ./model { Plan, Slot, all_plans, day_end, plan_of, stay, stranded }
+import ./model { Plan, Slot, all_plans, day_end, is_in, plan_of, stay, stranded }
 
 const names: List<Text> = ["a", "b", "c", "d"]
 
@@ -34,12 +34,15 @@ fn random_salon(edit rng: random.Rng) -> Salon {
     shifts: List.filled_by(1 + rng.below(3), _ => random_span(edit rng, 4, 18)),
   })
 
-  appointments = List.filled_by(rng.below(4), _ => Appointment {
-    bed: one_of(edit rng, beds),
-    time: random_span(edit rng, 1, 4),
-    timeline: List.filled_by(rng.below(4), _ => {
-      Work { technician: one_of(edit rng, staff), time: random_span(edit rng, 1, 2) }
-    }),
+  appointments = List.filled_by(rng.below(5), _ => {
+    time = random_span(edit rng, 1, 6)
+    timeline = List.filled_by(rng.below(4), _ => {
+      start = time.start + rng.below(time.end - time.start)
+      end = min(start + 1 + rng.below(2), time.end)
+      Work { technician: one_of(edit rng, staff), time: Span { start, end } }
+    })
+
+    Appointment { bed: one_of(edit rng, beds), time, timeline }
   })
 
   Salon { technicians, beds, appointments, useful_gap: rng.below(7) }
@@ -187,4 +190,28 @@ test "a plan passes the check exactly if the model allows it" {
   }
 
   expect allowed > 500 and refused > 500
+}
+
+test "work outside its appointment is refused first, by its technician and bed" {
+  var refused = 0
+  for seed in 0..1000 {
+    var rng = random.new(u64(seed))
+    var salon = random_salon(edit rng)
+    visit = random_visit(edit rng)
+    if salon.appointments.is_empty() { continue }
+    edit appointment = salon.appointments[rng.below(salon.appointments.size)]
+    technician = salon.technicians[rng.below(salon.technicians.size)].name
+    time = random_span(edit rng, 1, 8)
+    if every minute in time.start..time.end { is_in([appointment.time], minute) } { continue }
+    appointment.timeline.insert(rng.below(appointment.timeline.size + 1), Work { technician, time })
+    bed = appointment.bed
+
+    search = Search { window: random_span(edit rng, 1, 24), start_every: 1, max_offers: 1 }
+    offer = Offer { appointment: Appointment { bed, time }, treatments: [], price: 0 }
+    expect find_offers(salon, visit, search) fails :misplaced_work(technician, bed)
+    expect check_offer(salon, visit, offer) fails :misplaced_work(technician, bed)
+    refused += 1
+  }
+
+  expect refused > 500
 }
