@@ -57,6 +57,7 @@ export fn find_offers(salon: Salon, visit: Visit, search: Search) -> List<Offer>
 
 // Each offer is checked against just its own day, since there can be thousands of them.
 fn check_proposals(salon: Salon, visit: Visit, search: Search, offers: [Offer]) {
+  proved require has_work_in_place(salon.appointments)
   claim every offer in offers { is_an_answer(salon, visit, search, offer) }
 
   in_order = offers.sorted_by(offer => offer.appointment.time.start)

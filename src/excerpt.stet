@@ -1,7 +1,7 @@
 // Cuts a salon down to a few days, so that checking an offer needn't read the whole calendar.
 
 import ./offer { Offer }
-import ./promises { keeps_promises }
+import ./promises { has_work_in_place, keeps_promises }
 import ./request { Appointment, Salon, Technician, Visit }
 import ./span { Span }
 
@@ -12,6 +12,7 @@ pub data Excerpt { days: Span, salon: Salon }
 
 // Takes the days, in UTC, that have any of this time.
 pub fn Excerpt.new(salon: Salon, time: Span) -> Excerpt {
+  proved require has_work_in_place(salon.appointments)
   claim result.days.contains(time) and result.stands_for(salon)
 
   days = Span { start: time.start / day * day, end: time.end.round_up(day) }
@@ -21,7 +22,13 @@ pub fn Excerpt.new(salon: Salon, time: Span) -> Excerpt {
     shifts: technician.shifts.filter(shift => shift.overlaps(days)),
   })
 
-  appointments = salon.appointments.filter(appointment => uses_any_of(appointment, days))
+  appointments = salon.appointments.filter(appointment => appointment.time.overlaps(days))
+  prove every appointment in salon.appointments {
+    every work in appointment.timeline {
+      if work.time.overlaps(days) { appointments.has(appointment) }
+    }
+  }
+
   Excerpt {
     days,
     salon: Salon { technicians, beds: salon.beds, appointments, useful_gap: salon.useful_gap },
@@ -37,9 +44,4 @@ pub spec fn Excerpt.stands_for(self, whole: Salon) -> Bool {
       }
     }
   }
-}
-
-// An existing appointment's work counts even if it's outside the appointment's own time.
-fn uses_any_of(appointment: Appointment, time: Span) -> Bool {
-  appointment.time.overlaps(time) or appointment.timeline.any(work => work.time.overlaps(time))
 }
