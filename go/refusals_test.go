@@ -39,6 +39,7 @@ func withoutAreas(name, skinTest string, minutes ...int) Treatment {
 
 func plainWax() Treatment  { return withoutAreas("wax", "", 15) }
 func plainTint() Treatment { return withoutAreas("tint", "tint", 10, 5, 5) }
+func plainLift() Treatment { return withoutAreas("lift", "lift", 15, 10, 5) }
 
 // anasWeek searches an empty week, in which Ana works from 9:00 to 17:00 each day.
 func anasWeek(treatments ...Treatment) request {
@@ -134,4 +135,63 @@ func TestAnOfferWithAMisplacedTimelineCannotBeBooked(t *testing.T) {
 	offer := r.best(t)
 	offer.Timeline[0].Time = on(monday, 1000, 1015)
 	expectRefusal(t, CheckOffer(t.Context(), r.Salon, r.Visit, offer), ErrCannotBook)
+}
+
+func fullDays(first, last int) (calendar []Appointment) {
+	for day := first; day <= last; day++ {
+		calendar = append(calendar, onNorth(on(day, 900, 1700), on(day, 900, 1700)))
+	}
+	return calendar
+}
+
+func tintTestUntil(end time.Time) []SkinTest {
+	return []SkinTest{{"tint", Span{time.Date(2027, 2, 1, 0, 0, 0, 0, time.UTC), end}}}
+}
+
+func TestASkinTestThatRunsOutBeforeThereIsRoom(t *testing.T) {
+	r := anasWeek(plainTint())
+	r.Appointments = fullDays(monday, tuesday)
+	r.SkinTests = tintTestUntil(march(wednesday, 0, 0))
+	r.expectRefused(t, ErrNeedsSkinTest, "tint")
+
+	r.SkinTests = tintTestUntil(march(thursday, 0, 0))
+	if got := r.best(t).Time; got != on(wednesday, 900, 920) {
+		t.Errorf("got %v", got)
+	}
+}
+
+func TestAFullSalonAsksOnlyForATestThatIsMissing(t *testing.T) {
+	r := anasWeek(plainTint())
+	r.Appointments = fullDays(monday, friday)
+	r.SkinTests = tintTestUntil(march(wednesday, 0, 0))
+	if offers, err := r.find(t.Context()); len(offers) != 0 || err != nil {
+		t.Errorf("got %v and %v", offers, err)
+	}
+
+	r.SkinTests = nil
+	r.expectRefused(t, ErrNeedsSkinTest, "tint")
+}
+
+func TestSkinTestsThatAreNeverValidTogether(t *testing.T) {
+	r := anasWeek(plainLift(), plainTint())
+	r.SkinTests = []SkinTest{{"tint", wholeDays(wednesday, friday)}, {"lift", wholeDays(monday, monday)}}
+	r.expectRefused(t, ErrNeedsSkinTest, "lift", "tint")
+}
+
+func TestASkinTestThatCoversTheWindowIsNotNamed(t *testing.T) {
+	r := anasWeek(plainLift(), plainTint())
+	r.Appointments = fullDays(wednesday, friday)
+	r.SkinTests = []SkinTest{{"lift", wholeDays(monday, friday)}, {"tint", wholeDays(wednesday, friday)}}
+	r.expectRefused(t, ErrNeedsSkinTest, "tint")
+}
+
+func TestASkinTestThatEndsAMinuteTooSoon(t *testing.T) {
+	r := anasWeek(plainTint())
+	r.Window = wholeDays(monday, monday)
+	r.Appointments = []Appointment{onNorth(on(monday, 900, 1640), on(monday, 900, 1640))}
+	r.SkinTests = tintTestUntil(march(monday, 17, 0))
+	r.expectOnlyOffer(t, on(monday, 1640, 1700), "north")
+
+	r.SkinTests = tintTestUntil(march(monday, 16, 59))
+	r.expectRefused(t, ErrNeedsSkinTest, "tint")
 }
