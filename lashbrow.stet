@@ -3,8 +3,8 @@
 import ./src/excerpt { Excerpt }
 import ./src/offer { Offer }
 import ./src/promises {
-  are_ranked, has_clear_names, has_tests_in, has_work_in_place, is_an_answer, is_shortest,
-  is_when_asked, keeps_promises, makes_sense, misses_no_time,
+  are_ranked, has_clear_names, has_no_room, has_tests_in, has_work_in_place, is_an_answer,
+  is_shortest, is_when_asked, keeps_promises, makes_sense, misses_no_time,
 }
 import ./src/request { Salon, Search, Visit }
 import ./src/rules { Breach, first_breach, matches_search }
@@ -39,6 +39,9 @@ export fn find_offers(salon: Salon, visit: Visit, search: Search) -> List<Offer>
 
   // A client with no skin test for these dates is refused, and not told that there's no room.
   claim if succeeds { has_tests_in(search.window, visit) }
+
+  // Nobody is told that the salon is full when a skin test would get them in.
+  claim if succeeds and result.is_empty() { has_no_room(salon, visit, search) }
 
   // A client whom some salon could book isn't turned away with an error, even if this one is full.
   claim every elsewhere: Salon {

@@ -38,6 +38,19 @@ pub spec fn misses_no_time(salon: Salon, visit: Visit, search: Search, offers: [
   }
 }
 
+// The visit doesn't fit, whatever skin tests the client might take.
+pub spec fn has_no_room(salon: Salon, visit: Visit, search: Search) -> Bool {
+  every retested: Visit {
+    every rival: Offer {
+      if differs_only_in_tests(retested, visit) { not is_an_answer(salon, retested, search, rival) }
+    }
+  }
+}
+
+pub spec fn differs_only_in_tests(a: Visit, b: Visit) -> Bool {
+  a.treatments == b.treatments and a.max_pause == b.max_pause
+}
+
 // No visit that starts at the same time could end sooner.
 pub spec fn is_shortest(salon: Salon, visit: Visit, search: Search, start: Int, end: Int) -> Bool {
   every rival: Offer {
