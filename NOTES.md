@@ -28,9 +28,6 @@ SPEC.md leaves these open. Each has the answer that the library gives today.
 - **Should a misspelled name in a treatment be refused?** No, since the library isn't given the menu.
   One in `after` or in a step's areas is ignored, so the order or the clash isn't kept. One in `skill`
   looks like a full salon.
-- **Should a client be told when only their skin test's dates stand in the way?** Only if no test of
-  that kind is valid at any time in the window. If one is, but runs out before there's room, there are
-  just no offers, though a new test would help. Telling those apart would take a second search.
 - **May a client lie through a pause with nobody on shift?** Yes, if `max_pause` allows it.
 
 ## Rules that must always hold
@@ -48,6 +45,9 @@ SPEC.md leaves these open. Each has the answer that the library gives today.
 10. An offer's timeline has each of its hands-on steps once, and nothing else.
 11. No time is offered or confirmed from a calendar that has work outside its own appointment, and
     saving an offer that passed the check never makes a calendar like that.
+12. No offers and no error means that there is no room, whatever skin tests the client might take.
+13. A client who has a valid test for the whole window, of each kind that they need, is never told to
+    take one.
 
 ## Other rules that a user would notice
 - Only a visit's start is tied to `start_every`. Later treatments in it may start at any minute.
@@ -65,6 +65,8 @@ SPEC.md leaves these open. Each has the answer that the library gives today.
   overlap one another or are outside a shift.
 - Work may begin as its appointment begins, and end as it ends. If several are misplaced, the first
   listed is named. An offer whose own timeline is misplaced can't be booked, but isn't invalid.
+- Each kind of skin test that doesn't cover the window is named, even if renewing just one of them
+  would do. Two tests that cover it only together don't count as one.
 - Appointments don't name their client, so the caller keeps a client's own visits apart.
 - Names are compared exactly. An appointment with an unknown bed or technician is refused, and so is a
   bed, technician or treatment that's listed twice. To search for one technician, list the others

@@ -36,6 +36,11 @@ In your service's module, with DIR as this folder, run
 3. Under the same lock or transaction, save `offer.Appointment`. Pass it in with its timeline from
    then on, so that other clients can be fitted into its waits.
 
+`ErrNeedsSkinTest` has two causes. A kind of test that the visit needs and that isn't valid anywhere
+in the window is refused first, even in a full salon. Otherwise a search fails with it if it has no
+offers, but would have one if each test that it needs were valid for the whole window. That error names
+each such kind that no one test covers for the whole window, once, in the order of the treatments.
+
 When you move an appointment, move its timeline too. If any work in the calendar isn't wholly inside
 its own appointment, both calls fail with `ErrInvalid`, naming the technician and the bed, before any
 error about a skin test. But an appointment with no timeline just blocks its bed. The library can't
@@ -75,13 +80,19 @@ start and the length that the search chose. It's proved that those checks can't 
 - No visit from the same start could end sooner than the one that's offered.
 - The offers are in order of their `StrandedMinutes`, length and start, and no start is there twice.
 - A visit that any salon could do in the window isn't refused, even if this one is full, unless its
-  names are unclear, a treatment comes after itself, or the calendar has misplaced work. Names are
-  unclear if a bed, a technician or a treatment is listed twice, or an appointment has an unknown bed
-  or technician. That's always refused.
-- With those same exceptions, an offer that has gone stale can't be booked, but isn't called invalid.
+  names are unclear, a treatment comes after itself, the calendar has misplaced work, or only a skin
+  test is in the way. Names are unclear if a bed, a technician or a treatment is listed twice, or an
+  appointment has an unknown bed or technician. That's always refused.
+- With the first three of those exceptions, an offer that has gone stale can't be booked, but isn't
+  called invalid.
 - A search is always refused if a skin test that it needs isn't valid anywhere in the window.
-- A calendar with work outside its own appointment is always refused, by both calls. Adding an offer
-  that passes the check never makes a calendar like that.
+- No offers and no error means that there's no room at any of the search's start times, whatever skin
+  tests the client might take.
+- A client is told that only skin tests are in the way only if the visit doesn't fit with their own,
+  and would with others. Just the kinds that they need and that no one test covers are given, once each.
+- A client with a test for the whole window, of each kind that they need, is never told to take one.
+- A calendar with work outside its own appointment is always refused, by both calls, and a search
+  doesn't blame a skin test for it. Adding an offer that passes the check never makes such a calendar.
 - Adding an offer that passes the check to a calendar with no double booking leaves it with none.
 - The sets of minutes that the search uses stay in order, with no run empty or touching another, and
   each operation on them gives exactly the right minutes.
@@ -91,14 +102,16 @@ start and the length that the search chose. It's proved that those checks can't 
 - The count of stranded minutes, and that a full list has the best of the times. Most searches fill
   their list, so this is usually what decides which times are offered.
 - The timeline is in order of time.
+- Which of the two skin-test errors is given, which missing kind is named, and the order of the kinds.
 - The choice of staff and bed, with its ties: the fewest people, and the first bed listed.
 - For two treatments, no other interleaving that's as short would strand fewer minutes. For three or
   more, one might.
 
 A second model compares the starts and lengths for a real menu, with up to three treatments over four
 weeks and up to five over two days. The stranded minutes of a few offers from each such search are
-recounted too. Circular orders are tried in every way among three treatments. Which reason is given
-for a refusal, and the refusal of other requests that can't be met, have example tests.
+recounted too. Circular orders are tried in every way among three treatments. Random misplaced work
+is tested to be refused by its technician and bed. Which reason is given for any other refusal, and
+the refusal of other requests that can't be met, have example tests.
 
 Nothing in the Go package is proved. Its tests copy random values through every field, in and out,
 and put a bad value in each, and they fail if Go's fields and Stet's differ. `Dates` is tried on every

@@ -3,17 +3,19 @@
 import ./src/excerpt { Excerpt }
 import ./src/offer { Offer }
 import ./src/promises {
-  are_ranked, has_clear_names, has_no_room, has_tests_in, has_work_in_place, is_an_answer,
-  is_shortest, is_when_asked, keeps_promises, makes_sense, misses_no_time,
+  are_ranked, are_uncovered_kinds, fits, has_clear_names, has_no_room, has_tests_in,
+  has_tests_throughout, has_work_in_place, is_an_answer, is_shortest, is_when_asked, keeps_promises,
+  makes_sense, misses_no_time,
 }
-import ./src/request { Salon, Search, Visit }
+import ./src/request { Price, Salon, Search, Visit }
+import ./src/retesting { no_other_tests_help, uncovered_kinds, with_new_tests }
 import ./src/rules { Breach, first_breach, matches_search }
 import ./src/search { propose_offers }
 import ./src/validation { Problem, total_price, validate, validate_skin_tests }
 
 // Returns the shortest way to do the visit from each start time. Those that strand the fewest
 // minutes come first, then the shortest, then the earliest. They're alternatives, and may overlap
-// one another. The list is empty if the visit doesn't fit anywhere.
+// one another. The list is empty if the visit doesn't fit anywhere, even with new skin tests.
 export fn find_offers(salon: Salon, visit: Visit, search: Search) -> List<Offer> fails Problem {
   // This holds because `check_proposals` checks each offer.
   claim if succeeds {
@@ -43,19 +45,59 @@ export fn find_offers(salon: Salon, visit: Visit, search: Search) -> List<Offer>
   // Nobody is told that the salon is full when a skin test would get them in.
   claim if succeeds and result.is_empty() { has_no_room(salon, visit, search) }
 
-  // A client whom some salon could book isn't turned away with an error, even if this one is full.
+  // A client is sent for new tests only if nothing else is in the way, and none is missing.
+  claim if fails :needs_new_tests(kinds) {
+    not fits(salon, visit, search)
+      and not has_no_room(salon, visit, search)
+      and has_tests_in(search.window, visit)
+      and are_uncovered_kinds(kinds, search.window, visit)
+  }
+
+  // Nobody is told to take a test that they don't need, or when it's the calendar that's at fault.
+  claim if fails :needs_skin_test(_) | :needs_new_tests(_) {
+    not has_tests_throughout(search.window, visit) and has_work_in_place(salon.appointments)
+  }
+
+  // A client whom some salon could book gets no other error, even if this one is full.
   claim every elsewhere: Salon {
     every rival: Offer {
-      if makes_sense(salon, visit) and is_an_answer(elsewhere, visit, search, rival) { succeeds }
+      if makes_sense(salon, visit) and is_an_answer(elsewhere, visit, search, rival) {
+        succeeds or fails :needs_new_tests(_)
+      }
     }
   }
 
   validate(salon, visit)
   validate_skin_tests(visit, search.window)
 
-  offers = propose_offers(salon, visit, search, total_price(visit.treatments))
+  price = total_price(visit.treatments)
+  offers = propose_offers(salon, visit, search, price)
   check_proposals(salon, visit, search, offers)
+  if offers.is_empty() and tests_in_the_way(salon, visit, search, price) is some(kinds) {
+    fail :needs_new_tests(kinds)
+  }
+
   offers
+}
+
+// For a visit that doesn't fit, the kinds of skin test to take, or none if that wouldn't help.
+fn tests_in_the_way(salon: Salon, visit: Visit, search: Search, price: Price) -> List<Text>? {
+  proved require has_work_in_place(salon.appointments), not fits(salon, visit, search)
+  claim (result is none) == has_no_room(salon, visit, search)
+  claim if result is some(kinds) {
+    are_uncovered_kinds(kinds, search.window, visit)
+      and not has_tests_throughout(search.window, visit)
+  }
+
+  kinds = uncovered_kinds(visit, search.window)
+  proof no_other_tests_help(salon, visit, search)
+  if kinds.is_empty() { return none }
+
+  retested = with_new_tests(visit, search.window)
+  offers = propose_offers(salon, retested, Search { ..search, max_offers: 1 }, price)
+  check_proposals(salon, retested, search, offers)
+  proof no_other_tests_help(salon, retested, search)
+  if offers.is_empty() { none } else { kinds }
 }
 
 // Each offer is checked against just its own day, since there can be thousands of them.

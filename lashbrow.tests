@@ -74,6 +74,19 @@ test "a treatment is offered only while its skin test is valid" {
   ) fails :needs_skin_test("tint")
 }
 
+test "two tests that only cover the window together don't spare the client a new one" {
+  visit = Visit {
+    treatments: [brow_tint(), Treatment { ..quick("lash tint", 5, "lashes"), skin_test: "tint" }],
+    skin_tests: [
+      SkinTest { kind: "tint", valid: span(0, 610) },
+      SkinTest { kind: "tint", valid: span(610, 1440) },
+    ],
+  }
+
+  expect offers_in(small_salon(), visit, span(600, 620)) fails :needs_new_tests(["tint"])
+  expect offers_in(small_salon(), visit, span(600, 619)) == []
+}
+
 test "starts are counted from the window's start, and only so many are returned" {
   search = Search { window: span(533, 1440), start_every: 15, max_offers: 3 }
   expect starts_of(find_offers(small_salon(), lift_and_tint(), search)) == [548, 563, 578]

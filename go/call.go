@@ -89,7 +89,7 @@ func (c *call) problem(problem *C.lashbrow_Problem) error {
 		return err
 	}
 	kind := ErrInvalid
-	if problem.kind == C.lashbrow_Problem_needs_skin_test {
+	if problem.kind == C.lashbrow_Problem_needs_skin_test || problem.kind == C.lashbrow_Problem_needs_new_tests {
 		kind = ErrNeedsSkinTest
 	}
 	return fmt.Errorf("%w: %s", kind, decodeText(message))

@@ -17,7 +17,8 @@ import (
 var (
 	// ErrInvalid means that an argument is out of range, or contradicts another.
 	ErrInvalid = errors.New("lashbrow: invalid request")
-	// ErrNeedsSkinTest means that a test that the visit needs isn't valid anywhere in the window.
+	// ErrNeedsSkinTest means that a test that the visit needs isn't valid anywhere in the window,
+	// or that there are no offers, but would be if each such test were valid for the whole window.
 	ErrNeedsSkinTest = errors.New("lashbrow: skin test needed")
 	// ErrCannotBook means that an offer breaks a rule, usually because its time has been taken.
 	ErrCannotBook = errors.New("lashbrow: the offer can't be booked")
@@ -25,7 +26,7 @@ var (
 
 // FindOffers returns the shortest way to do the visit from each start time. Those that strand the
 // fewest minutes come first, then the shortest, then the earliest. They're alternatives, and may
-// overlap one another. There are none if the visit doesn't fit anywhere.
+// overlap one another. No offers and no error means that there's no room, even with new skin tests.
 //
 // The work grows exponentially with the number of treatments, so give ctx a deadline.
 func FindOffers(ctx context.Context, salon Salon, visit Visit, search Search) ([]Offer, error) {

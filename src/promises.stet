@@ -38,12 +38,14 @@ pub spec fn misses_no_time(salon: Salon, visit: Visit, search: Search, offers: [
   }
 }
 
+pub spec fn fits(salon: Salon, visit: Visit, search: Search) -> Bool {
+  any offer: Offer { is_an_answer(salon, visit, search, offer) }
+}
+
 // The visit doesn't fit, whatever skin tests the client might take.
 pub spec fn has_no_room(salon: Salon, visit: Visit, search: Search) -> Bool {
   every retested: Visit {
-    every rival: Offer {
-      if differs_only_in_tests(retested, visit) { not is_an_answer(salon, retested, search, rival) }
-    }
+    if differs_only_in_tests(retested, visit) { not fits(salon, retested, search) }
   }
 }
 
@@ -116,7 +118,27 @@ pub spec fn has_tests_in(window: Span, visit: Visit) -> Bool {
   }
 }
 
-// A request like this is refused only if no salon could meet it.
+// Each kind of skin test that the visit needs is valid for all of the window.
+pub spec fn has_tests_throughout(window: Span, visit: Visit) -> Bool {
+  every treatment in visit.treatments {
+    if treatment.skin_test is some(kind) { one_test_covers(window, visit, kind) }
+  }
+}
+
+// The list has each kind that the visit needs and no one test covers, once, and nothing else.
+pub spec fn are_uncovered_kinds(kinds: [Text], window: Span, visit: Visit) -> Bool {
+  has_no_repeats(kinds) and every kind: Text {
+    kinds.has(kind)
+      == (any treatment in visit.treatments { treatment.skin_test == kind }
+        and not one_test_covers(window, visit, kind))
+  }
+}
+
+pub spec fn one_test_covers(window: Span, visit: Visit, kind: Text) -> Bool {
+  any passed in visit.skin_tests { passed.kind == kind and is_inside(window, passed.valid) }
+}
+
+// A request like this is called invalid only if no salon could meet it.
 pub spec fn makes_sense(salon: Salon, visit: Visit) -> Bool {
   has_clear_names(salon, visit)
     and has_work_in_place(salon.appointments)

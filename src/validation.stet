@@ -18,6 +18,7 @@ pub type Problem =
   | unknown_technician(Text)
   | misplaced_work(technician: Text, bed: Text)
   | needs_skin_test(Text)
+  | needs_new_tests(List<Text>)
 
 Problem is Shown {
   fn text(self) -> Text {
@@ -33,15 +34,18 @@ Problem is Shown {
         "work by \"{technician}\" is outside the time of its appointment on \"{bed}\""
       }
       :needs_skin_test(kind) => "the client has no \"{kind}\" skin test that's valid on those dates"
+      :needs_new_tests(kinds) => {
+        names = kinds.map(kind => "\"{kind}\"").join(", ")
+        "there would be room if these skin tests were valid for the whole window: {names}"
+      }
     }
   }
 }
 
 pub fn validate(salon: Salon, visit: Visit) fails Problem {
-  claim if succeeds {
-    has_clear_names(salon, visit) and has_work_in_place(salon.appointments)
-  }
-
+  claim if succeeds { has_clear_names(salon, visit) }
+  claim if succeeds { has_work_in_place(salon.appointments) }
+  claim never fails :needs_skin_test(_) | :needs_new_tests(_)
   claim every elsewhere: Salon {
     every offer: Offer {
       if makes_sense(salon, visit) and keeps_promises(elsewhere, visit, offer) { succeeds }
@@ -56,6 +60,7 @@ pub fn validate(salon: Salon, visit: Visit) fails Problem {
 // Lets the caller tell a client who needs a skin test from one who has found the salon full.
 pub fn validate_skin_tests(visit: Visit, window: Span) fails Problem {
   claim succeeds == has_tests_in(window, visit)
+  claim succeeds or fails :needs_skin_test(_)
 
   for treatment in visit.treatments {
     kind = treatment.skin_test else continue
@@ -68,6 +73,7 @@ pub fn validate_skin_tests(visit: Visit, window: Span) fails Problem {
 pub fn total_price(treatments: [Treatment]) -> Price fails Problem {
   claim if succeeds { result == treatments.sum(treatment => treatment.price) }
   claim succeeds == (treatments.sum(treatment => treatment.price) <= Int.max_value())
+  claim succeeds or fails :price_too_large
 
   var total: Price = 0
   for treatment in treatments {

@@ -8,7 +8,7 @@ import /src/request {
   Appointment, Salon, Search, SkinTest, Step, Technician, Treatment, Visit, Work,
 }
 import /src/span { Span }
-import ./model { Plan, Slot, all_plans, day_end, is_in, plan_of, stay, stranded }
+import ./model { Plan, Slot, all_plans, day_end, is_in, longest_cover, plan_of, stay, stranded }
 
 const names: List<Text> = ["a", "b", "c", "d"]
 
@@ -75,6 +75,15 @@ fn random_visit(edit rng: random.Rng) -> Visit {
   Visit { treatments, skin_tests, max_pause: rng.below(3) }
 }
 
+fn plans_for(salon: Salon, visit: Visit, search: Search) -> List<Plan> {
+  all_plans(salon, visit).filter(plan => {
+    (start, end) = stay(visit, plan.slots)
+    search.window.start <= start
+      and end <= search.window.end
+      and (start - search.window.start) % search.start_every == 0
+  })
+}
+
 fn starts_of(plan: Plan) -> List<Int> { plan.slots.map(slot => slot.start) }
 
 // How often each case came up, so that the test can't pass by never meeting it.
@@ -109,14 +118,8 @@ fn compare_search(seed: Int, edit seen: Seen) {
     max_offers: 99,
   }
 
-  plans = all_plans(salon, visit).filter(plan => {
-    (start, end) = stay(visit, plan.slots)
-    search.window.start <= start
-      and end <= search.window.end
-      and (start - search.window.start) % search.start_every == 0
-  })
-
-  offers = find_offers(salon, visit, search) catch :needs_skin_test(_) {
+  plans = plans_for(salon, visit, search)
+  offers = find_offers(salon, visit, search) catch :needs_skin_test(_) | :needs_new_tests(_) {
     expect plans.is_empty()
     return
   }
@@ -159,6 +162,65 @@ test "the search agrees with trying every plan" {
   for seed in 0..1000 { compare_search(seed, edit seen) }
   expect seen.searches_with_offers > 400 and seen.staff_ties > 500 and seen.bed_ties > 500
   expect seen.costlier_timings > 500
+}
+
+// Most of its treatments need a test, and the client has several short ones.
+fn visit_with_short_tests(edit rng: random.Rng) -> Visit {
+  kinds: List<Text> = ["tint", "glue", "lift"]
+  var visit = random_visit(edit rng)
+  visit.treatments.truncate(3)
+  for edit treatment in visit.treatments {
+    treatment.skin_test = if rng.below(5) == 0 { none } else { one_of(edit rng, kinds) }
+  }
+
+  visit.skin_tests = List.filled_by(4 + rng.below(5), _ => {
+    valid = if rng.below(6) == 0 {
+      random_span(edit rng, 20, 24)
+    } else {
+      random_span(edit rng, 1, 7)
+    }
+
+    SkinTest { kind: one_of(edit rng, kinds), valid }
+  })
+
+  visit
+}
+
+test "a client who can't be booked is told exactly which tests would help, or that there's no room" {
+  set_time_limit(120s)
+  var untested = 0, full = 0, named_several = 0, spared_one = 0
+  for seed in 0..1000 {
+    var rng = random.new(u64(seed))
+    salon = random_salon(edit rng)
+    visit = visit_with_short_tests(edit rng)
+    window = random_span(edit rng, 12, 24)
+    search = Search { window, start_every: 1 + rng.below(3), max_offers: 1 + rng.below(3) }
+
+    var needed = List<Text>()
+    for treatment in visit.treatments { needed.push_unique(treatment.skin_test else continue) }
+    missing = needed.filter(kind => longest_cover(visit, kind, window) == 0)
+    short = needed.filter(kind => longest_cover(visit, kind, window) < window.end - window.start)
+    exempt = Visit {
+      ..visit,
+      treatments: visit.treatments.map(treatment => Treatment { ..treatment, skin_test: none }),
+    }
+
+    if missing.first() is some(kind) {
+      expect find_offers(salon, visit, search) fails :needs_skin_test(kind)
+      untested += 1
+    } else if not plans_for(salon, visit, search).is_empty() {
+      expect not find_offers(salon, visit, search).is_empty()
+    } else if plans_for(salon, exempt, search).is_empty() {
+      expect find_offers(salon, visit, search) == []
+      full += 1
+    } else {
+      expect find_offers(salon, visit, search) fails :needs_new_tests(short)
+      if short.size > 1 { named_several += 1 }
+      if short.size < needed.size { spared_one += 1 }
+    }
+  }
+
+  expect untested > 100 and full > 100 and named_several > 20 and spared_one > 10
 }
 
 test "a plan passes the check exactly if the model allows it" {

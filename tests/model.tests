@@ -117,6 +117,21 @@ fn can_do(salon: Salon, visit: Visit, treatment: Treatment, slot: Slot) -> Bool 
   }
 }
 
+// The most minutes of the window for which any one test of this kind is valid.
+pub fn longest_cover(visit: Visit, kind: Str, window: Span) -> Int {
+  var longest = 0
+  for passed in visit.skin_tests {
+    var minutes = 0
+    for minute in window.start..window.end {
+      if passed.kind == kind and is_in([passed.valid], minute) { minutes += 1 }
+    }
+
+    longest = max(longest, minutes)
+  }
+
+  longest
+}
+
 pub fn are_compatible(a: Treatment, at_a: Slot, b: Treatment, at_b: Slot) -> Bool {
   if a.after.has(b.name) and at_a.start < end_of(b, at_b) { return false }
   if b.after.has(a.name) and at_b.start < end_of(a, at_a) { return false }
