@@ -71,7 +71,7 @@ export fn find_offers(salon: Salon, visit: Visit, search: Search) -> List<Offer>
   validate_skin_tests(visit, search.window)
 
   price = total_price(visit.treatments)
-  offers = propose_offers(salon, visit, search, price)
+  offers = propose_offers(salon, visit, search, price, :best)
   check_proposals(salon, visit, search, offers)
   if offers.is_empty() and tests_in_the_way(salon, visit, search, price) is some(kinds) {
     fail :needs_new_tests(kinds)
@@ -94,7 +94,7 @@ fn tests_in_the_way(salon: Salon, visit: Visit, search: Search, price: Price) ->
   if kinds.is_empty() { return none }
 
   retested = with_new_tests(visit, search.window)
-  offers = propose_offers(salon, retested, Search { ..search, max_offers: 1 }, price)
+  offers = propose_offers(salon, retested, Search { ..search, max_offers: 1 }, price, :earliest)
   check_proposals(salon, retested, search, offers)
   proof no_other_tests_help(salon, retested, search)
   if offers.is_empty() { none } else { kinds }

@@ -149,3 +149,16 @@ func TestTimeGrowsWithTheCalendarAndNotItsSquare(t *testing.T) {
 		}
 	}
 }
+
+// One time with room shows that a new skin test would help, so the search needn't rank the rest.
+func TestAskingForANewSkinTestStopsAtTheFirstRoom(t *testing.T) {
+	r := anasWeek(plainTint())
+	r.Window = Span{march(monday, 9, 0), march(monday, 9, 0).AddDate(7000, 0, 0)}
+	r.StartEvery = time.Minute
+	r.Technicians[0].Shifts = []Span{r.Window}
+	r.SkinTests = tintTestUntil(march(monday, 9, 19))
+	ctx, cancel := context.WithTimeout(t.Context(), 10*time.Second)
+	defer cancel()
+	_, err := r.find(ctx)
+	expectRefusal(t, err, ErrNeedsSkinTest, "tint")
+}

@@ -12,19 +12,28 @@ import ./timing { Interleaver, Timing, hands_on_runs }
 // The way to do the visit from one start time.
 type Candidate { start: Int, timing: Timing, staffing: Staffing, bed: Size, stranded_minutes: Int }
 
-pub fn propose_offers(salon: Salon, visit: Visit, search: Search, price: Price) -> List<Offer> {
+// Which times to keep if there are more than `max_offers`. Finding the best takes the whole window.
+pub type Keep = best | earliest
+
+pub fn propose_offers(
+  salon: Salon,
+  visit: Visit,
+  search: Search,
+  price: Price,
+  keep: Keep,
+) -> List<Offer> {
   claim are_ranked(result)
   claim result.size <= search.max_offers and misses_no_time(salon, visit, search, result)
   claim every offer in result {
     is_shortest(salon, visit, search, offer.appointment.time.start, offer.appointment.time.end)
   }
 
-  best = best_candidates(salon, visit, search)
+  best = best_candidates(salon, visit, search, keep)
   ranked = best.unordered().sorted_by(candidate => candidate.rank())
   ranked.map(candidate => candidate.offer(salon, visit, price))
 }
 
-fn best_candidates(salon: Salon, visit: Visit, search: Search) -> Heap<Candidate> {
+fn best_candidates(salon: Salon, visit: Visit, search: Search, keep: Keep) -> Heap<Candidate> {
   claim start_apart(result.items())
   claim are_shortest(salon, visit, search, result.items())
   claim misses_none_before(salon, visit, search, result.items(), search.window.end)
@@ -53,6 +62,7 @@ fn best_candidates(salon: Salon, visit: Visit, search: Search) -> Heap<Candidate
       if shortest_from(salon, visit, search, availability, interleaver, start) is some(timing) {
         best.push(best_from(visit, availability, interleaver, start, timing), is_worse)
         if best.size > search.max_offers { _ = best.pop(is_worse) }
+        if keep is :earliest and best.size == search.max_offers { return best }
       }
 
       prove misses_none_before(salon, visit, search, best.items(), start + 1)
