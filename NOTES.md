@@ -1,34 +1,7 @@
 # Notes
 
 ## Open questions for the owner
-SPEC.md leaves these open. Each has the answer that the library gives today.
-
-- **Which steps are compatible?** The client has one pair of hands on them at a time, so a hands-on
-  step only overlaps another treatment's wait. Steps that name the same area, such as "lashes",
-  never overlap, but a wait that names no area keeps nothing away. Should two technicians ever work
-  on one client at once?
-- **May a treatment change hands partway?** No. One technician does all of its steps, and is on
-  shift through its waits too, since a product is on the client. Different treatments in a visit may
-  have different technicians.
-- **May there be a pause between two hands-on steps of one treatment?** No. The library can't tell
-  whether a product is working then, so all of a treatment's steps run back to back.
-- **Must a skin test be valid at the treatment's start, or throughout?** Throughout, and by one test.
-  The caller passes only tests that the client passed, and works out their valid dates.
-- **What is an unusable gap?** A free stretch, of a technician or a bed, that is shorter than the
-  salon's `useful_gap`.
-- **For three or more treatments, is it worth a slower search to leave fewer gaps?** No. Of the
-  interleavings that are as short, the first one found is used, so the order in which the treatments
-  are listed can change the offers. In the large test salon, comparing them all saved about five
-  minutes in 30% of searches. But five waxes, or two in a third treatment's 30-minute wait, then took
-  14 s or more for four weeks, and not 0.3 s. A limit on how many are compared would be in between.
-- **May a longer visit be offered if it leaves fewer gaps?** No. Each start gets its shortest visit.
-- **Does time before the window count as free?** Yes, since the library doesn't know what time it is
-  now. If the window opens now, at 10:00, a start at 10:15 strands nothing when the technician has
-  been free since 9:00. To count those 15 minutes, the caller has to cut the past out of the shifts.
-- **Should a misspelled name in a treatment be refused?** No, since the library isn't given the menu.
-  One in `after` or in a step's areas is ignored, so the order or the clash isn't kept. One in `skill`
-  looks like a full salon.
-- **May a client lie through a pause with nobody on shift?** Yes, if `max_pause` allows it.
+There are none.
 
 ## Rules that must always hold
 1. No technician has two hands-on steps in the same minute, in one visit or across the calendar.
@@ -50,15 +23,28 @@ SPEC.md leaves these open. Each has the answer that the library gives today.
     take one.
 
 ## Other rules that a user would notice
+- The client has one pair of hands on them at a time, so a hands-on step only overlaps another
+  treatment's wait. Steps that name the same area, such as "lashes", never overlap, but a wait that
+  names no area keeps nothing away.
+- One technician does all of a treatment's steps, and is on shift through its waits too. Different
+  treatments in a visit may have different technicians.
+- All of a treatment's steps run back to back, even two hands-on ones.
+- One skin test has to be valid throughout its treatment. The caller passes only tests that the client
+  passed, and works out their valid dates.
+- An unusable gap is a free stretch, of a technician or a bed, that is shorter than `useful_gap`.
+- Time before the window counts as free, since the library doesn't know what time it is now. If the
+  window opens now, at 10:00, a start at 10:15 strands nothing when the technician has been free since
+  9:00. To count those 15 minutes, the caller has to cut the past out of the shifts.
 - Only a visit's start is tied to `start_every`. Later treatments in it may start at any minute.
-- Each start time gets at most one offer: the shortest visit from that time. For two treatments, all
-  the interleavings that are as short are compared. For more, the first one found is used.
+- Each start time gets at most one offer: the shortest visit from that time, even if a longer one
+  would leave fewer gaps. For two treatments, all the interleavings that are as short are compared.
+  For more, the first one found is used.
 - The interleaving and the staff that strand the fewest minutes are chosen, and on a tie the fewest
   people. The bed is the one that strands the fewest, and on a tie the first listed.
 - Offers are ranked by stranded minutes, then by length, then by start. A technician's minute and a
   bed's count the same, and using up an existing unusable gap counts in an offer's favor.
 - The offers from one search are alternatives, and may overlap.
-- `max_pause` is 0 unless the caller sets it.
+- `max_pause` is 0 unless the caller sets it. A pause may pass with nobody on shift.
 - Any bed suits any treatment. Its gaps count only while some technician is on shift. An appointment
   with no timeline blocks a bed, as for cleaning.
 - Shifts that touch or overlap count as one. Existing appointments are taken as they are, even if they

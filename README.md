@@ -48,6 +48,14 @@ tell that from a timeline that was dropped, so if you drop one, its technician c
 
 `Dates(first, last, location)` makes a skin test's valid span from its first and last days.
 
+Misspelled names in a treatment aren't refused, since the library isn't given the menu. One in `After`
+or in a step's `Areas` is ignored, so the order or the clash isn't kept. One in `Skill` looks like a
+full salon, and one in `SkinTest` like a test that the client hasn't taken.
+
+For three or more treatments, the search uses the first of the shortest interleavings that it finds,
+because comparing them all is too slow. Another may leave fewer gaps, and the order in which the
+treatments are listed can change the offers.
+
 The work grows with the number of start times, and exponentially with the number of treatments, so
 give `ctx` a deadline. Searching four weeks of eight technicians and six beds, every five minutes,
 took about 40 ms for two treatments (up to 1 s if one has an hour's wait), 0.1 s for four, 1 s for six
