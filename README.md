@@ -59,11 +59,13 @@ treatments are listed can change the offers.
 The work grows with the number of start times, and exponentially with the number of treatments, so
 give `ctx` a deadline. Searching four weeks of eight technicians and six beds, every five minutes,
 took about 40 ms for two treatments (up to 1 s if one has an hour's wait), 0.1 s for four, 1 s for six
-and 15 s for eight. A call that needs over 1 GiB fails with an error.
+and 15 s for eight. A search that has no offers, for a client whose tests don't cover the window, runs
+once more, as far as the first time that has room. A call that needs over 1 GiB fails with an error.
 
 ## What's proved, and what isn't
 The proofs are of the Stet code, and of calls that return. They don't rule out an error from a
-deadline, the memory limit or a failed check. [src/promises.stet](src/promises.stet) has their terms.
+deadline, the memory limit or a failed check, and they don't cover how an error is put into words.
+[src/promises.stet](src/promises.stet) has their terms.
 
 **Checked on every call.** `FindOffers` puts each offer through the same check as `CheckOffer`, and
 returns an error if its own search ever proposes a bad one. It's proved that the check can't be
