@@ -53,7 +53,7 @@ export fn find_offers(salon: Salon, visit: Visit, search: Search) -> List<Offer>
       and are_uncovered_kinds(kinds, search.window, visit)
   }
 
-  // Nobody is told to take a test that they don't need, or when it's the calendar that's at fault.
+  // Nobody is sent for a test if theirs cover the window, or if the calendar has misplaced work.
   claim if fails :needs_skin_test(_) | :needs_new_tests(_) {
     not has_tests_throughout(search.window, visit) and has_work_in_place(salon.appointments)
   }
