@@ -6,21 +6,26 @@ There are none.
 ## Rules that must always hold
 1. No technician has two hands-on steps in the same minute, in one visit or across the calendar.
 2. The client's bed is theirs alone, from the first step to the last, and is held for no longer.
-3. A product is left on for exactly its waiting time, never longer or shorter.
+3. A product is left on for exactly its waiting time, never longer or shorter, whoever applies it.
 4. A treatment that needs a skin test happens only within that test's valid dates.
 5. Each treatment is done by someone who has the skill and is on shift, and never at the same time
    as something that it clashes with.
 6. The client gets every treatment that they asked for, and the price is the sum of those.
-7. A time at which the visit fits is never missed, unless the search has all the offers it asked for.
+7. A time at which any staff whom the client accepts could do the visit is never missed, however slow
+   they are, unless the search has all the offers it asked for.
 8. An offer is inside the search's window, and starts at the window's start or a whole number of
    `start_every` after it.
 9. The client never lies with nothing in progress for longer than the visit's `max_pause`.
 10. An offer's timeline has each of its hands-on steps once, and nothing else.
 11. No time is offered or confirmed from a calendar that has work outside its own appointment, and
     saving an offer that passed the check never makes a calendar like that.
-12. No offers and no error means that there is no room, whatever skin tests the client might take.
+12. No offers and no error means that there is no room within the client's wishes, whatever skin tests
+    they might take.
 13. A client who has a valid test for the whole window, of each kind that they need, is never told to
     take one.
+14. A client is never offered or booked with a technician whom they didn't accept, or with two if they
+    asked for one.
+15. Each treatment takes its own technician's time, and costs that technician's price.
 
 ## Other rules that a user would notice
 - The client has one pair of hands on them at a time, so a hands-on step only overlaps another
@@ -36,13 +41,26 @@ There are none.
   window opens now, at 10:00, a start at 10:15 strands nothing when the technician has been free since
   9:00. To count those 15 minutes, the caller has to cut the past out of the shifts.
 - Only a visit's start is tied to `start_every`. Later treatments in it may start at any minute.
-- Each start time gets at most one offer: the shortest visit from that time, even if a longer one
-  would leave fewer gaps. For two treatments, all the interleavings that are as short are compared.
-  For more, the first one found is used.
-- The interleaving and the staff that strand the fewest minutes are chosen, and on a tie the fewest
-  people. The bed is the one that strands the fewest, and on a tie the first listed.
-- Offers are ranked by stranded minutes, then by length, then by start. A technician's minute and a
-  bed's count the same, and using up an existing unusable gap counts in an offer's favor.
+- Each start time gets at most one offer: the shortest visit from that time by any accepted staff, even
+  if a longer one would leave fewer gaps or cost less. For two treatments, all the interleavings that
+  are as short are compared. For more, the first one found fixes when each treatment starts, and all
+  the staff who could keep those starts and end as soon are compared, whatever their pace.
+- The interleaving and the staff that strand the fewest minutes are chosen, on a tie the fewest people,
+  and then the cheapest. The bed is the one that strands the fewest, and on a tie the first listed.
+- Offers are ranked by stranded minutes, then by length, then by start, and never by price. A
+  technician's minute and a bed's count the same, and using up an existing unusable gap counts in an
+  offer's favor.
+- Whatever a technician's terms don't give is the treatment's usual one. A price of 0 is a real price,
+  but an empty list of lengths gives none. Terms that give nothing, or are for someone who lacks the
+  skill or isn't accepted, change no offer. They're still refused if they're malformed.
+- Confirming checks an offer's lengths and total by the terms now given. A planned treatment's own
+  price isn't compared with anything, though like any price it's invalid if it's negative.
+- Both calls refuse these as invalid, before any error about a skin test: terms or wishes that name
+  someone who isn't in the salon, or name someone twice in one list; terms with a negative price, the
+  wrong number of lengths or a length that no step could have; an accepted technician who lacks the
+  skill; and a wish for one technician when nobody is accepted and skilled for every treatment.
+- A visit is invalid if its total wouldn't fit in 64 bits with each treatment at the highest price of
+  anyone skilled and accepted for it, or at its usual price if nobody is.
 - The offers from one search are alternatives, and may overlap.
 - `max_pause` is 0 unless the caller sets it. A pause may pass with nobody on shift.
 - Any bed suits any treatment. Its gaps count only while some technician is on shift. An appointment
@@ -55,8 +73,7 @@ There are none.
   would do. Two tests that cover it only together don't count as one.
 - Appointments don't name their client, so the caller keeps a client's own visits apart.
 - Names are compared exactly. An appointment with an unknown bed or technician is refused, and so is a
-  bed, technician or treatment that's listed twice. To search for one technician, list the others
-  with no skills.
+  bed, technician or treatment that's listed twice.
 - A name in a treatment's `after` that isn't in the visit is ignored, and a circular order is refused.
 - A time that isn't a whole minute, or is outside UTC's years 1970 to 9999, is refused and not rounded.
 - For `Dates`, a day begins when the salon's clocks first show its date, even if they skip or repeat
