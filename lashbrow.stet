@@ -3,9 +3,9 @@
 import ./src/excerpt { Excerpt }
 import ./src/offer { Offer }
 import ./src/promises {
-  are_ranked, are_uncovered_kinds, fits, has_clear_names, has_no_room, has_tests_in,
-  has_tests_throughout, has_work_in_place, is_an_answer, is_shortest, is_when_asked, keeps_promises,
-  makes_sense, misses_no_time,
+  are_ranked, are_uncovered_kinds, fits, has_clear_names, has_no_room, has_sound_wishes,
+  has_tests_in, has_tests_throughout, has_work_in_place, is_an_answer, is_shortest, is_when_asked,
+  keeps_promises, makes_sense, misses_no_time,
 }
 import ./src/request { Price, Salon, Search, Visit }
 import ./src/retesting { no_other_tests_help, uncovered_kinds, with_new_tests }
@@ -38,6 +38,7 @@ export fn find_offers(salon: Salon, visit: Visit, search: Search) -> List<Offer>
   claim if succeeds { are_ranked(result) }
   claim if succeeds { has_clear_names(salon, visit) }
   claim if succeeds { has_work_in_place(salon.appointments) }
+  claim if succeeds { has_sound_wishes(salon, visit) }
 
   // A client with no skin test for these dates is refused, and not told that there's no room.
   claim if succeeds { has_tests_in(search.window, visit) }
@@ -53,9 +54,11 @@ export fn find_offers(salon: Salon, visit: Visit, search: Search) -> List<Offer>
       and are_uncovered_kinds(kinds, search.window, visit)
   }
 
-  // Nobody is sent for a test if theirs cover the window, or if the calendar has misplaced work.
+  // Nobody is sent for a test if theirs cover the window, or if the request needs correcting.
   claim if fails :needs_skin_test(_) | :needs_new_tests(_) {
-    not has_tests_throughout(search.window, visit) and has_work_in_place(salon.appointments)
+    not has_tests_throughout(search.window, visit)
+      and has_work_in_place(salon.appointments)
+      and has_sound_wishes(salon, visit)
   }
 
   // A client whom some salon could book gets no other error, even if this one is full.
@@ -130,6 +133,7 @@ export fn check_offer(salon: Salon, visit: Visit, offer: Offer) -> Breach? fails
   claim if succeeds { (result is none) == keeps_promises(salon, visit, offer) }
   claim if succeeds { has_clear_names(salon, visit) }
   claim if succeeds { has_work_in_place(salon.appointments) }
+  claim if succeeds { has_sound_wishes(salon, visit) }
 
   // An offer that has gone stale breaks a rule. It doesn't make the request invalid.
   claim every earlier: Salon {

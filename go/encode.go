@@ -113,6 +113,7 @@ func (e *encoder) treatment(t Treatment) C.lashbrow_Treatment {
 		price:     e.price(t.Price),
 		skin_test: C.lashbrow_TextOrNone{is_some: t.SkinTest != "", value: e.text(t.SkinTest)},
 		after:     e.texts(t.After),
+		accepted:  e.texts(t.Accepted),
 	}
 	out.steps.data, out.steps.size = encodeAll(e, t.Steps, e.step)
 	return out

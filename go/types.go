@@ -37,6 +37,9 @@ type Treatment struct {
 	SkinTest string
 	// After names treatments that have to finish first, if they're in the same visit.
 	After []string
+	// Accepted names the technicians whom this client accepts for it, in any order. If it's empty,
+	// anyone will do. Set it on the visit's copy of the treatment, and not on the menu's.
+	Accepted []string
 }
 
 // SkinTest is a test that the client has passed.

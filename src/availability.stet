@@ -150,7 +150,7 @@ fn technician_time(
   on_shift = TimeSet.of_spans(technician.shifts)
   free = on_shift.without(TimeSet.of_spans(work))
   starts = treatments.map(treatment => {
-    if not technician.skills.has(treatment.skill) { return TimeSet.of([]) }
+    if not technician.may_do(treatment) { return TimeSet.of([]) }
     workable_starts(treatment, on_shift, free)
   })
 

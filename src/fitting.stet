@@ -1,7 +1,7 @@
 // When treatments fit, said of their starts alone. Only claims use this. The search's stages claim
 // to lose no start that fits.
 
-import ./promises { is_during }
+import ./promises { is_during, is_eligible }
 import ./request { Salon, SkinTest, Step, Technician, Treatment, Visit }
 import ./span { Span, last_minute }
 
@@ -38,12 +38,11 @@ pub spec fn is_reserved(salon: Salon, bed: Text, minute: Int) -> Bool {
 }
 
 pub spec fn can_do(salon: Salon, technician: Technician, treatment: Treatment, start: Int) -> Bool {
-  technician.skills.has(treatment.skill)
-    and every minute in start..start + length_of(treatment.steps) {
-      is_in_any(minute, technician.shifts)
-        and not (is_hands_on(treatment.steps, minute - start)
-          and is_working(salon, technician.name, minute))
-    }
+  is_eligible(technician, treatment) and every minute in start..start + length_of(treatment.steps) {
+    is_in_any(minute, technician.shifts)
+      and not (is_hands_on(treatment.steps, minute - start)
+        and is_working(salon, technician.name, minute))
+  }
 }
 
 pub spec fn is_tested(tests: [SkinTest], treatment: Treatment, start: Int) -> Bool {

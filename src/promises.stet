@@ -1,11 +1,12 @@
 // What an offer promises, minute by minute, in the words of NOTES.md. Only claims use this.
 
 import ./offer { Offer, PlannedStep, PlannedTreatment }
-import ./request { Appointment, Salon, Search, Treatment, Visit, Work }
+import ./request { Appointment, Salon, Search, Technician, Treatment, Visit, Work }
 import ./span { Span }
 
 pub spec fn keeps_promises(salon: Salon, visit: Visit, offer: Offer) -> Bool {
   is_what_was_asked(visit, offer)
+    and wishes_are_kept(visit, offer)
     and no_wait_is_stretched(visit, offer)
     and timeline_has_all_work(offer)
     and timeline_has_nothing_else(offer)
@@ -94,6 +95,25 @@ pub spec fn has_known_names(salon: Salon) -> Bool {
   }
 }
 
+// The client names only technicians who have the skill, and each only once for a treatment.
+pub spec fn has_sound_wishes(salon: Salon, visit: Visit) -> Bool {
+  every treatment in visit.treatments {
+    has_no_repeats(treatment.accepted) and every name in treatment.accepted {
+      any technician in salon.technicians {
+        technician.name == name and technician.skills.has(treatment.skill)
+      }
+    }
+  }
+}
+
+pub spec fn is_accepted(name: Text, treatment: Treatment) -> Bool {
+  treatment.accepted.is_empty() or treatment.accepted.has(name)
+}
+
+pub spec fn is_eligible(technician: Technician, treatment: Treatment) -> Bool {
+  technician.skills.has(treatment.skill) and is_accepted(technician.name, treatment)
+}
+
 // Whenever a timeline has a technician at work, its client is there.
 pub spec fn has_work_in_place(calendar: [Appointment]) -> Bool {
   every appointment in calendar {
@@ -142,6 +162,7 @@ pub spec fn one_test_covers(window: Span, visit: Visit, kind: Text) -> Bool {
 pub spec fn makes_sense(salon: Salon, visit: Visit) -> Bool {
   has_clear_names(salon, visit)
     and has_work_in_place(salon.appointments)
+    and has_sound_wishes(salon, visit)
     and every treatment in visit.treatments { not treatment.after.has(treatment.name) }
 }
 
@@ -149,6 +170,12 @@ pub spec fn is_what_was_asked(visit: Visit, offer: Offer) -> Bool {
   offer.treatments.size == visit.treatments.size
     and every i, treatment in visit.treatments { offer.treatments[i].name == treatment.name }
     and offer.price == visit.treatments.sum(treatment => treatment.price)
+}
+
+pub spec fn wishes_are_kept(visit: Visit, offer: Offer) -> Bool {
+  offer.treatments.size == visit.treatments.size and every i, planned in offer.treatments {
+    is_accepted(planned.technician, visit.treatments[i])
+  }
 }
 
 pub spec fn no_wait_is_stretched(visit: Visit, offer: Offer) -> Bool {

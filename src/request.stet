@@ -26,6 +26,8 @@ pub data Treatment {
   skin_test: Text? = none,
   // Treatments that have to finish before this one starts, if they're in the same visit.
   after: List<Text> = [],
+  // The technicians whom this client accepts for it. If it's empty, anyone will do.
+  accepted: List<Text> = [],
 }
 
 // A test that the client has passed.
@@ -68,6 +70,14 @@ pub fn Treatment.minutes(self) -> Int { @steps.sum(step => step.minutes) }
 
 pub fn Treatment.hands_on_minutes(self) -> Int {
   @steps.sum(step => if step.kind is :hands_on { Int(step.minutes) } else { 0 })
+}
+
+pub fn Treatment.accepts(self, technician: Str) -> Bool {
+  @accepted.is_empty() or @accepted.any(name => name == technician)
+}
+
+pub fn Technician.may_do(self, treatment: Treatment) -> Bool {
+  @skills.has(treatment.skill) and treatment.accepts(@name)
 }
 
 // Whether two steps, of different treatments, can't be done to a client at the same time.

@@ -9,6 +9,7 @@ import ./span { Span }
 // A rule that an offer breaks.
 pub table Breach         | reason: Str {
   wrong_treatments       | "its treatments or its price aren't the visit's"
+  against_wishes         | "its technicians aren't those that the client asked for"
   wrong_steps            | "its steps don't run back to back for their exact times"
   wrong_timeline         | "its timeline doesn't match its hands-on steps"
   no_skin_test           | "a treatment isn't within the dates of its skin test"
@@ -23,6 +24,7 @@ pub fn first_breach(salon: Salon, visit: Visit, offer: Offer) -> Breach? {
   claim (result is none) == promises.keeps_promises(salon, visit, offer)
 
   if not matches_visit(visit, offer) { return :wrong_treatments }
+  if not keeps_wishes(visit, offer) { return :against_wishes }
   if not has_exact_steps(visit, offer) { return :wrong_steps }
   if not has_true_timeline(offer) { return :wrong_timeline }
   if not has_skin_tests(visit, offer) { return :no_skin_test }
@@ -49,6 +51,13 @@ fn matches_visit(visit: Visit, offer: Offer) -> Bool {
   offer.treatments.size == visit.treatments.size
     and every i, treatment in visit.treatments { offer.treatments[i].name == treatment.name }
     and offer.price == visit.treatments.sum(treatment => treatment.price)
+}
+
+fn keeps_wishes(visit: Visit, offer: Offer) -> Bool {
+  proved require offer.treatments.size == visit.treatments.size
+  claim result == promises.wishes_are_kept(visit, offer)
+
+  every i, planned in offer.treatments { visit.treatments[i].accepts(planned.technician) }
 }
 
 fn has_exact_steps(visit: Visit, offer: Offer) -> Bool {

@@ -39,6 +39,14 @@ test "an offer has every treatment, at the right price" {
   expect judge(offer_at(lift_and_tint(), [600])) == :wrong_treatments
 }
 
+test "each treatment is done by someone whom the client accepts for it" {
+  var visit = lift_and_tint()
+  visit.treatments[0].accepted = ["Bea", "Ana"]
+  expect judge_visit(visit, [600, 617]) is none
+  visit.treatments[1].accepted = ["Bea"]
+  expect judge_visit(visit, [600, 617]) == :against_wishes
+}
+
 test "a wait can't be stretched, by a late next step or by its own length" {
   var offer = good_offer()
   offer.treatments[1].steps[2].time = span(633, 638)

@@ -2,8 +2,8 @@
 
 import ./offer { Offer }
 import ./promises {
-  has_clear_names, has_known_names, has_no_repeats, has_tests_in, has_work_in_place, keeps_promises,
-  makes_sense,
+  has_clear_names, has_known_names, has_no_repeats, has_sound_wishes, has_tests_in,
+  has_work_in_place, keeps_promises, makes_sense,
 }
 import ./request { Appointment, Price, Salon, Treatment, Visit }
 import ./span { Span }
@@ -17,6 +17,9 @@ pub type Problem =
   | unknown_bed(Text)
   | unknown_technician(Text)
   | misplaced_work(technician: Text, bed: Text)
+  | not_in_salon(treatment: Text, technician: Text)
+  | named_twice(treatment: Text, technician: Text)
+  | lacks_skill(treatment: Text, technician: Text)
   | needs_skin_test(Text)
   | needs_new_tests(List<Text>)
 
@@ -33,6 +36,15 @@ Problem is Shown {
       :misplaced_work(technician, bed) => {
         "work by \"{technician}\" is outside the time of its appointment on \"{bed}\""
       }
+      :not_in_salon(treatment, technician) => {
+        "the terms or wishes for \"{treatment}\" name \"{technician}\", who isn't a technician"
+      }
+      :named_twice(treatment, technician) => {
+        "the terms or wishes for \"{treatment}\" name \"{technician}\" twice"
+      }
+      :lacks_skill(treatment, technician) => {
+        "the wishes for \"{treatment}\" name \"{technician}\", who lacks its skill"
+      }
       :needs_skin_test(kind) => "the client has no \"{kind}\" skin test that's valid on those dates"
       :needs_new_tests(kinds) => {
         names = kinds.map(kind => "\"{kind}\"").join(", ")
@@ -45,6 +57,7 @@ Problem is Shown {
 pub fn validate(salon: Salon, visit: Visit) fails Problem {
   claim if succeeds { has_clear_names(salon, visit) }
   claim if succeeds { has_work_in_place(salon.appointments) }
+  claim if succeeds { has_sound_wishes(salon, visit) }
   claim never fails :needs_skin_test(_) | :needs_new_tests(_)
   claim every elsewhere: Salon {
     every offer: Offer {
@@ -55,6 +68,7 @@ pub fn validate(salon: Salon, visit: Visit) fails Problem {
   validate_salon(salon)
   validate_visit(visit)
   validate_timelines(salon.appointments)
+  validate_wishes(salon, visit)
 }
 
 // Lets the caller tell a client who needs a skin test from one who has found the salon full.
@@ -111,6 +125,34 @@ fn validate_timelines(calendar: [Appointment]) fails Problem {
         fail :misplaced_work(work.technician, appointment.bed)
       }
     }
+  }
+}
+
+fn validate_wishes(salon: Salon, visit: Visit) fails Problem {
+  claim succeeds == has_sound_wishes(salon, visit)
+
+  for treatment in visit.treatments {
+    validate_staff_list(salon, treatment, treatment.accepted)
+    for name in treatment.accepted {
+      if not salon.technicians.any(each => each.name == name and each.skills.has(treatment.skill)) {
+        fail :lacks_skill(treatment.name, name)
+      }
+    }
+  }
+}
+
+fn validate_staff_list(salon: Salon, treatment: Treatment, names: [Text]) fails Problem {
+  claim succeeds
+    == (has_no_repeats(names) and every name in names {
+      any technician in salon.technicians { technician.name == name }
+    })
+
+  for done, name in names {
+    if not salon.technicians.any(technician => technician.name == name) {
+      fail :not_in_salon(treatment.name, name)
+    }
+
+    if names[..done].has(name) { fail :named_twice(treatment.name, name) }
   }
 }
 

@@ -86,3 +86,14 @@ test "an appointment with a misspelled name is refused" {
     appointments: [booked("Ana", "Back", span(540, 600))],
   }) fails :unknown_bed("Back")
 }
+
+fn validate_accepting(accepted: List<Text>, skill: Str = "lashes") {
+  validate_treatments([brow_tint(), Treatment { ..lash_lift(), skill, accepted }])
+}
+
+test "a client accepts only technicians who have the skill, and names each once" {
+  validate_accepting(["Ana"])
+  expect validate_accepting(["Ana", "ana"]) fails :not_in_salon("lash lift", "ana")
+  expect validate_accepting(["Ana", "Ana"]) fails :named_twice("lash lift", "Ana")
+  expect validate_accepting(["Ana"], skill: "nails") fails :lacks_skill("lash lift", "Ana")
+}

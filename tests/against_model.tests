@@ -75,6 +75,15 @@ fn random_visit(edit rng: random.Rng) -> Visit {
   Visit { treatments, skin_tests, max_pause: rng.below(3) }
 }
 
+// Gives the visit wishes that the salon wouldn't refuse.
+fn personalize(edit rng: random.Rng, salon: Salon, edit visit: Visit) {
+  for edit treatment in visit.treatments {
+    skilled = salon.technicians.filter(technician => technician.skills.has(treatment.skill))
+    treatment.accepted = some_of(edit rng, skilled.map(technician => technician.name), 25)
+    rng.shuffle(edit treatment.accepted)
+  }
+}
+
 fn plans_for(salon: Salon, visit: Visit, search: Search) -> List<Plan> {
   all_plans(salon, visit).filter(plan => {
     (start, end) = stay(visit, plan.slots)
@@ -108,10 +117,11 @@ fn cost(salon: Salon, visit: Visit, plan: Plan) -> (Int, Int, Int) {
   (stranded(salon, visit, plan), people, bed)
 }
 
-fn compare_search(seed: Int, edit seen: Seen) {
+fn compare_search(seed: Int, is_personal: Bool, edit seen: Seen) {
   var rng = random.new(u64(seed))
   salon = random_salon(edit rng)
-  visit = random_visit(edit rng)
+  var visit = random_visit(edit rng)
+  if is_personal { personalize(edit rng, salon, edit visit) }
   search = Search {
     window: random_span(edit rng, 16, 24),
     start_every: 1 + rng.below(3),
@@ -159,9 +169,16 @@ fn compare_search(seed: Int, edit seen: Seen) {
 test "the search agrees with trying every plan" {
   set_time_limit(120s)
   var seen = Seen {}
-  for seed in 0..1000 { compare_search(seed, edit seen) }
+  for seed in 0..1000 { compare_search(seed, is_personal: false, edit seen) }
   expect seen.searches_with_offers > 400 and seen.staff_ties > 500 and seen.bed_ties > 500
   expect seen.costlier_timings > 500
+}
+
+test "a search with terms and wishes agrees with trying every plan" {
+  set_time_limit(120s)
+  var seen = Seen {}
+  for seed in 0..2000 { compare_search(seed, is_personal: true, edit seen) }
+  expect seen.searches_with_offers > 800 and seen.staff_ties > 200 and seen.costlier_timings > 500
 }
 
 // Most of its treatments need a test, and the client has several short ones.
@@ -188,11 +205,13 @@ fn visit_with_short_tests(edit rng: random.Rng) -> Visit {
 
 test "a client who can't be booked is told exactly which tests would help, or that there's no room" {
   set_time_limit(120s)
+  is_personal = each(false, true)
   var untested = 0, full = 0, named_several = 0, spared_one = 0
   for seed in 0..1000 {
     var rng = random.new(u64(seed))
     salon = random_salon(edit rng)
-    visit = visit_with_short_tests(edit rng)
+    var visit = visit_with_short_tests(edit rng)
+    if is_personal { personalize(edit rng, salon, edit visit) }
     window = random_span(edit rng, 12, 24)
     search = Search { window, start_every: 1 + rng.below(3), max_offers: 1 + rng.below(3) }
 
@@ -225,11 +244,13 @@ test "a client who can't be booked is told exactly which tests would help, or th
 
 test "a plan passes the check exactly if the model allows it" {
   set_time_limit(120s)
+  is_personal = each(false, true)
   var allowed = 0, refused = 0
   for seed in 0..300 {
     var rng = random.new(u64(seed))
     salon = random_salon(edit rng)
-    visit = random_visit(edit rng)
+    var visit = random_visit(edit rng)
+    if is_personal { personalize(edit rng, salon, edit visit) }
     plans = all_plans(salon, visit)
 
     // Each is a good plan with a small change, so that it's near the edge of some rule.

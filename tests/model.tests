@@ -104,6 +104,8 @@ fn short_runs(day: Span, useful_gap: Int, is_free: fn(Int) -> Bool) -> Int {
 
 fn can_do(salon: Salon, visit: Visit, treatment: Treatment, slot: Slot) -> Bool {
   technician = salon.technicians.first_where(each => each.name == slot.technician) else return false
+  if treatment.accepted.size > 0 and not treatment.accepted.has(slot.technician) { return false }
+
   end = end_of(treatment, slot)
   is_tested = treatment.skin_test is none or visit.skin_tests.any(passed => {
     passed.kind == treatment.skin_test
