@@ -154,6 +154,17 @@ test "one technician does both treatments, where sharing them would strand no le
   expect best.treatments.map(planned => planned.technician) == ["Bea", "Bea"]
 }
 
+test "a client who wants one technician isn't handed over as the shifts change" {
+  technicians: List<Technician> = [
+    technician("Ana", [span(590, 610)]),
+    technician("Bea", [span(610, 630)]),
+  ]
+  salon = Salon { ..small_salon(), technicians }
+  visit = visit_for([quick("comb", 10, "lashes"), quick("wax", 10)])
+  expect starts_of(offers_in(salon, visit)) == [590, 600, 610]
+  expect starts_of(offers_in(salon, Visit { ..visit, one_technician: true })) == [590, 610]
+}
+
 test "a search may cover all of time" {
   shifts: List<Span> = [span(last_minute - 45, last_minute), span(0, 45)]
   salon = Salon { ..small_salon(), technicians: [technician("Ana", shifts)] }

@@ -42,6 +42,8 @@ func randomValues(seed int64, least int) (all everything) {
 			*to = time.Duration(1+random.Intn(100_000_000)) * time.Minute
 		case *StepKind:
 			*to = StepKind(random.Intn(2))
+		case *bool:
+			*to = random.Intn(2) == 0
 		case *string:
 			if random.Intn(8) > 0 {
 				*to = fmt.Sprint(" Zoë\x00", random.Int(), " ")
@@ -103,6 +105,8 @@ func expectCopy(t *testing.T, path string, from, c reflect.Value) {
 		expect(time.Duration(c.Int())*time.Minute, want)
 	case StepKind: // The cases are in the same order in Go and in Stet.
 		expect(StepKind(c.Uint()), want)
+	case bool:
+		expect(c.Bool(), want)
 	case int, int64:
 		expect(c.Int(), from.Int())
 	case string:
@@ -186,6 +190,8 @@ func badValuesFor(v reflect.Value, path string) []any {
 		return []any{StepKind(2)}
 	case string:
 		return []any{"\xff"}
+	case bool:
+		return []any{}
 	case int:
 		return []any{0}
 	case int64:

@@ -124,7 +124,7 @@ func (e *encoder) skinTest(t SkinTest) C.lashbrow_SkinTest {
 }
 
 func (e *encoder) visit(v Visit) C.lashbrow_Visit {
-	out := C.lashbrow_Visit{max_pause: e.minutes("MaxPause", v.MaxPause, 0)}
+	out := C.lashbrow_Visit{max_pause: e.minutes("MaxPause", v.MaxPause, 0), one_technician: C.bool(v.OneTechnician)}
 	out.treatments.data, out.treatments.size = encodeAll(e, v.Treatments, e.treatment)
 	out.skin_tests.data, out.skin_tests.size = encodeAll(e, v.SkinTests, e.skinTest)
 	return out

@@ -54,6 +54,8 @@ type Visit struct {
 	SkinTests  []SkinTest
 	// MaxPause is the longest that the client may lie between treatments, with nothing in progress.
 	MaxPause time.Duration
+	// OneTechnician asks that one technician, accepted for every treatment, do the whole visit.
+	OneTechnician bool
 }
 
 // Technician is a member of staff. Leave their breaks out of Shifts.

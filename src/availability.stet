@@ -8,8 +8,16 @@ import ./time_set { Run, TimeSet, is_in }
 import ./timing { hands_on_runs }
 
 pub data TechnicianTime {
+  name: Text,
   free: FreeTime,
   // For each treatment, when this technician could start it.
+  starts: List<TimeSet>,
+}
+
+// Technicians who may share the visit between them.
+pub data Team {
+  technicians: List<TechnicianTime>,
+  // For each treatment, when it could start with one of them and a valid skin test.
   starts: List<TimeSet>,
 }
 
@@ -21,10 +29,9 @@ pub data BedTime {
 
 // The lists are in the order of the salon's, and of the visit's.
 pub data Availability {
-  technicians: List<TechnicianTime>,
+  // If the client wants one technician, each is a team alone. Otherwise they're all one team.
+  teams: List<Team>,
   beds: List<BedTime>,
-  // For each treatment, when it could start with some technician and a valid skin test.
-  starts: List<TimeSet>,
 }
 
 pub fn Availability.new(salon: Salon, visit: Visit) -> Availability {
@@ -35,6 +42,12 @@ pub fn Availability.new(salon: Salon, visit: Visit) -> Availability {
     technician_time(salon, technician, work.get(technician.name) else [], visit.treatments)
   })
 
+  teams: List<Team> = if visit.one_technician {
+    technicians.map(technician => Team.new([technician], visit))
+  } else {
+    [Team.new(technicians, visit)]
+  }
+
   reservations = reservations_by_bed(salon)
   open = TimeSet.of_spans(salon.technicians.flat_map(technician => technician.shifts))
   beds = salon.beds.map(name => {
@@ -43,22 +56,31 @@ pub fn Availability.new(salon: Salon, visit: Visit) -> Availability {
     BedTime { unreserved: all_time().without(reserved), free }
   })
 
+  Availability { teams, beds }
+}
+
+fn Team.new(take technicians: List<TechnicianTime>, visit: Visit) -> Team {
   starts = List.filled_by(visit.treatments.size, i => {
     staffed = TimeSet.union(technicians.map(technician => technician.starts[i]))
     staffed.intersection(tested_starts(visit.treatments[i], visit.skin_tests))
   })
 
-  Availability { technicians, beds, starts }
+  Team { technicians, starts }
 }
 
 pub spec fn Availability.has_every_start(self, salon: Salon, visit: Visit) -> Bool {
+  every position, technician in salon.technicians {
+    @teams.get(if visit.one_technician { position } else { 0 }) is some(team)
+      and team.has_every_start_of(technician, salon, visit)
+  }
+}
+
+spec fn Team.has_every_start_of(self, technician: Technician, salon: Salon, visit: Visit) -> Bool {
   @starts.size == visit.treatments.size and every i, treatment in visit.treatments {
-    every technician in salon.technicians {
-      every start: Int {
-        if can_do(salon, technician, treatment, start)
-            and is_tested(visit.skin_tests, treatment, start) {
-          is_in(start, @starts[i].runs)
-        }
+    every start: Int {
+      if can_do(salon, technician, treatment, start)
+          and is_tested(visit.skin_tests, treatment, start) {
+        is_in(start, @starts[i].runs)
       }
     }
   }
@@ -154,7 +176,11 @@ fn technician_time(
     workable_starts(treatment, on_shift, free)
   })
 
-  TechnicianTime { free: FreeTime { minutes: free, useful_gap: salon.useful_gap }, starts }
+  TechnicianTime {
+    name: technician.name,
+    free: FreeTime { minutes: free, useful_gap: salon.useful_gap },
+    starts,
+  }
 }
 
 fn workable_starts(treatment: Treatment, on_shift: TimeSet, free: TimeSet) -> TimeSet {

@@ -57,14 +57,8 @@ pub proof fn starts_are_available(
   availability: Availability,
 ) {
   require keeps_promises(salon, visit, offer), availability.has_every_start(salon, visit)
-  claim every i, planned in offer.treatments {
-    is_in(planned.time.start, availability.starts[i].runs)
-  }
-
-  prove every i, planned in offer.treatments {
-    is_in(planned.time.start, availability.starts[i].runs)
-  } by {
-    treatment_fits(salon, visit, offer, i)
+  claim any team in availability.teams {
+    every i, planned in offer.treatments { is_in(planned.time.start, team.starts[i].runs) }
   }
 }
 

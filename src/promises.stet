@@ -51,7 +51,9 @@ pub spec fn has_no_room(salon: Salon, visit: Visit, search: Search) -> Bool {
 }
 
 pub spec fn differs_only_in_tests(a: Visit, b: Visit) -> Bool {
-  a.treatments == b.treatments and a.max_pause == b.max_pause
+  a.treatments == b.treatments
+    and a.max_pause == b.max_pause
+    and a.one_technician == b.one_technician
 }
 
 // No visit that starts at the same time could end sooner.
@@ -95,9 +97,14 @@ pub spec fn has_known_names(salon: Salon) -> Bool {
   }
 }
 
-// The client names only technicians who have the skill, and each only once for a treatment.
+// The client names only technicians who have the skill, and each only once for a treatment. If they
+// ask for one technician, somebody could be that one.
 pub spec fn has_sound_wishes(salon: Salon, visit: Visit) -> Bool {
-  every treatment in visit.treatments {
+  one_could_do_all = any technician in salon.technicians {
+    every treatment in visit.treatments { is_eligible(technician, treatment) }
+  }
+
+  (one_could_do_all or not visit.one_technician) and every treatment in visit.treatments {
     has_no_repeats(treatment.accepted) and every name in treatment.accepted {
       any technician in salon.technicians {
         technician.name == name and technician.skills.has(treatment.skill)
@@ -175,6 +182,7 @@ pub spec fn is_what_was_asked(visit: Visit, offer: Offer) -> Bool {
 pub spec fn wishes_are_kept(visit: Visit, offer: Offer) -> Bool {
   offer.treatments.size == visit.treatments.size and every i, planned in offer.treatments {
     is_accepted(planned.technician, visit.treatments[i])
+      and (not visit.one_technician or planned.technician == offer.treatments[0].technician)
   }
 }
 

@@ -38,6 +38,8 @@ pub data Visit {
   skin_tests: List<SkinTest> = [],
   // The longest that the client may lie between treatments, with nothing in progress.
   max_pause: Minutes = 0,
+  // Whether the client wants the same technician for every treatment.
+  one_technician: Bool = false,
 }
 
 pub data Technician { name: Text, skills: List<Text>, shifts: List<Span> }

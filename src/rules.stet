@@ -57,7 +57,10 @@ fn keeps_wishes(visit: Visit, offer: Offer) -> Bool {
   proved require offer.treatments.size == visit.treatments.size
   claim result == promises.wishes_are_kept(visit, offer)
 
-  every i, planned in offer.treatments { visit.treatments[i].accepts(planned.technician) }
+  every i, planned in offer.treatments {
+    visit.treatments[i].accepts(planned.technician)
+      and (not visit.one_technician or planned.technician == offer.treatments[0].technician)
+  }
 }
 
 fn has_exact_steps(visit: Visit, offer: Offer) -> Bool {

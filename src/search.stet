@@ -1,6 +1,6 @@
 // Proposes the best offers. The caller judges them by the rules.
 
-import ./availability { Availability }
+import ./availability { Availability, Team }
 import ./offer { Offer, appointment_for, plan_treatment }
 import ./offer_plans { a_bed_is_available, offer_is_a_good_plan, starts_are_available }
 import ./promises { are_ranked, is_an_answer, is_shortest, misses_no_time }
@@ -10,7 +10,15 @@ import ./time_set { Run, TimeSet, is_in }
 import ./timing { Interleaver, Timing, hands_on_runs }
 
 // The way to do the visit from one start time.
-type Candidate { start: Int, timing: Timing, staffing: Staffing, bed: Size, stranded_minutes: Int }
+type Candidate {
+  start: Int,
+  timing: Timing,
+  // The staffing's positions are in this team.
+  team: Size,
+  staffing: Staffing,
+  bed: Size,
+  stranded_minutes: Int,
+}
 
 // Which times to keep if there are more than `max_offers`. Finding the best takes the whole window.
 pub type Keep = best | earliest
@@ -28,17 +36,24 @@ pub fn propose_offers(
     is_shortest(salon, visit, search, offer.appointment.time.start, offer.appointment.time.end)
   }
 
-  best = best_candidates(salon, visit, search, keep)
+  availability = Availability.new(salon, visit)
+  best = best_candidates(salon, visit, search, availability, keep)
   ranked = best.unordered().sorted_by(candidate => candidate.rank())
-  ranked.map(candidate => candidate.offer(salon, visit, price))
+  ranked.map(candidate => candidate.offer(salon, visit, availability.teams, price))
 }
 
-fn best_candidates(salon: Salon, visit: Visit, search: Search, keep: Keep) -> Heap<Candidate> {
+fn best_candidates(
+  salon: Salon,
+  visit: Visit,
+  search: Search,
+  availability: Availability,
+  keep: Keep,
+) -> Heap<Candidate> {
+  proved require availability.has_every_start(salon, visit), availability.has_every_free_bed(salon)
   claim start_apart(result.items())
   claim are_shortest(salon, visit, search, result.items())
   claim misses_none_before(salon, visit, search, result.items(), search.window.end)
 
-  availability = Availability.new(salon, visit)
   interleaver = Interleaver.new(visit)
   window = search.window
 
@@ -130,7 +145,8 @@ fn possible_starts(
     starts_are_available(salon, visit, rival, availability)
   }
 
-  TimeSet.union(availability.starts).between(search.window.start, search.window.end)
+  starts = TimeSet.union(availability.teams.map(team => TimeSet.union(team.starts)))
+  starts.between(search.window.start, search.window.end)
 }
 
 fn shortest_from(
@@ -154,8 +170,15 @@ fn shortest_from(
     a_bed_is_available(salon, visit, rival, availability)
   }
 
-  deadline = min(search.window.end, try availability.bed_free_until(start))
-  interleaver.shortest(availability.starts, start, deadline)
+  var deadline = min(search.window.end, try availability.bed_free_until(start))
+  var shortest: Timing? = none
+  for team in availability.teams {
+    timing = interleaver.shortest(team.starts, start, deadline) else continue
+    deadline = start + timing.minutes - 1
+    shortest = timing
+  }
+
+  shortest
 }
 
 // Chooses among the timings that are as short. The bed is the same for all, so the staff decide.
@@ -168,8 +191,13 @@ fn best_from(
 ) -> Candidate {
   claim result.start == start and result.timing.minutes == shortest.minutes
 
-  timings = interleaver.choices(availability.starts, start, shortest)
-  candidates = timings.map(timing => candidate_for(visit, availability, start, timing))
+  var candidates = List<Candidate>()
+  for position, team in availability.teams {
+    for timing in interleaver.choices(team.starts, start, shortest) {
+      candidates.push(candidate_for(visit, availability, position, start, timing))
+    }
+  }
+
   candidates.min_by(each => each.staffing.cost()) else panic("the shortest timing is a choice")
 }
 
@@ -177,6 +205,7 @@ fn best_from(
 fn candidate_for(
   visit: Visit,
   availability: Availability,
+  team: Size,
   start: Int,
   take timing: Timing,
 ) -> Candidate {
@@ -191,13 +220,13 @@ fn candidate_for(
     }
   })
 
-  staffing = best_staffing(availability.technicians, jobs)
+  staffing = best_staffing(availability.teams[team].technicians, jobs)
 
   stay = Run { start, end: start + timing.minutes }
   (stranded_on_bed, bed) =
     availability.best_bed(stay) else panic("a timing ends while some bed is still free")
   stranded_minutes = staffing.stranded_minutes + stranded_on_bed
-  Candidate { start, timing, staffing, bed, stranded_minutes }
+  Candidate { start, timing, team, staffing, bed, stranded_minutes }
 }
 
 // Lower is better.
@@ -205,7 +234,7 @@ fn Candidate.rank(self) -> (Int, Int, Int) { (@stranded_minutes, @timing.minutes
 
 fn is_worse(a: Candidate, b: Candidate) -> Bool { a.rank() > b.rank() }
 
-fn Candidate.offer(self, salon: Salon, visit: Visit, price: Price) -> Offer {
+fn Candidate.offer(self, salon: Salon, visit: Visit, teams: [Team], price: Price) -> Offer {
   claim result.appointment.time.start == @start
     and result.appointment.time.end == @start + @timing.minutes
   claim result.stranded_minutes == @stranded_minutes
@@ -214,7 +243,7 @@ fn Candidate.offer(self, salon: Salon, visit: Visit, price: Price) -> Offer {
     position = @staffing.technicians[i] else panic("the best staffing covers every job")
     plan_treatment(
       visit.treatments[i],
-      salon.technicians[position].name,
+      teams[@team].technicians[position].name,
       @start + @timing.offsets[i],
     )
   })

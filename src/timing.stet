@@ -100,11 +100,15 @@ pub fn Interleaver.shortest(self, allowed: [TimeSet], start: Int, deadline: Int)
 }
 
 // The timings from `start` that are worth comparing, given one of the shortest. For two treatments,
-// that's all those that are as short. More than two can have thousands, so it's just the one.
+// that's all those that are as short. More than two can have thousands, so it's just the one, if
+// it's allowed.
 pub fn Interleaver.choices(self, allowed: [TimeSet], start: Int, shortest: Timing) -> List<Timing> {
   claim every timing in result { timing.minutes == shortest.minutes }
 
-  if @shapes.size != 2 { return [shortest] }
+  if @shapes.size != 2 {
+    is_allowed = every i, starts in allowed { starts.has(start + shortest.offsets[i]) }
+    return if is_allowed { [shortest] } else { [] }
+  }
 
   minutes = shortest.minutes
   var timings = List<Timing>()

@@ -20,6 +20,7 @@ pub type Problem =
   | not_in_salon(treatment: Text, technician: Text)
   | named_twice(treatment: Text, technician: Text)
   | lacks_skill(treatment: Text, technician: Text)
+  | nobody_does_all
   | needs_skin_test(Text)
   | needs_new_tests(List<Text>)
 
@@ -45,6 +46,7 @@ Problem is Shown {
       :lacks_skill(treatment, technician) => {
         "the wishes for \"{treatment}\" name \"{technician}\", who lacks its skill"
       }
+      :nobody_does_all => "no one technician is accepted for every treatment and has all the skills"
       :needs_skin_test(kind) => "the client has no \"{kind}\" skin test that's valid on those dates"
       :needs_new_tests(kinds) => {
         names = kinds.map(kind => "\"{kind}\"").join(", ")
@@ -138,6 +140,12 @@ fn validate_wishes(salon: Salon, visit: Visit) fails Problem {
         fail :lacks_skill(treatment.name, name)
       }
     }
+  }
+
+  if visit.one_technician and not salon.technicians.any(technician => {
+    visit.treatments.all(treatment => technician.may_do(treatment))
+  }) {
+    fail :nobody_does_all
   }
 }
 

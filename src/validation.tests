@@ -1,4 +1,4 @@
-import ./samples { booked, brow_tint, lash_lift, small_salon, span, visit_for }
+import ./samples { booked, brow_tint, lash_lift, small_salon, span, technician, visit_for }
 
 fn validate_treatments(treatments: List<Treatment>) {
   validate(small_salon(), visit_for(treatments))
@@ -96,4 +96,21 @@ test "a client accepts only technicians who have the skill, and names each once"
   expect validate_accepting(["Ana", "ana"]) fails :not_in_salon("lash lift", "ana")
   expect validate_accepting(["Ana", "Ana"]) fails :named_twice("lash lift", "Ana")
   expect validate_accepting(["Ana"], skill: "nails") fails :lacks_skill("lash lift", "Ana")
+}
+
+test "one technician can be asked for only if somebody is accepted and skilled for it all" {
+  var salon = small_salon()
+  salon.technicians.push(technician("Bea", []))
+  var visit = Visit { ..visit_for([lash_lift(), brow_tint()]), one_technician: true }
+  visit.treatments[0].accepted = ["Bea"]
+  validate(salon, visit)
+
+  if each(true, false) {
+    visit.treatments[1].accepted = ["Ana"]
+  } else {
+    salon.technicians[1].skills = ["lashes"]
+  }
+
+  expect validate(salon, visit) fails :nobody_does_all
+  validate(salon, Visit { ..visit, one_technician: false })
 }

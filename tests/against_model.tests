@@ -8,7 +8,9 @@ import /src/request {
   Appointment, Salon, Search, SkinTest, Step, Technician, Treatment, Visit, Work,
 }
 import /src/span { Span }
-import ./model { Plan, Slot, all_plans, day_end, is_in, longest_cover, plan_of, stay, stranded }
+import ./model {
+  Plan, Slot, all_plans, day_end, head_count, is_in, longest_cover, plan_of, stay, stranded,
+}
 
 const names: List<Text> = ["a", "b", "c", "d"]
 
@@ -82,6 +84,10 @@ fn personalize(edit rng: random.Rng, salon: Salon, edit visit: Visit) {
     treatment.accepted = some_of(edit rng, skilled.map(technician => technician.name), 25)
     rng.shuffle(edit treatment.accepted)
   }
+
+  visit.one_technician = rng.below(3) == 0 and salon.technicians.any(technician => {
+    visit.treatments.all(treatment => technician.may_do(treatment))
+  })
 }
 
 fn plans_for(salon: Salon, visit: Visit, search: Search) -> List<Plan> {
@@ -112,9 +118,8 @@ fn are_rivals(visit: Visit, a: Plan, b: Plan) -> Bool {
 
 // Among rivals, lower is better.
 fn cost(salon: Salon, visit: Visit, plan: Plan) -> (Int, Int, Int) {
-  people = Set.of(plan.slots.map(slot => slot.technician)).size
   bed = salon.beds.find(plan.bed) else panic("a plan's bed is the salon's")
-  (stranded(salon, visit, plan), people, bed)
+  (stranded(salon, visit, plan), head_count(plan.slots), bed)
 }
 
 fn compare_search(seed: Int, is_personal: Bool, edit seen: Seen) {

@@ -36,12 +36,15 @@ pub fn all_plans(salon: Salon, visit: Visit) -> List<Plan> {
 
   partial
     .filter(slots => longest_pause(visit, slots) <= visit.max_pause)
+    .filter(slots => not visit.one_technician or head_count(slots) == 1)
     .flat_map(slots => salon.beds.map(bed => Plan { slots, bed }))
     .filter(plan => {
       (start, end) = stay(visit, plan.slots)
       every minute in start..end { not is_reserved(salon, plan.bed, minute) }
     })
 }
+
+pub fn head_count(slots: [Slot]) -> Int { Set.of(slots.map(slot => slot.technician)).size }
 
 // When the client arrives and leaves.
 pub fn stay(visit: Visit, slots: [Slot]) -> (Int, Int) {
