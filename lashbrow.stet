@@ -3,15 +3,15 @@
 import ./src/excerpt { Excerpt }
 import ./src/offer { Offer }
 import ./src/promises {
-  are_ranked, are_uncovered_kinds, fits, has_clear_names, has_no_room, has_sound_wishes,
-  has_tests_in, has_tests_throughout, has_work_in_place, is_an_answer, is_shortest, is_when_asked,
-  keeps_promises, makes_sense, misses_no_time,
+  are_ranked, are_uncovered_kinds, fits, has_clear_names, has_no_room, has_sound_terms,
+  has_sound_wishes, has_tests_in, has_tests_throughout, has_work_in_place, is_an_answer,
+  is_shortest, is_when_asked, keeps_promises, makes_sense, misses_no_time, shows_own_prices,
 }
-import ./src/request { Price, Salon, Search, Visit }
+import ./src/request { Salon, Search, Visit }
 import ./src/retesting { no_other_tests_help, uncovered_kinds, with_new_tests }
 import ./src/rules { Breach, first_breach, matches_search }
 import ./src/search { propose_offers }
-import ./src/validation { Problem, total_price, validate, validate_skin_tests }
+import ./src/validation { Problem, validate, validate_skin_tests }
 
 // Returns the shortest way to do the visit from each start time. Those that strand the fewest
 // minutes come first, then the shortest, then the earliest. They're alternatives, and may overlap
@@ -22,6 +22,10 @@ export fn find_offers(salon: Salon, visit: Visit, search: Search) -> List<Offer>
     every offer in result {
       keeps_promises(salon, visit, offer) and is_when_asked(search, offer)
     }
+  }
+
+  claim if succeeds {
+    every offer in result { shows_own_prices(visit, offer) }
   }
 
   // If the list is full, that it has the best of the times is only tested.
@@ -38,7 +42,9 @@ export fn find_offers(salon: Salon, visit: Visit, search: Search) -> List<Offer>
   claim if succeeds { are_ranked(result) }
   claim if succeeds { has_clear_names(salon, visit) }
   claim if succeeds { has_work_in_place(salon.appointments) }
-  claim if succeeds { has_sound_wishes(salon, visit) }
+  claim if succeeds {
+    has_sound_terms(salon, visit) and has_sound_wishes(salon, visit)
+  }
 
   // A client with no skin test for these dates is refused, and not told that there's no room.
   claim if succeeds { has_tests_in(search.window, visit) }
@@ -58,6 +64,7 @@ export fn find_offers(salon: Salon, visit: Visit, search: Search) -> List<Offer>
   claim if fails :needs_skin_test(_) | :needs_new_tests(_) {
     not has_tests_throughout(search.window, visit)
       and has_work_in_place(salon.appointments)
+      and has_sound_terms(salon, visit)
       and has_sound_wishes(salon, visit)
   }
 
@@ -73,10 +80,9 @@ export fn find_offers(salon: Salon, visit: Visit, search: Search) -> List<Offer>
   validate(salon, visit)
   validate_skin_tests(visit, search.window)
 
-  price = total_price(visit.treatments)
-  offers = propose_offers(salon, visit, search, price, :best)
+  offers = propose_offers(salon, visit, search, :best)
   check_proposals(salon, visit, search, offers)
-  if offers.is_empty() and tests_in_the_way(salon, visit, search, price) is some(kinds) {
+  if offers.is_empty() and tests_in_the_way(salon, visit, search) is some(kinds) {
     fail :needs_new_tests(kinds)
   }
 
@@ -84,7 +90,7 @@ export fn find_offers(salon: Salon, visit: Visit, search: Search) -> List<Offer>
 }
 
 // For a visit that doesn't fit, the kinds of skin test to take, or none if that wouldn't help.
-fn tests_in_the_way(salon: Salon, visit: Visit, search: Search, price: Price) -> List<Text>? {
+fn tests_in_the_way(salon: Salon, visit: Visit, search: Search) -> List<Text>? {
   proved require has_work_in_place(salon.appointments), not fits(salon, visit, search)
   claim (result is none) == has_no_room(salon, visit, search)
   claim if result is some(kinds) {
@@ -97,7 +103,7 @@ fn tests_in_the_way(salon: Salon, visit: Visit, search: Search, price: Price) ->
   if kinds.is_empty() { return none }
 
   retested = with_new_tests(visit, search.window)
-  offers = propose_offers(salon, retested, Search { ..search, max_offers: 1 }, price, :earliest)
+  offers = propose_offers(salon, retested, Search { ..search, max_offers: 1 }, :earliest)
   check_proposals(salon, retested, search, offers)
   proof no_other_tests_help(salon, retested, search)
   if offers.is_empty() { none } else { kinds }
@@ -133,7 +139,9 @@ export fn check_offer(salon: Salon, visit: Visit, offer: Offer) -> Breach? fails
   claim if succeeds { (result is none) == keeps_promises(salon, visit, offer) }
   claim if succeeds { has_clear_names(salon, visit) }
   claim if succeeds { has_work_in_place(salon.appointments) }
-  claim if succeeds { has_sound_wishes(salon, visit) }
+  claim if succeeds {
+    has_sound_terms(salon, visit) and has_sound_wishes(salon, visit)
+  }
 
   // An offer that has gone stale breaks a rule. It doesn't make the request invalid.
   claim every earlier: Salon {

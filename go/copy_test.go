@@ -48,6 +48,8 @@ func randomValues(seed int64, least int) (all everything) {
 			if random.Intn(8) > 0 {
 				*to = fmt.Sprint(" Zoë\x00", random.Int(), " ")
 			}
+		case **int64:
+			*to = []*int64{nil, cents(0), cents(random.Int63())}[random.Intn(3)]
 		case *int, *int64:
 			v.SetInt(1 + random.Int63n(1<<62))
 		default:
@@ -107,6 +109,11 @@ func expectCopy(t *testing.T, path string, from, c reflect.Value) {
 		expect(StepKind(c.Uint()), want)
 	case bool:
 		expect(c.Bool(), want)
+	case *int64:
+		expect(c.FieldByName("is_some").Bool(), want != nil)
+		if want != nil {
+			expect(c.FieldByName("value").Int(), *want)
+		}
 	case int, int64:
 		expect(c.Int(), from.Int())
 	case string:
@@ -194,6 +201,8 @@ func badValuesFor(v reflect.Value, path string) []any {
 		return []any{}
 	case int:
 		return []any{0}
+	case *int64:
+		return []any{cents(-1)}
 	case int64:
 		if strings.HasSuffix(path, ".StrandedMinutes") {
 			return []any{}

@@ -57,6 +57,7 @@ func (d decoder) plannedTreatment(t C.lashbrow_PlannedTreatment) PlannedTreatmen
 		Technician: decodeText(t.technician),
 		Time:       d.span(t.time),
 		Steps:      decodeAll(t.steps.data, t.steps.size, d.plannedStep),
+		Price:      int64(t.price),
 	}
 }
 

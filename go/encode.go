@@ -106,6 +106,17 @@ func (e *encoder) step(s Step) C.lashbrow_Step {
 	}
 }
 
+func (e *encoder) terms(treatment string, t Terms) C.lashbrow_Terms {
+	out := C.lashbrow_Terms{technician: e.text(t.Technician)}
+	if t.Price != nil {
+		if *t.Price < 0 {
+			e.refuse("the price of %q with %q is %d, which is negative", treatment, t.Technician, *t.Price)
+		}
+		out.price.is_some, out.price.value = true, C.int64_t(*t.Price)
+	}
+	return out
+}
+
 func (e *encoder) treatment(t Treatment) C.lashbrow_Treatment {
 	out := C.lashbrow_Treatment{
 		name:      e.text(t.Name),
@@ -116,6 +127,9 @@ func (e *encoder) treatment(t Treatment) C.lashbrow_Treatment {
 		accepted:  e.texts(t.Accepted),
 	}
 	out.steps.data, out.steps.size = encodeAll(e, t.Steps, e.step)
+	out.terms.data, out.terms.size = encodeAll(e, t.Terms, func(terms Terms) C.lashbrow_Terms {
+		return e.terms(t.Name, terms)
+	})
 	return out
 }
 
@@ -178,6 +192,7 @@ func (e *encoder) plannedTreatment(t PlannedTreatment) C.lashbrow_PlannedTreatme
 		name:       e.text(t.Name),
 		technician: e.text(t.Technician),
 		time:       e.span(t.Time),
+		price:      e.price(t.Price),
 	}
 	out.steps.data, out.steps.size = encodeAll(e, t.Steps, e.plannedStep)
 	return out

@@ -27,6 +27,8 @@ func treatment(name, skill string, price int64, minutes ...int) Treatment {
 	return t
 }
 
+func cents(price int64) *int64 { return &price }
+
 type request struct {
 	Salon
 	Visit
@@ -81,10 +83,10 @@ func TestAWholeOffer(t *testing.T) {
 			{"lift", "Ana", at(0, 45), []PlannedStep{
 				{"step 0", HandsOn, at(0, 15)}, {"step 1", Wait, at(15, 25)}, {"step 2", HandsOn, at(25, 30)},
 				{"step 3", Wait, at(30, 40)}, {"step 4", HandsOn, at(40, 45)},
-			}},
+			}, 6500},
 			{"tint", "Zoë", at(15, 35), []PlannedStep{
 				{"step 0", HandsOn, at(15, 23)}, {"step 1", Wait, at(23, 30)}, {"step 2", HandsOn, at(30, 35)},
-			}},
+			}, 2500},
 		},
 		Price:           9000,
 		StrandedMinutes: 10 + 7,

@@ -25,6 +25,14 @@ type Step struct {
 	Areas []string
 }
 
+// Terms are how one technician does a treatment. Whatever isn't given is the treatment's usual one.
+// They don't give anyone a skill.
+type Terms struct {
+	Technician string
+	// Price is the technician's own price, or nil for the usual one. A price of 0 is free.
+	Price *int64
+}
+
 // Treatment is an item on the salon's menu. One technician does all of it.
 type Treatment struct {
 	Name  string
@@ -37,6 +45,8 @@ type Treatment struct {
 	SkinTest string
 	// After names treatments that have to finish first, if they're in the same visit.
 	After []string
+	// Terms has at most one entry for each technician.
+	Terms []Terms
 	// Accepted names the technicians whom this client accepts for it, in any order. If it's empty,
 	// anyone will do. Set it on the visit's copy of the treatment, and not on the menu's.
 	Accepted []string
@@ -112,6 +122,8 @@ type PlannedTreatment struct {
 	Technician string
 	Time       Span
 	Steps      []PlannedStep
+	// Price is its technician's, for the receipt. CheckOffer compares only the offer's total.
+	Price int64
 }
 
 // Offer is one way to do a visit.
@@ -120,7 +132,8 @@ type Offer struct {
 	Appointment
 	// Treatments are in the order of the visit's.
 	Treatments []PlannedTreatment
-	Price      int64
+	// Price is the sum of the treatments' prices.
+	Price int64
 	// StrandedMinutes is how many more minutes, of technicians and of beds, would be in gaps shorter
 	// than UsefulGap. It's negative if the visit uses up more such minutes than it makes.
 	StrandedMinutes int64

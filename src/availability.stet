@@ -2,7 +2,7 @@
 
 import ./fitting { can_do, is_hands_on, is_reserved, is_tested, is_working, length_of }
 import ./gaps { FreeTime }
-import ./request { Salon, SkinTest, Technician, Treatment, Visit }
+import ./request { Price, Salon, SkinTest, Technician, Treatment, Visit }
 import ./span { Span, last_minute }
 import ./time_set { Run, TimeSet, is_in }
 import ./timing { hands_on_runs }
@@ -10,6 +10,7 @@ import ./timing { hands_on_runs }
 pub data TechnicianTime {
   name: Text,
   free: FreeTime,
+  prices: List<Price>,
   // For each treatment, when this technician could start it.
   starts: List<TimeSet>,
 }
@@ -179,6 +180,7 @@ fn technician_time(
   TechnicianTime {
     name: technician.name,
     free: FreeTime { minutes: free, useful_gap: salon.useful_gap },
+    prices: treatments.map(treatment => treatment.price_with(technician.name)),
     starts,
   }
 }

@@ -6,7 +6,14 @@ import ./span { Minute, Span }
 
 pub data PlannedStep { name: Text, kind: StepKind, time: Span }
 
-pub data PlannedTreatment { name: Text, technician: Text, time: Span, steps: List<PlannedStep> }
+pub data PlannedTreatment {
+  name: Text,
+  technician: Text,
+  time: Span,
+  steps: List<PlannedStep>,
+  // This is for the receipt. Confirming checks only the offer's total, since older offers lack it.
+  price: Price = 0,
+}
 
 pub data Offer {
   // What to add to the calendar if the client accepts. Its timeline is in order of time.
@@ -33,7 +40,13 @@ pub fn plan_treatment(treatment: Treatment, technician: Str, start: Minute) -> P
     now = time.end
   }
 
-  PlannedTreatment { name: treatment.name, technician, time: Span { start, end: now }, steps }
+  PlannedTreatment {
+    name: treatment.name,
+    technician,
+    time: Span { start, end: now },
+    steps,
+    price: treatment.price_with(technician),
+  }
 }
 
 // The appointment that reserves a bed for all of the treatments, and the staff for their work.

@@ -97,6 +97,26 @@ pub spec fn has_known_names(salon: Salon) -> Bool {
   }
 }
 
+// Terms are for the salon's own technicians, and nobody has two sets for a treatment.
+pub spec fn has_sound_terms(salon: Salon, visit: Visit) -> Bool {
+  every treatment in visit.treatments {
+    has_no_repeats(treatment.terms.map(terms => terms.technician))
+      and every terms in treatment.terms {
+        any technician in salon.technicians { technician.name == terms.technician }
+      }
+  }
+}
+
+// The total fits in 64 bits, whoever does each treatment.
+pub spec fn prices_fit(salon: Salon, visit: Visit) -> Bool {
+  visit.treatments.sum(treatment => top_price(salon, treatment)) <= Int.max_value()
+}
+
+pub spec fn top_price(salon: Salon, treatment: Treatment) -> Int {
+  eligible = salon.technicians.filter(technician => is_eligible(technician, treatment))
+  eligible.map(technician => own_price(treatment, technician.name)).max() else treatment.price
+}
+
 // The client names only technicians who have the skill, and each only once for a treatment. If they
 // ask for one technician, somebody could be that one.
 pub spec fn has_sound_wishes(salon: Salon, visit: Visit) -> Bool {
@@ -169,14 +189,30 @@ pub spec fn one_test_covers(window: Span, visit: Visit, kind: Text) -> Bool {
 pub spec fn makes_sense(salon: Salon, visit: Visit) -> Bool {
   has_clear_names(salon, visit)
     and has_work_in_place(salon.appointments)
+    and has_sound_terms(salon, visit)
     and has_sound_wishes(salon, visit)
+    and prices_fit(salon, visit)
     and every treatment in visit.treatments { not treatment.after.has(treatment.name) }
 }
 
 pub spec fn is_what_was_asked(visit: Visit, offer: Offer) -> Bool {
   offer.treatments.size == visit.treatments.size
     and every i, treatment in visit.treatments { offer.treatments[i].name == treatment.name }
-    and offer.price == visit.treatments.sum(treatment => treatment.price)
+    and offer.price == range_list(0, visit.treatments.size).sum(i => {
+      own_price(visit.treatments[i], offer.treatments[i].technician)
+    })
+}
+
+// Each treatment on the receipt has its own technician's price.
+pub spec fn shows_own_prices(visit: Visit, offer: Offer) -> Bool {
+  offer.treatments.size == visit.treatments.size and every i, planned in offer.treatments {
+    planned.price == own_price(visit.treatments[i], planned.technician)
+  }
+}
+
+pub spec fn own_price(treatment: Treatment, name: Text) -> Int {
+  terms = treatment.terms.first_where(each => each.technician == name) else return treatment.price
+  terms.price else treatment.price
 }
 
 pub spec fn wishes_are_kept(visit: Visit, offer: Offer) -> Bool {

@@ -16,6 +16,9 @@ pub data Step {
   areas: List<Text> = [],
 }
 
+// How one technician does a treatment. Whatever isn't given is the treatment's usual one.
+pub data Terms { technician: Text, price: Price? = none }
+
 pub data Treatment {
   name: Text,
   skill: Text,
@@ -26,6 +29,7 @@ pub data Treatment {
   skin_test: Text? = none,
   // Treatments that have to finish before this one starts, if they're in the same visit.
   after: List<Text> = [],
+  terms: List<Terms> = [],
   // The technicians whom this client accepts for it. If it's empty, anyone will do.
   accepted: List<Text> = [],
 }
@@ -72,6 +76,14 @@ pub fn Treatment.minutes(self) -> Int { @steps.sum(step => step.minutes) }
 
 pub fn Treatment.hands_on_minutes(self) -> Int {
   @steps.sum(step => if step.kind is :hands_on { Int(step.minutes) } else { 0 })
+}
+
+pub fn Treatment.price_with(self, technician: Str) -> Price {
+  @terms_for(technician)?.price else @price
+}
+
+fn Treatment.terms_for(self, technician: Str) -> read Terms? {
+  @terms.first_where(terms => terms.technician == technician)
 }
 
 pub fn Treatment.accepts(self, technician: Str) -> Bool {

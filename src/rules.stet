@@ -50,7 +50,17 @@ fn matches_visit(visit: Visit, offer: Offer) -> Bool {
 
   offer.treatments.size == visit.treatments.size
     and every i, treatment in visit.treatments { offer.treatments[i].name == treatment.name }
-    and offer.price == visit.treatments.sum(treatment => treatment.price)
+    and price_due(visit, offer) == offer.price
+}
+
+// This may pass 64 bits, since an offer can name staff whose prices the validation didn't count.
+fn price_due(visit: Visit, offer: Offer) -> i128 {
+  proved require offer.treatments.size == visit.treatments.size
+
+  var total: i128 = 0
+  for i, planned in offer.treatments { total += visit.treatments[i].price_with(planned.technician) }
+
+  total
 }
 
 fn keeps_wishes(visit: Visit, offer: Offer) -> Bool {

@@ -1,4 +1,5 @@
 import ./offer { appointment_for, plan_treatment }
+import ./request { Terms }
 import ./samples { booked, brow_tint, lash_lift, quick, small_salon, span, technician, visit_for }
 
 fn lift_and_tint() -> Visit { visit_for([lash_lift(), brow_tint()]) }
@@ -37,6 +38,16 @@ expect judge(good_offer()) is none
 test "an offer has every treatment, at the right price" {
   expect judge(Offer { ..good_offer(), price: 8999 }) == :wrong_treatments
   expect judge(offer_at(lift_and_tint(), [600])) == :wrong_treatments
+}
+
+test "the total is by the technicians' own prices, whatever the receipt shows" {
+  var visit = lift_and_tint()
+  visit.treatments[1].terms = [Terms { technician: "Ana", price: 0 }]
+  expect first_breach(small_salon(), visit, good_offer()) == :wrong_treatments
+  expect first_breach(small_salon(), visit, Offer { ..good_offer(), price: 6500 }) is none
+
+  visit.treatments[1].terms[0].price = Int.max_value()
+  expect first_breach(small_salon(), visit, good_offer()) == :wrong_treatments
 }
 
 test "each treatment is done by someone whom the client accepts for it" {

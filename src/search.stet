@@ -3,8 +3,8 @@
 import ./availability { Availability, Team }
 import ./offer { Offer, appointment_for, plan_treatment }
 import ./offer_plans { a_bed_is_available, offer_is_a_good_plan, starts_are_available }
-import ./promises { are_ranked, is_an_answer, is_shortest, misses_no_time }
-import ./request { Price, Salon, Search, Visit }
+import ./promises { are_ranked, is_an_answer, is_shortest, misses_no_time, shows_own_prices }
+import ./request { Salon, Search, Visit }
 import ./staffing { Job, Staffing, best_staffing }
 import ./time_set { Run, TimeSet, is_in }
 import ./timing { Interleaver, Timing, hands_on_runs }
@@ -23,14 +23,9 @@ type Candidate {
 // Which times to keep if there are more than `max_offers`. Finding the best takes the whole window.
 pub type Keep = best | earliest
 
-pub fn propose_offers(
-  salon: Salon,
-  visit: Visit,
-  search: Search,
-  price: Price,
-  keep: Keep,
-) -> List<Offer> {
+pub fn propose_offers(salon: Salon, visit: Visit, search: Search, keep: Keep) -> List<Offer> {
   claim are_ranked(result)
+  claim every offer in result { shows_own_prices(visit, offer) }
   claim result.size <= search.max_offers and misses_no_time(salon, visit, search, result)
   claim every offer in result {
     is_shortest(salon, visit, search, offer.appointment.time.start, offer.appointment.time.end)
@@ -39,7 +34,7 @@ pub fn propose_offers(
   availability = Availability.new(salon, visit)
   best = best_candidates(salon, visit, search, availability, keep)
   ranked = best.unordered().sorted_by(candidate => candidate.rank())
-  ranked.map(candidate => candidate.offer(salon, visit, availability.teams, price))
+  ranked.map(candidate => candidate.offer(salon, visit, availability.teams))
 }
 
 fn best_candidates(
@@ -234,7 +229,7 @@ fn Candidate.rank(self) -> (Int, Int, Int) { (@stranded_minutes, @timing.minutes
 
 fn is_worse(a: Candidate, b: Candidate) -> Bool { a.rank() > b.rank() }
 
-fn Candidate.offer(self, salon: Salon, visit: Visit, teams: [Team], price: Price) -> Offer {
+fn Candidate.offer(self, salon: Salon, visit: Visit, teams: [Team]) -> Offer {
   claim result.appointment.time.start == @start
     and result.appointment.time.end == @start + @timing.minutes
   claim result.stranded_minutes == @stranded_minutes
@@ -253,5 +248,5 @@ fn Candidate.offer(self, salon: Salon, visit: Visit, teams: [Team], price: Price
     panic("an offer isn't for the stay that was ranked")
   }
 
-  Offer { appointment, treatments, price, stranded_minutes: @stranded_minutes }
+  Offer { appointment, treatments, price: @staffing.price, stranded_minutes: @stranded_minutes }
 }

@@ -2,8 +2,8 @@
 
 import ./offer { Offer }
 import ./promises {
-  has_clear_names, has_known_names, has_no_repeats, has_sound_wishes, has_tests_in,
-  has_work_in_place, keeps_promises, makes_sense,
+  has_clear_names, has_known_names, has_no_repeats, has_sound_terms, has_sound_wishes, has_tests_in,
+  has_work_in_place, keeps_promises, makes_sense, prices_fit, top_price,
 }
 import ./request { Appointment, Price, Salon, Treatment, Visit }
 import ./span { Span }
@@ -59,7 +59,10 @@ Problem is Shown {
 pub fn validate(salon: Salon, visit: Visit) fails Problem {
   claim if succeeds { has_clear_names(salon, visit) }
   claim if succeeds { has_work_in_place(salon.appointments) }
-  claim if succeeds { has_sound_wishes(salon, visit) }
+  claim if succeeds {
+    has_sound_terms(salon, visit) and has_sound_wishes(salon, visit)
+  }
+
   claim never fails :needs_skin_test(_) | :needs_new_tests(_)
   claim every elsewhere: Salon {
     every offer: Offer {
@@ -68,8 +71,9 @@ pub fn validate(salon: Salon, visit: Visit) fails Problem {
   }
 
   validate_salon(salon)
-  validate_visit(visit)
+  validate_visit(salon, visit)
   validate_timelines(salon.appointments)
+  validate_terms(salon, visit)
   validate_wishes(salon, visit)
 }
 
@@ -86,17 +90,28 @@ pub fn validate_skin_tests(visit: Visit, window: Span) fails Problem {
   }
 }
 
-pub fn total_price(treatments: [Treatment]) -> Price fails Problem {
-  claim if succeeds { result == treatments.sum(treatment => treatment.price) }
-  claim succeeds == (treatments.sum(treatment => treatment.price) <= Int.max_value())
+// The most that the visit could cost. Once this fits, the search can add up any staff's prices.
+fn highest_total(salon: Salon, visit: Visit) -> Price fails Problem {
+  claim if succeeds {
+    result == visit.treatments.sum(treatment => top_price(salon, treatment))
+  }
+
+  claim succeeds == prices_fit(salon, visit)
   claim succeeds or fails :price_too_large
 
   var total: Price = 0
-  for treatment in treatments {
-    total = total.checked_add(treatment.price) else fail :price_too_large
+  for treatment in visit.treatments {
+    total = total.checked_add(highest_price(salon, treatment)) else fail :price_too_large
   }
 
   total
+}
+
+fn highest_price(salon: Salon, treatment: Treatment) -> Price {
+  claim result == top_price(salon, treatment)
+
+  staff = salon.technicians.filter(technician => technician.may_do(treatment))
+  staff.map(technician => treatment.price_with(technician.name)).max() else treatment.price
 }
 
 fn validate_salon(salon: Salon) fails Problem {
@@ -127,6 +142,14 @@ fn validate_timelines(calendar: [Appointment]) fails Problem {
         fail :misplaced_work(work.technician, appointment.bed)
       }
     }
+  }
+}
+
+fn validate_terms(salon: Salon, visit: Visit) fails Problem {
+  claim succeeds == has_sound_terms(salon, visit)
+
+  for treatment in visit.treatments {
+    validate_staff_list(salon, treatment, treatment.terms.map(terms => terms.technician))
   }
 }
 
@@ -164,11 +187,13 @@ fn validate_staff_list(salon: Salon, treatment: Treatment, names: [Text]) fails 
   }
 }
 
-fn validate_visit(visit: Visit) fails Problem {
+fn validate_visit(salon: Salon, visit: Visit) fails Problem {
   spec names = visit.treatments.map(treatment => treatment.name)
   claim if succeeds { has_no_repeats(names) }
   claim every offer: Offer {
-    if has_no_repeats(names) and can_be_ordered(visit, offer) { succeeds }
+    if has_no_repeats(names) and prices_fit(salon, visit) and can_be_ordered(visit, offer) {
+      succeeds
+    }
   }
 
   if visit.treatments.is_empty() { fail :no_treatments }
@@ -176,7 +201,7 @@ fn validate_visit(visit: Visit) fails Problem {
     if treatment.steps.is_empty() { fail :no_steps(treatment.name) }
   }
 
-  _ = total_price(visit.treatments)
+  _ = highest_total(salon, visit)
 
   var waiting = distinct_names(visit.treatments.map(treatment => treatment.name))
   while not waiting.is_empty() {
@@ -217,15 +242,13 @@ fn distinct_names(names: [Text]) -> Set<Text> fails Problem {
 // What an offer shows about its visit. In particular, the order has no circle, since each treatment
 // starts later than those that it comes after.
 spec fn can_be_ordered(visit: Visit, offer: Offer) -> Bool {
-  0 < visit.treatments.size == offer.treatments.size
-    and offer.price == visit.treatments.sum(treatment => treatment.price)
-    and every j, later in visit.treatments {
-      later.steps.size > 0 and every i, earlier in visit.treatments {
-        if later.after.has(earlier.name) {
-          offer.treatments[i].time.start < offer.treatments[j].time.start
-        }
+  0 < visit.treatments.size == offer.treatments.size and every j, later in visit.treatments {
+    later.steps.size > 0 and every i, earlier in visit.treatments {
+      if later.after.has(earlier.name) {
+        offer.treatments[i].time.start < offer.treatments[j].time.start
       }
     }
+  }
 }
 
 spec fn is_ready(treatment: Treatment, waiting: Set<Text>) -> Bool {

@@ -1,3 +1,4 @@
+import ./request { Terms }
 import ./samples { booked, brow_tint, lash_lift, small_salon, span, technician, visit_for }
 
 fn validate_treatments(treatments: List<Treatment>) {
@@ -61,8 +62,29 @@ test "the skin test that's named is the one that's missing" {
 
 test "a total price that overflows is refused" {
   costly = Treatment { ..lash_lift(), price: Int.max_value() }
-  expect total_price([costly]) == Int.max_value()
+  expect highest_total(small_salon(), visit_for([costly])) == Int.max_value()
   expect validate_treatments([costly, brow_tint()]) fails :price_too_large
+}
+
+test "a technician's own price counts toward that only if they could be chosen" {
+  var salon = small_salon()
+  salon.technicians.push(technician("Bea", []))
+  var visit = visit_for([lash_lift(), brow_tint()])
+  visit.treatments[0].terms = [Terms { technician: "Bea", price: Int.max_value() }]
+  expect validate(salon, visit) fails :price_too_large
+  visit.treatments[0].accepted = ["Ana"]
+  validate(salon, visit)
+}
+
+fn validate_lift_terms(terms: List<Terms>) {
+  validate_treatments([brow_tint(), Treatment { ..lash_lift(), terms }])
+}
+
+test "terms are for the salon's technicians, one set each" {
+  anas = Terms { technician: "Ana" }
+  validate_lift_terms([anas])
+  expect validate_lift_terms([anas, anas]) fails :named_twice("lash lift", "Ana")
+  expect validate_lift_terms([Terms { technician: "ana" }]) fails :not_in_salon("lash lift", "ana")
 }
 
 test "beds and technicians are listed once" {

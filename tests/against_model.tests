@@ -5,11 +5,11 @@ import random
 import /lashbrow { check_offer, find_offers }
 import /src/offer { Offer, appointment_for, plan_treatment }
 import /src/request {
-  Appointment, Salon, Search, SkinTest, Step, Technician, Treatment, Visit, Work,
+  Appointment, Salon, Search, SkinTest, Step, Technician, Terms, Treatment, Visit, Work,
 }
 import /src/span { Span }
 import ./model {
-  Plan, Slot, all_plans, day_end, head_count, is_in, longest_cover, plan_of, stay, stranded,
+  Plan, Slot, all_plans, day_end, head_count, is_in, longest_cover, plan_of, prices, stay, stranded,
 }
 
 const names: List<Text> = ["a", "b", "c", "d"]
@@ -77,12 +77,20 @@ fn random_visit(edit rng: random.Rng) -> Visit {
   Visit { treatments, skin_tests, max_pause: rng.below(3) }
 }
 
-// Gives the visit wishes that the salon wouldn't refuse.
+// Gives the visit terms and wishes that the salon wouldn't refuse.
 fn personalize(edit rng: random.Rng, salon: Salon, edit visit: Visit) {
   for edit treatment in visit.treatments {
     skilled = salon.technicians.filter(technician => technician.skills.has(treatment.skill))
     treatment.accepted = some_of(edit rng, skilled.map(technician => technician.name), 25)
     rng.shuffle(edit treatment.accepted)
+
+    staff = some_of(edit rng, salon.technicians.map(technician => technician.name), 70)
+    treatment.terms = staff.map(technician => Terms {
+      technician,
+      price: if rng.below(3) == 0 { none } else { 25 * rng.below(5) },
+    })
+
+    rng.shuffle(edit treatment.terms)
   }
 
   visit.one_technician = rng.below(3) == 0 and salon.technicians.any(technician => {
@@ -105,6 +113,7 @@ fn starts_of(plan: Plan) -> List<Int> { plan.slots.map(slot => slot.start) }
 data Seen {
   searches_with_offers: Int = 0,
   staff_ties: Int = 0,
+  price_ties: Int = 0,
   bed_ties: Int = 0,
   costlier_timings: Int = 0,
 }
@@ -117,9 +126,9 @@ fn are_rivals(visit: Visit, a: Plan, b: Plan) -> Bool {
 }
 
 // Among rivals, lower is better.
-fn cost(salon: Salon, visit: Visit, plan: Plan) -> (Int, Int, Int) {
+fn cost(salon: Salon, visit: Visit, plan: Plan) -> (Int, Int, Int, Int) {
   bed = salon.beds.find(plan.bed) else panic("a plan's bed is the salon's")
-  (stranded(salon, visit, plan), head_count(plan.slots), bed)
+  (stranded(salon, visit, plan), head_count(plan.slots), prices(visit, plan.slots).sum(), bed)
 }
 
 fn compare_search(seed: Int, is_personal: Bool, edit seen: Seen) {
@@ -150,14 +159,17 @@ fn compare_search(seed: Int, is_personal: Bool, edit seen: Seen) {
     plan = plan_of(offer)
     expect plans.has(plan)
     expect offer.appointment.timeline.map(work => work.time.start).is_sorted()
-    (after, people, bed) = cost(salon, visit, plan)
+    (after, people, price, bed) = cost(salon, visit, plan)
+    expect offer.price == price
+    expect offer.treatments.map(planned => Int(planned.price)) == prices(visit, plan.slots)
     expect offer.stranded_minutes == after - before
     for rival in plans {
       if not are_rivals(visit, plan, rival) { continue }
       theirs = cost(salon, visit, rival)
-      expect theirs >= (after, people, bed)
+      expect theirs >= (after, people, price, bed)
       if theirs.0 == after and theirs.1 != people { seen.staff_ties += 1 }
-      if theirs.0 == after and theirs.2 != bed { seen.bed_ties += 1 }
+      if theirs.0 == after and theirs.1 == people and theirs.2 != price { seen.price_ties += 1 }
+      if theirs.0 == after and theirs.3 != bed { seen.bed_ties += 1 }
       if theirs.0 > after and starts_of(rival) != starts_of(plan) { seen.costlier_timings += 1 }
     }
   }
@@ -184,6 +196,7 @@ test "a search with terms and wishes agrees with trying every plan" {
   var seen = Seen {}
   for seed in 0..2000 { compare_search(seed, is_personal: true, edit seen) }
   expect seen.searches_with_offers > 800 and seen.staff_ties > 200 and seen.costlier_timings > 500
+  expect seen.price_ties > 200
 }
 
 // Most of its treatments need a test, and the client has several short ones.
@@ -270,7 +283,7 @@ test "a plan passes the check exactly if the model allows it" {
         plan_treatment(visit.treatments[i], plan.slots[i].technician, plan.slots[i].start)
       })
 
-      price = visit.treatments.sum(treatment => treatment.price)
+      price = prices(visit, plan.slots).sum()
       offer = Offer { appointment: appointment_for(treatments, plan.bed), treatments, price }
       expect (check_offer(salon, visit, offer) is none) == plans.has(plan)
       if plans.has(plan) { allowed += 1 } else { refused += 1 }

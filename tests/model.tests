@@ -46,6 +46,17 @@ pub fn all_plans(salon: Salon, visit: Visit) -> List<Plan> {
 
 pub fn head_count(slots: [Slot]) -> Int { Set.of(slots.map(slot => slot.technician)).size }
 
+// What each treatment costs.
+pub fn prices(visit: Visit, slots: [Slot]) -> List<Int> {
+  List.filled_by(slots.size, i => {
+    for terms in visit.treatments[i].terms {
+      if terms.technician == slots[i].technician and terms.price is some(own) { return Int(own) }
+    }
+
+    Int(visit.treatments[i].price)
+  })
+}
+
 // When the client arrives and leaves.
 pub fn stay(visit: Visit, slots: [Slot]) -> (Int, Int) {
   var start = slots[0].start, end = 0
