@@ -2,6 +2,7 @@
 
 import ./fitting { can_do, is_hands_on, is_reserved, is_tested, is_working, length_of }
 import ./gaps { FreeTime }
+import ./paces { PacedVisit }
 import ./request { Price, Salon, SkinTest, Technician, Treatment, Visit }
 import ./span { Span, last_minute }
 import ./time_set { Run, TimeSet, is_in }
@@ -11,15 +12,15 @@ pub data TechnicianTime {
   name: Text,
   free: FreeTime,
   prices: List<Price>,
-  // For each treatment, when this technician could start it.
-  starts: List<TimeSet>,
+  // For each treatment at each pace, when this technician could start it.
+  starts: List<List<TimeSet>>,
 }
 
 // Technicians who may share the visit between them.
 pub data Team {
   technicians: List<TechnicianTime>,
-  // For each treatment, when it could start with one of them and a valid skin test.
-  starts: List<TimeSet>,
+  // For each treatment at each pace, when it could start with one of them and a valid skin test.
+  starts: List<List<TimeSet>>,
 }
 
 pub data BedTime {
@@ -30,6 +31,7 @@ pub data BedTime {
 
 // The lists are in the order of the salon's, and of the visit's.
 pub data Availability {
+  visit: PacedVisit,
   // If the client wants one technician, each is a team alone. Otherwise they're all one team.
   teams: List<Team>,
   beds: List<BedTime>,
@@ -38,15 +40,16 @@ pub data Availability {
 pub fn Availability.new(salon: Salon, visit: Visit) -> Availability {
   claim result.has_every_start(salon, visit) and result.has_every_free_bed(salon)
 
+  paced = PacedVisit.new(visit)
   work = work_by_technician(salon)
   technicians = salon.technicians.map(technician => {
-    technician_time(salon, technician, work.get(technician.name) else [], visit.treatments)
+    technician_time(salon, technician, work.get(technician.name) else [], visit, paced)
   })
 
   teams: List<Team> = if visit.one_technician {
-    technicians.map(technician => Team.new([technician], visit))
+    technicians.map(technician => Team.new([technician], paced, visit.skin_tests))
   } else {
-    [Team.new(technicians, visit)]
+    [Team.new(technicians, paced, visit.skin_tests)]
   }
 
   reservations = reservations_by_bed(salon)
@@ -57,14 +60,14 @@ pub fn Availability.new(salon: Salon, visit: Visit) -> Availability {
     BedTime { unreserved: all_time().without(reserved), free }
   })
 
-  Availability { teams, beds }
+  Availability { visit: paced, teams, beds }
 }
 
-fn Team.new(take technicians: List<TechnicianTime>, visit: Visit) -> Team {
-  starts = List.filled_by(visit.treatments.size, i => {
-    staffed = TimeSet.union(technicians.map(technician => technician.starts[i]))
-    staffed.intersection(tested_starts(visit.treatments[i], visit.skin_tests))
-  })
+fn Team.new(take technicians: List<TechnicianTime>, visit: PacedVisit, tests: [SkinTest]) -> Team {
+  starts = List.filled_by(visit.paces.size, i => List.filled_by(visit.paces[i].size, pace => {
+    staffed = TimeSet.union(technicians.map(technician => technician.starts[i][pace]))
+    staffed.intersection(tested_starts(visit.paces[i][pace], tests))
+  }))
 
   Team { technicians, starts }
 }
@@ -72,16 +75,24 @@ fn Team.new(take technicians: List<TechnicianTime>, visit: Visit) -> Team {
 pub spec fn Availability.has_every_start(self, salon: Salon, visit: Visit) -> Bool {
   every position, technician in salon.technicians {
     @teams.get(if visit.one_technician { position } else { 0 }) is some(team)
-      and team.has_every_start_of(technician, salon, visit)
+      and team.has_every_start_of(technician, salon, visit, @visit)
   }
 }
 
-spec fn Team.has_every_start_of(self, technician: Technician, salon: Salon, visit: Visit) -> Bool {
-  @starts.size == visit.treatments.size and every i, treatment in visit.treatments {
-    every start: Int {
-      if can_do(salon, technician, treatment, start)
-          and is_tested(visit.skin_tests, treatment, start) {
-        is_in(start, @starts[i].runs)
+spec fn Team.has_every_start_of(
+  self,
+  technician: Technician,
+  salon: Salon,
+  visit: Visit,
+  paced: PacedVisit,
+) -> Bool {
+  @starts.size == paced.paces.size and every i, all in paced.paces {
+    @starts[i].size == all.size and every pace, treatment in all {
+      every start: Int {
+        if can_do(salon, technician, treatment, start)
+            and is_tested(visit.skin_tests, treatment, start) {
+          is_in(start, @starts[i][pace].runs)
+        }
       }
     }
   }
@@ -159,28 +170,33 @@ fn technician_time(
   salon: Salon,
   technician: Technician,
   work: [Span],
-  treatments: [Treatment],
+  visit: Visit,
+  paced: PacedVisit,
 ) -> TechnicianTime {
-  claim result.starts.size == treatments.size
+  claim result.starts.size == paced.paces.size
   claim if is_real_work(salon, technician.name, work) {
-    every i, treatment in treatments {
-      every start: Int {
-        if can_do(salon, technician, treatment, start) { is_in(start, result.starts[i].runs) }
+    every i, all in paced.paces {
+      result.starts[i].size == all.size and every pace, treatment in all {
+        every start: Int {
+          if can_do(salon, technician, treatment, start) {
+            is_in(start, result.starts[i][pace].runs)
+          }
+        }
       }
     }
   }
 
   on_shift = TimeSet.of_spans(technician.shifts)
   free = on_shift.without(TimeSet.of_spans(work))
-  starts = treatments.map(treatment => {
+  starts = paced.paces.map(all => all.map(treatment => {
     if not technician.may_do(treatment) { return TimeSet.of([]) }
     workable_starts(treatment, on_shift, free)
-  })
+  }))
 
   TechnicianTime {
     name: technician.name,
     free: FreeTime { minutes: free, useful_gap: salon.useful_gap },
-    prices: treatments.map(treatment => treatment.price_with(technician.name)),
+    prices: visit.treatments.map(treatment => treatment.price_with(technician.name)),
     starts,
   }
 }

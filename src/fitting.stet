@@ -1,9 +1,11 @@
 // When treatments fit, said of their starts alone. Only claims use this. The search's stages claim
 // to lose no start that fits.
 
+import ./paces { PacedVisit }
 import ./promises { is_during, is_eligible }
-import ./request { Salon, SkinTest, Step, Technician, Treatment, Visit }
+import ./request { Salon, SkinTest, Step, Technician, Treatment }
 import ./span { Span, last_minute }
+import ./time_set { TimeSet, is_in }
 
 pub spec fn length_of(steps: [Step]) -> Int { steps.sum(step => step.minutes) }
 
@@ -53,21 +55,43 @@ pub spec fn is_tested(tests: [SkinTest], treatment: Treatment, start: Int) -> Bo
   }
 }
 
-// When each of a visit's treatments starts, and when the client arrives and leaves.
-pub spec data Plan { starts: List<Int>, start: Int, end: Int }
+pub spec data Plan {
+  // Which of its paces each of a visit's treatments goes at, and the treatment at that pace.
+  paces: List<Int>,
+  treatments: List<Treatment>,
+  starts: List<Int>,
+  // When the client arrives and leaves.
+  start: Int,
+  end: Int,
+}
+
+// Whether each treatment starts at one of the times that are given for it at its pace.
+pub spec fn is_allowed(plan: Plan, allowed: [List<TimeSet>]) -> Bool {
+  allowed.size == plan.starts.size and every i, starts in allowed { starts_among(plan, i, starts) }
+}
+
+pub spec fn starts_among(plan: Plan, index: Int, starts: [TimeSet]) -> Bool {
+  0 <= index < plan.starts.size
+    and index < plan.paces.size
+    and 0 <= plan.paces[index] < starts.size
+    and is_in(plan.starts[index], starts[plan.paces[index]].runs)
+}
 
 // Whether the plan suits the client, whoever is free to do it.
-pub spec fn is_good_plan(visit: Visit, plan: Plan) -> Bool {
-  plan.starts.size == visit.treatments.size
-    and every i, treatment in visit.treatments {
+pub spec fn is_good_plan(visit: PacedVisit, plan: Plan) -> Bool {
+  plan.starts.size == plan.treatments.size == plan.paces.size == visit.paces.size
+    and every i, pace in plan.paces {
+      0 <= pace < visit.paces[i].size and plan.treatments[i] == visit.paces[i][pace]
+    }
+    and every i, treatment in plan.treatments {
       treatment.steps.size > 0
         and plan.start <= plan.starts[i] <= plan.end - length_of(treatment.steps)
     }
-    and any i, treatment in visit.treatments {
+    and any i, treatment in plan.treatments {
       plan.starts[i] + length_of(treatment.steps) == plan.end
     }
-    and every i, first in visit.treatments {
-      every j, second in visit.treatments {
+    and every i, first in plan.treatments {
+      every j, second in plan.treatments {
         i == j or not is_bad_delay(first, second, plan.starts[j] - plan.starts[i])
       }
     }
@@ -78,13 +102,13 @@ pub spec fn is_good_plan(visit: Visit, plan: Plan) -> Bool {
 }
 
 // Whether the treatment `later` starts during `earlier`, or within a pause of its end.
-pub spec fn comes_soon_after(visit: Visit, plan: Plan, later: Int, earlier: Int) -> Bool {
+pub spec fn comes_soon_after(visit: PacedVisit, plan: Plan, later: Int, earlier: Int) -> Bool {
   0 <= later < plan.starts.size
     and 0 <= earlier < plan.starts.size
-    and earlier < visit.treatments.size
+    and earlier < plan.treatments.size
     and 0
       < plan.starts[later] - plan.starts[earlier]
-      <= length_of(visit.treatments[earlier].steps) + visit.max_pause
+      <= length_of(plan.treatments[earlier].steps) + visit.max_pause
 }
 
 // Whether `second` can't start this long after `first` does.

@@ -6,16 +6,19 @@ import ./fitting {
   length_of, offset_of,
 }
 import ./offer { Offer, PlannedTreatment }
+import ./paces { PacedVisit }
 import ./promises { is_treated_in, keep_apart, keeps_promises, runs_exactly }
 import ./request { Salon, Treatment, Visit }
 import ./time_set { is_in, one_run_has_all }
 
-pub spec fn plan_of(offer: Offer) -> Plan {
+pub spec fn plan_of(visit: Visit, offer: Offer) -> Plan {
   claim result.starts.size == offer.treatments.size
   claim every i, planned in offer.treatments { result.starts[i] == planned.time.start }
 
   time = offer.appointment.time
   Plan {
+    paces: visit.treatments.map(_ => 0),
+    treatments: visit.treatments,
     starts: offer.treatments.map(planned => planned.time.start),
     start: time.start,
     end: time.end,
@@ -25,8 +28,9 @@ pub spec fn plan_of(offer: Offer) -> Plan {
 pub proof fn offer_is_a_good_plan(salon: Salon, visit: Visit, offer: Offer) {
   require keeps_promises(salon, visit, offer)
 
-  spec plan = plan_of(offer)
-  claim is_good_plan(visit, plan)
+  spec plan = plan_of(visit, offer)
+  spec paced = PacedVisit.new(visit)
+  claim is_good_plan(paced, plan)
   claim any i in 0..plan.starts.size { plan.starts[i] == plan.start }
 
   treatments_are_in_the_stay(salon, visit, offer)
@@ -42,7 +46,7 @@ pub proof fn offer_is_a_good_plan(salon: Salon, visit: Visit, offer: Offer) {
 
   prove every i in 0..plan.starts.size {
     if plan.starts[i] != plan.start {
-      any j in 0..plan.starts.size { comes_soon_after(visit, plan, i, j) }
+      any j in 0..plan.starts.size { comes_soon_after(paced, plan, i, j) }
     }
   } by {
     spec idle_from = max(plan.start, plan.starts[i] - visit.max_pause - 1)
@@ -58,7 +62,7 @@ pub proof fn starts_are_available(
 ) {
   require keeps_promises(salon, visit, offer), availability.has_every_start(salon, visit)
   claim any team in availability.teams {
-    every i, planned in offer.treatments { is_in(planned.time.start, team.starts[i].runs) }
+    every i, planned in offer.treatments { is_in(planned.time.start, team.starts[i][0].runs) }
   }
 }
 

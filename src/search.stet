@@ -7,7 +7,7 @@ import ./promises { are_ranked, is_an_answer, is_shortest, misses_no_time, shows
 import ./request { Salon, Search, Visit }
 import ./staffing { Job, Staffing, best_staffing }
 import ./time_set { Run, TimeSet, is_in }
-import ./timing { Interleaver, Timing, hands_on_runs }
+import ./timing { Interleaver, Placement, Timing, hands_on_runs }
 
 // The way to do the visit from one start time.
 type Candidate {
@@ -49,7 +49,7 @@ fn best_candidates(
   claim are_shortest(salon, visit, search, result.items())
   claim misses_none_before(salon, visit, search, result.items(), search.window.end)
 
-  interleaver = Interleaver.new(visit)
+  interleaver = Interleaver.new(availability.visit)
   window = search.window
 
   var best = Heap<Candidate>()
@@ -70,7 +70,7 @@ fn best_candidates(
       invariant misses_none_before(salon, visit, search, best.items(), start)
 
       if shortest_from(salon, visit, search, availability, interleaver, start) is some(timing) {
-        best.push(best_from(visit, availability, interleaver, start, timing), is_worse)
+        best.push(best_from(availability, interleaver, start, timing), is_worse)
         if best.size > search.max_offers { _ = best.pop(is_worse) }
         if keep is :earliest and best.size == search.max_offers { return best }
       }
@@ -140,7 +140,9 @@ fn possible_starts(
     starts_are_available(salon, visit, rival, availability)
   }
 
-  starts = TimeSet.union(availability.teams.map(team => TimeSet.union(team.starts)))
+  starts = TimeSet.union(
+    availability.teams.flat_map(team => team.starts.map(by_pace => TimeSet.union(by_pace)))
+  )
   starts.between(search.window.start, search.window.end)
 }
 
@@ -154,7 +156,7 @@ fn shortest_from(
 ) -> Timing? {
   proved require availability.has_every_start(salon, visit),
     availability.has_every_free_bed(salon),
-    interleaver.visit == visit
+    interleaver.visit == availability.visit
   claim every rival: Offer {
     if is_an_answer(salon, visit, search, rival) and rival.appointment.time.start == start {
       result is some(timing) and start + timing.minutes <= rival.appointment.time.end
@@ -178,7 +180,6 @@ fn shortest_from(
 
 // Chooses among the timings that are as short. The bed is the same for all, so the staff decide.
 fn best_from(
-  visit: Visit,
   availability: Availability,
   interleaver: Interleaver,
   start: Int,
@@ -189,7 +190,7 @@ fn best_from(
   var candidates = List<Candidate>()
   for position, team in availability.teams {
     for timing in interleaver.choices(team.starts, start, shortest) {
-      candidates.push(candidate_for(visit, availability, position, start, timing))
+      candidates.push(candidate_for(availability, position, start, timing))
     }
   }
 
@@ -198,7 +199,6 @@ fn best_from(
 
 // Chooses the staff and the bed that strand the fewest minutes.
 fn candidate_for(
-  visit: Visit,
   availability: Availability,
   team: Size,
   start: Int,
@@ -206,11 +206,13 @@ fn candidate_for(
 ) -> Candidate {
   claim result.start == start and result.timing == old timing
 
-  jobs = List.filled_by(visit.treatments.size, i => {
-    at = start + timing.offsets[i]
-    hands_on = hands_on_runs(visit.treatments[i])
+  jobs = List.filled_by(timing.placements.size, i => {
+    Placement { offset, pace } = timing.placements[i]
+    at = start + offset
+    hands_on = hands_on_runs(availability.visit.paces[i][pace])
     Job {
       start: at,
+      pace,
       hands_on: hands_on.map(run => Run { start: at + run.start, end: at + run.end }),
     }
   })
@@ -239,7 +241,7 @@ fn Candidate.offer(self, salon: Salon, visit: Visit, teams: [Team]) -> Offer {
     plan_treatment(
       visit.treatments[i],
       teams[@team].technicians[position].name,
-      @start + @timing.offsets[i],
+      @start + @timing.placements[i].offset,
     )
   })
 

@@ -4,8 +4,8 @@ import ./availability { TechnicianTime }
 import ./request { Price }
 import ./time_set { Run, TimeSet }
 
-// A treatment at its time.
-pub data Job { start: Int, hands_on: List<Run> }
+// A treatment at its time and pace.
+pub data Job { start: Int, pace: Size, hands_on: List<Run> }
 
 pub data Staffing {
   // For each job, the position of its technician, once it has one.
@@ -49,7 +49,7 @@ pub fn best_staffing(technicians: [TechnicianTime], jobs: [Job]) -> Staffing {
 fn shares_for(technician: TechnicianTime, jobs: [Job]) -> List<List<Size>> {
   var shares = List<List<Size>>()
   for i, job in jobs {
-    if not technician.starts[i].has(job.start) { continue }
+    if not technician.starts[i][job.pace].has(job.start) { continue }
     shares.append(shares.map(share => share + [i]))
     shares.push([i])
   }

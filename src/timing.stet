@@ -1,49 +1,68 @@
 // Interleaves a visit's treatments.
 //
-// A treatment's steps run back to back, so its start fixes all of them. And since the client has
-// one pair of hands on them at a time, no choice of technician for one treatment can block another.
-// So this search needs to know only when each treatment could start, and not with whom.
+// A treatment's steps run back to back, so its start and its pace fix all of them. And since the
+// client has one pair of hands on them at a time, no choice of technician for one treatment can
+// block another. So this search needs to know only when each treatment could start at each pace,
+// and not with whom.
 
-part timing_bounds, timing_choices
+part timing_bounds, timing_choices, timing_ties
 
 import ./fitting {
-  Plan, comes_soon_after, is_bad_delay, is_good_plan, is_hands_on, length_of, offset_of, work_in,
+  Plan, comes_soon_after, is_allowed, is_bad_delay, is_good_plan, is_hands_on, length_of, offset_of,
+  starts_among, work_in,
 }
-import ./request { Step, Treatment, Visit }
+import ./paces { PacedVisit }
+import ./request { Step, Treatment }
 import ./span { last_minute }
 import ./time_set { Run, TimeSet, is_in }
 
-// When each treatment starts, and when the last one ends, in minutes from the start of the visit.
-pub data Timing { offsets: List<Int>, minutes: Int }
+// A treatment's start, in minutes from the start of the visit, and which of its paces it goes at.
+pub data Placement { offset: Int, pace: Size = 0 }
 
-pub type Interleaver { shapes: List<Shape>, max_pause: Int, pub readonly visit: ProofOnly<Visit> }
-  claim @max_pause == @visit.max_pause and @shapes.size == @visit.treatments.size
-  claim every i, shape in @shapes { shape.describes(@visit.treatments[i], @visit) }
+// Where each treatment goes, and how long the visit takes.
+pub data Timing { placements: List<Placement>, minutes: Int }
+
+pub type Interleaver {
+  // By treatment and pace.
+  shapes: List<List<Shape>>,
+  // Each treatment's minutes at its slowest pace.
+  longest: List<Int>,
+  max_pause: Int,
+  pub readonly visit: ProofOnly<PacedVisit>,
+}
+  claim @max_pause == @visit.max_pause and @shapes.size == @visit.paces.size == @longest.size
+  claim every i, shapes in @shapes {
+    shapes.size == @visit.paces[i].size and @longest[i] >= 0 and every pace, shape in shapes {
+      shape.describes(@visit.paces[i][pace], @visit) and shape.minutes <= @longest[i]
+    }
+  }
 
 type Shape {
   minutes: Int,
   hands_on_minutes: Int,
-  // For each treatment, the delays after this one's start at which it can't start.
-  bad_delays: List<TimeSet>,
+  // For each treatment at each pace, the delays after this one's start at which it can't start.
+  bad_delays: List<List<TimeSet>>,
 }
 
-spec fn Shape.describes(self, treatment: Treatment, visit: Visit) -> Bool {
+spec fn Shape.describes(self, treatment: Treatment, visit: PacedVisit) -> Bool {
   @minutes == length_of(treatment.steps)
     and @hands_on_minutes == work_in(treatment.steps)
-    and @bad_delays.size == visit.treatments.size
-    and every i, other in visit.treatments {
-      every delay: Int {
-        if is_in(delay, @bad_delays[i].runs) { is_bad_delay(treatment, other, delay) }
+    and @bad_delays.size == visit.paces.size
+    and every i, others in visit.paces {
+      @bad_delays[i].size == others.size and every pace, other in others {
+        every delay: Int {
+          if is_in(delay, @bad_delays[i][pace].runs) { is_bad_delay(treatment, other, delay) }
+        }
       }
     }
 }
 
-// A treatment that's still to be placed, and the starts that are left for it.
-type Pending { index: Size, starts: TimeSet }
+// A treatment that's still to be placed, and the starts that are left for it at each pace.
+type Pending { index: Size, starts: List<TimeSet> }
 
 type Progress {
   start: Int,
-  offsets: List<Int>,
+  placements: List<Placement>,
   // A timing has to end by this time to be any better than `best`.
   deadline: Int,
   best: Timing? = none,
@@ -51,42 +70,48 @@ type Progress {
   tried: Set<(List<Pending>, Int)> = Set(),
 }
 
-pub fn Interleaver.new(visit: Visit) -> Interleaver {
+pub fn Interleaver.new(visit: PacedVisit) -> Interleaver {
   claim result.visit == visit
 
-  shapes = visit.treatments.map(treatment => Shape {
+  shapes = visit.paces.map(all => all.map(treatment => Shape.new(treatment, visit)))
+  longest = shapes.map(all => all.map(shape => shape.minutes).max() else 0)
+  Interleaver { shapes, longest, max_pause: visit.max_pause, visit: proof_only(visit) }
+}
+
+fn Shape.new(treatment: Treatment, visit: PacedVisit) -> Shape {
+  claim result.describes(treatment, visit)
+
+  Shape {
     minutes: treatment.minutes(),
     hands_on_minutes: treatment.hands_on_minutes(),
-    bad_delays: visit.treatments.map(other => bad_delays(treatment, other)),
-  })
-
-  Interleaver { shapes, max_pause: visit.max_pause, visit: proof_only(visit) }
+    bad_delays: visit.paces.map(others => others.map(other => bad_delays(treatment, other))),
+  }
 }
 
 // The shortest timing that begins at `start` and ends by `deadline`, in which each treatment starts
-// at one of its `allowed` times.
-pub fn Interleaver.shortest(self, allowed: [TimeSet], start: Int, deadline: Int) -> Timing? {
+// at one of the times that are `allowed` for it at its pace.
+pub fn Interleaver.shortest(self, allowed: [List<TimeSet>], start: Int, deadline: Int) -> Timing? {
   require allowed.size == @shapes.size
   claim every plan: Plan {
     if is_good_plan(@visit, plan)
         and plan.start == start
         and plan.end <= deadline
-        and every i, starts in allowed { is_in(plan.starts[i], starts.runs) } {
+        and is_allowed(plan, allowed) {
       result is some(timing) and start + timing.minutes <= plan.end
     }
   }
 
   // No visit lasts longer than its treatments would one by one, with a full pause after each.
-  latest_end = min(deadline, start + @shapes.sum(shape => shape.minutes + @max_pause))
+  latest_end = min(deadline, start + @longest.sum(minutes => minutes + @max_pause))
   pending = List.filled_by(allowed.size, index => {
-    Pending { index, starts: allowed[index].between(start, latest_end) }
+    Pending { index, starts: allowed[index].map(starts => starts.between(start, latest_end)) }
   })
 
   prove every plan: Plan {
     if is_good_plan(@visit, plan)
         and plan.start == start
         and plan.end <= deadline
-        and every i, starts in allowed { is_in(plan.starts[i], starts.runs) } {
+        and is_allowed(plan, allowed) {
       plan.end <= latest_end
         and @completes(plan, Stage { pending, latest_start: start, end: start })
     }
@@ -94,41 +119,14 @@ pub fn Interleaver.shortest(self, allowed: [TimeSet], start: Int, deadline: Int)
     no_plan_is_longer(self, plan)
   }
 
-  var progress = Progress { start, offsets: List.filled(allowed.size, 0), deadline: latest_end }
+  placements = List.filled(allowed.size, Placement { offset: 0 })
+  var progress = Progress { start, placements, deadline: latest_end }
   @place_next(edit progress, pending, latest_start: start, end: start)
   progress.best
 }
 
-// The timings from `start` that are worth comparing, given one of the shortest. For two treatments,
-// that's all those that are as short. More than two can have thousands, so it's just the one, if
-// it's allowed.
-pub fn Interleaver.choices(self, allowed: [TimeSet], start: Int, shortest: Timing) -> List<Timing> {
-  claim every timing in result { timing.minutes == shortest.minutes }
-
-  if @shapes.size != 2 {
-    is_allowed = every i, starts in allowed { starts.has(start + shortest.offsets[i]) }
-    return if is_allowed { [shortest] } else { [] }
-  }
-
-  minutes = shortest.minutes
-  var timings = List<Timing>()
-  for (first, second) in [(0, 1), (1, 0)] {
-    if not allowed[first].has(start) { continue }
-
-    // A pause that's too long would make the visit longer than `shortest`, so this rules it out.
-    in_time = allowed[second].between(start, start + minutes - @shapes[second].minutes + 1)
-    for run in in_time.without(@shapes[first].bad_delays[second], shift: start).runs {
-      for delay in run.start - start..run.end - start {
-        timings.push(Timing { offsets: if first == 0 { [0, delay] } else { [delay, 0] }, minutes })
-      }
-    }
-  }
-
-  timings
-}
-
-// Tries each pending treatment as the next to start, at each time up to `latest_start`. The ones
-// that are already placed finish at `end`.
+// Tries each pending treatment as the next to start, at each pace and each time up to
+// `latest_start`. The ones that are already placed finish at `end`.
 // allow(may-not-terminate): each level of the recursion has one treatment fewer.
 fn Interleaver.place_next(
   self,
@@ -153,7 +151,7 @@ fn Interleaver.place_next(
   }
 
   if pending.is_empty() {
-    progress.best = Timing { offsets: progress.offsets, minutes: end - progress.start }
+    progress.best = Timing { placements: progress.placements, minutes: end - progress.start }
     progress.deadline = end - 1
     return
   }
@@ -162,39 +160,52 @@ fn Interleaver.place_next(
   if not progress.tried.add((copy pending, end)) { return }
 
   // Hands-on steps never overlap, so all of these minutes have to fit after the next start.
-  work_left = pending.sum(next => @shapes[next.index].hands_on_minutes)
+  work_left = pending.sum(next => @least_work(next))
 
   spec entry = progress
   for done, next in pending {
     // No plan that would beat the best so far begins with a treatment that has been tried here.
     invariant @cannot_lead(stage, done, progress.deadline)
 
-    for runs_done, run in next.starts.runs {
-      invariant runs_done == 0
-        or @cannot_lead_before(stage, done, next.starts.runs[runs_done - 1].end, progress.deadline)
+    other_work = work_left - @least_work(next)
+    for pace, starts in next.starts {
+      invariant @cannot_lead_at_paces(stage, done, pace, progress.deadline)
 
-      for start in run.start..min(run.end, latest_start + 1) {
-        invariant @has_searched_on(entry, progress, pending.size)
-        invariant @cannot_lead(stage, done, progress.deadline)
-        invariant @cannot_lead_before(stage, done, start, progress.deadline)
+      shape = @shapes[next.index][pace]
+      for runs_done, run in starts.runs {
+        invariant runs_done == 0
+          or @cannot_lead_before(
+            stage,
+            done,
+            pace,
+            starts.runs[runs_done - 1].end,
+            progress.deadline,
+          )
 
-        new_end = max(end, start + @shapes[next.index].minutes)
-        if max(new_end, start + work_left) > progress.deadline {
-          proof too_late_to_lead(self, stage, done, start, run.end, progress.deadline)
-          break
+        for start in run.start..min(run.end, latest_start + 1) {
+          invariant @has_searched_on(entry, progress, pending.size)
+          invariant @cannot_lead(stage, done, progress.deadline)
+          invariant @cannot_lead_at_paces(stage, done, pace, progress.deadline)
+          invariant @cannot_lead_before(stage, done, pace, start, progress.deadline)
+
+          new_end = max(end, start + shape.minutes)
+          if max(new_end, start + shape.hands_on_minutes + other_work) > progress.deadline {
+            proof too_late_to_lead(self, stage, done, pace, start, run.end, progress.deadline)
+            break
+          }
+
+          rest = @pending_after(pending, next.index, shape, start, progress.deadline) else {
+            proof no_room_rules_out_start(self, stage, done, pace, start, progress.deadline)
+            continue
+          }
+
+          progress.placements[next.index] = Placement { offset: start - progress.start, pace }
+          spec before = progress
+          @place_next(edit progress, rest, latest_start: new_end + @max_pause, end: new_end)
+          proof dead_end_rules_out_start(
+            self, stage, done, pace, start, rest, before.deadline, progress.deadline,
+          )
         }
-
-        rest = @pending_after(pending, next.index, start, progress.deadline) else {
-          proof no_room_rules_out_start(self, stage, done, start, progress.deadline)
-          continue
-        }
-
-        progress.offsets[next.index] = start - progress.start
-        spec before = progress
-        @place_next(edit progress, rest, latest_start: new_end + @max_pause, end: new_end)
-        proof dead_end_rules_out_start(
-          self, stage, done, start, rest, before.deadline, progress.deadline,
-        )
       }
     }
   }
@@ -202,21 +213,33 @@ fn Interleaver.place_next(
   proof something_leads(self, stage, progress.deadline)
 }
 
-// What's left once the treatment `placed` starts at `start`, or none if another then can't fit.
+// The hands-on minutes of the quickest pace that has a start left.
+fn Interleaver.least_work(self, next: Pending) -> Int {
+  var least: Int? = none
+  for pace, starts in next.starts {
+    work = @shapes[next.index][pace].hands_on_minutes
+    if not starts.is_empty() { least = min(work, least else work) }
+  }
+
+  least else 0
+}
+
+// What's left once the treatment `placed` starts at `start` with this shape, or none if another
+// then can't fit.
 fn Interleaver.pending_after(
   self,
   pending: [Pending],
   placed: Size,
+  shape: Shape,
   start: Int,
   deadline: Int,
 ) -> List<Pending>? {
-  proved require are_distinct(pending, @shapes.size), placed < @shapes.size
+  proved require are_distinct(pending, @shapes.size)
   claim if result is some(rest) {
-    are_distinct(rest, @shapes.size) and @is_rest_of(rest, pending, placed, start, deadline)
+    are_distinct(rest, @shapes.size) and @is_rest_of(rest, pending, placed, shape, start, deadline)
   } else {
     any other in pending {
-      other.index != placed
-        and every minute: Int { not @is_left(other, minute, placed, start, deadline) }
+      other.index != placed and @has_none_left(other, shape, start, deadline)
     }
   }
 
@@ -226,18 +249,32 @@ fn Interleaver.pending_after(
 
   var rest = List<Pending>()
   for done, other in pending {
-    invariant @is_rest_of(rest, pending[..done], placed, start, deadline)
+    invariant @is_rest_of(rest, pending[..done], placed, shape, start, deadline)
     invariant rest.size <= done
       and (rest.size < done or every i in 0..done { pending[i].index != placed })
 
     if other.index == placed { continue }
-    in_time = other.starts.between(start, deadline - @shapes[other.index].minutes + 1)
-    starts = in_time.without(@shapes[placed].bad_delays[other.index], shift: start)
-    if starts.is_empty() { return none }
-    rest.push(Pending { index: other.index, starts })
+    rest.push(try @left_for(other, shape, start, deadline))
   }
 
   rest
+}
+
+// The starts that `other` still has once `first` starts at `start`, or none if it has none.
+fn Interleaver.left_for(self, other: Pending, first: Shape, start: Int, deadline: Int) -> Pending? {
+  claim if result is some(kept) {
+    @keeps_all_left(kept, other, first, start, deadline)
+  } else {
+    @has_none_left(other, first, start, deadline)
+  }
+
+  index = other.index
+  starts = List.filled_by(other.starts.size, pace => {
+    in_time = other.starts[pace].between(start, deadline - @shapes[index][pace].minutes + 1)
+    in_time.without(first.bad_delays[index][pace], shift: start)
+  })
+
+  if starts.all(each => each.is_empty()) { none } else { Pending { index, starts } }
 }
 
 // When a treatment needs its technician, in minutes from its start.

@@ -1,19 +1,30 @@
-import ./samples { brow_tint, lash_lift, quick, span, visit_for }
+import ./samples { brow_tint, lash_lift, quick, span }
 
 fn all_day() -> TimeSet { TimeSet.of_spans([span(0, 1440)]) }
 
+fn from(start: Int) -> TimeSet { TimeSet.of_spans([span(start, 1440)]) }
+
+fn timing(offsets: [Int], minutes: Int) -> Timing {
+  Timing { placements: offsets.map(offset => Placement { offset }), minutes }
+}
+
+fn interleaver_for(paces: List<List<Treatment>>, max_pause: Int = 0) -> Interleaver {
+  Interleaver.new(PacedVisit { paces, max_pause })
+}
+
 fn shortest_for(treatments: List<Treatment>, deadline: Int = 1440) -> Timing? {
-  Interleaver.new(visit_for(treatments)).shortest(treatments.map(_ => all_day()), 600, deadline)
+  allowed: List<List<TimeSet>> = treatments.map(_ => [all_day()])
+  interleaver_for(treatments.map(treatment => [treatment])).shortest(allowed, 600, deadline)
 }
 
 test "a brow tint fits inside a lash lift's waits" {
-  expect shortest_for([lash_lift(), brow_tint()]) == Timing { offsets: [0, 15], minutes: 45 }
-  expect shortest_for([brow_tint(), lash_lift()]) == Timing { offsets: [15, 0], minutes: 45 }
+  expect shortest_for([lash_lift(), brow_tint()]) == timing([0, 15], minutes: 45)
+  expect shortest_for([brow_tint(), lash_lift()]) == timing([15, 0], minutes: 45)
 }
 
 test "a step that's a minute too long for a wait doesn't stretch it" {
-  expect shortest_for([lash_lift(), quick("wax", 10)]) == Timing { offsets: [0, 15], minutes: 45 }
-  expect shortest_for([lash_lift(), quick("wax", 11)]) == Timing { offsets: [0, 45], minutes: 56 }
+  expect shortest_for([lash_lift(), quick("wax", 10)]) == timing([0, 15], minutes: 45)
+  expect shortest_for([lash_lift(), quick("wax", 11)]) == timing([0, 45], minutes: 56)
 }
 
 test "treatments on one area don't overlap" {
@@ -22,7 +33,7 @@ test "treatments on one area don't overlap" {
 
 test "a treatment waits for the one that it comes after" {
   tint = Treatment { ..brow_tint(), after: ["lash lift"] }
-  expect shortest_for([tint, lash_lift()]) == Timing { offsets: [45, 0], minutes: 65 }
+  expect shortest_for([tint, lash_lift()]) == timing([45, 0], minutes: 65)
 }
 
 test "a visit ends by its deadline" {
@@ -31,9 +42,37 @@ test "a visit ends by its deadline" {
 }
 
 test "the client pauses only as long as they allow" {
-  allowed = [all_day(), TimeSet.of_spans([span(650, 1440)])]
-  visit = visit_for([lash_lift(), brow_tint()])
-  expect Interleaver.new(Visit { ..visit, max_pause: 4 }).shortest(allowed, 600, 1440) is none
-  expect Interleaver.new(Visit { ..visit, max_pause: 5 }).shortest(allowed, 600, 1440)
-    == Timing { offsets: [0, 50], minutes: 70 }
+  allowed: List<List<TimeSet>> = [[all_day()], [from(650)]]
+  paces: List<List<Treatment>> = [[lash_lift()], [brow_tint()]]
+  expect interleaver_for(paces, max_pause: 4).shortest(allowed, 600, 1440) is none
+  expect interleaver_for(paces, max_pause: 5).shortest(allowed, 600, 1440)
+    == timing([0, 50], minutes: 70)
+}
+
+// The paces of each timing from 10:00 that's worth comparing.
+fn paces_of_choices(interleaver: Interleaver, allowed: [List<TimeSet>]) -> List<List<Size>> {
+  shortest = interleaver.shortest(allowed, 600, 1440) else return []
+  interleaver.choices(allowed, 600, shortest)
+    .map(choice => choice.placements.map(each => each.pace))
+}
+
+test "a slower pace is chosen if a quick one would leave the client lying idle" {
+  count = each(2, 3)
+  paces: List<List<Treatment>> = [
+    [quick("wax", 10), quick("wax", 15)],
+    [quick("comb", 5)],
+    [quick("oil", 5)],
+  ]
+  allowed: List<List<TimeSet>> = [[all_day(), all_day()], [from(615)], [from(615)]]
+  expect paces_of_choices(interleaver_for(paces[..count], 4), allowed[..count]).map(each => each[0])
+    == [1]
+  expect paces_of_choices(interleaver_for(paces[..count], 5), allowed[..count]).map(each => each[0])
+    == [0, 1]
+}
+
+test "each pace that fits in the same wait is a choice" {
+  waxes: List<Treatment> = [quick("wax", 8), quick("wax", 11), quick("wax", 10)]
+  interleaver = interleaver_for([[lash_lift()], waxes, [quick("oil", 10)]])
+  allowed: List<List<TimeSet>> = [[all_day()], waxes.map(_ => all_day()), [all_day()]]
+  expect paces_of_choices(interleaver, allowed) == [[0, 0, 0], [0, 2, 0]]
 }

@@ -6,13 +6,13 @@ part of timing
 proof fn no_plan_is_longer(interleaver: Interleaver, plan: Plan) {
   require is_good_plan(interleaver.visit, plan)
 
-  spec shapes = interleaver.shapes
+  spec longest = interleaver.longest
   spec pause = interleaver.max_pause
-  claim plan.end <= plan.start + shapes.sum(shape => shape.minutes + pause)
+  claim plan.end <= plan.start + longest.sum(minutes => minutes + pause)
 
-  prove every shape in shapes { shape.minutes >= 0 }
-  prove every i, shape in shapes {
-    plan.starts[i] + shape.minutes <= plan.start + shapes.sum(each => each.minutes + pause)
+  prove every minutes in longest { minutes >= 0 }
+  prove every i, minutes in longest {
+    plan.starts[i] + minutes <= plan.start + longest.sum(each => each + pause)
   } by {
     ends_within_those_begun(interleaver, plan, i)
   }
@@ -20,10 +20,10 @@ proof fn no_plan_is_longer(interleaver: Interleaver, plan: Plan) {
 
 // The minutes, with a pause after each, of those of the first `count` treatments that have started.
 spec fn time_begun_by(interleaver: Interleaver, plan: Plan, minute: Int, count: Int) -> Int {
-  shape = interleaver.shapes.get(count - 1) else return 0
+  minutes = interleaver.longest.get(count - 1) else return 0
   start = plan.starts.get(count - 1) else return 0
   time_begun_by(interleaver, plan, minute, count - 1)
-    + if start <= minute { shape.minutes + interleaver.max_pause } else { 0 }
+    + if start <= minute { minutes + interleaver.max_pause } else { 0 }
 }
 
 proof fn starting_adds_time(
@@ -37,11 +37,7 @@ proof fn starting_adds_time(
   require 0 <= next < plan.starts.size, earlier < plan.starts[next]
 
   spec before = time_begun_by(interleaver, plan, earlier, count)
-  spec added = if next < count {
-    interleaver.shapes[next].minutes + interleaver.max_pause
-  } else {
-    0
-  }
+  spec added = if next < count { interleaver.longest[next] + interleaver.max_pause } else { 0 }
 
   claim before >= 0 and time_begun_by(interleaver, plan, plan.starts[next], count) >= before + added
 
@@ -55,7 +51,7 @@ proof fn ends_within_those_begun(interleaver: Interleaver, plan: Plan, next: Int
   decreases plan.starts[next] - plan.start
 
   spec count = plan.starts.size
-  claim plan.starts[next] + interleaver.shapes[next].minutes + interleaver.max_pause
+  claim plan.starts[next] + interleaver.longest[next] + interleaver.max_pause
     <= plan.start + time_begun_by(interleaver, plan, plan.starts[next], count)
 
   starting_adds_time(interleaver, plan, plan.starts[next] - 1, next, count)
@@ -70,10 +66,15 @@ proof fn ends_within_those_begun(interleaver: Interleaver, plan: Plan, next: Int
 proof fn work_needs_time(interleaver: Interleaver, plan: Plan, pending: [Pending], start: Int) {
   require is_good_plan(interleaver.visit, plan), are_distinct(pending, plan.starts.size)
   require start <= plan.end, every next in pending { start <= plan.starts[next.index] }
-  claim start + pending.sum(next => interleaver.shapes[next.index].hands_on_minutes) <= plan.end
+  claim start + pending.sum(next => work_of(plan, next)) <= plan.end
 
   no_more_work_than_minutes(interleaver.visit, plan, pending, start, plan.end)
   all_work_is_done(interleaver, plan, pending)
+}
+
+spec fn work_of(plan: Plan, next: Pending) -> Int {
+  treatment = plan.treatments.get(next.index) else return 0
+  work_in(treatment.steps)
 }
 
 spec fn are_distinct(pending: [Pending], count: Int) -> Bool {
@@ -93,18 +94,17 @@ spec fn work_before(steps: [Step], minute: Int) -> Int {
     + if last.kind is :wait { 0 } else { (minute - length_of(earlier)).clamp(0, last.minutes) }
 }
 
-spec fn all_work_before(visit: Visit, plan: Plan, pending: [Pending], minute: Int) -> Int {
+spec fn all_work_before(plan: Plan, pending: [Pending], minute: Int) -> Int {
   last = pending.last() else return 0
-  treatment = visit.treatments.get(last.index) else return 0
+  treatment = plan.treatments.get(last.index) else return 0
   start = plan.starts.get(last.index) else return 0
-  all_work_before(visit, plan, pending[..pending.size - 1], minute)
+  all_work_before(plan, pending[..pending.size - 1], minute)
     + work_before(treatment.steps, minute - start)
 }
 
 proof fn all_work_is_done(interleaver: Interleaver, plan: Plan, pending: [Pending]) {
   require is_good_plan(interleaver.visit, plan), are_distinct(pending, plan.starts.size)
-  claim all_work_before(interleaver.visit, plan, pending, plan.end)
-    == pending.sum(next => interleaver.shapes[next.index].hands_on_minutes)
+  claim all_work_before(plan, pending, plan.end) == pending.sum(next => work_of(plan, next))
 
   if not pending.is_empty() {
     all_work_is_done(interleaver, plan, pending[..pending.size - 1])
@@ -112,7 +112,7 @@ proof fn all_work_is_done(interleaver: Interleaver, plan: Plan, pending: [Pendin
 }
 
 proof fn no_more_work_than_minutes(
-  visit: Visit,
+  visit: PacedVisit,
   plan: Plan,
   pending: [Pending],
   start: Int,
@@ -121,7 +121,7 @@ proof fn no_more_work_than_minutes(
   require is_good_plan(visit, plan), are_distinct(pending, plan.starts.size)
   require start <= end, every next in pending { start <= plan.starts[next.index] }
   decreases end - start
-  claim all_work_before(visit, plan, pending, end) <= end - start
+  claim all_work_before(plan, pending, end) <= end - start
 
   if start < end {
     no_more_work_than_minutes(visit, plan, pending, start, end - 1)
@@ -130,20 +130,20 @@ proof fn no_more_work_than_minutes(
   one_step_at_a_time(visit, plan, pending, end - 1)
 }
 
-proof fn one_step_at_a_time(visit: Visit, plan: Plan, pending: [Pending], minute: Int) {
+proof fn one_step_at_a_time(visit: PacedVisit, plan: Plan, pending: [Pending], minute: Int) {
   require is_good_plan(visit, plan), are_distinct(pending, plan.starts.size)
 
-  spec before = all_work_before(visit, plan, pending, minute)
-  spec after = all_work_before(visit, plan, pending, minute + 1)
+  spec before = all_work_before(plan, pending, minute)
+  spec after = all_work_before(plan, pending, minute + 1)
   claim after == 0 or any next in pending { plan.starts[next.index] <= minute }
   claim after <= before
     or (after == before + 1 and any next in pending {
-      is_hands_on(visit.treatments[next.index].steps, minute - plan.starts[next.index])
+      is_hands_on(plan.treatments[next.index].steps, minute - plan.starts[next.index])
     })
 
   if pending.last() is some(last) {
     one_step_at_a_time(visit, plan, pending[..pending.size - 1], minute)
-    only_hands_on_adds_work(visit.treatments[last.index].steps, minute - plan.starts[last.index])
+    only_hands_on_adds_work(plan.treatments[last.index].steps, minute - plan.starts[last.index])
   }
 }
 

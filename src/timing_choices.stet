@@ -1,5 +1,5 @@
 // Why the search of the choices loses no plan. In any plan, some pending treatment starts first, or
-// "leads". The search rules out each treatment as the leader, one start after another.
+// "leads". The search rules out each treatment as the leader, at one pace and start after another.
 
 part of timing
 
@@ -9,8 +9,7 @@ spec data Stage { pending: List<Pending>, latest_start: Int, end: Int }
 // Whether the plan is one of the ways to go on from this stage.
 spec fn Interleaver.completes(self, plan: Plan, stage: Stage) -> Bool {
   is_good_plan(@visit, plan) and stage.end <= plan.end and every next in stage.pending {
-    next.index < plan.starts.size
-      and is_in(plan.starts[next.index], next.starts.runs)
+    starts_among(plan, next.index, next.starts)
       and (plan.starts[next.index] <= stage.latest_start
         or any other in stage.pending { comes_soon_after(@visit, plan, next.index, other.index) })
   }
@@ -38,35 +37,84 @@ spec fn Interleaver.cannot_lead(self, stage: Stage, count: Int, deadline: Int) -
   }
 }
 
-spec fn Interleaver.cannot_lead_before(
+// Nor does this one, at any of its first `count` paces.
+spec fn Interleaver.cannot_lead_at_paces(
   self,
   stage: Stage,
   position: Int,
-  minute: Int,
+  count: Int,
   deadline: Int,
 ) -> Bool {
   every plan: Plan {
     if @leads(plan, stage, position, deadline) {
+      count <= plan.paces[stage.pending[position].index]
+    }
+  }
+}
+
+spec fn Interleaver.cannot_lead_before(
+  self,
+  stage: Stage,
+  position: Int,
+  pace: Int,
+  minute: Int,
+  deadline: Int,
+) -> Bool {
+  every plan: Plan {
+    if @leads(plan, stage, position, deadline)
+        and plan.paces[stage.pending[position].index] == pace {
       minute <= plan.starts[stage.pending[position].index]
     }
   }
 }
 
-// Whether `other` can still start at this minute, once `placed` has started at `start`.
+// Whether `other` can still start at this pace and minute, once `first` has started at `start`.
 spec fn Interleaver.is_left(
   self,
   other: Pending,
+  pace: Int,
   minute: Int,
-  placed: Int,
+  first: Shape,
   start: Int,
   deadline: Int,
 ) -> Bool {
-  is_in(minute, other.starts.runs)
-    and @shapes.get(other.index) is some(shape)
-    and start <= minute <= deadline - shape.minutes
-    and @shapes.get(placed) is some(first)
-    and first.bad_delays.get(other.index) is some(delays)
-    and not is_in(minute - start, delays.runs)
+  0 <= pace < other.starts.size
+    and is_in(minute, other.starts[pace].runs)
+    and other.index < @shapes.size
+    and pace < @shapes[other.index].size
+    and start <= minute <= deadline - @shapes[other.index][pace].minutes
+    and other.index < first.bad_delays.size
+    and pace < first.bad_delays[other.index].size
+    and not is_in(minute - start, first.bad_delays[other.index][pace].runs)
+}
+
+spec fn Interleaver.has_none_left(
+  self,
+  other: Pending,
+  first: Shape,
+  start: Int,
+  deadline: Int,
+) -> Bool {
+  every pace in 0..other.starts.size {
+    every minute: Int { not @is_left(other, pace, minute, first, start, deadline) }
+  }
+}
+
+spec fn Interleaver.keeps_all_left(
+  self,
+  kept: Pending,
+  other: Pending,
+  first: Shape,
+  start: Int,
+  deadline: Int,
+) -> Bool {
+  kept.index == other.index
+    and kept.starts.size == other.starts.size
+    and every pace, starts in kept.starts {
+      every minute: Int {
+        if @is_left(other, pace, minute, first, start, deadline) { is_in(minute, starts.runs) }
+      }
+    }
 }
 
 spec fn Interleaver.is_rest_of(
@@ -74,6 +122,7 @@ spec fn Interleaver.is_rest_of(
   rest: [Pending],
   pending: [Pending],
   placed: Int,
+  shape: Shape,
   start: Int,
   deadline: Int,
 ) -> Bool {
@@ -81,11 +130,8 @@ spec fn Interleaver.is_rest_of(
     other.index == placed or any kept in rest { kept.index == other.index }
   }
     and every kept in rest {
-      kept.index != placed and any other in pending {
-        other.index == kept.index and every minute: Int {
-          if @is_left(other, minute, placed, start, deadline) { is_in(minute, kept.starts.runs) }
-        }
-      }
+      kept.index != placed
+        and any other in pending { @keeps_all_left(kept, other, shape, start, deadline) }
     }
 }
 
@@ -153,29 +199,37 @@ proof fn too_late_to_lead(
   interleaver: Interleaver,
   stage: Stage,
   position: Int,
+  pace: Int,
   start: Int,
   minute: Int,
   deadline: Int,
 ) {
-  spec shapes = interleaver.shapes
+  require are_distinct(stage.pending, interleaver.shapes.size), 0 <= position < stage.pending.size
+  require interleaver.cannot_lead_before(stage, position, pace, start, deadline)
 
-  require are_distinct(stage.pending, shapes.size), 0 <= position < stage.pending.size
-  require interleaver.cannot_lead_before(stage, position, start, deadline)
+  spec leader = stage.pending[position]
 
-  spec work = stage.pending.sum(next => shapes[next.index].hands_on_minutes)
+  require 0 <= pace < interleaver.shapes[leader.index].size
 
-  require max(stage.end, start + max(shapes[stage.pending[position].index].minutes, work))
-    > deadline
+  spec shape = interleaver.shapes[leader.index][pace]
+  spec work = stage.pending.sum(next => interleaver.least_work(next))
+    - interleaver.least_work(leader)
+    + shape.hands_on_minutes
+
+  require max(stage.end, start + max(shape.minutes, work)) > deadline
 
   claim interleaver.cannot_lead_before(
     stage,
     position,
+    pace,
     min(minute, stage.latest_start + 1),
     deadline,
   )
 
   prove every plan: Plan {
-    if interleaver.leads(plan, stage, position, deadline) { start + work <= deadline }
+    if interleaver.leads(plan, stage, position, deadline) and plan.paces[leader.index] == pace {
+      start + work <= deadline
+    }
   } by {
     work_needs_time(interleaver, plan, stage.pending, start)
   }
@@ -185,27 +239,31 @@ proof fn no_room_rules_out_start(
   interleaver: Interleaver,
   stage: Stage,
   position: Int,
+  pace: Int,
   start: Int,
   deadline: Int,
 ) {
-  require 0 <= position < stage.pending.size,
-    interleaver.cannot_lead_before(stage, position, start, deadline)
+  require 0 <= position < stage.pending.size, are_distinct(stage.pending, interleaver.shapes.size)
+  require interleaver.cannot_lead_before(stage, position, pace, start, deadline)
 
   spec placed = stage.pending[position].index
 
+  require 0 <= pace < interleaver.shapes[placed].size
+
+  spec shape = interleaver.shapes[placed][pace]
+
   require any other in stage.pending {
-    other.index != placed and every minute: Int {
-      not interleaver.is_left(other, minute, placed, start, deadline)
-    }
+    other.index != placed and interleaver.has_none_left(other, shape, start, deadline)
   }
 
-  claim interleaver.cannot_lead_before(stage, position, start + 1, deadline)
+  claim interleaver.cannot_lead_before(stage, position, pace, start + 1, deadline)
 }
 
 proof fn dead_end_rules_out_start(
   interleaver: Interleaver,
   stage: Stage,
   position: Int,
+  pace: Int,
   start: Int,
   rest: [Pending],
   old_deadline: Int,
@@ -215,19 +273,27 @@ proof fn dead_end_rules_out_start(
   require deadline <= old_deadline, stage.latest_start <= stage.end + interleaver.max_pause
 
   spec placed = stage.pending[position].index
-  spec end = max(stage.end, start + interleaver.shapes[placed].minutes)
+
+  require 0 <= pace < interleaver.shapes[placed].size
+
+  spec shape = interleaver.shapes[placed][pace]
+  spec end = max(stage.end, start + shape.minutes)
   spec next = Stage { pending: rest, latest_start: end + interleaver.max_pause, end }
 
-  require interleaver.is_rest_of(rest, stage.pending, placed, start, old_deadline),
+  require interleaver.is_rest_of(rest, stage.pending, placed, shape, start, old_deadline),
     interleaver.is_dead_end(next, deadline)
   require interleaver.cannot_lead(stage, position, old_deadline),
-    interleaver.cannot_lead_before(stage, position, start, old_deadline)
+    interleaver.cannot_lead_at_paces(stage, position, pace, old_deadline),
+    interleaver.cannot_lead_before(stage, position, pace, start, old_deadline)
 
   claim interleaver.cannot_lead(stage, position, deadline)
-  claim interleaver.cannot_lead_before(stage, position, start + 1, deadline)
+  claim interleaver.cannot_lead_at_paces(stage, position, pace, deadline)
+  claim interleaver.cannot_lead_before(stage, position, pace, start + 1, deadline)
 
   prove every plan: Plan {
-    if interleaver.leads(plan, stage, position, old_deadline) and plan.starts[placed] == start {
+    if interleaver.leads(plan, stage, position, old_deadline)
+        and plan.paces[placed] == pace
+        and plan.starts[placed] == start {
       interleaver.completes(plan, next)
     }
   }
