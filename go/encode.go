@@ -114,6 +114,9 @@ func (e *encoder) terms(treatment string, t Terms) C.lashbrow_Terms {
 		}
 		out.price.is_some, out.price.value = true, C.int64_t(*t.Price)
 	}
+	out.hands_on.data, out.hands_on.size = encodeAll(e, t.HandsOn, func(d time.Duration) C.int64_t {
+		return e.minutes(fmt.Sprintf("a step of %q with %q", treatment, t.Technician), d, time.Minute)
+	})
 	return out
 }
 

@@ -31,6 +31,9 @@ type Terms struct {
 	Technician string
 	// Price is the technician's own price, or nil for the usual one. A price of 0 is free.
 	Price *int64
+	// HandsOn has the technician's own length for each hands-on step, in order, or is empty for the
+	// usual ones. The waits are the same for everyone.
+	HandsOn []time.Duration
 }
 
 // Treatment is an item on the salon's menu. One technician does all of it.

@@ -2,7 +2,7 @@
 
 import ./fitting { can_do, is_hands_on, is_reserved, is_tested, is_working, length_of }
 import ./gaps { FreeTime }
-import ./paces { PacedVisit }
+import ./paces { PacedVisit, pace_of }
 import ./request { Price, Salon, SkinTest, Technician, Treatment, Visit }
 import ./span { Span, last_minute }
 import ./time_set { Run, TimeSet, is_in }
@@ -12,7 +12,7 @@ pub data TechnicianTime {
   name: Text,
   free: FreeTime,
   prices: List<Price>,
-  // For each treatment at each pace, when this technician could start it.
+  // For each treatment at each pace, when this technician could start it. Only their own has any.
   starts: List<List<TimeSet>>,
 }
 
@@ -40,7 +40,7 @@ pub data Availability {
 pub fn Availability.new(salon: Salon, visit: Visit) -> Availability {
   claim result.has_every_start(salon, visit) and result.has_every_free_bed(salon)
 
-  paced = PacedVisit.new(visit)
+  paced = PacedVisit.new(salon, visit)
   work = work_by_technician(salon)
   technicians = salon.technicians.map(technician => {
     technician_time(salon, technician, work.get(technician.name) else [], visit, paced)
@@ -188,10 +188,13 @@ fn technician_time(
 
   on_shift = TimeSet.of_spans(technician.shifts)
   free = on_shift.without(TimeSet.of_spans(work))
-  starts = paced.paces.map(all => all.map(treatment => {
-    if not technician.may_do(treatment) { return TimeSet.of([]) }
-    workable_starts(treatment, on_shift, free)
-  }))
+  starts = List.filled_by(visit.treatments.size, i => {
+    own = pace_of(technician.name, visit.treatments[i])
+    paced.paces[i].map(pace => {
+      if pace != own or not technician.may_do(pace) { return TimeSet.of([]) }
+      workable_starts(pace, on_shift, free)
+    })
+  })
 
   TechnicianTime {
     name: technician.name,

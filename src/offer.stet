@@ -26,7 +26,7 @@ pub data Offer {
   stranded_minutes: Int = 0,
 }
 
-// Lays out a treatment's steps back to back.
+// Lays out a treatment's steps back to back, on the technician's own terms.
 pub fn plan_treatment(treatment: Treatment, technician: Str, start: Minute) -> PlannedTreatment {
   claim runs_exactly(treatment, result)
 
@@ -35,7 +35,7 @@ pub fn plan_treatment(treatment: Treatment, technician: Str, start: Minute) -> P
     invariant now == if done == 0 { start } else { steps[done - 1].time.end }
     invariant done == 0 or steps[0].time.start == start
 
-    time = Span { start: now, end: now + step.minutes }
+    time = Span { start: now, end: now + treatment.minutes_with(technician, done) }
     steps.push(PlannedStep { name: step.name, kind: step.kind, time })
     now = time.end
   }

@@ -1,3 +1,4 @@
+import ./request { Terms }
 import ./samples { brow_tint, lash_lift, span }
 
 test "a treatment's steps run back to back" {
@@ -8,6 +9,13 @@ test "a treatment's steps run back to back" {
     PlannedStep { name: "develop", kind: :wait, time: span(608, 615) },
     PlannedStep { name: "remove tint", kind: :hands_on, time: span(615, 620) },
   ]
+}
+
+test "a technician's own lengths leave the wait alone" {
+  tint = Treatment { ..brow_tint(), terms: [Terms { technician: "Bea", hands_on: [12, 3] }] }
+  expect plan_treatment(tint, "Bea", 600).steps.map(step => step.time)
+    == [span(600, 612), span(612, 619), span(619, 622)]
+  expect plan_treatment(tint, "Ana", 600) == plan_treatment(brow_tint(), "Ana", 600)
 }
 
 test "an appointment holds the bed throughout, and lists the hands-on steps in order of time" {

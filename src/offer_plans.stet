@@ -29,7 +29,7 @@ pub proof fn offer_is_a_good_plan(salon: Salon, visit: Visit, offer: Offer) {
   require keeps_promises(salon, visit, offer)
 
   spec plan = plan_of(visit, offer)
-  spec paced = PacedVisit.new(visit)
+  spec paced = PacedVisit.new(salon, visit)
   claim is_good_plan(paced, plan)
   claim any i in 0..plan.starts.size { plan.starts[i] == plan.start }
 

@@ -97,12 +97,15 @@ pub spec fn has_known_names(salon: Salon) -> Bool {
   }
 }
 
-// Terms are for the salon's own technicians, and nobody has two sets for a treatment.
+// Terms are for the salon's own technicians, and nobody has two sets for a treatment. They give a
+// length for every hands-on step or for none.
 pub spec fn has_sound_terms(salon: Salon, visit: Visit) -> Bool {
   every treatment in visit.treatments {
     has_no_repeats(treatment.terms.map(terms => terms.technician))
       and every terms in treatment.terms {
         any technician in salon.technicians { technician.name == terms.technician }
+          and (terms.hands_on.is_empty()
+            or terms.hands_on.size == treatment.steps.count(step => step.kind is :hands_on))
       }
   }
 }
@@ -227,7 +230,17 @@ pub spec fn no_wait_is_stretched(visit: Visit, offer: Offer) -> Bool {
     and every i, treatment in visit.treatments { runs_exactly(treatment, offer.treatments[i]) }
 }
 
-// Each step takes its own time, and the next one begins the minute that it ends.
+// A technician's lengths go to the hands-on steps in order, and never to a wait.
+pub spec fn own_minutes(treatment: Treatment, name: Text, position: Int) -> Int {
+  step = treatment.steps.get(position) else return 0
+  if step.kind is :wait { return step.minutes }
+
+  terms = treatment.terms.first_where(each => each.technician == name) else return step.minutes
+  earlier = treatment.steps[..position].count(each => each.kind is :hands_on)
+  terms.hands_on.get(earlier) else step.minutes
+}
+
+// Each step takes its technician's time, and the next one begins the minute that it ends.
 pub spec fn runs_exactly(treatment: Treatment, planned: PlannedTreatment) -> Bool {
   steps = planned.steps
   steps.size == treatment.steps.size
@@ -238,7 +251,7 @@ pub spec fn runs_exactly(treatment: Treatment, planned: PlannedTreatment) -> Boo
     and every i, step in treatment.steps {
       steps[i].name == step.name
         and steps[i].kind == step.kind
-        and steps[i].time.end == steps[i].time.start + step.minutes
+        and steps[i].time.end == steps[i].time.start + own_minutes(treatment, planned.technician, i)
     }
 }
 

@@ -17,7 +17,12 @@ pub data Step {
 }
 
 // How one technician does a treatment. Whatever isn't given is the treatment's usual one.
-pub data Terms { technician: Text, price: Price? = none }
+pub data Terms {
+  technician: Text,
+  price: Price? = none,
+  // A length for each of the treatment's hands-on steps, in order, or none at all.
+  hands_on: List<PositiveMinutes> = [],
+}
 
 pub data Treatment {
   name: Text,
@@ -80,6 +85,14 @@ pub fn Treatment.hands_on_minutes(self) -> Int {
 
 pub fn Treatment.price_with(self, technician: Str) -> Price {
   @terms_for(technician)?.price else @price
+}
+
+// How long the step at this position takes with this technician.
+pub fn Treatment.minutes_with(self, technician: Str, position: Size) -> PositiveMinutes {
+  step = @steps[position]
+  terms = @terms_for(technician) else return step.minutes
+  if step.kind is :wait or terms.hands_on.is_empty() { return step.minutes }
+  terms.hands_on[@steps[..position].count(earlier => earlier.kind is :hands_on)]
 }
 
 fn Treatment.terms_for(self, technician: Str) -> read Terms? {

@@ -90,7 +90,7 @@ fn follows(planned: PlannedTreatment, treatment: Treatment) -> Bool {
     and every i, step in treatment.steps {
       steps[i].name == step.name
         and steps[i].kind == step.kind
-        and steps[i].time.minutes() == step.minutes
+        and steps[i].time.minutes() == treatment.minutes_with(planned.technician, i)
     }
 }
 

@@ -19,6 +19,7 @@ pub type Problem =
   | misplaced_work(technician: Text, bed: Text)
   | not_in_salon(treatment: Text, technician: Text)
   | named_twice(treatment: Text, technician: Text)
+  | wrong_length_count(treatment: Text, technician: Text)
   | lacks_skill(treatment: Text, technician: Text)
   | nobody_does_all
   | needs_skin_test(Text)
@@ -42,6 +43,9 @@ Problem is Shown {
       }
       :named_twice(treatment, technician) => {
         "the terms or wishes for \"{treatment}\" name \"{technician}\" twice"
+      }
+      :wrong_length_count(treatment, technician) => {
+        "the terms for \"{treatment}\" with \"{technician}\" need one length for each hands-on step"
       }
       :lacks_skill(treatment, technician) => {
         "the wishes for \"{treatment}\" name \"{technician}\", who lacks its skill"
@@ -150,6 +154,12 @@ fn validate_terms(salon: Salon, visit: Visit) fails Problem {
 
   for treatment in visit.treatments {
     validate_staff_list(salon, treatment, treatment.terms.map(terms => terms.technician))
+    needed = treatment.steps.count(step => step.kind is :hands_on)
+    for terms in treatment.terms {
+      if not terms.hands_on.is_empty() and terms.hands_on.size != needed {
+        fail :wrong_length_count(treatment.name, terms.technician)
+      }
+    }
   }
 }
 

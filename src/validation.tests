@@ -87,6 +87,16 @@ test "terms are for the salon's technicians, one set each" {
   expect validate_lift_terms([Terms { technician: "ana" }]) fails :not_in_salon("lash lift", "ana")
 }
 
+test "terms give a length for each hands-on step, or for none" {
+  count = each(0..=5)
+  terms = Terms { technician: "Ana", hands_on: List.filled(count, 7) }
+  if count is 0 | 3 {
+    validate_lift_terms([terms])
+  } else {
+    expect validate_lift_terms([terms]) fails :wrong_length_count("lash lift", "Ana")
+  }
+}
+
 test "beds and technicians are listed once" {
   salon = small_salon()
   expect validate_with(Salon { ..salon, beds: ["back", "back"] }) fails :repeated_name("back")

@@ -85,9 +85,11 @@ fn personalize(edit rng: random.Rng, salon: Salon, edit visit: Visit) {
     rng.shuffle(edit treatment.accepted)
 
     staff = some_of(edit rng, salon.technicians.map(technician => technician.name), 70)
+    hands_on = treatment.steps.filter(step => step.kind == :hands_on)
     treatment.terms = staff.map(technician => Terms {
       technician,
       price: if rng.below(3) == 0 { none } else { 25 * rng.below(5) },
+      hands_on: if rng.below(3) == 0 { [] } else { hands_on.map(_ => 1 + rng.below(4)) },
     })
 
     rng.shuffle(edit treatment.terms)
@@ -119,9 +121,10 @@ data Seen {
 }
 
 // An offer has to be as good as each of its rivals. For two treatments, those are all the plans
-// that start and end when it does. For more, they're the ones with its own timing.
+// that start and end when it does. For more, they're the ones that also start each treatment when
+// it does.
 fn are_rivals(visit: Visit, a: Plan, b: Plan) -> Bool {
-  if visit.treatments.size > 2 { return starts_of(a) == starts_of(b) }
+  if visit.treatments.size > 2 and starts_of(a) != starts_of(b) { return false }
   stay(visit, a.slots) == stay(visit, b.slots)
 }
 

@@ -3,7 +3,7 @@
 
 import /src/offer { Offer }
 import /src/request { Salon, Step, Treatment, Visit }
-import /src/span { Span }
+import /src/span { PositiveMinutes, Span }
 
 // The model only looks at minutes before this one.
 pub const day_end = 24
@@ -175,17 +175,38 @@ pub fn longest_pause(visit: Visit, slots: [Slot]) -> Int {
 }
 
 pub fn step_at(treatment: Treatment, slot: Slot, minute: Int) -> read Step? {
-  var left = minute - slot.start
+  var left = minute - slot.start, own = own_lengths(treatment, slot.technician)
   for step in treatment.steps {
-    if 0 <= left < step.minutes { return step }
-    left -= step.minutes
+    var length = step.minutes
+    if step.kind == :hands_on and own.size > 0 {
+      length = own[0]
+      own = own[1..]
+    }
+
+    if 0 <= left < length { return step }
+    left -= length
   }
 
   none
 }
 
 pub fn end_of(treatment: Treatment, slot: Slot) -> Int {
-  slot.start + treatment.steps.sum(step => step.minutes)
+  own = own_lengths(treatment, slot.technician)
+  usual = treatment.steps.sum(step => if step.kind == :wait or own.size == 0 {
+    Int(step.minutes)
+  } else {
+    0
+  })
+
+  slot.start + usual + own.sum(length => length)
+}
+
+fn own_lengths(treatment: Treatment, technician: Str) -> [PositiveMinutes] {
+  for terms in treatment.terms {
+    if terms.technician == technician { return terms.hands_on }
+  }
+
+  []
 }
 
 pub fn is_in(spans: [Span], minute: Int) -> Bool {
