@@ -194,7 +194,7 @@ fn best_from(
     }
   }
 
-  candidates.min_by(each => each.staffing.cost()) else panic("the shortest timing is a choice")
+  candidates.min_by(each => each.staffing.cost) else panic("the shortest timing is a choice")
 }
 
 // Chooses the staff and the bed that strand the fewest minutes.
@@ -222,7 +222,7 @@ fn candidate_for(
   stay = Run { start, end: start + timing.minutes }
   (stranded_on_bed, bed) =
     availability.best_bed(stay) else panic("a timing ends while some bed is still free")
-  stranded_minutes = staffing.stranded_minutes + stranded_on_bed
+  stranded_minutes = staffing.cost.stranded_minutes + stranded_on_bed
   Candidate { start, timing, team, staffing, bed, stranded_minutes }
 }
 
@@ -250,5 +250,10 @@ fn Candidate.offer(self, salon: Salon, visit: Visit, teams: [Team]) -> Offer {
     panic("an offer isn't for the stay that was ranked")
   }
 
-  Offer { appointment, treatments, price: @staffing.price, stranded_minutes: @stranded_minutes }
+  Offer {
+    appointment,
+    treatments,
+    price: @staffing.cost.price,
+    stranded_minutes: @stranded_minutes,
+  }
 }

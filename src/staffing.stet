@@ -7,12 +7,15 @@ import ./time_set { Run, TimeSet }
 // A treatment at its time and pace.
 pub data Job { start: Int, pace: Size, hands_on: List<Run> }
 
+// Lower is better, and each field only breaks a tie in those before it.
+pub data Cost { stranded_minutes: Int = 0, head_count: Int = 0, price: Price = 0 }
+
+pub Cost is Ordered
+
 pub data Staffing {
   // For each job, the position of its technician, once it has one.
   technicians: List<Size?>,
-  stranded_minutes: Int,
-  head_count: Int,
-  price: Price,
+  cost: Cost,
 }
 
 // The staffing that strands the fewest minutes, then uses the fewest people, and then costs least.
@@ -23,21 +26,34 @@ pub data Staffing {
 // of jobs.
 pub fn best_staffing(technicians: [TechnicianTime], jobs: [Job]) -> Staffing {
   var best = Map<List<Bool>, Staffing>()
-  keep_if_best(edit best, Staffing {
-    technicians: jobs.map(_ => none),
-    stranded_minutes: 0,
-    head_count: 0,
-    price: 0,
-  })
+  var staffed = jobs.map(_ => false)
+  best[staffed] = Staffing { technicians: jobs.map(_ => none), cost: Cost {} }
 
   for position, technician in technicians {
+    shares = shares_for(technician, jobs)
+    if shares.is_empty() { continue }
+
     without_them = best.values()
-    for share in shares_for(technician, jobs) {
+    for share in shares {
       stranded = technician.free.stranded_by(TimeSet.of(share.flat_map(i => jobs[i].hands_on)))
       price = share.sum(i => technician.prices[i])
       for staffing in without_them {
         if share.any(i => staffing.technicians[i] is not none) { continue }
-        keep_if_best(edit best, staffing.with_share(share, position, stranded, price))
+
+        // Most of these lose, so nothing is allocated until one wins.
+        for i, chosen in staffing.technicians { staffed[i] = chosen is not none }
+        for i in share { staffed[i] = true }
+        cost = Cost {
+          stranded_minutes: staffing.cost.stranded_minutes + stranded,
+          head_count: staffing.cost.head_count + 1,
+          price: staffing.cost.price + price,
+        }
+
+        if best.get(staffed) is some(rival) and rival.cost <= cost { continue }
+
+        var chosen = staffing.technicians
+        for i in share { chosen[i] = position }
+        best[staffed] = Staffing { technicians: chosen, cost }
       }
     }
   }
@@ -55,30 +71,4 @@ fn shares_for(technician: TechnicianTime, jobs: [Job]) -> List<List<Size>> {
   }
 
   shares
-}
-
-fn Staffing.with_share(
-  self,
-  share: [Size],
-  technician: Size,
-  stranded: Int,
-  price: Price,
-) -> Staffing {
-  var technicians = @technicians
-  for i in share { technicians[i] = technician }
-  Staffing {
-    technicians,
-    stranded_minutes: @stranded_minutes + stranded,
-    head_count: @head_count + 1,
-    price: @price + price,
-  }
-}
-
-// Lower is better.
-pub fn Staffing.cost(self) -> (Int, Int, Int) { (@stranded_minutes, @head_count, @price) }
-
-fn keep_if_best(edit best: Map<List<Bool>, Staffing>, take staffing: Staffing) {
-  staffed = staffing.technicians.map(technician => technician is not none)
-  if best.get(staffed) is some(rival) and rival.cost() <= staffing.cost() { return }
-  best[staffed] = staffing
 }
