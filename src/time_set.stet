@@ -121,21 +121,32 @@ pub fn TimeSet.intersection(self, other: TimeSet) -> TimeSet {
   TimeSet { runs }
 }
 
-// The set without the minutes of `other`, once those have been moved later by `shift`.
-pub fn TimeSet.without(self, other: TimeSet, shift: Int = 0) -> TimeSet {
+const everything = Run { start: Int.min_value(), end: Int.max_value() }
+
+// The part of the set inside `bounds`, without the minutes of `other`, once those have been moved
+// later by `shift`. The search's inner loop uses this, since `between` would make a second set.
+pub fn TimeSet.without(self, other: TimeSet, shift: Int = 0, bounds: Run = everything) -> TimeSet {
   claim every minute: Int {
-    is_in(minute, result.runs) == (is_in(minute, @runs) and not is_in(minute - shift, other.runs))
+    is_in(minute, result.runs)
+      == (is_in(minute, @runs)
+        and bounds.start <= minute < bounds.end
+        and not is_in(minute - shift, other.runs))
   }
 
   var runs = List<Run>()
-  for done, run in @runs {
+  for done, whole in @runs {
     invariant is_canonical(runs)
 
     // The result so far is the runs that are done, without their holes.
     invariant every minute: Int {
       is_in(minute, runs)
-        == (is_in(minute, @runs[..done]) and not is_in(minute - shift, other.runs))
+        == (is_in(minute, @runs[..done])
+          and bounds.start <= minute < bounds.end
+          and not is_in(minute - shift, other.runs))
     }
+
+    run = Run { start: max(whole.start, bounds.start), end: min(whole.end, bounds.end) }
+    if run.start >= run.end { continue }
 
     var start = run.start
     holes = other.runs_from(run.start - shift)
@@ -145,6 +156,7 @@ pub fn TimeSet.without(self, other: TimeSet, shift: Int = 0) -> TimeSet {
       invariant every minute: Int {
         is_in(minute, runs)
           == ((is_in(minute, @runs[..done]) or run.start <= minute < min(start, run.end))
+            and bounds.start <= minute < bounds.end
             and not is_in(minute - shift, other.runs))
       }
 

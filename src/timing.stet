@@ -60,14 +60,17 @@ spec fn Shape.describes(self, treatment: Treatment, visit: PacedVisit) -> Bool {
 // A treatment that's still to be placed, and the starts that are left for it at each pace.
 type Pending { index: Size, starts: List<TimeSet> }
 
+// What's still to be placed, the latest that the next may start, and when the rest finish.
+type Stage { pending: List<Pending>, latest_start: Int, end: Int }
+
 type Progress {
   start: Int,
   placements: List<Placement>,
   // A timing has to end by this time to be any better than `best`.
   deadline: Int,
   best: Timing? = none,
-  // What was left to place, and when the rest finished, in each case that has been searched.
-  tried: Set<(List<Pending>, Int)> = Set(),
+  // Stages that have been searched to their end.
+  tried: Set<Stage> = Set(),
 }
 
 pub fn Interleaver.new(visit: PacedVisit) -> Interleaver {
@@ -121,35 +124,23 @@ pub fn Interleaver.shortest(self, allowed: [List<TimeSet>], start: Int, deadline
 
   placements = List.filled(allowed.size, Placement { offset: 0 })
   var progress = Progress { start, placements, deadline: latest_end }
-  @place_next(edit progress, pending, latest_start: start, end: start)
+  @place_next(edit progress, Stage { pending, latest_start: start, end: start })
   progress.best
 }
 
-// Tries each pending treatment as the next to start, at each pace and each time up to
-// `latest_start`. The ones that are already placed finish at `end`.
+// Tries each pending treatment as the next to start, at each pace and time that the stage allows.
 // allow(may-not-terminate): each level of the recursion has one treatment fewer.
-fn Interleaver.place_next(
-  self,
-  edit progress: Progress,
-  pending: [Pending],
-  latest_start: Int,
-  end: Int,
-) {
+fn Interleaver.place_next(self, edit progress: Progress, take stage: Stage) {
   // When it returns, no way to go on from here beats the best timing. See timing_choices.stet.
-  spec stage = Stage { pending, latest_start, end }
-  proved require are_distinct(pending, @shapes.size) and latest_start <= end + @max_pause
-  proved require @remembers_only_dead_ends(progress, pending.size)
-  claim @is_dead_end(stage, progress.deadline)
-  claim if end <= (old progress).deadline or not pending.is_empty() {
-    progress.improves_on(old progress)
+  proved require are_distinct(stage.pending, @shapes.size),
+    stage.latest_start <= stage.end + @max_pause
+  proved require @remembers_only_dead_ends(progress)
+  claim @is_dead_end(old stage, progress.deadline)
+  claim if (old stage).end <= (old progress).deadline or not (old stage).pending.is_empty() {
+    progress.improves_on(old progress) and @remembers_only_dead_ends(progress)
   }
 
-  claim every case in progress.tried {
-    (old progress).tried.has(case)
-      or (case.0 == pending and case.1 == end)
-      or @is_later_dead_end(case, pending.size, progress.deadline)
-  }
-
+  Stage { pending, latest_start, end } = stage
   if pending.is_empty() {
     progress.best = Timing { placements: progress.placements, minutes: end - progress.start }
     progress.deadline = end - 1
@@ -157,11 +148,12 @@ fn Interleaver.place_next(
   }
 
   // Many orders of the earlier treatments leave the same choices for the rest.
-  if not progress.tried.add((copy pending, end)) { return }
+  if progress.tried.has(stage) { return }
 
   // Hands-on steps never overlap, so all of these minutes have to fit after the next start.
   work_left = pending.sum(next => @least_work(next))
 
+  var took_work = false
   spec entry = progress
   for done, next in pending {
     // No plan that would beat the best so far begins with a treatment that has been tried here.
@@ -183,7 +175,7 @@ fn Interleaver.place_next(
           )
 
         for start in run.start..min(run.end, latest_start + 1) {
-          invariant @has_searched_on(entry, progress, pending.size)
+          invariant progress.improves_on(entry) and @remembers_only_dead_ends(progress)
           invariant @cannot_lead(stage, done, progress.deadline)
           invariant @cannot_lead_at_paces(stage, done, pace, progress.deadline)
           invariant @cannot_lead_before(stage, done, pace, start, progress.deadline)
@@ -194,6 +186,7 @@ fn Interleaver.place_next(
             break
           }
 
+          took_work = true
           rest = @pending_after(pending, next.index, shape, start, progress.deadline) else {
             proof no_room_rules_out_start(self, stage, done, pace, start, progress.deadline)
             continue
@@ -201,9 +194,15 @@ fn Interleaver.place_next(
 
           progress.placements[next.index] = Placement { offset: start - progress.start, pace }
           spec before = progress
-          @place_next(edit progress, rest, latest_start: new_end + @max_pause, end: new_end)
+          spec left = rest
+          @place_next(edit progress, Stage {
+            pending: rest,
+            latest_start: new_end + @max_pause,
+            end: new_end,
+          })
+
           proof dead_end_rules_out_start(
-            self, stage, done, pace, start, rest, before.deadline, progress.deadline,
+            self, stage, done, pace, start, left, before.deadline, progress.deadline,
           )
         }
       }
@@ -211,6 +210,9 @@ fn Interleaver.place_next(
   }
 
   proof something_leads(self, stage, progress.deadline)
+
+  // A stage that the bounds rule out at once is quicker to search again than to remember.
+  if took_work { progress.tried.add(stage) }
 }
 
 // The hands-on minutes of the quickest pace that has a start left.
@@ -243,15 +245,9 @@ fn Interleaver.pending_after(
     }
   }
 
-  claim if result is some(rest) and any next in pending { next.index == placed } {
-    rest.size < pending.size
-  }
-
   var rest = List<Pending>()
   for done, other in pending {
     invariant @is_rest_of(rest, pending[..done], placed, shape, start, deadline)
-    invariant rest.size <= done
-      and (rest.size < done or every i in 0..done { pending[i].index != placed })
 
     if other.index == placed { continue }
     rest.push(try @left_for(other, shape, start, deadline))
@@ -270,8 +266,8 @@ fn Interleaver.left_for(self, other: Pending, first: Shape, start: Int, deadline
 
   index = other.index
   starts = List.filled_by(other.starts.size, pace => {
-    in_time = other.starts[pace].between(start, deadline - @shapes[index][pace].minutes + 1)
-    in_time.without(first.bad_delays[index][pace], shift: start)
+    in_time = Run { start, end: deadline - @shapes[index][pace].minutes + 1 }
+    other.starts[pace].without(first.bad_delays[index][pace], shift: start, bounds: in_time)
   })
 
   if starts.all(each => each.is_empty()) { none } else { Pending { index, starts } }

@@ -3,9 +3,6 @@
 
 part of timing
 
-// What's still to be placed, the latest that the next may start, and when the rest finish.
-spec data Stage { pending: List<Pending>, latest_start: Int, end: Int }
-
 // Whether the plan is one of the ways to go on from this stage.
 spec fn Interleaver.completes(self, plan: Plan, stage: Stage) -> Bool {
   is_good_plan(@visit, plan) and stage.end <= plan.end and every next in stage.pending {
@@ -143,32 +140,8 @@ spec fn Progress.improves_on(self, before: Progress) -> Bool {
       or (@best is some(timing) and @start + timing.minutes == @deadline + 1))
 }
 
-spec fn Interleaver.is_later_dead_end(
-  self,
-  case: (List<Pending>, Int),
-  size: Int,
-  deadline: Int,
-) -> Bool {
-  case.0.size < size
-    and @is_dead_end(
-      Stage { pending: case.0, latest_start: case.1 + @max_pause, end: case.1 },
-      deadline,
-    )
-}
-
-// The cases that have more than `size` treatments left may be ones that are still being searched.
-spec fn Interleaver.remembers_only_dead_ends(self, progress: Progress, size: Int) -> Bool {
-  every case in progress.tried {
-    case.0.size > size or @is_later_dead_end(case, size + 1, progress.deadline)
-  }
-}
-
-spec fn Interleaver.has_searched_on(self, before: Progress, progress: Progress, size: Int) -> Bool {
-  progress.improves_on(before)
-    and @remembers_only_dead_ends(progress, size - 1)
-    and every case in progress.tried {
-      before.tried.has(case) or @is_later_dead_end(case, size, progress.deadline)
-    }
+spec fn Interleaver.remembers_only_dead_ends(self, progress: Progress) -> Bool {
+  every stage in progress.tried { @is_dead_end(stage, progress.deadline) }
 }
 
 proof fn something_leads(interleaver: Interleaver, stage: Stage, deadline: Int) {
