@@ -80,6 +80,42 @@ func TestFourWeeksOfALargeSalon(t *testing.T) {
 	}
 }
 
+// atThreePaces makes three technicians take 80% of the usual time, and two take 150%.
+func atThreePaces(salon Salon, treatments []Treatment) []Treatment {
+	for i, usual := range treatments {
+		for j, technician := range salon.Technicians {
+			percent := []int64{100, 80, 150}[j/3]
+			terms := Terms{Technician: technician.Name, Price: cents(usual.Price * 100 / percent)}
+			for _, step := range usual.Steps {
+				if step.Kind == HandsOn {
+					terms.HandsOn = append(terms.HandsOn, (step.Duration * time.Duration(percent) / 100).Round(time.Minute))
+				}
+			}
+			treatments[i].Terms = append(treatments[i].Terms, terms)
+		}
+	}
+	return treatments
+}
+
+// With -v, this prints how long each search takes.
+func TestFourWeeksAtThreePaces(t *testing.T) {
+	for _, visitsADay := range []int{0, 30, 55} {
+		salon := largeSalon(t, visitsADay)
+		for _, count := range []int{2, 4, 6} {
+			visit := Visit{Treatments: atThreePaces(salon, menu()[:count]), MaxPause: 5 * time.Minute}
+			ctx, cancel := context.WithTimeout(t.Context(), 2*time.Minute)
+			began := time.Now()
+			offers, err := FindOffers(ctx, salon, visit, Search{at(0, days*1440), 5 * time.Minute, 10})
+			took := time.Since(began)
+			cancel()
+			t.Logf("%d appointments, %d treatments: %v", len(salon.Appointments), count, took)
+			if len(offers) != 10 || (count == 2 && took >= time.Second) {
+				t.Errorf("got %d offers and the error %v, in %v", len(offers), err, took)
+			}
+		}
+	}
+}
+
 // These can go in any order, and the search mustn't try them all.
 func TestEightTreatmentsWithoutWaits(t *testing.T) {
 	visit := Visit{MaxPause: 5 * time.Minute}

@@ -33,6 +33,19 @@ test "two sets combine" (a: List<(Small, Small)>, b: List<(Small, Small)>, shift
   expect_minutes(rest, minute => is_listed(a, minute) and not is_listed(b, minute - shift))
 }
 
+test "a part of a set, without another" (
+  a: List<(Small, Small)>,
+  b: List<(Small, Small)>,
+  start: Small,
+  end: Small,
+) {
+  rest = set_of(a).without(set_of(b), shift: 3, bounds: Run { start, end })
+  expect_minutes(
+    rest,
+    minute => is_listed(a, minute) and start <= minute < end and not is_listed(b, minute - 3),
+  )
+}
+
 test "the starts that fit a part" (pairs: List<(Small, Small)>, offset: Small) {
   part = Run { start: offset, end: offset + each(1, 2, 5) }
   expect_minutes(set_of(pairs).starts_that_fit(part), start => {

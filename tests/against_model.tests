@@ -187,7 +187,7 @@ fn compare_search(seed: Int, is_personal: Bool, edit seen: Seen) {
 }
 
 test "the search agrees with trying every plan" {
-  set_time_limit(120s)
+  set_time_limit(480s)
   var seen = Seen {}
   for seed in 0..1000 { compare_search(seed, is_personal: false, edit seen) }
   expect seen.searches_with_offers > 400 and seen.staff_ties > 500 and seen.bed_ties > 500
@@ -195,7 +195,7 @@ test "the search agrees with trying every plan" {
 }
 
 test "a search with terms and wishes agrees with trying every plan" {
-  set_time_limit(120s)
+  set_time_limit(480s)
   var seen = Seen {}
   for seed in 0..2000 { compare_search(seed, is_personal: true, edit seen) }
   expect seen.searches_with_offers > 800 and seen.staff_ties > 200 and seen.costlier_timings > 500

@@ -2,9 +2,9 @@
 // minute once, and then tries every order of the treatments with every delay between them. Like
 // the small model, it calls none of the library's functions.
 
-import /src/request { Salon, Search, Technician, Treatment, Visit }
+import /src/request { Salon, Search, Step, Technician, Treatment, Visit }
 import /src/span { Span }
-import ./model { Slot, are_compatible, end_of, is_in, step_at }
+import ./model { Slot, are_compatible, end_of, is_in, own_lengths, step_at }
 
 // Its minutes are counted from the window's start.
 type Chart {
@@ -18,7 +18,53 @@ type Chart {
   is_reserved: List<List<Bool>>,
 }
 
-// The start and the earliest end of the visit, for each time at which it fits.
+// The same as `shortest_stays`, for a visit with terms and wishes. It tries every choice of staff.
+pub fn shortest_stays_with_any_staff(
+  salon: Salon,
+  visit: Visit,
+  search: Search,
+) -> List<(Int, Int)> {
+  // Each choice becomes a plain visit, in a salon where a technician's only skill is their name.
+  var choices: List<List<Treatment>> = [[]]
+  for treatment in visit.treatments {
+    staff = salon.technicians.filter(technician => {
+      technician.skills.has(treatment.skill)
+        and (treatment.accepted.size == 0 or treatment.accepted.has(technician.name))
+    })
+
+    choices = choices.flat_map(
+      chosen => staff.map(technician => chosen + [only_by(technician.name, treatment)])
+    )
+  }
+
+  if visit.one_technician {
+    choices.retain(chosen => chosen.all(each => each.skill == chosen[0].skill))
+  }
+
+  technicians = salon.technicians.map(each => Technician { ..each, skills: [each.name] })
+  var stays = choices.flat_map(treatments => {
+    shortest_stays(Salon { ..salon, technicians }, Visit { ..visit, treatments }, search)
+  })
+
+  stays.sort()
+  stays.dedup_by(times => times.0)
+  stays
+}
+
+fn only_by(technician: Str, treatment: Treatment) -> Treatment {
+  var own = own_lengths(treatment, technician).reversed()
+  steps = treatment.steps.map(step => {
+    if step.kind == :hands_on and own.pop() is some(minutes) {
+      Step { ..step, minutes }
+    } else {
+      step
+    }
+  })
+
+  Treatment { ..treatment, skill: technician, steps, terms: [], accepted: [] }
+}
+
+// The start and the earliest end of a plain visit, for each time at which it fits.
 pub fn shortest_stays(salon: Salon, visit: Visit, search: Search) -> List<(Int, Int)> {
   window = search.window
   chart = Chart.new(salon, visit, window)

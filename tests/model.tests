@@ -201,7 +201,7 @@ pub fn end_of(treatment: Treatment, slot: Slot) -> Int {
   slot.start + usual + own.sum(length => length)
 }
 
-fn own_lengths(treatment: Treatment, technician: Str) -> [PositiveMinutes] {
+pub fn own_lengths(treatment: Treatment, technician: Str) -> [PositiveMinutes] {
   for terms in treatment.terms {
     if terms.technician == technician { return terms.hands_on }
   }

@@ -3,9 +3,9 @@
 import random
 import /lashbrow { find_offers }
 import /src/offer { Offer, appointment_for, plan_treatment }
-import /src/request { Appointment, Salon, Search, SkinTest, Technician, Treatment, Visit }
+import /src/request { Appointment, Salon, Search, SkinTest, Technician, Terms, Treatment, Visit }
 import /src/samples { brow_tint, hands_on, lash_lift, quick, span, wait }
-import ./long_model { shortest_stays }
+import ./long_model { shortest_stays, shortest_stays_with_any_staff }
 import ./model { plan_of, stranded }
 
 const day = 1440
@@ -101,6 +101,23 @@ fn random_visit(edit rng: random.Rng, count: Int, days: Int) -> Visit {
   Visit { treatments, skin_tests, max_pause: 5 * rng.below(3) }
 }
 
+// The technician who has every skill is slow, and another is quick.
+fn personalize(edit rng: random.Rng, edit visit: Visit) {
+  for edit treatment in visit.treatments {
+    steps = treatment.steps.filter(step => step.kind == :hands_on)
+    for (technician, percent) in [("technician 0", 150), ("technician 1", 80)] {
+      treatment.terms.push(Terms {
+        technician,
+        hands_on: steps.map(step => step.minutes * percent / 100),
+      })
+    }
+
+    if rng.below(5) == 0 { treatment.accepted = ["technician 0"] }
+  }
+
+  visit.one_technician = rng.below(3) == 0
+}
+
 fn stay_of(offer: Offer) -> (Int, Int) {
   (offer.appointment.time.start, offer.appointment.time.end)
 }
@@ -115,15 +132,30 @@ fn stranded_by(salon: Salon, visit: Visit, offer: Offer) -> Int {
 }
 
 // Returns the number of offers.
-fn compare_search(seed: Int, treatments: Int, days: Int) -> Int {
+fn compare_search(seed: Int, treatments: Int, days: Int, is_personal: Bool = false) -> Int {
   var rng = random.new(u64(seed))
   salon = random_salon(edit rng, days)
-  visit = random_visit(edit rng, treatments, days)
+  var visit = random_visit(edit rng, treatments, days)
+  if is_personal { personalize(edit rng, edit visit) }
   window = span(opening + rng.below(200), opening + (days - 1) * day + 300 + rng.below(200))
   search = Search { window, start_every: [5, 7, 15][seed % 3], max_offers: 1_000_000 }
 
+  expected = if is_personal {
+    shortest_stays_with_any_staff(salon, visit, search)
+  } else {
+    shortest_stays(salon, visit, search)
+  }
+
+  if expected.is_empty() {
+    retested = Visit { ..visit, skin_tests: [SkinTest { kind: "tint", valid: window }] }
+    if not shortest_stays_with_any_staff(salon, retested, search).is_empty() {
+      expect find_offers(salon, visit, search) fails :needs_new_tests(["tint"])
+      return 0
+    }
+  }
+
   offers = find_offers(salon, visit, search)
-  expect offers.map(offer => stay_of(offer)).sorted() == shortest_stays(salon, visit, search)
+  expect offers.map(offer => stay_of(offer)).sorted() == expected
 
   ranks = offers.map(offer => {
     (start, end) = stay_of(offer)
@@ -151,4 +183,14 @@ test "no time is missed for a visit of four or five treatments" {
   var offers = 0
   for seed in 12..24 { offers += compare_search(seed, 4 + seed % 2, days: 2) }
   expect offers > 200
+}
+
+test "no time is missed with technicians at three paces" {
+  set_time_limit(480s)
+  var offers = 0
+  for seed in 24..42 {
+    offers += compare_search(seed, 2 + seed / 3 % 3, days: 2, is_personal: true)
+  }
+
+  expect offers > 400
 }
