@@ -91,7 +91,8 @@ export fn find_offers(salon: Salon, visit: Visit, search: Search) -> List<Offer>
 
 // For a visit that doesn't fit, the kinds of skin test to take, or none if that wouldn't help.
 fn tests_in_the_way(salon: Salon, visit: Visit, search: Search) -> List<Text>? {
-  proved require has_work_in_place(salon.appointments), not fits(salon, visit, search)
+  proved require has_clear_names(salon, visit), has_work_in_place(salon.appointments)
+  proved require not fits(salon, visit, search)
   claim (result is none) == has_no_room(salon, visit, search)
   claim if result is some(kinds) {
     are_uncovered_kinds(kinds, search.window, visit)

@@ -2,7 +2,8 @@
 
 import ./fitting { can_do, is_hands_on, is_reserved, is_tested, is_working, length_of }
 import ./gaps { FreeTime }
-import ./paces { PacedVisit, pace_of }
+import ./paces { PacedVisit, is_pace_of, nobody_has_two_paces, pace_of }
+import ./promises { is_eligible }
 import ./request { Price, Salon, SkinTest, Technician, Treatment, Visit }
 import ./span { Span, last_minute }
 import ./time_set { Run, TimeSet, is_in }
@@ -64,6 +65,8 @@ pub fn Availability.new(salon: Salon, visit: Visit) -> Availability {
 }
 
 fn Team.new(take technicians: List<TechnicianTime>, visit: PacedVisit, tests: [SkinTest]) -> Team {
+  claim every technician in old technicians { result.has_tested_starts(technician, visit, tests) }
+
   starts = List.filled_by(visit.paces.size, i => List.filled_by(visit.paces[i].size, pace => {
     staffed = TimeSet.union(technicians.map(technician => technician.starts[i][pace]))
     staffed.intersection(tested_starts(visit.paces[i][pace], tests))
@@ -73,29 +76,72 @@ fn Team.new(take technicians: List<TechnicianTime>, visit: PacedVisit, tests: [S
 }
 
 pub spec fn Availability.has_every_start(self, salon: Salon, visit: Visit) -> Bool {
-  every position, technician in salon.technicians {
+  @visit.has_every_pace(salon, visit) and every position, technician in salon.technicians {
     @teams.get(if visit.one_technician { position } else { 0 }) is some(team)
       and team.has_every_start_of(technician, salon, visit, @visit)
   }
 }
 
-spec fn Team.has_every_start_of(
+pub spec fn Team.has_every_start_of(
   self,
   technician: Technician,
   salon: Salon,
   visit: Visit,
   paced: PacedVisit,
 ) -> Bool {
-  @starts.size == paced.paces.size and every i, all in paced.paces {
+  @starts.size == paced.paces.size == visit.treatments.size and every i, all in paced.paces {
     @starts[i].size == all.size and every pace, treatment in all {
       every start: Int {
-        if can_do(salon, technician, treatment, start)
+        if is_pace_of(treatment, technician.name, visit.treatments[i])
+            and can_do(salon, technician, treatment, start)
             and is_tested(visit.skin_tests, treatment, start) {
           is_in(start, @starts[i][pace].runs)
         }
       }
     }
   }
+}
+
+spec fn Team.has_tested_starts(
+  self,
+  technician: TechnicianTime,
+  visit: PacedVisit,
+  tests: [SkinTest],
+) -> Bool {
+  @starts.size == visit.paces.size and every i, all in visit.paces {
+    @starts[i].size == all.size and every pace, treatment in all {
+      every start: Int {
+        if technician.can_start(i, pace, start) and is_tested(tests, treatment, start) {
+          is_in(start, @starts[i][pace].runs)
+        }
+      }
+    }
+  }
+}
+
+spec fn TechnicianTime.has_every_start(
+  self,
+  technician: Technician,
+  salon: Salon,
+  visit: Visit,
+  paced: PacedVisit,
+) -> Bool {
+  paced.paces.size == visit.treatments.size and every i, all in paced.paces {
+    every pace, treatment in all {
+      every start: Int {
+        if is_pace_of(treatment, technician.name, visit.treatments[i])
+            and can_do(salon, technician, treatment, start) {
+          @can_start(i, pace, start)
+        }
+      }
+    }
+  }
+}
+
+spec fn TechnicianTime.can_start(self, index: Int, pace: Int, start: Int) -> Bool {
+  0 <= index < @starts.size
+    and 0 <= pace < @starts[index].size
+    and is_in(start, @starts[index][pace].runs)
 }
 
 pub spec fn Availability.has_every_free_bed(self, salon: Salon) -> Bool {
@@ -173,27 +219,24 @@ fn technician_time(
   visit: Visit,
   paced: PacedVisit,
 ) -> TechnicianTime {
-  claim result.starts.size == paced.paces.size
+  proved require paced.paces.size == visit.treatments.size
   claim if is_real_work(salon, technician.name, work) {
-    every i, all in paced.paces {
-      result.starts[i].size == all.size and every pace, treatment in all {
-        every start: Int {
-          if can_do(salon, technician, treatment, start) {
-            is_in(start, result.starts[i][pace].runs)
-          }
-        }
-      }
-    }
+    result.has_every_start(technician, salon, visit, paced)
   }
 
   on_shift = TimeSet.of_spans(technician.shifts)
   free = on_shift.without(TimeSet.of_spans(work))
+  prove every treatment: Treatment {
+    every start: Int {
+      if is_real_work(salon, technician.name, work)
+          and can_do(salon, technician, treatment, start) {
+        is_workable(treatment, on_shift, free, start)
+      }
+    }
+  }
+
   starts = List.filled_by(visit.treatments.size, i => {
-    own = pace_of(technician.name, visit.treatments[i])
-    paced.paces[i].map(pace => {
-      if pace != own or not technician.may_do(pace) { return TimeSet.of([]) }
-      workable_starts(pace, on_shift, free)
-    })
+    starts_by_pace(technician, visit.treatments[i], paced.paces[i], on_shift, free)
   })
 
   TechnicianTime {
@@ -202,6 +245,31 @@ fn technician_time(
     prices: visit.treatments.map(treatment => treatment.price_with(technician.name)),
     starts,
   }
+}
+
+fn starts_by_pace(
+  technician: Technician,
+  treatment: Treatment,
+  paces: [Treatment],
+  on_shift: TimeSet,
+  free: TimeSet,
+) -> List<TimeSet> {
+  claim result.size == paces.size and every i, pace in paces {
+    every start: Int {
+      if is_pace_of(pace, technician.name, treatment)
+          and is_eligible(technician, pace)
+          and is_workable(pace, on_shift, free, start) {
+        is_in(start, result[i].runs)
+      }
+    }
+  }
+
+  own = pace_of(technician.name, treatment)
+  proof nobody_has_two_paces(own, technician.name, treatment)
+  paces.map(pace => {
+    if pace != own or not technician.may_do(pace) { return TimeSet.of([]) }
+    workable_starts(pace, on_shift, free)
+  })
 }
 
 fn workable_starts(treatment: Treatment, on_shift: TimeSet, free: TimeSet) -> TimeSet {

@@ -1,41 +1,93 @@
 // Why the search's stages can see every offer that keeps the promises, whoever made it.
 
-import ./availability { Availability }
+import ./availability { Availability, Team }
 import ./fitting {
-  Plan, can_do, comes_soon_after, is_bad_delay, is_good_plan, is_hands_on, is_tested, is_working,
-  length_of, offset_of,
+  Plan, can_do, comes_soon_after, is_allowed, is_bad_delay, is_good_plan, is_hands_on, is_tested,
+  is_working, length_of, offset_of, starts_among,
 }
 import ./offer { Offer, PlannedTreatment }
-import ./paces { PacedVisit }
-import ./promises { is_treated_in, keep_apart, keeps_promises, runs_exactly }
-import ./request { Salon, Treatment, Visit }
+import ./paces { PacedVisit, is_pace_of }
+import ./promises { has_clear_names, is_treated_in, keep_apart, keeps_promises, runs_exactly }
+import ./request { Salon, Technician, Treatment, Visit }
 import ./time_set { is_in, one_run_has_all }
 
-pub spec fn plan_of(visit: Visit, offer: Offer) -> Plan {
-  claim result.starts.size == offer.treatments.size
-  claim every i, planned in offer.treatments { result.starts[i] == planned.time.start }
+// Whether the plan has the offer's times, with each treatment at its technician's pace.
+pub spec fn is_plan_of(plan: Plan, offer: Offer, visit: Visit, paced: PacedVisit) -> Bool {
+  count = visit.treatments.size
+  plan.start == offer.appointment.time.start
+    and plan.end == offer.appointment.time.end
+    and count == offer.treatments.size == paced.paces.size
+    and count == plan.starts.size == plan.paces.size == plan.treatments.size
+    and every i, planned in offer.treatments {
+      plan.starts[i] == planned.time.start
+        and 0 <= plan.paces[i] < paced.paces[i].size
+        and plan.treatments[i] == paced.paces[i][plan.paces[i]]
+        and is_pace_of(plan.treatments[i], planned.technician, visit.treatments[i])
+    }
+}
 
-  time = offer.appointment.time
+pub spec fn plan_of(salon: Salon, visit: Visit, paced: PacedVisit, offer: Offer) -> Plan {
+  require keeps_promises(salon, visit, offer), paced.has_every_pace(salon, visit)
+  claim is_plan_of(result, offer, visit, paced)
+
+  prove every i, planned in offer.treatments {
+    any pace in paced.paces[i] { is_pace_of(pace, planned.technician, visit.treatments[i]) }
+  }
+
+  positions = range_list(0, offer.treatments.size)
+  paces = positions.map(
+    i => find_pace(paced.paces[i], offer.treatments[i].technician, visit.treatments[i])
+  )
+
   Plan {
-    paces: visit.treatments.map(_ => 0),
-    treatments: visit.treatments,
+    paces,
+    treatments: positions.map(i => paced.paces[i][paces[i]]),
     starts: offer.treatments.map(planned => planned.time.start),
-    start: time.start,
-    end: time.end,
+    start: offer.appointment.time.start,
+    end: offer.appointment.time.end,
   }
 }
 
-pub proof fn offer_is_a_good_plan(salon: Salon, visit: Visit, offer: Offer) {
-  require keeps_promises(salon, visit, offer)
+spec fn find_pace(paces: [Treatment], name: Text, treatment: Treatment) -> Int {
+  claim if any pace in paces { is_pace_of(pace, name, treatment) } {
+    0 <= result < paces.size and is_pace_of(paces[result], name, treatment)
+  }
 
-  spec plan = plan_of(visit, offer)
-  spec paced = PacedVisit.new(salon, visit)
+  paces.find_where(pace => is_pace_of(pace, name, treatment)) else 0
+}
+
+pub proof fn offer_is_a_good_plan(
+  salon: Salon,
+  visit: Visit,
+  paced: PacedVisit,
+  offer: Offer,
+  plan: Plan,
+) {
+  require keeps_promises(salon, visit, offer), is_plan_of(plan, offer, visit, paced)
+  require paced.max_pause == visit.max_pause
   claim is_good_plan(paced, plan)
   claim any i in 0..plan.starts.size { plan.starts[i] == plan.start }
 
-  treatments_are_in_the_stay(salon, visit, offer)
-  prove every i, first in visit.treatments {
-    every j, second in visit.treatments {
+  prove every i, planned in offer.treatments {
+    runs_exactly(plan.treatments[i], planned)
+      and planned.time.end == planned.time.start + length_of(plan.treatments[i].steps)
+      and plan.start <= planned.time.start
+      and planned.time.end <= plan.end
+  } by {
+    runs_at_its_pace(visit.treatments[i], plan.treatments[i], planned)
+    steps_are_at_their_offsets(plan.treatments[i], planned)
+  }
+
+  prove every i, first in plan.treatments {
+    every j, second in plan.treatments {
+      if i != j {
+        keep_apart(first, offer.treatments[i], second, offer.treatments[j])
+      }
+    }
+  }
+
+  prove every i, first in plan.treatments {
+    every j, second in plan.treatments {
       if i != j {
         not is_bad_delay(first, second, plan.starts[j] - plan.starts[i])
       }
@@ -59,10 +111,50 @@ pub proof fn starts_are_available(
   visit: Visit,
   offer: Offer,
   availability: Availability,
+  plan: Plan,
 ) {
   require keeps_promises(salon, visit, offer), availability.has_every_start(salon, visit)
-  claim any team in availability.teams {
-    every i, planned in offer.treatments { is_in(planned.time.start, team.starts[i][0].runs) }
+  require has_clear_names(salon, visit), is_plan_of(plan, offer, visit, availability.visit)
+  claim any team in availability.teams { is_allowed(plan, team.starts) }
+
+  // The team of the first treatment's technician has all the others too.
+  spec name = offer.treatments[0].technician
+  if salon.technicians.find_where(technician => technician.name == name) is some(position) {
+    spec team = availability.teams[if visit.one_technician { position } else { 0 }]
+    names_tell_technicians_apart(salon, visit, position)
+    team_allows_plan(salon, visit, availability.visit, offer, plan, team)
+  }
+}
+
+proof fn names_tell_technicians_apart(salon: Salon, visit: Visit, position: Int) {
+  require has_clear_names(salon, visit), 0 <= position < salon.technicians.size
+  claim every i, other in salon.technicians {
+    if other.name == salon.technicians[position].name { i == position }
+  }
+}
+
+proof fn team_allows_plan(
+  salon: Salon,
+  visit: Visit,
+  paced: PacedVisit,
+  offer: Offer,
+  plan: Plan,
+  team: Team,
+) {
+  require keeps_promises(salon, visit, offer), is_plan_of(plan, offer, visit, paced)
+  require team.starts.size == paced.paces.size
+  require every planned in offer.treatments {
+    every technician in salon.technicians {
+      if technician.name == planned.technician {
+        team.has_every_start_of(technician, salon, visit, paced)
+      }
+    }
+  }
+
+  claim is_allowed(plan, team.starts)
+
+  prove every i, starts in team.starts { starts_among(plan, i, starts) } by {
+    treatment_fits(salon, visit, offer, i, paced.paces[i][plan.paces[i]])
   }
 }
 
@@ -86,7 +178,7 @@ pub proof fn a_bed_is_available(
 }
 
 proof fn steps_are_at_their_offsets(treatment: Treatment, planned: PlannedTreatment) {
-  require runs_exactly(treatment, planned)
+  require runs_exactly(treatment, planned), treatment.terms.is_empty()
   claim planned.time.end == planned.time.start + length_of(treatment.steps)
   claim every i, step in planned.steps {
     step.time.start == planned.time.start + offset_of(treatment.steps, i)
@@ -98,17 +190,9 @@ proof fn steps_are_at_their_offsets(treatment: Treatment, planned: PlannedTreatm
   }
 }
 
-proof fn treatments_are_in_the_stay(salon: Salon, visit: Visit, offer: Offer) {
-  require keeps_promises(salon, visit, offer)
-
-  spec stay = offer.appointment.time
-  claim every i, planned in offer.treatments {
-    planned.time.end == planned.time.start + length_of(visit.treatments[i].steps)
-      and stay.start <= planned.time.start
-      and planned.time.end <= stay.end
-  } by {
-    steps_are_at_their_offsets(visit.treatments[i], planned)
-  }
+proof fn runs_at_its_pace(treatment: Treatment, pace: Treatment, planned: PlannedTreatment) {
+  require runs_exactly(treatment, planned), is_pace_of(pace, planned.technician, treatment)
+  claim runs_exactly(pace, planned)
 }
 
 proof fn delay_is_good(
@@ -117,7 +201,7 @@ proof fn delay_is_good(
   b: Treatment,
   plan_b: PlannedTreatment,
 ) {
-  require runs_exactly(a, plan_a), runs_exactly(b, plan_b)
+  require runs_exactly(a, plan_a), runs_exactly(b, plan_b), a.terms.is_empty(), b.terms.is_empty()
   require keep_apart(a, plan_a, b, plan_b), keep_apart(b, plan_b, a, plan_a)
   claim not is_bad_delay(a, b, plan_b.time.start - plan_a.time.start)
 
@@ -125,15 +209,26 @@ proof fn delay_is_good(
   steps_are_at_their_offsets(b, plan_b)
 }
 
-proof fn treatment_fits(salon: Salon, visit: Visit, offer: Offer, position: Int) {
+proof fn treatment_fits(
+  salon: Salon,
+  visit: Visit,
+  offer: Offer,
+  position: Int,
+  treatment: Treatment,
+) {
   require keeps_promises(salon, visit, offer), 0 <= position < visit.treatments.size
 
-  spec treatment = visit.treatments[position]
   spec planned = offer.treatments[position]
   spec start = planned.time.start
-  claim is_tested(visit.skin_tests, treatment, start)
-  claim any technician in salon.technicians { can_do(salon, technician, treatment, start) }
 
+  require is_pace_of(treatment, planned.technician, visit.treatments[position])
+
+  claim is_tested(visit.skin_tests, treatment, start)
+  claim any technician in salon.technicians {
+    technician.name == planned.technician and can_do(salon, technician, treatment, start)
+  }
+
+  runs_at_its_pace(visit.treatments[position], treatment, planned)
   steps_are_at_their_offsets(treatment, planned)
   prove every step in planned.steps {
     if step.kind is :hands_on {

@@ -116,6 +116,8 @@ pub spec fn prices_fit(salon: Salon, visit: Visit) -> Bool {
 }
 
 pub spec fn top_price(salon: Salon, treatment: Treatment) -> Int {
+  claim result >= 0
+
   eligible = salon.technicians.filter(technician => is_eligible(technician, treatment))
   eligible.map(technician => own_price(treatment, technician.name)).max() else treatment.price
 }
@@ -201,9 +203,14 @@ pub spec fn makes_sense(salon: Salon, visit: Visit) -> Bool {
 pub spec fn is_what_was_asked(visit: Visit, offer: Offer) -> Bool {
   offer.treatments.size == visit.treatments.size
     and every i, treatment in visit.treatments { offer.treatments[i].name == treatment.name }
-    and offer.price == range_list(0, visit.treatments.size).sum(i => {
-      own_price(visit.treatments[i], offer.treatments[i].technician)
-    })
+    and offer.price == own_total(visit, offer, visit.treatments.size)
+}
+
+// What the first `count` treatments cost, with the offer's technicians.
+pub spec fn own_total(visit: Visit, offer: Offer, count: Int) -> Int {
+  require 0 <= count <= offer.treatments.size == visit.treatments.size
+
+  range_list(0, count).sum(i => own_price(visit.treatments[i], offer.treatments[i].technician))
 }
 
 // Each treatment on the receipt has its own technician's price.

@@ -1,5 +1,6 @@
 // What the caller passes in: the salon as it stands, and the visit that a client wants.
 
+import ./promises { is_accepted, is_eligible, own_minutes, own_price }
 import ./span { Minutes, PositiveMinutes, Span }
 
 // In the smallest unit of the salon's currency, such as cents.
@@ -84,11 +85,15 @@ pub fn Treatment.hands_on_minutes(self) -> Int {
 }
 
 pub fn Treatment.price_with(self, technician: Str) -> Price {
+  claim result == own_price(self, technician)
+
   @terms_for(technician)?.price else @price
 }
 
 // How long the step at this position takes with this technician.
 pub fn Treatment.minutes_with(self, technician: Str, position: Size) -> PositiveMinutes {
+  claim result == own_minutes(self, technician, position)
+
   step = @steps[position]
   terms = @terms_for(technician) else return step.minutes
   if step.kind is :wait or terms.hands_on.is_empty() { return step.minutes }
@@ -100,10 +105,14 @@ fn Treatment.terms_for(self, technician: Str) -> read Terms? {
 }
 
 pub fn Treatment.accepts(self, technician: Str) -> Bool {
+  claim result == is_accepted(technician, self)
+
   @accepted.is_empty() or @accepted.any(name => name == technician)
 }
 
 pub fn Technician.may_do(self, treatment: Treatment) -> Bool {
+  claim result == is_eligible(self, treatment)
+
   @skills.has(treatment.skill) and treatment.accepts(@name)
 }
 

@@ -56,9 +56,14 @@ fn matches_visit(visit: Visit, offer: Offer) -> Bool {
 // This may pass 64 bits, since an offer can name staff whose prices the validation didn't count.
 fn price_due(visit: Visit, offer: Offer) -> i128 {
   proved require offer.treatments.size == visit.treatments.size
+  claim result == promises.own_total(visit, offer, offer.treatments.size)
 
   var total: i128 = 0
-  for i, planned in offer.treatments { total += visit.treatments[i].price_with(planned.technician) }
+  for i, planned in offer.treatments {
+    invariant total == promises.own_total(visit, offer, i)
+
+    total += visit.treatments[i].price_with(planned.technician)
+  }
 
   total
 }

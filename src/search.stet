@@ -1,9 +1,12 @@
 // Proposes the best offers. The caller judges them by the rules.
 
 import ./availability { Availability, Team }
+import ./fitting { Plan, is_allowed, is_good_plan }
 import ./offer { Offer, appointment_for, plan_treatment }
-import ./offer_plans { a_bed_is_available, offer_is_a_good_plan, starts_are_available }
-import ./promises { are_ranked, is_an_answer, is_shortest, misses_no_time, shows_own_prices }
+import ./offer_plans { a_bed_is_available, offer_is_a_good_plan, plan_of, starts_are_available }
+import ./promises {
+  are_ranked, has_clear_names, is_an_answer, is_shortest, misses_no_time, shows_own_prices,
+}
 import ./request { Salon, Search, Visit }
 import ./staffing { Job, Staffing, best_staffing }
 import ./time_set { Run, TimeSet, is_in }
@@ -24,6 +27,7 @@ type Candidate {
 pub type Keep = best | earliest
 
 pub fn propose_offers(salon: Salon, visit: Visit, search: Search, keep: Keep) -> List<Offer> {
+  proved require has_clear_names(salon, visit)
   claim are_ranked(result)
   claim every offer in result { shows_own_prices(visit, offer) }
   claim result.size <= search.max_offers and misses_no_time(salon, visit, search, result)
@@ -44,6 +48,7 @@ fn best_candidates(
   availability: Availability,
   keep: Keep,
 ) -> Heap<Candidate> {
+  proved require has_clear_names(salon, visit)
   proved require availability.has_every_start(salon, visit), availability.has_every_free_bed(salon)
   claim start_apart(result.items())
   claim are_shortest(salon, visit, search, result.items())
@@ -130,14 +135,16 @@ fn possible_starts(
   search: Search,
   availability: Availability,
 ) -> TimeSet {
+  proved require has_clear_names(salon, visit)
   proved require availability.has_every_start(salon, visit)
   claim every rival: Offer {
     if is_an_answer(salon, visit, search, rival) {
       is_in(rival.appointment.time.start, result.runs)
     }
   } by {
-    offer_is_a_good_plan(salon, visit, rival)
-    starts_are_available(salon, visit, rival, availability)
+    spec plan = plan_of(salon, visit, availability.visit, rival)
+    offer_is_a_good_plan(salon, visit, availability.visit, rival, plan)
+    starts_are_available(salon, visit, rival, availability, plan)
   }
 
   starts = TimeSet.union(
@@ -154,6 +161,7 @@ fn shortest_from(
   interleaver: Interleaver,
   start: Int,
 ) -> Timing? {
+  proved require has_clear_names(salon, visit)
   proved require availability.has_every_start(salon, visit),
     availability.has_every_free_bed(salon),
     interleaver.visit == availability.visit
@@ -162,20 +170,42 @@ fn shortest_from(
       result is some(timing) and start + timing.minutes <= rival.appointment.time.end
     }
   } by {
-    offer_is_a_good_plan(salon, visit, rival)
-    starts_are_available(salon, visit, rival, availability)
+    spec plan = plan_of(salon, visit, availability.visit, rival)
+    offer_is_a_good_plan(salon, visit, availability.visit, rival, plan)
+    starts_are_available(salon, visit, rival, availability, plan)
     a_bed_is_available(salon, visit, rival, availability)
   }
 
-  var deadline = min(search.window.end, try availability.bed_free_until(start))
-  var shortest: Timing? = none
-  for team in availability.teams {
-    timing = interleaver.shortest(team.starts, start, deadline) else continue
-    deadline = start + timing.minutes - 1
+  deadline = min(search.window.end, try availability.bed_free_until(start))
+  shortest_by_any(availability.teams, interleaver, start, deadline)
+}
+
+fn shortest_by_any(teams: [Team], interleaver: Interleaver, start: Int, deadline: Int) -> Timing? {
+  claim every plan: Plan {
+    if is_plan_for(teams, interleaver, plan, start) and plan.end <= deadline {
+      result is some(timing) and start + timing.minutes <= plan.end
+    }
+  }
+
+  var shortest: Timing? = none, latest_end = deadline
+  for done, team in teams {
+    invariant latest_end == if shortest is some(best) { start + best.minutes - 1 } else { deadline }
+    invariant every plan: Plan {
+      if is_plan_for(teams[..done], interleaver, plan, start) { plan.end > latest_end }
+    }
+
+    timing = interleaver.shortest(team.starts, start, latest_end) else continue
+    latest_end = start + timing.minutes - 1
     shortest = timing
   }
 
   shortest
+}
+
+spec fn is_plan_for(teams: [Team], interleaver: Interleaver, plan: Plan, start: Int) -> Bool {
+  is_good_plan(interleaver.visit, plan)
+    and plan.start == start
+    and any team in teams { is_allowed(plan, team.starts) }
 }
 
 // Chooses among the timings that are as short. The bed is the same for all, so the staff decide.
@@ -234,7 +264,7 @@ fn is_worse(a: Candidate, b: Candidate) -> Bool { a.rank() > b.rank() }
 fn Candidate.offer(self, salon: Salon, visit: Visit, teams: [Team]) -> Offer {
   claim result.appointment.time.start == @start
     and result.appointment.time.end == @start + @timing.minutes
-  claim result.stranded_minutes == @stranded_minutes
+  claim result.stranded_minutes == @stranded_minutes and shows_own_prices(visit, result)
 
   treatments = List.filled_by(visit.treatments.size, i => {
     position = @staffing.technicians[i] else panic("the best staffing covers every job")

@@ -95,6 +95,7 @@ fn Shape.new(treatment: Treatment, visit: PacedVisit) -> Shape {
 // at one of the times that are `allowed` for it at its pace.
 pub fn Interleaver.shortest(self, allowed: [List<TimeSet>], start: Int, deadline: Int) -> Timing? {
   require allowed.size == @shapes.size
+  claim if result is some(timing) and allowed.size > 0 { start + timing.minutes <= deadline }
   claim every plan: Plan {
     if is_good_plan(@visit, plan)
         and plan.start == start
@@ -152,6 +153,8 @@ fn Interleaver.place_next(self, edit progress: Progress, take stage: Stage) {
 
   // Hands-on steps never overlap, so all of these minutes have to fit after the next start.
   work_left = pending.sum(next => @least_work(next))
+
+  prove work_left == pending.sum(next => @work_floor(next))
 
   var took_work = false
   spec entry = progress
@@ -217,8 +220,12 @@ fn Interleaver.place_next(self, edit progress: Progress, take stage: Stage) {
 
 // The hands-on minutes of the quickest pace that has a start left.
 fn Interleaver.least_work(self, next: Pending) -> Int {
+  claim result == @work_floor(next)
+
   var least: Int? = none
   for pace, starts in next.starts {
+    invariant least == @least_work_among(next, pace)
+
     work = @shapes[next.index][pace].hands_on_minutes
     if not starts.is_empty() { least = min(work, least else work) }
   }

@@ -72,6 +72,46 @@ proof fn work_needs_time(interleaver: Interleaver, plan: Plan, pending: [Pending
   all_work_is_done(interleaver, plan, pending)
 }
 
+// The hands-on minutes of the quickest of the first `count` paces that has a start left.
+spec fn Interleaver.least_work_among(self, next: Pending, count: Int) -> Int? {
+  claim every pace in 0..count {
+    if @work_at(next, pace) is some(work) { result is some(least) and least <= work }
+  }
+
+  if count <= 0 { return none }
+  earlier = @least_work_among(next, count - 1)
+  last = @work_at(next, count - 1) else return earlier
+  min(last, earlier else last)
+}
+
+spec fn Interleaver.work_at(self, next: Pending, pace: Int) -> Int? {
+  starts = try next.starts.get(pace)
+  shapes = try @shapes.get(next.index)
+  shape = try shapes.get(pace)
+  if starts.runs.is_empty() { none } else { shape.hands_on_minutes }
+}
+
+spec fn Interleaver.work_floor(self, next: Pending) -> Int {
+  @least_work_among(next, next.starts.size) else 0
+}
+
+// A plan has at least the work of one treatment at its own pace, and the others at their quickest.
+proof fn no_pace_is_quicker(interleaver: Interleaver, plan: Plan, pending: [Pending]) {
+  require is_good_plan(interleaver.visit, plan)
+  require every next in pending { starts_among(plan, next.index, next.starts) }
+
+  spec extra =
+    pending.sum(next => work_of(plan, next)) - pending.sum(next => interleaver.work_floor(next))
+  claim extra >= 0
+    and every next in pending { work_of(plan, next) - interleaver.work_floor(next) <= extra }
+
+  if pending.last() is some(last) {
+    no_pace_is_quicker(interleaver, plan, pending[..pending.size - 1])
+    prove interleaver.work_at(last, plan.paces[last.index]) == work_of(plan, last)
+    prove interleaver.work_floor(last) <= work_of(plan, last)
+  }
+}
+
 spec fn work_of(plan: Plan, next: Pending) -> Int {
   treatment = plan.treatments.get(next.index) else return 0
   work_in(treatment.steps)

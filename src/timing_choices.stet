@@ -135,9 +135,8 @@ spec fn Interleaver.is_rest_of(
 // The deadline moves only to just before the end of the best timing.
 spec fn Progress.improves_on(self, before: Progress) -> Bool {
   @start == before.start
-    and @deadline <= before.deadline
     and ((@deadline == before.deadline and @best == before.best)
-      or (@best is some(timing) and @start + timing.minutes == @deadline + 1))
+      or (@best is some(timing) and @start + timing.minutes == @deadline + 1 <= before.deadline))
 }
 
 spec fn Interleaver.remembers_only_dead_ends(self, progress: Progress) -> Bool {
@@ -185,8 +184,8 @@ proof fn too_late_to_lead(
   require 0 <= pace < interleaver.shapes[leader.index].size
 
   spec shape = interleaver.shapes[leader.index][pace]
-  spec work = stage.pending.sum(next => interleaver.least_work(next))
-    - interleaver.least_work(leader)
+  spec work = stage.pending.sum(next => interleaver.work_floor(next))
+    - interleaver.work_floor(leader)
     + shape.hands_on_minutes
 
   require max(stage.end, start + max(shape.minutes, work)) > deadline
@@ -205,6 +204,7 @@ proof fn too_late_to_lead(
     }
   } by {
     work_needs_time(interleaver, plan, stage.pending, start)
+    no_pace_is_quicker(interleaver, plan, stage.pending)
   }
 }
 

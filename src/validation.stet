@@ -104,7 +104,11 @@ fn highest_total(salon: Salon, visit: Visit) -> Price fails Problem {
   claim succeeds or fails :price_too_large
 
   var total: Price = 0
-  for treatment in visit.treatments {
+  for done, treatment in visit.treatments {
+    invariant total == visit.treatments[..done].sum(each => top_price(salon, each))
+
+    prove every each in visit.treatments { top_price(salon, each) >= 0 }
+    prove visit.treatments[done + 1..].sum(each => top_price(salon, each)) >= 0
     total = total.checked_add(highest_price(salon, treatment)) else fail :price_too_large
   }
 
