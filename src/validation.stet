@@ -155,6 +155,7 @@ fn validate_timelines(calendar: [Appointment]) fails Problem {
 
 fn validate_terms(salon: Salon, visit: Visit) fails Problem {
   claim succeeds == has_sound_terms(salon, visit)
+  claim never fails :needs_skin_test(_) | :needs_new_tests(_)
 
   for treatment in visit.treatments {
     validate_staff_list(salon, treatment, treatment.terms.map(terms => terms.technician))
@@ -169,6 +170,7 @@ fn validate_terms(salon: Salon, visit: Visit) fails Problem {
 
 fn validate_wishes(salon: Salon, visit: Visit) fails Problem {
   claim succeeds == has_sound_wishes(salon, visit)
+  claim never fails :needs_skin_test(_) | :needs_new_tests(_)
 
   for treatment in visit.treatments {
     validate_staff_list(salon, treatment, treatment.accepted)
@@ -204,6 +206,7 @@ fn validate_staff_list(salon: Salon, treatment: Treatment, names: [Text]) fails 
 fn validate_visit(salon: Salon, visit: Visit) fails Problem {
   spec names = visit.treatments.map(treatment => treatment.name)
   claim if succeeds { has_no_repeats(names) }
+  claim never fails :needs_skin_test(_) | :needs_new_tests(_)
   claim every offer: Offer {
     if has_no_repeats(names) and prices_fit(salon, visit) and can_be_ordered(visit, offer) {
       succeeds
