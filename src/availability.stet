@@ -2,7 +2,7 @@
 
 import ./fitting { can_do, is_hands_on, is_reserved, is_tested, is_working, length_of }
 import ./gaps { FreeTime }
-import ./paces { PacedVisit, is_pace_of, nobody_has_two_paces, pace_of }
+import ./paces { PacedVisit, is_pace_of, pace_of }
 import ./promises { is_eligible }
 import ./request { Price, Salon, SkinTest, Technician, Treatment, Visit }
 import ./span { Span, last_minute }
@@ -265,7 +265,6 @@ fn starts_by_pace(
   }
 
   own = pace_of(technician.name, treatment)
-  proof nobody_has_two_paces(own, technician.name, treatment)
   paces.map(pace => {
     if pace != own or not technician.may_do(pace) { return TimeSet.of([]) }
     workable_starts(pace, on_shift, free)

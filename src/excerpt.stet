@@ -25,18 +25,7 @@ pub fn Excerpt.new(salon: Salon, time: Span) -> Excerpt {
   })
 
   appointments = salon.appointments.filter(appointment => appointment.time.overlaps(days))
-  prove every appointment in salon.appointments {
-    every work in appointment.timeline {
-      if work.time.overlaps(days) { appointments.has(appointment) }
-    }
-  }
-
   part = Salon { technicians, beds: salon.beds, appointments, useful_gap: salon.useful_gap }
-  prove every offer: Offer {
-    if days.contains(offer.appointment.time) {
-      bed_stays_reserved(part, offer) == bed_stays_reserved(salon, offer)
-    }
-  }
 
   prove every offer: Offer {
     if is_all_within(offer, days) {

@@ -121,15 +121,7 @@ pub proof fn starts_are_available(
   spec name = offer.treatments[0].technician
   if salon.technicians.find_where(technician => technician.name == name) is some(position) {
     spec team = availability.teams[if visit.one_technician { position } else { 0 }]
-    names_tell_technicians_apart(salon, visit, position)
     team_allows_plan(salon, visit, availability.visit, offer, plan, team)
-  }
-}
-
-proof fn names_tell_technicians_apart(salon: Salon, visit: Visit, position: Int) {
-  require has_clear_names(salon, visit), 0 <= position < salon.technicians.size
-  claim every i, other in salon.technicians {
-    if other.name == salon.technicians[position].name { i == position }
   }
 }
 
@@ -228,7 +220,6 @@ proof fn treatment_fits(
     technician.name == planned.technician and can_do(salon, technician, treatment, start)
   }
 
-  runs_at_its_pace(visit.treatments[position], treatment, planned)
   steps_are_at_their_offsets(treatment, planned)
   prove every step in planned.steps {
     if step.kind is :hands_on {

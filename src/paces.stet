@@ -64,10 +64,3 @@ pub spec fn is_pace_of(pace: Treatment, name: Text, treatment: Treatment) -> Boo
         and step.minutes == own_minutes(treatment, name, i)
     }
 }
-
-pub proof fn nobody_has_two_paces(own: Treatment, name: Text, treatment: Treatment) {
-  require is_pace_of(own, name, treatment)
-  claim every pace: Treatment {
-    if is_pace_of(pace, name, treatment) { pace == own }
-  }
-}

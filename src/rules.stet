@@ -59,11 +59,7 @@ fn price_due(visit: Visit, offer: Offer) -> i128 {
   claim result == promises.own_total(visit, offer, offer.treatments.size)
 
   var total: i128 = 0
-  for i, planned in offer.treatments {
-    invariant total == promises.own_total(visit, offer, i)
-
-    total += visit.treatments[i].price_with(planned.technician)
-  }
+  for i, planned in offer.treatments { total += visit.treatments[i].price_with(planned.technician) }
 
   total
 }

@@ -190,6 +190,8 @@ fn shortest_by_any(teams: [Team], interleaver: Interleaver, start: Int, deadline
   var shortest: Timing? = none, latest_end = deadline
   for done, team in teams {
     invariant latest_end == if shortest is some(best) { start + best.minutes - 1 } else { deadline }
+
+    // No team that has been tried could beat the shortest so far.
     invariant every plan: Plan {
       if is_plan_for(teams[..done], interleaver, plan, start) { plan.end > latest_end }
     }

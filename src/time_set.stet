@@ -135,7 +135,6 @@ pub fn TimeSet.without(self, other: TimeSet, shift: Int = 0, bounds: Run = every
 
   var runs = List<Run>()
   for done, whole in @runs {
-    invariant is_canonical(runs)
     invariant every kept in runs { done > 0 and kept.end <= @runs[done - 1].end }
 
     // The result so far is the runs that are done, without their holes.

@@ -154,9 +154,7 @@ fn Interleaver.place_next(self, edit progress: Progress, take stage: Stage) {
   // Hands-on steps never overlap, so all of these minutes have to fit after the next start.
   work_left = pending.sum(next => @least_work(next))
 
-  prove work_left == pending.sum(next => @work_floor(next))
-
-  var took_work = false
+  var is_worth_remembering = false
   spec entry = progress
   for done, next in pending {
     // No plan that would beat the best so far begins with a treatment that has been tried here.
@@ -164,8 +162,6 @@ fn Interleaver.place_next(self, edit progress: Progress, take stage: Stage) {
 
     other_work = work_left - @least_work(next)
     for pace, starts in next.starts {
-      invariant @cannot_lead_at_paces(stage, done, pace, progress.deadline)
-
       shape = @shapes[next.index][pace]
       for runs_done, run in starts.runs {
         invariant runs_done == 0
@@ -178,8 +174,8 @@ fn Interleaver.place_next(self, edit progress: Progress, take stage: Stage) {
           )
 
         for start in run.start..min(run.end, latest_start + 1) {
+          // The deadline only moves earlier, so what was ruled out stays so.
           invariant progress.improves_on(entry) and @remembers_only_dead_ends(progress)
-          invariant @cannot_lead(stage, done, progress.deadline)
           invariant @cannot_lead_at_paces(stage, done, pace, progress.deadline)
           invariant @cannot_lead_before(stage, done, pace, start, progress.deadline)
 
@@ -189,7 +185,7 @@ fn Interleaver.place_next(self, edit progress: Progress, take stage: Stage) {
             break
           }
 
-          took_work = true
+          is_worth_remembering = true
           rest = @pending_after(pending, next.index, shape, start, progress.deadline) else {
             proof no_room_rules_out_start(self, stage, done, pace, start, progress.deadline)
             continue
@@ -215,7 +211,7 @@ fn Interleaver.place_next(self, edit progress: Progress, take stage: Stage) {
   proof something_leads(self, stage, progress.deadline)
 
   // A stage that the bounds rule out at once is quicker to search again than to remember.
-  if took_work { progress.tried.add(stage) }
+  if is_worth_remembering { progress.tried.add(stage) }
 }
 
 // The hands-on minutes of the quickest pace that has a start left.

@@ -10,7 +10,6 @@ proof fn no_plan_is_longer(interleaver: Interleaver, plan: Plan) {
   spec pause = interleaver.max_pause
   claim plan.end <= plan.start + longest.sum(minutes => minutes + pause)
 
-  prove every minutes in longest { minutes >= 0 }
   prove every i, minutes in longest {
     plan.starts[i] + minutes <= plan.start + longest.sum(each => each + pause)
   } by {
@@ -108,7 +107,6 @@ proof fn no_pace_is_quicker(interleaver: Interleaver, plan: Plan, pending: [Pend
   if pending.last() is some(last) {
     no_pace_is_quicker(interleaver, plan, pending[..pending.size - 1])
     prove interleaver.work_at(last, plan.paces[last.index]) == work_of(plan, last)
-    prove interleaver.work_floor(last) <= work_of(plan, last)
   }
 }
 

@@ -104,11 +104,7 @@ fn highest_total(salon: Salon, visit: Visit) -> Price fails Problem {
   claim succeeds or fails :price_too_large
 
   var total: Price = 0
-  for done, treatment in visit.treatments {
-    invariant total == visit.treatments[..done].sum(each => top_price(salon, each))
-
-    prove every each in visit.treatments { top_price(salon, each) >= 0 }
-    prove visit.treatments[done + 1..].sum(each => top_price(salon, each)) >= 0
+  for treatment in visit.treatments {
     total = total.checked_add(highest_price(salon, treatment)) else fail :price_too_large
   }
 
@@ -193,6 +189,8 @@ fn validate_staff_list(salon: Salon, treatment: Treatment, names: [Text]) fails 
     == (has_no_repeats(names) and every name in names {
       any technician in salon.technicians { technician.name == name }
     })
+
+  claim never fails :needs_skin_test(_) | :needs_new_tests(_)
 
   for done, name in names {
     if not salon.technicians.any(technician => technician.name == name) {
