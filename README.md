@@ -48,19 +48,70 @@ tell that from a timeline that was dropped, so if you drop one, its technician c
 
 `Dates(first, last, location)` makes a skin test's valid span from its first and last days.
 
-Misspelled names in a treatment aren't refused, since the library isn't given the menu. One in `After`
-or in a step's `Areas` is ignored, so the order or the clash isn't kept. One in `Skill` looks like a
-full salon, and one in `SkinTest` like a test that the client hasn't taken.
+A misspelled technician is refused, but other names in a treatment aren't, since the library isn't
+given the menu. One in `After` or in a step's `Areas` is ignored, so the order or the clash isn't kept.
+One in `Skill` looks like a full salon to a client with no wishes, and one in `SkinTest` like a test
+that the client hasn't taken.
 
-For three or more treatments, the search uses the first of the shortest interleavings that it finds,
-because comparing them all is too slow. Another may leave fewer gaps, and the order in which the
-treatments are listed can change the offers.
+## A technician's terms, and a client's wishes
+```go
+// On the menu. Ana is quicker and dearer, and Bea is slower at the usual price.
+anasPrice := int64(7500)
+lift.Terms = []lashbrow.Terms{
+	{Technician: "Ana", Price: &anasPrice, HandsOn: []time.Duration{10 * time.Minute, 5 * time.Minute}},
+	{Technician: "Bea", HandsOn: []time.Duration{25 * time.Minute, 10 * time.Minute}},
+}
+
+// This client wants Bea for the lift, and the same technician for the wax.
+visit := lashbrow.Visit{Treatments: []lashbrow.Treatment{lift, wax}, OneTechnician: true}
+visit.Treatments[0].Accepted = []string{"Bea"}
+
+offers, err := lashbrow.FindOffers(ctx, salon, visit, search)
+```
+[go/example_test.go](go/example_test.go) runs this, and prints the receipt.
+
+- `Terms` give a price, a length for each hands-on step in order, or both. A nil `Price` or an empty
+  `HandsOn` means the usual, and a price of 0 is free. They change no wait, and give nobody a skill.
+- `Accepted` names the technicians whom the client will have for that treatment. Empty means anyone.
+  `OneTechnician` asks for the same one throughout. If they're busy or off, there are no offers and
+  no error, even if others are free. `ErrNeedsSkinTest`'s second cause counts only room with them.
+- Each start gets the shortest visit by any accepted staff. A tie goes to the fewest stranded minutes,
+  then the fewest people, and then the lowest price. So a slower, cheaper technician is offered only
+  where nobody accepted would make the visit shorter. The list's order ignores price.
+- Each of `offer.Treatments` has its own `Price` for the receipt, and `offer.Price` is their sum.
+- Pass `CheckOffer` the client's wishes and today's terms. It fails with `ErrCannotBook` if the offer
+  goes against the wishes, or its lengths or its total aren't its technicians'. It doesn't check the
+  treatments' own prices, so an offer that was stored without them still passes.
+
+Both calls fail with `ErrInvalid`, before any error about a skin test, in these cases. The first three
+name the treatment and the technician.
+- `Terms` or `Accepted` names someone who isn't in the salon, or names someone twice. So when a
+  technician leaves, take them out of the menu's terms and the clients' wishes too.
+- Terms have a negative price, the wrong number of lengths, or a length that a step couldn't have.
+- `Accepted` names someone who lacks the treatment's skill.
+- `OneTechnician` is set, and nobody is accepted for every treatment and has all the skills.
+- The total wouldn't fit in an `int64`, with each treatment done by its dearest accepted technician.
+
+## What the search costs
+For three or more treatments, the search keeps the treatments' starts from the first of the shortest
+interleavings that it finds, because comparing them all is too slow. It chooses among all the staff
+who fit those starts, at any pace. Other starts may leave fewer gaps, need fewer people or cost less,
+and the order in which the treatments are listed can change the offers.
 
 The work grows with the number of start times, and exponentially with the number of treatments, so
-give `ctx` a deadline. Searching four weeks of eight technicians and six beds, every five minutes,
-took about 40 ms for two treatments (up to 1 s if one has an hour's wait), 0.1 s for four, 1 s for six
-and 15 s for eight. A search that has no offers, for a client whose tests don't cover the window, runs
-once more, as far as the first time that has room. A call that needs over 1 GiB fails with an error.
+give `ctx` a deadline. These times are for four weeks of eight technicians and six beds, every five
+minutes. The low end is for a busy calendar, and the high end for an empty one. The three paces are
+80%, 100% and 150% of the usual. `go test -run FourWeeks -v` measures them on your machine.
+
+| Treatments | With no terms | At three paces |
+|-|-|-|
+| Two | 0.05 to 0.12 s | 0.03 to 0.13 s |
+| Four | 0.04 to 0.26 s | 0.04 to 0.17 s |
+| Six | 0.2 to 2 s | 1 to 6 s |
+
+Two treatments took up to 1.3 s if one has an hour's wait, or 1.7 s at three paces. Eight with no terms
+took 25 s. A search that has no offers, for a client whose tests don't cover the window, runs once
+more, as far as the first time that has room. A call that needs over 1 GiB fails with an error.
 
 ## What's proved, and what isn't
 The proofs are of the Stet code, and of calls that return. They don't rule out an error from a
@@ -73,31 +124,37 @@ skipped, and that if the request isn't refused, an offer passes exactly if all o
 - No technician has two hands-on steps in the same minute, counting the timelines passed in.
 - One of the salon's beds is the client's alone, from the start of the first step to the end of the
   last, and is held for no longer.
-- Each step takes exactly its time, and the next begins as it ends, so no wait is stretched.
+- Each hands-on step takes exactly its technician's time, each wait takes its usual time, and the next
+  step begins as one ends. So no wait is stretched, whoever does the treatment.
+- Each treatment's technician is one whom the client accepts, and is the same for all if they asked.
 - A treatment that needs a skin test is wholly within the dates of one test of that kind.
 - Each treatment's technician has the skill, and is on shift throughout.
 - Two hands-on steps, or two steps on one area, never overlap, and the required order is kept.
 - The client never lies with nothing in progress for longer than `MaxPause`.
 - The timeline has each hands-on step once, and nothing else.
-- It has exactly the treatments that were asked for, and its price is their sum.
+- It has exactly the treatments that were asked for, and its price is the sum of their technicians'.
 
 `FindOffers` also checks that each offer is inside the window, starts on the interval, and has the
 start and the length that the search chose. It's proved that those checks can't be skipped either.
 
 **Proved,** for any salon, visit and window:
-- No time is missed. If any offer would pass those checks, one with the same start is returned,
-  unless the list already has `MaxOffers`. It never has more.
-- No visit from the same start could end sooner than the one that's offered.
+- No time is missed. If any offer would pass those checks, however slow its staff, one with the same
+  start is returned, unless the list already has `MaxOffers`. It never has more.
+- No visit from the same start, by any accepted staff, could end sooner than the one that's offered.
+- Each treatment in a search's offer shows its technician's price, and those add up to the offer's.
 - The offers are in order of their `StrandedMinutes`, length and start, and no start is there twice.
 - A visit that any salon could do in the window isn't refused, even if this one is full, unless its
-  names are unclear, a treatment comes after itself, the calendar has misplaced work, or only a skin
-  test is in the way. Names are unclear if a bed, a technician or a treatment is listed twice, or an
-  appointment has an unknown bed or technician. That's always refused.
-- With the first three of those exceptions, an offer that has gone stale can't be booked, but isn't
+  names are unclear, a treatment comes after itself, the calendar has misplaced work, it's one of the
+  five invalid cases above, or only a skin test is in the way. Names are unclear if a bed, a technician
+  or a treatment is listed twice, or an appointment has an unknown bed or technician. That's always
+  refused.
+- With the first four of those exceptions, an offer that has gone stale can't be booked, but isn't
   called invalid.
+- Invalid terms and wishes are always refused, by both calls, and a search doesn't blame a skin test
+  for them. But refusing a negative price, an impossible length or too large a total is only tested.
 - A search is always refused if a skin test that it needs isn't valid anywhere in the window.
-- No offers and no error means that there's no room at any of the search's start times, whatever skin
-  tests the client might take.
+- No offers and no error means that there's no room within the client's wishes at any of the search's
+  start times, whatever skin tests they might take.
 - A client is told that only skin tests are in the way only if the visit doesn't fit with their own,
   and would with others. Just the kinds that they need and that no one test covers are given, once each.
 - A client with a test for the whole window, of each kind that they need, is never told to take one.
@@ -107,21 +164,22 @@ start and the length that the search chose. It's proved that those checks can't 
 - The sets of minutes that the search uses stay in order, with no run empty or touching another, and
   each operation on them gives exactly the right minutes.
 
-**Only tested.** These are compared with a model that tries every plan in small salons:
+**Only tested.** These are compared with a model that tries every plan in small salons, with and
+without terms and wishes:
 - The search never proposes a bad offer, which would make the call fail.
 - The count of stranded minutes, and that a full list has the best of the times. Most searches fill
   their list, so this is usually what decides which times are offered.
 - The timeline is in order of time.
 - Which of the two skin-test errors is given, which missing kind is named, and the order of the kinds.
-- The choice of staff and bed, with its ties: the fewest people, and the first bed listed.
-- For two treatments, no other interleaving that's as short would strand fewer minutes. For three or
+- The choice of staff and bed, with its ties: the fewest people, the lowest price and the first bed.
+- For two treatments, no other interleaving that's as short would be a better choice. For three or
   more, one might.
 
 A second model compares the starts and lengths for a real menu, with up to three treatments over four
-weeks and up to five over two days. The stranded minutes of a few offers from each such search are
-recounted too. Circular orders are tried in every way among three treatments. Random misplaced work
-is tested to be refused by its technician and bed. Which reason is given for any other refusal, and
-the refusal of other requests that can't be met, have example tests.
+weeks and up to five over two days, or four at three paces. The stranded minutes of a few offers from
+each such search are recounted too. Circular orders are tried in every way among three treatments.
+Random misplaced work is tested to be refused by its technician and bed. Which reason and names are
+given for any other refusal, and the refusal of other requests that can't be met, have example tests.
 
 Nothing in the Go package is proved. Its tests copy random values through every field, in and out,
 and put a bad value in each, and they fail if Go's fields and Stet's differ. `Dates` is tried on every

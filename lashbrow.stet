@@ -13,9 +13,10 @@ import ./src/rules { Breach, first_breach, matches_search }
 import ./src/search { propose_offers }
 import ./src/validation { Problem, validate, validate_skin_tests }
 
-// Returns the shortest way to do the visit from each start time. Those that strand the fewest
-// minutes come first, then the shortest, then the earliest. They're alternatives, and may overlap
-// one another. The list is empty if the visit doesn't fit anywhere, even with new skin tests.
+// Returns the shortest way to do the visit from each start time, with staff whom the client
+// accepts. Those that strand the fewest minutes come first, then the shortest, then the earliest.
+// They're alternatives, and may overlap one another. The list is empty if the visit doesn't fit
+// anywhere within the client's wishes, even with new skin tests.
 export fn find_offers(salon: Salon, visit: Visit, search: Search) -> List<Offer> fails Problem {
   // This holds because `check_proposals` checks each offer.
   claim if succeeds {

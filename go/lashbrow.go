@@ -24,9 +24,10 @@ var (
 	ErrCannotBook = errors.New("lashbrow: the offer can't be booked")
 )
 
-// FindOffers returns the shortest way to do the visit from each start time. Those that strand the
-// fewest minutes come first, then the shortest, then the earliest. They're alternatives, and may
-// overlap one another. No offers and no error means that there's no room, even with new skin tests.
+// FindOffers returns the shortest way to do the visit from each start time, with staff whom the client
+// accepts. Those that strand the fewest minutes come first, then the shortest, then the earliest.
+// They're alternatives, and may overlap one another. No offers and no error means that there's no
+// room within the client's wishes, even with new skin tests.
 //
 // The work grows exponentially with the number of treatments, so give ctx a deadline.
 func FindOffers(ctx context.Context, salon Salon, visit Visit, search Search) ([]Offer, error) {
