@@ -103,9 +103,13 @@ func TestFourWeeksAtThreePaces(t *testing.T) {
 		salon := largeSalon(t, visitsADay)
 		for _, count := range []int{2, 4, 6} {
 			visit := Visit{Treatments: atThreePaces(salon, menu()[:count]), MaxPause: 5 * time.Minute}
+			window := at(0, days*1440)
+			if count == 6 && testing.Short() {
+				window = at(0, 3*1440) // slow/paces.sh searches all four weeks.
+			}
 			ctx, cancel := context.WithTimeout(t.Context(), 2*time.Minute)
 			began := time.Now()
-			offers, err := FindOffers(ctx, salon, visit, Search{at(0, days*1440), 5 * time.Minute, 10})
+			offers, err := FindOffers(ctx, salon, visit, Search{window, 5 * time.Minute, 10})
 			took := time.Since(began)
 			cancel()
 			t.Logf("%d appointments, %d treatments: %v", len(salon.Appointments), count, took)

@@ -5,4 +5,4 @@ set -eu
 stet build lashbrow.stet --lib c --cancelable -o go/lib
 cd go
 go vet ./...
-go test -race -count=1 ./...
+go test -race -short -count=1 ./...
