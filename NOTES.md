@@ -1,7 +1,12 @@
 # Notes
 
 ## Open questions for the owner
-There are none.
+**May a spacing leave the list short?** The ticket "Spread out the offered times" passes over any
+start that's too near a chosen one. If too few starts are far enough apart, that would leave out free
+times from a list that isn't full. Rule 7 forbids that, and the ticket doesn't name it, so the rule
+stands, and the best of the offers that were passed over fill the list. Three offers from a free
+09:00–10:30, 60 minutes apart, are then 09:00, 09:05 and 10:00. If you'd rather have just 09:00 and
+10:00, rule 7 needs an exception for it.
 
 ## Rules that must always hold
 1. No technician has two hands-on steps in the same minute, in one visit or across the calendar.
@@ -26,6 +31,9 @@ There are none.
 14. A client is never offered or booked with a technician whom they didn't accept, or with two if they
     asked for one.
 15. Each treatment takes its own technician's time, and costs that technician's price.
+16. The best offer comes first, whatever the spacing.
+17. Spacing only chooses among offers. It never changes one's length, staff, bed, price or stranded
+    minutes.
 
 ## Other rules that a user would notice
 - The client has one pair of hands on them at a time, so a hands-on step only overlaps another
@@ -50,6 +58,12 @@ There are none.
 - Offers are ranked by stranded minutes, then by length, then by start, and never by price. A
   technician's minute and a bed's count the same, and using up an existing unusable gap counts in an
   offer's favor.
+- With a spacing, offers are chosen best first until the list is full, passing over any that starts
+  less than the spacing before or after a chosen one. Every start in the window is considered. Only
+  starts are compared, in elapsed minutes, whatever the day, the technician or the bed. Any places
+  that are left go to the best of those passed over, by rule 7. The whole list is in the usual order.
+- A spacing of 0 is none, and a spacing needn't be a multiple of `start_every`. One that's negative or
+  isn't whole minutes is invalid, before any error about a skin test.
 - Whatever a technician's terms don't give is the treatment's usual one. A price of 0 is a real price,
   but an empty list of lengths gives none. Terms that give nothing, or are for someone who lacks the
   skill or isn't accepted, change no offer. They're still refused if they're malformed.
