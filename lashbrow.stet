@@ -17,6 +17,9 @@ import ./src/validation { Problem, validate, validate_skin_tests }
 // accepts. Those that strand the fewest minutes come first, then the shortest, then the earliest.
 // They're alternatives, and may overlap one another. The list is empty if the visit doesn't fit
 // anywhere within the client's wishes, even with new skin tests.
+//
+// An offer that starts within the search's spacing of a better one that was chosen is passed over,
+// and is returned only if the list would otherwise be short.
 export fn find_offers(salon: Salon, visit: Visit, search: Search) -> List<Offer> fails Problem {
   // This holds because `check_proposals` checks each offer.
   claim if succeeds {

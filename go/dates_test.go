@@ -26,7 +26,7 @@ func TestASkinTestCoversItsFirstAndLastDays(t *testing.T) {
 	r.Treatments = r.Treatments[1:]
 	r.Technicians[1].Shifts = []Span{Dates(date(3, 1), date(3, 9), zone)}
 	r.SkinTests[0].Valid = Dates(date(3, 4), date(3, 5), zone)
-	r.Search = Search{r.Technicians[1].Shifts[0], time.Minute, 10000}
+	r.Search = Search{Window: r.Technicians[1].Shifts[0], StartEvery: time.Minute, MaxOffers: 10000}
 
 	offers, err := r.find(t.Context())
 	if err != nil {

@@ -183,6 +183,7 @@ func (e *encoder) search(s Search) C.lashbrow_Search {
 		window:      e.span(s.Window),
 		start_every: e.minutes("StartEvery", s.StartEvery, time.Minute),
 		max_offers:  C.int64_t(s.MaxOffers),
+		spacing:     e.minutes("Spacing", s.Spacing, 0),
 	}
 }
 

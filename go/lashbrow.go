@@ -29,6 +29,9 @@ var (
 // They're alternatives, and may overlap one another. No offers and no error means that there's no
 // room within the client's wishes, even with new skin tests.
 //
+// An offer that starts less than search.Spacing from a better one that was chosen is passed over,
+// and is returned only if the list would otherwise be short.
+//
 // The work grows exponentially with the number of treatments, so give ctx a deadline.
 func FindOffers(ctx context.Context, salon Salon, visit Visit, search Search) ([]Offer, error) {
 	c := beginCall()

@@ -48,7 +48,8 @@ func largeSalon(t testing.TB, visitsADay int) Salon {
 		for range visitsADay {
 			first, start := random.Intn(5), day*1440+5*random.Intn(110)
 			visit := Visit{Treatments: menu()[first : first+1+random.Intn(2)]}
-			offers, err := FindOffers(t.Context(), today, visit, Search{at(start, start+90), 5 * time.Minute, 1})
+			search := Search{Window: at(start, start+90), StartEvery: 5 * time.Minute, MaxOffers: 1}
+			offers, err := FindOffers(t.Context(), today, visit, search)
 			if err != nil {
 				t.Fatal(err)
 			}
@@ -70,7 +71,8 @@ func TestFourWeeksOfALargeSalon(t *testing.T) {
 			visit := Visit{Treatments: menu()[:count], MaxPause: 5 * time.Minute}
 			ctx, cancel := context.WithTimeout(t.Context(), time.Minute)
 			began := time.Now()
-			offers, err := FindOffers(ctx, salon, visit, Search{at(0, days*1440), 5 * time.Minute, 10})
+			search := Search{Window: at(0, days*1440), StartEvery: 5 * time.Minute, MaxOffers: 10}
+			offers, err := FindOffers(ctx, salon, visit, search)
 			cancel()
 			t.Logf("%d appointments, %d treatments: %v", len(salon.Appointments), count, time.Since(began))
 			if len(offers) != 10 {
@@ -109,7 +111,8 @@ func TestFourWeeksAtThreePaces(t *testing.T) {
 			}
 			ctx, cancel := context.WithTimeout(t.Context(), 2*time.Minute)
 			began := time.Now()
-			offers, err := FindOffers(ctx, salon, visit, Search{window, 5 * time.Minute, 10})
+			search := Search{Window: window, StartEvery: 5 * time.Minute, MaxOffers: 10}
+			offers, err := FindOffers(ctx, salon, visit, search)
 			took := time.Since(began)
 			cancel()
 			t.Logf("%d appointments, %d treatments: %v", len(salon.Appointments), count, took)
@@ -128,7 +131,8 @@ func TestEightTreatmentsWithoutWaits(t *testing.T) {
 	}
 	ctx, cancel := context.WithTimeout(t.Context(), time.Minute)
 	defer cancel()
-	offers, err := FindOffers(ctx, largeSalon(t, 30), visit, Search{at(0, 7*1440), 5 * time.Minute, 10})
+	search := Search{Window: at(0, 7*1440), StartEvery: 5 * time.Minute, MaxOffers: 10}
+	offers, err := FindOffers(ctx, largeSalon(t, 30), visit, search)
 	if len(offers) != 10 {
 		t.Errorf("got %d offers and the error %v", len(offers), err)
 	}
@@ -164,7 +168,8 @@ func timeOf(t *testing.T, salon Salon, rounds, maxOffers int) time.Duration {
 	t.Helper()
 	long, visit := repeated(salon, rounds), Visit{Treatments: menu()[:2]}
 	began := time.Now()
-	offers, err := FindOffers(t.Context(), long, visit, Search{at(0, rounds*days*1440), 5 * time.Minute, maxOffers})
+	search := Search{Window: at(0, rounds*days*1440), StartEvery: 5 * time.Minute, MaxOffers: maxOffers}
+	offers, err := FindOffers(t.Context(), long, visit, search)
 	if len(offers) < 10 {
 		t.Fatalf("got %d offers and the error %v", len(offers), err)
 	}

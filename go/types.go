@@ -110,6 +110,9 @@ type Search struct {
 	// Visits start at Window.Start, and at each StartEvery after it.
 	StartEvery time.Duration
 	MaxOffers  int
+	// Spacing keeps the offers' starts at least this far apart, unless that would leave fewer than
+	// MaxOffers. With 0, the best offers are returned however close they are.
+	Spacing time.Duration
 }
 
 // PlannedStep is a step at its time.

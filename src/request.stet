@@ -76,6 +76,8 @@ pub data Search {
   // Visits start at the window's start, and at this interval after it.
   start_every: PositiveMinutes,
   max_offers: OfferCount,
+  // Offers start at least this far apart, unless that would leave the list short.
+  spacing: Minutes = 0,
 }
 
 pub fn Treatment.minutes(self) -> Int { @steps.sum(step => step.minutes) }

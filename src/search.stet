@@ -8,6 +8,7 @@ import ./promises {
   are_ranked, has_clear_names, is_an_answer, is_shortest, misses_no_time, shows_own_prices,
 }
 import ./request { Salon, Search, Visit }
+import ./spacing { shortlist_size, spread_out }
 import ./staffing { Job, Staffing, best_staffing }
 import ./time_set { Run, TimeSet, is_in }
 import ./timing { Interleaver, Placement, Timing, hands_on_runs }
@@ -36,9 +37,10 @@ pub fn propose_offers(salon: Salon, visit: Visit, search: Search, keep: Keep) ->
   }
 
   availability = Availability.new(salon, visit)
-  best = best_candidates(salon, visit, search, availability, keep)
-  ranked = best.unordered().sorted_by(candidate => candidate.rank())
-  ranked.map(candidate => candidate.offer(salon, visit, availability.teams))
+  var ranked = best_candidates(salon, visit, search, availability, keep).into_list()
+  ranked.sort_by(candidate => candidate.rank())
+  kept = spread_out(ranked.map(candidate => candidate.start), search)
+  kept.map(position => ranked[position].offer(salon, visit, availability.teams))
 }
 
 fn best_candidates(
@@ -56,6 +58,7 @@ fn best_candidates(
 
   interleaver = Interleaver.new(availability.visit)
   window = search.window
+  enough = shortlist_size(search)
 
   var best = Heap<Candidate>()
   runs = possible_starts(salon, visit, search, availability).runs
@@ -76,8 +79,8 @@ fn best_candidates(
 
       if shortest_from(salon, visit, search, availability, interleaver, start) is some(timing) {
         best.push(best_from(availability, interleaver, start, timing), is_worse)
-        if best.size > search.max_offers { _ = best.pop(is_worse) }
-        if keep is :earliest and best.size == search.max_offers { return best }
+        if best.size > enough { _ = best.pop(is_worse) }
+        if keep is :earliest and best.size == enough { return best }
       }
 
       prove misses_none_before(salon, visit, search, best.items(), start + 1)

@@ -9,7 +9,8 @@ import /src/request {
 }
 import /src/span { Span }
 import ./model {
-  Plan, Slot, all_plans, day_end, head_count, is_in, longest_cover, plan_of, prices, stay, stranded,
+  Plan, Slot, all_plans, day_end, far_apart, filled_up, head_count, is_in, longest_cover, plan_of,
+  prices, stay, stranded,
 }
 
 const names: List<Text> = ["a", "b", "c", "d"]
@@ -118,6 +119,8 @@ data Seen {
   price_ties: Int = 0,
   bed_ties: Int = 0,
   costlier_timings: Int = 0,
+  spread_lists: Int = 0,
+  filled_lists: Int = 0,
 }
 
 // An offer has to be as good as each of its rivals. For two treatments, those are all the plans
@@ -184,6 +187,16 @@ fn compare_search(seed: Int, is_personal: Bool, edit seen: Seen) {
   expect ranks.is_sorted()
   expect find_offers(salon, visit, Search { ..search, max_offers: 2 }) == offers.first_items(2)
   if not offers.is_empty() { seen.searches_with_offers += 1 }
+
+  for _ in 0..4 {
+    spaced = Search { ..search, max_offers: 1 + rng.below(4), spacing: rng.below(9) }
+    apart = far_apart(offers, spaced)
+    spread = find_offers(salon, visit, spaced)
+    expect spread == filled_up(apart, offers, spaced)
+    expect spread.first_items(1) == offers.first_items(1)
+    if spread != offers.first_items(spaced.max_offers) { seen.spread_lists += 1 }
+    if spread != apart { seen.filled_lists += 1 }
+  }
 }
 
 test "the search agrees with trying every plan" {
@@ -191,7 +204,7 @@ test "the search agrees with trying every plan" {
   var seen = Seen {}
   for seed in 0..1000 { compare_search(seed, is_personal: false, edit seen) }
   expect seen.searches_with_offers > 400 and seen.staff_ties > 500 and seen.bed_ties > 500
-  expect seen.costlier_timings > 500
+  expect seen.costlier_timings > 500 and seen.spread_lists > 200 and seen.filled_lists > 200
 }
 
 test "a search with terms and wishes agrees with trying every plan" {
@@ -199,7 +212,7 @@ test "a search with terms and wishes agrees with trying every plan" {
   var seen = Seen {}
   for seed in 0..2000 { compare_search(seed, is_personal: true, edit seen) }
   expect seen.searches_with_offers > 800 and seen.staff_ties > 200 and seen.costlier_timings > 500
-  expect seen.price_ties > 200
+  expect seen.price_ties > 200 and seen.spread_lists > 200 and seen.filled_lists > 200
 }
 
 // Most of its treatments need a test, and the client has several short ones.

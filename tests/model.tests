@@ -2,7 +2,7 @@
 // library's functions.
 
 import /src/offer { Offer }
-import /src/request { Salon, Step, Treatment, Visit }
+import /src/request { Salon, Search, Step, Treatment, Visit }
 import /src/span { PositiveMinutes, Span }
 
 // The model only looks at minutes before this one.
@@ -221,6 +221,29 @@ fn is_working(salon: Salon, name: Str, minute: Int) -> Bool {
   salon.appointments.any(other => {
     other.timeline.any(work => work.technician == name and is_in([work.time], minute))
   })
+}
+
+// Takes every offer, best first, and passes over those that start too near one already chosen.
+pub fn far_apart(offers: [Offer], search: Search) -> List<Offer> {
+  var chosen = List<Offer>()
+  for offer in offers {
+    if chosen.size == search.max_offers { break }
+    start = offer.appointment.time.start
+    is_too_near = chosen.any(other => {
+      start - search.spacing < other.appointment.time.start < start + search.spacing
+    })
+
+    if not is_too_near { chosen.push(offer) }
+  }
+
+  chosen
+}
+
+// Adds the best of the other offers until the list is full, and puts it in the order of `offers`.
+pub fn filled_up(chosen: [Offer], offers: [Offer], search: Search) -> List<Offer> {
+  others = offers.filter(offer => not chosen.has(offer))
+  added = others.first_items(search.max_offers - chosen.size)
+  offers.filter(offer => chosen.has(offer) or added.has(offer))
 }
 
 pub fn plan_of(offer: Offer) -> Plan {

@@ -6,7 +6,7 @@ import /src/offer { Offer, appointment_for, plan_treatment }
 import /src/request { Appointment, Salon, Search, SkinTest, Technician, Terms, Treatment, Visit }
 import /src/samples { brow_tint, hands_on, lash_lift, quick, span, wait }
 import ./long_model { shortest_stays, shortest_stays_with_any_staff }
-import ./model { plan_of, stranded }
+import ./model { far_apart, filled_up, plan_of, stranded }
 
 const day = 1440
 
@@ -167,6 +167,9 @@ fn compare_search(seed: Int, treatments: Int, days: Int, is_personal: Bool = fal
   for i in 0..offers.size by offers.size / 3 + 1 {
     expect offers[i].stranded_minutes == stranded_by(salon, visit, offers[i])
   }
+
+  spaced = Search { ..search, max_offers: 10, spacing: [20, 60, day, 7 * day][seed % 4] }
+  expect find_offers(salon, visit, spaced) == filled_up(far_apart(offers, spaced), offers, spaced)
 
   offers.size
 }
