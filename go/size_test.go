@@ -123,6 +123,31 @@ func TestFourWeeksAtThreePaces(t *testing.T) {
 	}
 }
 
+// With -v, this prints how long each search takes.
+func TestFourWeeksTakeAboutAsLongWithASpacing(t *testing.T) {
+	r := request{largeSalon(t, 0), Visit{Treatments: menu()[:2]}, Search{Window: at(0, days*1440), StartEvery: 5 * time.Minute}}
+	timeWith := func(spacing time.Duration) time.Duration {
+		began := time.Now()
+		if offers, err := r.withSpacing(spacing).find(t.Context()); len(offers) != r.MaxOffers {
+			t.Fatalf("got %d offers and the error %v", len(offers), err)
+		}
+		return time.Since(began)
+	}
+	for _, r.MaxOffers = range []int{10, 1000} {
+		for _, spacing := range []time.Duration{10 * time.Minute, time.Hour, 7 * 24 * time.Hour} {
+			// It gets three tries, since another program may slow one down.
+			var plain, spaced time.Duration
+			for try := 0; try == 0 || (try < 3 && spaced > 3*plain); try++ {
+				plain, spaced = timeWith(0), timeWith(spacing)
+			}
+			t.Logf("%d offers: %v, or %v with a spacing of %v", r.MaxOffers, plain, spaced, spacing)
+			if spaced > 3*plain {
+				t.Error("the spacing slowed the search down")
+			}
+		}
+	}
+}
+
 // These can go in any order, and the search mustn't try them all.
 func TestEightTreatmentsWithoutWaits(t *testing.T) {
 	visit := Visit{MaxPause: 5 * time.Minute}
