@@ -98,7 +98,7 @@ spec fn start_apart(candidates: [Candidate]) -> Bool {
 }
 
 spec fn are_shortest(salon: Salon, visit: Visit, search: Search, candidates: [Candidate]) -> Bool {
-  candidates.size <= search.max_offers and every candidate in candidates {
+  candidates.size <= shortlist_size(search) and every candidate in candidates {
     is_shortest(salon, visit, search, candidate.start, candidate.start + candidate.timing.minutes)
   }
 }
@@ -110,7 +110,7 @@ spec fn misses_none_before(
   candidates: [Candidate],
   minute: Int,
 ) -> Bool {
-  candidates.size == search.max_offers or every rival: Offer {
+  candidates.size == shortlist_size(search) or every rival: Offer {
     if is_an_answer(salon, visit, search, rival) and rival.appointment.time.start < minute {
       any candidate in candidates { candidate.start == rival.appointment.time.start }
     }
