@@ -3,9 +3,10 @@
 import ./src/excerpt { Excerpt }
 import ./src/offer { Offer }
 import ./src/promises {
-  are_ranked, are_uncovered_kinds, fits, has_clear_names, has_no_room, has_sound_terms,
-  has_sound_wishes, has_tests_in, has_tests_throughout, has_work_in_place, is_an_answer,
-  is_shortest, is_when_asked, keeps_promises, makes_sense, misses_no_time, shows_own_prices,
+  are_ranked, are_spread_out, are_uncovered_kinds, fits, has_clear_names, has_no_room,
+  has_sound_terms, has_sound_wishes, has_tests_in, has_tests_throughout, has_work_in_place,
+  is_an_answer, is_shortest, is_when_asked, keeps_promises, makes_sense, misses_no_time,
+  shows_own_prices,
 }
 import ./src/request { Salon, Search, Visit }
 import ./src/retesting { no_other_tests_help, uncovered_kinds, with_new_tests }
@@ -44,6 +45,7 @@ export fn find_offers(salon: Salon, visit: Visit, search: Search) -> List<Offer>
   }
 
   claim if succeeds { are_ranked(result) }
+  claim if succeeds { are_spread_out(salon, visit, search, result) }
   claim if succeeds { has_clear_names(salon, visit) }
   claim if succeeds { has_work_in_place(salon.appointments) }
   claim if succeeds {

@@ -39,6 +39,27 @@ pub spec fn misses_no_time(salon: Salon, visit: Visit, search: Search, offers: [
   }
 }
 
+// Two offers are too near each other only if every time that fits is too near some offer.
+pub spec fn are_spread_out(salon: Salon, visit: Visit, search: Search, offers: [Offer]) -> Bool {
+  are_apart = every j, later in offers {
+    every i in 0..j {
+      not are_too_near(search, offers[i].appointment.time.start, later.appointment.time.start)
+    }
+  }
+
+  are_apart or every rival: Offer {
+    if is_an_answer(salon, visit, search, rival) {
+      any offer in offers {
+        are_too_near(search, offer.appointment.time.start, rival.appointment.time.start)
+      }
+    }
+  }
+}
+
+pub spec fn are_too_near(search: Search, a: Int, b: Int) -> Bool {
+  a - search.spacing < b < a + search.spacing
+}
+
 pub spec fn fits(salon: Salon, visit: Visit, search: Search) -> Bool {
   any offer: Offer { is_an_answer(salon, visit, search, offer) }
 }

@@ -5,10 +5,11 @@ import ./fitting { Plan, is_allowed, is_good_plan }
 import ./offer { Offer, appointment_for, plan_treatment }
 import ./offer_plans { a_bed_is_available, offer_is_a_good_plan, plan_of, starts_are_available }
 import ./promises {
-  are_ranked, has_clear_names, is_an_answer, is_shortest, misses_no_time, shows_own_prices,
+  are_ranked, are_spread_out, has_clear_names, is_an_answer, is_shortest, misses_no_time,
+  shows_own_prices,
 }
 import ./request { Salon, Search, Visit }
-import ./spacing { shortlist_size, spread_out }
+import ./spacing { is_on_interval, shortlist_size, spread_out }
 import ./staffing { Job, Staffing, best_staffing }
 import ./time_set { Run, TimeSet, is_in }
 import ./timing { Interleaver, Placement, Timing, hands_on_runs }
@@ -30,6 +31,7 @@ pub type Keep = best | earliest
 pub fn propose_offers(salon: Salon, visit: Visit, search: Search, keep: Keep) -> List<Offer> {
   proved require has_clear_names(salon, visit)
   claim are_ranked(result)
+  claim are_spread_out(salon, visit, search, result)
   claim every offer in result { shows_own_prices(visit, offer) }
   claim result.size <= search.max_offers and misses_no_time(salon, visit, search, result)
   claim every offer in result {
@@ -53,6 +55,7 @@ fn best_candidates(
   proved require has_clear_names(salon, visit)
   proved require availability.has_every_start(salon, visit), availability.has_every_free_bed(salon)
   claim start_apart(result.items())
+  claim every kept in result.items() { is_on_interval(search, kept.start) }
   claim are_shortest(salon, visit, search, result.items())
   claim misses_none_before(salon, visit, search, result.items(), search.window.end)
 
@@ -72,6 +75,7 @@ fn best_candidates(
     proof none_start_between(salon, visit, search, best.items(), run.start, start)
     while start < run.end {
       invariant (start - window.start) % search.start_every == 0
+      invariant every kept in best.items() { is_on_interval(search, kept.start) }
       invariant are_shortest(salon, visit, search, best.items())
       invariant start_apart(best.items())
         and every kept in best.items() { kept.start < min(start, run.end) }

@@ -6,7 +6,8 @@ fn search_for(max_offers: Int, spacing: Int) -> Search {
 }
 
 fn kept(starts: [Int], max_offers: Int, spacing: Int) -> List<Int> {
-  spread_out(starts, search_for(max_offers, spacing)).map(position => starts[position])
+  search = Search { ..search_for(max_offers, spacing), start_every: 1 }
+  spread_out(starts, search).map(position => starts[position])
 }
 
 test "exactly the spacing apart is far enough, before or after" {
