@@ -77,7 +77,6 @@ fn choose_apart(starts: [Int], search: Search) -> List<Bool> {
   for done, start in starts {
     invariant 0 <= places == search.max_offers - is_chosen.count(earlier => earlier)
     invariant is_chosen.size == done and is_chosen_in_turn(search, starts, is_chosen)
-    invariant taken.spacing == search.spacing
     invariant every minute: Int {
       taken.rules_out(minute)
         == any i in 0..done { is_chosen[i] and are_too_near(search, starts[i], minute) }
