@@ -53,6 +53,25 @@ given the menu. One in `After` or in a step's `Areas` is ignored, so the order o
 One in `Skill` looks like a full salon to a client with no wishes, and one in `SkinTest` like a test
 that the client hasn't taken.
 
+## Spread out the offered times
+```go
+search := lashbrow.Search{Window: morning, StartEvery: 5 * time.Minute, MaxOffers: 3, Spacing: time.Hour}
+offers, err := lashbrow.FindOffers(ctx, salon, visit, search)
+```
+In a free morning this offers 09:00, 10:00 and 11:00, and not 09:00, 09:05 and 09:10.
+[go/example_test.go](go/example_test.go) runs it.
+
+- The search goes through all of the window's offers, best first, until the list is full. It passes
+  over one that starts less than `Spacing` before or after any already chosen. Only starts are
+  compared, in elapsed minutes, whatever the day, the technician or the bed.
+- **If too few starts are that far apart, the best of those passed over fill the list.** If the morning
+  ends at 10:30, the offers are 09:00, 09:05 and 10:00. So a list that's shorter than `MaxOffers` still
+  has every free time, and a spacing does nothing if you ask for every offer. Ask for as many as you'll
+  show.
+- The list is in the usual order, with the best first, and each offer is what it would be with no spacing.
+- `Spacing` is 0 unless you set it, and needn't be a multiple of `StartEvery`. If it's negative or isn't
+  whole minutes, the search fails with `ErrInvalid`, before any error about a skin test.
+
 ## A technician's terms, and a client's wishes
 ```go
 // On the menu. Ana is quicker and dearer, and Bea is slower at the usual price.
@@ -113,6 +132,10 @@ Two treatments took up to 1.3 s if one has an hour's wait, or 1.7 s at three pac
 took 25 s. A search that has no offers, for a client whose tests don't cover the window, runs once
 more, as far as the first time that has room. A call that needs over 1 GiB fails with an error.
 
+A search with a spacing takes about as long, but holds more times in memory: up to about
+2 × `MaxOffers` × `Spacing` / `StartEvery`, if the window has that many free. For one treatment,
+2.6 million fitted in the 1 GiB, and 5.3 million didn't.
+
 ## What's proved, and what isn't
 The proofs are of the Stet code, and of calls that return. They don't rule out an error from a
 deadline, the memory limit or a failed check, and they don't cover how an error is put into words.
@@ -143,6 +166,8 @@ start and the length that the search chose. It's proved that those checks can't 
 - No visit from the same start, by any accepted staff, could end sooner than the one that's offered.
 - Each treatment in a search's offer shows its technician's price, and those add up to the offer's.
 - The offers are in order of their `StrandedMinutes`, length and start, and no start is there twice.
+- Two offers start less than `Spacing` apart only if every time at which the visit fits is less than
+  `Spacing` from some offer in the list.
 - A visit that any salon could do in the window isn't refused, even if this one is full, unless its
   names are unclear, a treatment comes after itself, the calendar has misplaced work, it's one of the
   five invalid cases above, or only a skin test is in the way. Names are unclear if a bed, a technician
@@ -169,7 +194,9 @@ without terms and wishes:
 - The search never proposes a bad offer, which would make the call fail.
 - The count of stranded minutes, and that a full list has the best of the times. Most searches fill
   their list, so this is usually what decides which times are offered.
-- The timeline is in order of time.
+- With a spacing, that the offers are just those that its rule picks from the whole window, that the
+  best is first, and that each is the same as with no spacing. Choosing best first from a shortlist of
+  times is proved, and so is that the shortlist is long enough, but not that it has the best times.
 - Which of the two skin-test errors is given, which missing kind is named, and the order of the kinds.
 - The choice of staff and bed, with its ties: the fewest people, the lowest price and the first bed.
 - For two treatments, no other interleaving that's as short would be a better choice. For three or
@@ -177,9 +204,10 @@ without terms and wishes:
 
 A second model compares the starts and lengths for a real menu, with up to three treatments over four
 weeks and up to five over two days, or four at three paces. The stranded minutes of a few offers from
-each such search are recounted too. Circular orders are tried in every way among three treatments.
-Random misplaced work is tested to be refused by its technician and bed. Which reason and names are
-given for any other refusal, and the refusal of other requests that can't be met, have example tests.
+each such search are recounted too, and each search is tried with a spacing of up to a week. Circular
+orders are tried in every way among three treatments. Random misplaced work is tested to be refused by
+its technician and bed. Which reason and names are given for any other refusal, and the refusal of
+other requests that can't be met, have example tests.
 
 Nothing in the Go package is proved. Its tests copy random values through every field, in and out,
 and put a bad value in each, and they fail if Go's fields and Stet's differ. `Dates` is tried on every

@@ -57,3 +57,31 @@ func ExampleTerms() {
 	// wax with Bea 10m0s 1500
 	// total 7500
 }
+
+func ExampleSearch_spacing() {
+	nine := time.Date(2027, 3, 1, 9, 0, 0, 0, time.UTC)
+	morning := lashbrow.Span{Start: nine, End: nine.Add(3 * time.Hour)}
+	salon := lashbrow.Salon{
+		Technicians: []lashbrow.Technician{{Name: "Ana", Skills: []string{"brows"}, Shifts: []lashbrow.Span{morning}}},
+		Beds:        []string{"north"},
+	}
+	wax := lashbrow.Treatment{Name: "wax", Skill: "brows", Price: 1500, Steps: []lashbrow.Step{
+		{Name: "wax", Kind: lashbrow.HandsOn, Duration: 10 * time.Minute},
+	}}
+	visit := lashbrow.Visit{Treatments: []lashbrow.Treatment{wax}}
+	ctx, cancel := context.WithTimeout(context.Background(), 5*time.Second)
+	defer cancel()
+
+	search := lashbrow.Search{Window: morning, StartEvery: 5 * time.Minute, MaxOffers: 3, Spacing: time.Hour}
+	offers, err := lashbrow.FindOffers(ctx, salon, visit, search)
+	if err != nil {
+		log.Fatal(err)
+	}
+	for _, offer := range offers {
+		fmt.Println(offer.Time.Start.Format("15:04"))
+	}
+	// Output:
+	// 09:00
+	// 10:00
+	// 11:00
+}
