@@ -137,14 +137,16 @@ A search with a spacing takes about as long, but holds more times in memory: up 
 2.6 million fitted in the 1 GiB, and 5.3 million didn't.
 
 ## What's proved, and what isn't
-The proofs are of the Stet code, and of calls that return. They don't rule out an error from a
-deadline, the memory limit or a failed check, and they don't cover how an error is put into words.
+The proofs are of the Stet code, and not of the Go package that passes values in and out. They don't
+say how long a call takes, or rule out an error from a deadline, the memory limit or a failed check.
+They take the request as it's given, so they know nothing of a dropped timeline or a misspelled order
+or area. They don't cover an error's words.
 [src/promises.stet](src/promises.stet) has their terms.
 
 **Checked on every call.** `FindOffers` puts each offer through the same check as `CheckOffer`, and
 returns an error if its own search ever proposes a bad one. It's proved that the check can't be
 skipped, and that if the request isn't refused, an offer passes exactly if all of these hold:
-- No technician has two hands-on steps in the same minute, counting the timelines passed in.
+- No technician has two hands-on steps in the same minute.
 - One of the salon's beds is the client's alone, from the start of the first step to the end of the
   last, and is held for no longer.
 - Each hands-on step takes exactly its technician's time, each wait takes its usual time, and the next
@@ -166,37 +168,33 @@ start and the length that the search chose. It's proved that those checks can't 
 - No visit from the same start, by any accepted staff, could end sooner than the one that's offered.
 - Each treatment in a search's offer shows its technician's price, and those add up to the offer's.
 - The offers are in order of their `StrandedMinutes`, length and start, and no start is there twice.
-- Two offers start less than `Spacing` apart only if every time at which the visit fits is less than
-  `Spacing` from some offer in the list.
-- A visit that any salon could do in the window isn't refused, even if this one is full, unless its
-  names are unclear, a treatment comes after itself, the calendar has misplaced work, it's one of the
-  five invalid cases above, or only a skin test is in the way. Names are unclear if a bed, a technician
-  or a treatment is listed twice, or an appointment has an unknown bed or technician. That's always
-  refused.
-- With the first four of those exceptions, an offer that has gone stale can't be booked, but isn't
-  called invalid.
+- The offers start at least `Spacing` apart, unless no free time is left that's that far from them all.
+- Both calls refuse unclear names: a bed, a technician or a treatment that's listed twice, or an
+  appointment with an unknown bed or technician.
+- A full salon doesn't make a search invalid, as long as some salon could do the visit in the window.
+  And an offer that has gone stale can't be booked, but isn't called invalid. Both rules assume clear
+  names, no treatment that comes after itself, no work outside its appointment, and none of the five
+  invalid cases of terms and wishes above.
 - Invalid terms and wishes are always refused, by both calls, and a search doesn't blame a skin test
   for them. But refusing a negative price, an impossible length or too large a total is only tested.
 - A search is always refused if a skin test that it needs isn't valid anywhere in the window.
 - No offers and no error means that there's no room within the client's wishes at any of the search's
   start times, whatever skin tests they might take.
-- A client is told that only skin tests are in the way only if the visit doesn't fit with their own,
-  and would with others. Just the kinds that they need and that no one test covers are given, once each.
+- A client is told that new skin tests would make room only if the visit doesn't fit with their own,
+  and would with others. Just the kinds that they need and that no one test covers are named, once each.
 - A client with a test for the whole window, of each kind that they need, is never told to take one.
 - A calendar with work outside its own appointment is always refused, by both calls, and a search
   doesn't blame a skin test for it. Adding an offer that passes the check never makes such a calendar.
 - Adding an offer that passes the check to a calendar with no double booking leaves it with none.
-- The sets of minutes that the search uses stay in order, with no run empty or touching another, and
-  each operation on them gives exactly the right minutes.
 
 **Only tested.** These are compared with a model that tries every plan in small salons, with and
 without terms and wishes:
 - The search never proposes a bad offer, which would make the call fail.
 - The count of stranded minutes, and that a full list has the best of the times. Most searches fill
   their list, so this is usually what decides which times are offered.
-- With a spacing, that the offers are just those that its rule picks from the whole window, that the
-  best is first, and that each is the same as with no spacing. Choosing best first from a shortlist of
-  times is proved, and so is that the shortlist is long enough, but not that it has the best times.
+- With a spacing, that the best offer comes first, that the rest are the best that are far enough apart,
+  that the best of those passed over fill a short list, and that each is the same as with no spacing.
+- The timeline is in order of time.
 - Which of the two skin-test errors is given, which missing kind is named, and the order of the kinds.
 - The choice of staff and bed, with its ties: the fewest people, the lowest price and the first bed.
 - For two treatments, no other interleaving that's as short would be a better choice. For three or
@@ -209,7 +207,7 @@ orders are tried in every way among three treatments. Random misplaced work is t
 its technician and bed. Which reason and names are given for any other refusal, and the refusal of
 other requests that can't be met, have example tests.
 
-Nothing in the Go package is proved. Its tests copy random values through every field, in and out,
+The Go package's tests copy random values through every field, in and out,
 and put a bad value in each, and they fail if Go's fields and Stet's differ. `Dates` is tried on every
 day from 2012 to 2029 in twelve time zones, and on the first and last dates that it takes.
 Cancellation, each kind of error for a bad request or offer, and several clients booking at once have
