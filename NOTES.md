@@ -1,12 +1,7 @@
 # Notes
 
 ## Open questions for the owner
-**May a spacing leave the list short?** The ticket "Spread out the offered times" passes over any
-start that's too near a chosen one. If too few starts are far enough apart, that would leave out free
-times from a list that isn't full. Rule 7 forbids that, and the ticket doesn't name it, so the rule
-stands, and the best of the offers that were passed over fill the list. Three offers from a free
-09:00–10:30, 60 minutes apart, are then 09:00, 09:05 and 10:00. If you'd rather have just 09:00 and
-10:00, rule 7 needs an exception for it.
+None.
 
 ## Rules that must always hold
 1. No technician has two hands-on steps in the same minute, in one visit or across the calendar.
@@ -88,7 +83,8 @@ stands, and the best of the offers that were passed over fill the list. Three of
 - Appointments don't name their client, so the caller keeps a client's own visits apart.
 - Names are compared exactly. An appointment with an unknown bed or technician is refused, and so is a
   bed, technician or treatment that's listed twice.
-- A name in a treatment's `after` that isn't in the visit is ignored, and a circular order is refused.
+- A name in a treatment's `after` that isn't in the visit is ignored, so no order passes through a
+  treatment that's left out. A circular order is refused.
 - A time that isn't a whole minute, or is outside UTC's years 1970 to 9999, is refused and not rounded.
 - For `Dates`, a day begins when the salon's clocks first show its date, even if they skip or repeat
   midnight. It takes any date from 1970 to 9999, in any time zone.
