@@ -1,0 +1,102 @@
+package lashbrow
+
+import (
+	"context"
+	"fmt"
+	"math"
+	"slices"
+	"testing"
+	"time"
+)
+
+var (
+	fourWeeks = Search{Window: at(0, days*1440), StartEvery: 5 * time.Minute, MaxOffers: 10}
+	firstDay  = Search{Window: at(0, 1440), StartEvery: 5 * time.Minute, MaxOffers: math.MaxInt}
+)
+
+// findWithin fails the test if the search takes longer, or if any of its offers can't be booked.
+func (r request) findWithin(t *testing.T, limit time.Duration) []Offer {
+	t.Helper()
+	ctx, cancel := context.WithTimeout(t.Context(), limit)
+	defer cancel()
+	began := time.Now()
+	offers, err := r.find(ctx)
+	if err != nil {
+		t.Fatal(err)
+	}
+	t.Log(time.Since(began))
+	for _, offer := range offers {
+		if err := CheckOffer(t.Context(), r.Salon, r.Visit, offer); err != nil {
+			t.Error(err)
+		}
+	}
+	return offers
+}
+
+func expectTenOffers(t *testing.T, salon Salon, visit Visit) {
+	t.Helper()
+	if offers := (request{salon, visit, fourWeeks}).findWithin(t, 10*time.Second); len(offers) != 10 {
+		t.Errorf("got %d offers", len(offers))
+	}
+}
+
+// expectFirstDay asks for every offer, and checks their number, their range and some of their lengths.
+func expectFirstDay(t *testing.T, salon Salon, visit Visit, count int, first, last string, minutes map[string]int) {
+	t.Helper()
+	var starts []string
+	lengths := map[string]int{}
+	for _, offer := range (request{salon, visit, firstDay}).findWithin(t, 10*time.Second) {
+		start := offer.Time.Start.Format("15:04")
+		starts = append(starts, start)
+		lengths[start] = int(offer.Time.End.Sub(offer.Time.Start) / time.Minute)
+	}
+	if len(starts) != count || slices.Min(starts) != first || slices.Max(starts) != last {
+		t.Errorf("got %d offers, at %v", len(starts), starts)
+	}
+	for start, want := range minutes {
+		if lengths[start] != want {
+			t.Errorf("the offer at %s lasts %d minutes, want %d", start, lengths[start], want)
+		}
+	}
+}
+
+// withHours gives one technician the same shift each day, in minutes from 9:00.
+func withHours(salon Salon, technician, start, end int) Salon {
+	salon.Technicians = slices.Clone(salon.Technicians)
+	var shifts []Span
+	for day := range days {
+		shifts = append(shifts, at(day*1440+start, day*1440+end))
+	}
+	salon.Technicians[technician].Shifts = shifts
+	return salon
+}
+
+// withLateTechnician has six treatments. Those that are wished for need technician 0, who starts at 13:00.
+func withLateTechnician(t *testing.T, pause time.Duration, wishedFor ...string) (Salon, Visit) {
+	salon := withHours(largeSalon(t, 0), 0, 240, 600)
+	visit := Visit{Treatments: atThreePaces(salon, menu()[:6]), MaxPause: pause}
+	for i, each := range visit.Treatments {
+		if slices.Contains(wishedFor, each.Name) {
+			visit.Treatments[i].Accepted = []string{"technician 0"}
+		}
+	}
+	return salon, visit
+}
+
+func TestFourWeeksWithAPauseAndALateTechnician(t *testing.T) {
+	for _, pause := range []time.Duration{15 * time.Minute, 30 * time.Minute, time.Hour} {
+		t.Run(fmt.Sprint(pause), func(t *testing.T) {
+			salon, visit := withLateTechnician(t, pause, "lash lift", "lash tint")
+			expectTenOffers(t, salon, visit)
+		})
+	}
+}
+
+func TestEveryOfferWithAPauseAndALateTechnician(t *testing.T) {
+	salon, visit := withLateTechnician(t, 30*time.Minute, "lash lift", "lash tint")
+	minutes := map[string]int{"09:15": 289, "12:30": 94, "12:55": 83}
+	for start := 240; start <= 515; start += 5 {
+		minutes[at(start, start).Start.Format("15:04")] = 82
+	}
+	expectFirstDay(t, salon, visit, 101, "09:15", "17:35", minutes)
+}
