@@ -100,3 +100,37 @@ func TestEveryOfferWithAPauseAndALateTechnician(t *testing.T) {
 	}
 	expectFirstDay(t, salon, visit, 101, "09:15", "17:35", minutes)
 }
+
+func longWaits() []Treatment {
+	return []Treatment{
+		treatment("lash tint", "lashes", 2000, 5, 10, 5),
+		treatment("microblading", "brows", 30000, 20, 45, 75, 10, 10),
+		treatment("foot peel", "wax", 3000, 5, 60, 5),
+		treatment("lip wax", "wax", 1200, 7),
+		treatment("lip blush", "wax", 25000, 5, 40, 90),
+		treatment("hand mask", "wax", 1800, 3, 30, 3),
+	}
+}
+
+func TestFourWeeksWithLongWaits(t *testing.T) {
+	for _, visitsADay := range []int{0, 30} {
+		salon := largeSalon(t, visitsADay)
+		t.Run(fmt.Sprint(visitsADay, " a day"), func(t *testing.T) {
+			expectTenOffers(t, salon, Visit{Treatments: longWaits()})
+		})
+		t.Run(fmt.Sprint(visitsADay, " a day at three paces"), func(t *testing.T) {
+			expectTenOffers(t, salon, Visit{Treatments: atThreePaces(salon, longWaits())})
+		})
+	}
+}
+
+func TestEveryOfferWithLongWaits(t *testing.T) {
+	minutes := map[string]int{"09:00": 280, "09:10": 345, "12:40": 285, "14:20": 280}
+	expectFirstDay(t, largeSalon(t, 0), Visit{Treatments: longWaits()}, 65, "09:00", "14:20", minutes)
+}
+
+func TestEveryOfferWithLongWaitsAtThreePaces(t *testing.T) {
+	salon := largeSalon(t, 0)
+	minutes := map[string]int{"09:00": 241, "09:15": 307, "11:15": 259, "14:55": 241}
+	expectFirstDay(t, salon, Visit{Treatments: atThreePaces(salon, longWaits())}, 72, "09:00", "14:55", minutes)
+}
