@@ -4,6 +4,7 @@ import (
 	"context"
 	"fmt"
 	"math"
+	"math/rand"
 	"slices"
 	"testing"
 	"time"
@@ -133,4 +134,55 @@ func TestEveryOfferWithLongWaitsAtThreePaces(t *testing.T) {
 	salon := largeSalon(t, 0)
 	minutes := map[string]int{"09:00": 241, "09:15": 307, "11:15": 259, "14:55": 241}
 	expectFirstDay(t, salon, Visit{Treatments: atThreePaces(salon, longWaits())}, 72, "09:00", "14:55", minutes)
+}
+
+// drawVisit has six treatments from a wide menu, with any mix of paces, pause, odd hours and wishes.
+func drawVisit(random *rand.Rand, salon Salon) (Salon, Visit) {
+	others := []Treatment{
+		treatment("henna", "brows", 3500, 12, 35, 8),
+		treatment("extensions", "lashes", 9000, 60, 20, 15),
+		treatment("face peel", "wax", 5000, 10, 50, 6, 20, 4),
+	}
+	everything := slices.Concat(menu()[:3], menu()[5:], longWaits(), others)
+	treatments := [][]Treatment{menu(), longWaits(), everything, everything}[random.Intn(4)]
+	random.Shuffle(len(treatments), func(i, j int) { treatments[i], treatments[j] = treatments[j], treatments[i] })
+	visit := Visit{Treatments: treatments[:6], MaxPause: []time.Duration{0, 0, 5, 15, 30, 60}[random.Intn(6)] * time.Minute}
+	for _, each := range visit.Treatments {
+		for i, step := range each.Steps {
+			each.Steps[i].Duration = (step.Duration * time.Duration(75+random.Intn(51)) / 100).Round(time.Minute)
+		}
+	}
+	if random.Intn(2) == 0 {
+		visit.Treatments = atThreePaces(salon, visit.Treatments)
+	}
+
+	switch random.Intn(4) {
+	case 0:
+		visit.OneTechnician = true
+	case 1, 2:
+		favorite, start := random.Intn(8), 30*random.Intn(15)
+		salon = withHours(salon, favorite, start, min(start+180+30*random.Intn(10), 600))
+		technician := salon.Technicians[favorite]
+		for i, each := range visit.Treatments {
+			if slices.Contains(technician.Skills, each.Skill) && random.Intn(2) == 0 {
+				visit.Treatments[i].Accepted = []string{technician.Name}
+			}
+		}
+	}
+	return salon, visit
+}
+
+// Whatever the client asks for, a day's offers come while a booking page is still waiting.
+func TestADayIsQuickForSixDrawnTreatments(t *testing.T) {
+	salons := []Salon{largeSalon(t, 0), largeSalon(t, 30)}
+	draws := 1000 // slow/paces.sh tries them all.
+	if testing.Short() {
+		draws = 100
+	}
+	for seed := range draws {
+		t.Run(fmt.Sprint(seed), func(t *testing.T) {
+			salon, visit := drawVisit(rand.New(rand.NewSource(int64(seed))), salons[seed%2])
+			request{salon, visit, firstDay}.findWithin(t, 3*time.Second)
+		})
+	}
 }

@@ -1,7 +1,7 @@
 #!/bin/sh
-# Runs and times the four-week searches in full. It runs in the package's folder.
+# Runs and times the four-week searches and the drawn visits in full. It runs in the package's folder.
 set -eu
 
 stet build lashbrow.stet --lib c --cancelable -o go/lib
 cd go
-go test -count=1 -run FourWeeks -v .
+go test -count=1 -run 'FourWeeks|Drawn' -v .
