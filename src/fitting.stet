@@ -113,7 +113,7 @@ pub spec fn comes_soon_after(visit: PacedVisit, plan: Plan, later: Int, earlier:
 
 // Whether `second` can't start this long after `first` does.
 pub spec fn is_bad_delay(first: Treatment, second: Treatment, delay: Int) -> Bool {
-  (first.after.has(second.name) and delay >= 0)
+  (first.after.has(second.name) and delay > -length_of(second.steps))
     or (second.after.has(first.name) and delay < length_of(first.steps))
     or any i, a in first.steps {
       any j, b in second.steps {

@@ -5,7 +5,7 @@
 // block another. So this search needs to know only when each treatment could start at each pace,
 // and not with whom.
 
-part timing_bounds, timing_choices, timing_ties
+part timing_bounds, timing_choices, timing_room, timing_ties
 
 import ./fitting {
   Plan, comes_soon_after, is_allowed, is_bad_delay, is_good_plan, is_hands_on, length_of, offset_of,
@@ -147,6 +147,8 @@ fn Interleaver.place_next(self, edit progress: Progress, take stage: Stage) {
     progress.deadline = end - 1
     return
   }
+
+  if not @each_pair_has_room(pending) { return }
 
   // Many orders of the earlier treatments leave the same choices for the rest.
   if progress.tried.has(stage) { return }
@@ -307,15 +309,20 @@ fn step_runs(treatment: Treatment) -> List<Run> {
   runs
 }
 
-// The delays after the start of `first` at which `second` can't start.
+// The delays after the start of `first` at which `second` can't start. A negative one is before it.
 fn bad_delays(first: Treatment, second: Treatment) -> TimeSet {
   claim every delay: Int {
     if is_in(delay, result.runs) { is_bad_delay(first, second, delay) }
   }
 
   var delays = List<Run>()
-  if first.after.has(second.name) { delays.push(Run { start: 0, end: last_minute }) }
-  if second.after.has(first.name) { delays.push(Run { start: 0, end: first.minutes() }) }
+  if first.after.has(second.name) {
+    delays.push(Run { start: 1 - second.minutes(), end: last_minute })
+  }
+
+  if second.after.has(first.name) {
+    delays.push(Run { start: -last_minute, end: first.minutes() })
+  }
 
   second_runs = step_runs(second)
   for i, a in step_runs(first) {

@@ -76,3 +76,23 @@ test "each pace that fits in the same wait is a choice" {
   allowed: List<List<TimeSet>> = [[all_day()], waxes.map(_ => all_day()), [all_day()]]
   expect paces_of_choices(interleaver, allowed) == [[0, 0, 0], [0, 2, 0]]
 }
+
+// The treatment at this position, with one pace, may start from `first` through `last`.
+fn pending(index: Size, first: Int, last: Int) -> Pending {
+  Pending { index, starts: [TimeSet.of_spans([span(first, last + 1)])] }
+}
+
+test "a pair has room only if one can get out of the other's way" {
+  interleaver = interleaver_for([[quick("wax", 10)], [quick("oil", 5)]])
+  wax = pending(0, 600, 600)
+  expect not interleaver.pair_has_room(wax, pending(1, 596, 609))
+  expect interleaver.pair_has_room(wax, each(pending(1, 595, 609), pending(1, 596, 610)))
+}
+
+test "a pair has no room in the wrong order" {
+  oil = Treatment { ..quick("oil", 5), after: ["wax"] }
+  interleaver = interleaver_for([[quick("wax", 10)], [oil]])
+  last = each(609, 610)
+  expect interleaver.pair_has_room(pending(0, 600, 700), pending(1, 0, last)) == (last == 610)
+  expect interleaver.pair_has_room(pending(1, 0, last), pending(0, 600, 700)) == (last == 610)
+}
