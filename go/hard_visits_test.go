@@ -93,6 +93,12 @@ func TestFourWeeksWithAPauseAndALateTechnician(t *testing.T) {
 	}
 }
 
+// The lash tint could start at 9:00, but it can't fill the morning, since it comes after the lift.
+func TestFourWeeksWithALateTechnicianForJustTheLift(t *testing.T) {
+	salon, visit := withLateTechnician(t, 30*time.Minute, "lash lift")
+	expectTenOffers(t, salon, visit)
+}
+
 func TestEveryOfferWithAPauseAndALateTechnician(t *testing.T) {
 	salon, visit := withLateTechnician(t, 30*time.Minute, "lash lift", "lash tint")
 	minutes := map[string]int{"09:15": 289, "12:30": 94, "12:55": 83}

@@ -5,7 +5,7 @@
 // block another. So this search needs to know only when each treatment could start at each pace,
 // and not with whom.
 
-part timing_bounds, timing_choices, timing_room, timing_ties
+part timing_bounds, timing_choices, timing_reach, timing_room, timing_ties
 
 import ./fitting {
   Plan, comes_soon_after, is_allowed, is_bad_delay, is_good_plan, is_hands_on, length_of, offset_of,
@@ -148,6 +148,7 @@ fn Interleaver.place_next(self, edit progress: Progress, take stage: Stage) {
     return
   }
 
+  if not pending.all(next => @can_wait_for(stage, next)) { return }
   if not @each_pair_has_room(pending) { return }
 
   // Many orders of the earlier treatments leave the same choices for the rest.

@@ -96,3 +96,18 @@ test "a pair has no room in the wrong order" {
   expect interleaver.pair_has_room(pending(0, 600, 700), pending(1, 0, last)) == (last == 610)
   expect interleaver.pair_has_room(pending(1, 0, last), pending(0, 600, 700)) == (last == 610)
 }
+
+test "a client can wait for a late treatment only as long as those before it could last" {
+  is_oil_last = each(false, true)
+  oil = Treatment { ..quick("oil", 5), after: if is_oil_last { ["comb"] } else { [] } }
+  interleaver = interleaver_for([[quick("wax", 10)], [oil], [quick("comb", 5)]], max_pause: 3)
+  start = each(600..630)
+  comb = pending(2, start, 700)
+  stage = Stage {
+    pending: [pending(0, 600, 700), pending(1, 600, 800), comb],
+    latest_start: 600,
+    end: 597,
+  }
+
+  expect interleaver.can_wait_for(stage, comb) == (start <= if is_oil_last { 613 } else { 621 })
+}
