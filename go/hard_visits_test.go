@@ -131,6 +131,13 @@ func TestFourWeeksWithLongWaits(t *testing.T) {
 	}
 }
 
+// Each technician's lunch is longer than the pause, so a morning's visit can't go on after it.
+func TestFourWeeksWithLongWaitsAndOneTechnician(t *testing.T) {
+	salon := largeSalon(t, 0)
+	visit := Visit{Treatments: atThreePaces(salon, longWaits()), MaxPause: 15 * time.Minute, OneTechnician: true}
+	expectTenOffers(t, salon, visit)
+}
+
 func TestEveryOfferWithLongWaits(t *testing.T) {
 	minutes := map[string]int{"09:00": 280, "09:10": 345, "12:40": 285, "14:20": 280}
 	expectFirstDay(t, largeSalon(t, 0), Visit{Treatments: longWaits()}, 65, "09:00", "14:20", minutes)

@@ -123,8 +123,9 @@ pub fn Interleaver.shortest(self, allowed: [List<TimeSet>], start: Int, deadline
     no_plan_is_longer(self, plan)
   }
 
+  reach = try @end_of_reach(pending, start)
   placements = List.filled(allowed.size, Placement { offset: 0 })
-  var progress = Progress { start, placements, deadline: latest_end }
+  var progress = Progress { start, placements, deadline: min(latest_end, reach) }
   @place_next(edit progress, Stage { pending, latest_start: start, end: start })
   progress.best
 }

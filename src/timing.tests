@@ -111,3 +111,10 @@ test "a client can wait for a late treatment only as long as those before it cou
 
   expect interleaver.can_wait_for(stage, comb) == (start <= if is_oil_last { 613 } else { 621 })
 }
+
+test "a visit reaches past a break only if the pause covers it" {
+  paces: List<List<Treatment>> = [[quick("wax", 10)], [quick("oil", 5)]]
+  treatments: List<Pending> = [pending(0, 600, 650), pending(1, 690, 700)]
+  expect interleaver_for(paces, max_pause: 29).end_of_reach(treatments, 600) == 660
+  expect interleaver_for(paces, max_pause: 30).end_of_reach(treatments, 600) == 705
+}

@@ -26,3 +26,20 @@ fn Pending.earliest_start(self) -> Int? {
 
   earliest
 }
+
+// The latest that a visit from `start` could end, or none if nothing can start then. It can't go
+// on past a time, such as a lone technician's lunch, that no treatment and its pause could cover.
+fn Interleaver.end_of_reach(self, pending: [Pending], start: Int) -> Int? {
+  var covered = List<Run>()
+  for next in pending {
+    for pace, starts in next.starts {
+      minutes = @shapes[next.index][pace].minutes + @max_pause
+      for run in starts.runs {
+        covered.push(Run { start: run.start, end: run.end - 1 + minutes })
+      }
+    }
+  }
+
+  stretch = try TimeSet.of(covered).run_at(start)
+  stretch.end - @max_pause
+}
