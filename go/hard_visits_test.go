@@ -138,6 +138,20 @@ func TestFourWeeksWithLongWaitsAndOneTechnician(t *testing.T) {
 	expectTenOffers(t, salon, visit)
 }
 
+// Any two of the long treatments would be over much sooner than all three.
+func TestFourWeeksWithThreeLongTreatments(t *testing.T) {
+	salon := largeSalon(t, 0)
+	treatments := append(longWaits()[1:], treatment("extensions", "lashes", 9000, 60, 20, 15))
+	r := request{salon, Visit{Treatments: atThreePaces(salon, treatments), MaxPause: time.Hour}, fourWeeks}
+	limit := time.Minute
+	if testing.Short() {
+		r.Window, limit = at(0, 4*1440), 10*time.Second // slow/paces.sh searches all four weeks.
+	}
+	if offers := r.findWithin(t, limit); len(offers) != 10 {
+		t.Errorf("got %d offers", len(offers))
+	}
+}
+
 func TestEveryOfferWithLongWaits(t *testing.T) {
 	minutes := map[string]int{"09:00": 280, "09:10": 345, "12:40": 285, "14:20": 280}
 	expectFirstDay(t, largeSalon(t, 0), Visit{Treatments: longWaits()}, 65, "09:00", "14:20", minutes)

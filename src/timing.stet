@@ -155,6 +155,9 @@ fn Interleaver.place_next(self, edit progress: Progress, take stage: Stage) {
   // Many orders of the earlier treatments leave the same choices for the rest.
   if progress.tried.has(stage) { return }
 
+  // This costs more, and if just three are left, it's no quicker than placing them.
+  if pending.size > 3 and not @each_trio_has_room(pending) { return }
+
   // Hands-on steps never overlap, so all of these minutes have to fit after the next start.
   work_left = pending.sum(next => @least_work(next))
 

@@ -118,3 +118,12 @@ test "a visit reaches past a break only if the pause covers it" {
   expect interleaver_for(paces, max_pause: 29).end_of_reach(treatments, 600) == 660
   expect interleaver_for(paces, max_pause: 30).end_of_reach(treatments, 600) == 705
 }
+
+test "three treatments may have no room, though each two of them have" {
+  interleaver = interleaver_for(List.filled(3, [quick("wax", 10)]))
+  last = each(619, 620)
+  earliest = each(0..3)
+  trio = List.filled_by(3, i => pending(i, if i == earliest { 600 } else { 601 }, last))
+  expect interleaver.each_pair_has_room(trio)
+  expect interleaver.each_trio_has_room(trio) == (last == 620)
+}

@@ -32,3 +32,39 @@ fn Interleaver.pair_has_room(self, a: Pending, b: Pending) -> Bool {
 
   false
 }
+
+// If three treatments have room, they can move earlier together until one is at the start of a run.
+fn Interleaver.each_trio_has_room(self, pending: [Pending]) -> Bool {
+  for k, c in pending {
+    for j, b in pending[..k] {
+      for a in pending[..j] {
+        if not (@can_anchor(a, b, c) or @can_anchor(b, a, c) or @can_anchor(c, a, b)) {
+          return false
+        }
+      }
+    }
+  }
+
+  true
+}
+
+// Whether `a` and `b` have room while `anchor` is at the start of one of its runs.
+fn Interleaver.can_anchor(self, anchor: Pending, a: Pending, b: Pending) -> Bool {
+  for pace, starts in anchor.starts {
+    shape = @shapes[anchor.index][pace]
+    for run in starts.runs {
+      if @pair_has_room(a.beside(shape, run.start), b.beside(shape, run.start)) { return true }
+    }
+  }
+
+  false
+}
+
+// Just the starts, before or after this one, that don't clash with a treatment that starts then.
+fn Pending.beside(self, shape: Shape, start: Int) -> Pending {
+  starts = List.filled_by(@starts.size, pace => {
+    @starts[pace].without(shape.bad_delays[@index][pace], shift: start)
+  })
+
+  Pending { index: @index, starts }
+}
