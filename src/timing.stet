@@ -14,7 +14,7 @@ import ./fitting {
 import ./paces { PacedVisit }
 import ./request { Step, Treatment }
 import ./span { last_minute }
-import ./time_set { Run, TimeSet, is_in }
+import ./time_set { Run, TimeSet, has_all, is_in, one_run_has_all }
 
 // A treatment's start, in minutes from the start of the visit, and which of its paces it goes at.
 pub data Placement { offset: Int, pace: Size = 0 }
