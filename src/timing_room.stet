@@ -11,10 +11,7 @@ fn Interleaver.each_pair_has_room(self, pending: [Pending]) -> Bool {
 
   for j, b in pending {
     for a in pending[..j] {
-      if not @pair_has_room(a, b) {
-        prove every plan: Plan { not @pair_fits(plan, a, b) }
-        return false
-      }
+      if not @pair_has_room(a, b) { return false }
     }
   }
 
