@@ -4,6 +4,7 @@ import (
 	"errors"
 	"regexp"
 	"slices"
+	"strings"
 	"testing"
 	"time"
 )
@@ -105,6 +106,44 @@ func TestAnAppointmentThatMovedWithoutItsTimeline(t *testing.T) {
 
 	r.Treatments = []Treatment{plainTint()} // The client has no test for this.
 	r.expectRefused(t, ErrInvalid, "Ana", "north")
+}
+
+// anasMorning searches 9:00 to 12:00 on Monday for one offer. Each treatment is ten minutes of brow work.
+func anasMorning(names ...string) request {
+	r := anasWeek()
+	r.Technicians[0] = Technician{"Ana", []string{"brows"}, []Span{on(monday, 900, 1700)}}
+	for _, name := range names {
+		r.Treatments = append(r.Treatments, treatment(name, "brows", 1000, 10))
+	}
+	r.Search = Search{Window: on(monday, 900, 1200), StartEvery: 5 * time.Minute, MaxOffers: 1}
+	return r
+}
+
+func tenMinutesFrom(start time.Time) Span { return Span{start, start.Add(10 * time.Minute)} }
+
+// expectMisplaced wants both calls to refuse the calendar for Ana's work on north, at this start.
+func expectMisplaced(t *testing.T, calendar []Appointment, start string) {
+	t.Helper()
+	r := anasMorning("wax")
+	offer := r.best(t)
+	r.Appointments = calendar
+	_, err := r.find(t.Context())
+	for _, err := range []error{err, CheckOffer(t.Context(), r.Salon, r.Visit, offer)} {
+		expectRefusal(t, err, ErrInvalid, "Ana", "north")
+		if err == nil || !strings.Contains(err.Error(), start) {
+			t.Fatalf("got %v, want it to give %s", err, start)
+		}
+	}
+}
+
+func TestMisplacedWorkIsRefusedWithItsAppointmentsStart(t *testing.T) {
+	in2026 := func(month time.Month, day, hour int) Span {
+		return tenMinutesFrom(time.Date(2026, month, day, hour, 0, 0, 0, time.UTC))
+	}
+	inMarch := onNorth(in2026(3, 1, 10), in2026(3, 1, 9))
+	inFebruary := onNorth(in2026(2, 2, 14), in2026(2, 2, 15))
+	expectMisplaced(t, []Appointment{inMarch, inFebruary}, "2026-03-01 10:00 UTC")
+	expectMisplaced(t, []Appointment{inFebruary, inMarch}, "2026-02-02 14:00 UTC")
 }
 
 func TestWorkMayFillItsAppointmentButNotOverrunIt(t *testing.T) {
