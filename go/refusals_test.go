@@ -2,6 +2,7 @@ package lashbrow
 
 import (
 	"errors"
+	"math/rand"
 	"regexp"
 	"slices"
 	"strings"
@@ -144,6 +145,33 @@ func TestMisplacedWorkIsRefusedWithItsAppointmentsStart(t *testing.T) {
 	inFebruary := onNorth(in2026(2, 2, 14), in2026(2, 2, 15))
 	expectMisplaced(t, []Appointment{inMarch, inFebruary}, "2026-03-01 10:00 UTC")
 	expectMisplaced(t, []Appointment{inFebruary, inMarch}, "2026-02-02 14:00 UTC")
+}
+
+// All of these have the same technician and bed, so only the start can tell them apart.
+func TestTheErrorFindsTheFirstMisplacedWorkInAnyCalendar(t *testing.T) {
+	random := rand.New(rand.NewSource(1))
+	drawSpan := func() Span {
+		latest := lastMinute - 10
+		minute := []int64{0, latest, random.Int63n(latest), random.Int63n(latest)}[random.Intn(4)]
+		return tenMinutesFrom(time.Unix(minute*60, 0).In(zone))
+	}
+	for range 1000 {
+		var calendar []Appointment
+		for range 1 + random.Intn(8) {
+			stay := drawSpan()
+			appointment := onNorth(stay, stay)
+			if random.Intn(2) == 0 {
+				appointment.Timeline = append(appointment.Timeline, Work{Technician: "Ana", Time: drawSpan()})
+			}
+			calendar = append(calendar, appointment)
+		}
+		first := slices.IndexFunc(calendar, func(each Appointment) bool {
+			return slices.ContainsFunc(each.Timeline, func(work Work) bool { return work.Time != each.Time })
+		})
+		if first >= 0 {
+			expectMisplaced(t, calendar, calendar[first].Time.Start.UTC().Format("2006-01-02 15:04 UTC"))
+		}
+	}
 }
 
 func TestWorkMayFillItsAppointmentButNotOverrunIt(t *testing.T) {
