@@ -29,6 +29,8 @@ None.
 16. The best offer comes first, whatever the spacing.
 17. Spacing only chooses among offers. It never changes one's length, staff, bed, price or stranded
     minutes.
+18. No offer is longer than the shortest visit from its start, by any staff whom the client accepts.
+19. The error for misplaced work gives the start of the very appointment that holds it.
 
 ## Other rules that a user would notice
 - The client has one pair of hands on them at a time, so a hands-on step only overlaps another

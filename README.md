@@ -42,9 +42,10 @@ offers, but would have one if each test that it needs were valid for the whole w
 each such kind that no one test covers for the whole window, once, in the order of the treatments.
 
 When you move an appointment, move its timeline too. If any work in the calendar isn't wholly inside
-its own appointment, both calls fail with `ErrInvalid`, naming the technician and the bed, before any
-error about a skin test. But an appointment with no timeline just blocks its bed. The library can't
-tell that from a timeline that was dropped, so if you drop one, its technician can be booked twice.
+its own appointment, both calls fail with `ErrInvalid`, before any error about a skin test. The error
+gives the technician, the bed and that appointment's start, as in "2026-03-01 10:00 UTC". But an
+appointment with no timeline just blocks its bed. The library can't tell that from a timeline that was
+dropped, so if you drop one, its technician can be booked twice.
 
 `Dates(first, last, location)` makes a skin test's valid span from its first and last days.
 
@@ -185,6 +186,8 @@ start and the length that the search chose. It's proved that those checks can't 
 - A client with a test for the whole window, of each kind that they need, is never told to take one.
 - A calendar with work outside its own appointment is always refused, by both calls, and a search
   doesn't blame a skin test for it. Adding an offer that passes the check never makes such a calendar.
+- An error for misplaced work has the bed and the start of the first appointment that holds any, and a
+  technician whose work it is. Writing that start as a date and a time is only tested.
 - Adding an offer that passes the check to a calendar with no double booking leaves it with none.
 
 **Only tested.** These are compared with a model that tries every plan in small salons, with and
@@ -204,7 +207,7 @@ A second model compares the starts and lengths for a real menu, with up to three
 weeks and up to five over two days, or four at three paces. The stranded minutes of a few offers from
 each such search are recounted too, and each search is tried with a spacing of up to a week. Circular
 orders are tried in every way among three treatments. Random misplaced work is tested to be refused by
-its technician and bed. Which reason and names are given for any other refusal, and the refusal of
+its technician, bed and start. Which reason and names are given for any other refusal, and the refusal of
 other requests that can't be met, have example tests.
 
 The Go package's tests copy random values through every field, in and out,

@@ -5,8 +5,8 @@ import ./src/offer { Offer }
 import ./src/promises {
   are_ranked, are_spread_out, are_uncovered_kinds, fits, has_clear_names, has_no_room,
   has_sound_terms, has_sound_wishes, has_tests_in, has_tests_throughout, has_work_in_place,
-  is_an_answer, is_shortest, is_when_asked, keeps_promises, makes_sense, misses_no_time,
-  shows_own_prices,
+  is_an_answer, is_first_misplaced, is_shortest, is_when_asked, keeps_promises, makes_sense,
+  misses_no_time, shows_own_prices,
 }
 import ./src/request { Salon, Search, Visit }
 import ./src/retesting { no_other_tests_help, uncovered_kinds, with_new_tests }
@@ -50,6 +50,11 @@ export fn find_offers(salon: Salon, visit: Visit, search: Search) -> List<Offer>
   claim if succeeds { has_work_in_place(salon.appointments) }
   claim if succeeds {
     has_sound_terms(salon, visit) and has_sound_wishes(salon, visit)
+  }
+
+  // The error for misplaced work leads to the very appointment that holds it.
+  claim if fails :misplaced_work(technician, bed, start) {
+    is_first_misplaced(salon.appointments, technician, bed, start)
   }
 
   // A client with no skin test for these dates is refused, and not told that there's no room.
@@ -148,6 +153,10 @@ export fn check_offer(salon: Salon, visit: Visit, offer: Offer) -> Breach? fails
   claim if succeeds { has_work_in_place(salon.appointments) }
   claim if succeeds {
     has_sound_terms(salon, visit) and has_sound_wishes(salon, visit)
+  }
+
+  claim if fails :misplaced_work(technician, bed, start) {
+    is_first_misplaced(salon.appointments, technician, bed, start)
   }
 
   // An offer that has gone stale breaks a rule. It doesn't make the request invalid.

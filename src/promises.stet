@@ -174,6 +174,19 @@ pub spec fn has_work_in_place(calendar: [Appointment]) -> Bool {
   }
 }
 
+// Whether the first appointment that has work outside it is on this bed and has this start, and
+// some of that work is this technician's.
+pub spec fn is_first_misplaced(calendar: [Appointment], name: Text, bed: Text, start: Int) -> Bool {
+  any i, appointment in calendar {
+    has_work_in_place(calendar[..i])
+      and appointment.bed == bed
+      and appointment.time.start == start
+      and any work in appointment.timeline {
+        work.technician == name and not is_inside(work.time, appointment.time)
+      }
+  }
+}
+
 pub spec fn has_no_repeats(names: [Text]) -> Bool {
   every j, name in names {
     every i in 0..j { names[i] != name }

@@ -1,5 +1,7 @@
 // Times and lengths of time, in whole minutes.
 
+import time
+
 // The start of the year 10000.
 export const last_minute = 4_223_371_680
 
@@ -8,6 +10,13 @@ pub type Minute = Int where 0 <= it <= last_minute, "a time must be in the years
 
 pub type Minutes = Int where 0 <= it <= last_minute, "a duration can't be negative"
 pub type PositiveMinutes = Int where 1 <= it <= last_minute, "a duration must be at least a minute"
+
+// As in "2026-03-01 10:00 UTC".
+pub fn utc_text(minute: Minute) -> Text {
+  moment = Moment.from_seconds(minute * 60)
+  clock = time.time_of_day(moment)
+  "{time.date(moment)} {clock.hour.zero_pad(2)}:{clock.minute.zero_pad(2)} UTC"
+}
 
 // The minutes from `start` up to `end`. The next thing may begin at `end`.
 pub data Span { start: Minute, end: Minute } where start < end, "a span must end after it starts"

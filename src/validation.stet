@@ -3,10 +3,10 @@
 import ./offer { Offer }
 import ./promises {
   has_clear_names, has_known_names, has_no_repeats, has_sound_terms, has_sound_wishes, has_tests_in,
-  has_work_in_place, keeps_promises, makes_sense, prices_fit, top_price,
+  has_work_in_place, is_first_misplaced, keeps_promises, makes_sense, prices_fit, top_price,
 }
 import ./request { Appointment, Price, Salon, Treatment, Visit }
-import ./span { Span }
+import ./span { Minute, Span, utc_text }
 
 pub type Problem =
   | no_treatments
@@ -16,7 +16,7 @@ pub type Problem =
   | price_too_large
   | unknown_bed(Text)
   | unknown_technician(Text)
-  | misplaced_work(technician: Text, bed: Text)
+  | misplaced_work(technician: Text, bed: Text, start: Minute)
   | not_in_salon(treatment: Text, technician: Text)
   | named_twice(treatment: Text, technician: Text)
   | wrong_length_count(treatment: Text, technician: Text)
@@ -35,8 +35,9 @@ Problem is Shown {
       :price_too_large => "the total price doesn't fit in 64 bits"
       :unknown_bed(name) => "an appointment is on \"{name}\", which isn't one of the beds"
       :unknown_technician(name) => "an appointment is with \"{name}\", who isn't a technician"
-      :misplaced_work(technician, bed) => {
-        "work by \"{technician}\" is outside the time of its appointment on \"{bed}\""
+      :misplaced_work(technician, bed, start) => {
+        appointment = "its appointment on \"{bed}\", which starts at {utc_text(start)}"
+        "work by \"{technician}\" is outside the time of {appointment}"
       }
       :not_in_salon(treatment, technician) => {
         "the terms or wishes for \"{treatment}\" name \"{technician}\", who isn't a technician"
@@ -65,6 +66,10 @@ pub fn validate(salon: Salon, visit: Visit) fails Problem {
   claim if succeeds { has_work_in_place(salon.appointments) }
   claim if succeeds {
     has_sound_terms(salon, visit) and has_sound_wishes(salon, visit)
+  }
+
+  claim if fails :misplaced_work(technician, bed, start) {
+    is_first_misplaced(salon.appointments, technician, bed, start)
   }
 
   claim never fails :needs_skin_test(_) | :needs_new_tests(_)
@@ -139,11 +144,14 @@ fn validate_salon(salon: Salon) fails Problem {
 // If an appointment has moved without its timeline, its technician would look free at the new time.
 fn validate_timelines(calendar: [Appointment]) fails Problem {
   claim succeeds == has_work_in_place(calendar)
+  claim if fails :misplaced_work(technician, bed, start) {
+    is_first_misplaced(calendar, technician, bed, start)
+  }
 
   for appointment in calendar {
     for work in appointment.timeline {
       if not appointment.time.contains(work.time) {
-        fail :misplaced_work(work.technician, appointment.bed)
+        fail :misplaced_work(work.technician, appointment.bed, appointment.time.start)
       }
     }
   }

@@ -309,7 +309,7 @@ test "a plan passes the check exactly if the model allows it" {
   expect allowed > 500 and refused > 500
 }
 
-test "work outside its appointment is refused first, by its technician and bed" {
+test "work outside its appointment is refused first, by its technician, bed and start" {
   var refused = 0
   for seed in 0..1000 {
     var rng = random.new(u64(seed))
@@ -322,11 +322,12 @@ test "work outside its appointment is refused first, by its technician and bed" 
     if every minute in time.start..time.end { is_in([appointment.time], minute) } { continue }
     appointment.timeline.insert(rng.below(appointment.timeline.size + 1), Work { technician, time })
     bed = appointment.bed
+    start = appointment.time.start
 
     search = Search { window: random_span(edit rng, 1, 24), start_every: 1, max_offers: 1 }
     offer = Offer { appointment: Appointment { bed, time }, treatments: [], price: 0 }
-    expect find_offers(salon, visit, search) fails :misplaced_work(technician, bed)
-    expect check_offer(salon, visit, offer) fails :misplaced_work(technician, bed)
+    expect find_offers(salon, visit, search) fails :misplaced_work(technician, bed, start)
+    expect check_offer(salon, visit, offer) fails :misplaced_work(technician, bed, start)
     refused += 1
   }
 
