@@ -149,3 +149,37 @@ func TestDatesAreAcceptedExactlyIfTheirYearsAre(t *testing.T) {
 		}
 	}
 }
+
+func utc(year int, month time.Month, day, hour, minute int) time.Time {
+	return time.Date(year, month, day, hour, minute, 0, 0, time.UTC)
+}
+
+func expectSpan(t *testing.T, got Span, start, end time.Time) {
+	t.Helper()
+	if !got.Start.Equal(start) || !got.End.Equal(end) {
+		t.Errorf("got %v to %v, want %v to %v", got.Start.UTC(), got.End.UTC(), start, end)
+	}
+}
+
+// Until 1972, Monrovia was 44 minutes and 30 seconds behind UTC.
+func TestDaysThatDoNotBeginOnAWholeMinute(t *testing.T) {
+	monrovia := location(t, "Africa/Monrovia")
+	day := utc(1971, 6, 1, 0, 0)
+	expectSpan(t, Dates(day, day, monrovia), utc(1971, 6, 1, 0, 45), utc(1971, 6, 2, 0, 44))
+
+	r := anasMorning("wax")
+	r.Treatments[0].SkinTest = "wax"
+	r.SkinTests = []SkinTest{{"wax", Dates(utc(1970, 1, 1, 0, 0), date(12, 1), monrovia)}}
+	r.expectOnlyOffer(t, on(monday, 900, 910), "north")
+
+	r.SkinTests[0].Valid.Start = time.Date(1970, 1, 1, 0, 0, 0, 0, monrovia)
+	r.expectRefused(t, ErrInvalid)
+}
+
+// At 2:00 on 5 March 2010, Casey's clocks went back to 23:00 on the 4th.
+func TestADayThatIsLeftAndBegunAgain(t *testing.T) {
+	casey := location(t, "Antarctica/Casey")
+	fourth, fifth := utc(2010, 3, 4, 0, 0), utc(2010, 3, 5, 0, 0)
+	expectSpan(t, Dates(fifth, fifth, casey), utc(2010, 3, 4, 13, 0), utc(2010, 3, 5, 16, 0))
+	expectSpan(t, Dates(fourth, fourth, casey), utc(2010, 3, 3, 13, 0), utc(2010, 3, 4, 13, 0))
+}
