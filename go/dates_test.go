@@ -1,8 +1,11 @@
 package lashbrow
 
 import (
+	"archive/zip"
 	"errors"
+	"go/build"
 	"math"
+	"path/filepath"
 	"testing"
 	"time"
 	_ "time/tzdata"
@@ -182,4 +185,70 @@ func TestADayThatIsLeftAndBegunAgain(t *testing.T) {
 	fourth, fifth := utc(2010, 3, 4, 0, 0), utc(2010, 3, 5, 0, 0)
 	expectSpan(t, Dates(fifth, fifth, casey), utc(2010, 3, 4, 13, 0), utc(2010, 3, 5, 16, 0))
 	expectSpan(t, Dates(fourth, fourth, casey), utc(2010, 3, 3, 13, 0), utc(2010, 3, 4, 13, 0))
+}
+
+// everyZone has the time zones that come with Go.
+func everyZone(t *testing.T) (zones []*time.Location) {
+	archive, err := zip.OpenReader(filepath.Join(build.Default.GOROOT, "lib", "time", "zoneinfo.zip"))
+	if err != nil {
+		t.Fatal(err)
+	}
+	defer archive.Close()
+	for _, file := range archive.File {
+		zones = append(zones, location(t, file.Name))
+	}
+	if len(zones) < 500 {
+		t.Fatalf("got only %d zones", len(zones))
+	}
+	return zones
+}
+
+// firstShown watches the salon's clocks until they show this day or a later one.
+func firstShown(day time.Time, salon *time.Location) time.Time {
+	isShown := func(now time.Time) bool {
+		y, m, d := now.In(salon).Date()
+		return !utc(y, m, d, 0, 0).Before(day)
+	}
+	now := day.Add(-15 * time.Hour)
+	for !isShown(now) {
+		now = now.Add(15 * time.Minute)
+	}
+	for isShown(now.Add(-time.Second)) {
+		now = now.Add(-time.Second)
+	}
+	return now
+}
+
+// oddDays has the days around each change of the salon's clocks, and around each new year.
+func oddDays(salon *time.Location, firstYear, lastYear int) (days []time.Time) {
+	offsetOn := func(day time.Time) int {
+		_, offset := day.In(salon).Zone()
+		return offset
+	}
+	for day := utc(firstYear, 1, 1, 0, 0); day.Year() <= lastYear; day = day.Add(24 * time.Hour) {
+		if day.YearDay() <= 2 || day.YearDay() >= 365 || offsetOn(day.Add(-24*time.Hour)) != offsetOn(day.Add(48*time.Hour)) {
+			days = append(days, day)
+		}
+	}
+	return days
+}
+
+func TestADayIsItsWholeMinutesInEveryZone(t *testing.T) {
+	for _, salon := range everyZone(t) {
+		t.Run(salon.String(), func(t *testing.T) {
+			t.Parallel()
+			for _, day := range append(oddDays(salon, 1970, 2040), oddDays(salon, 9996, 9999)...) {
+				begins, ends := firstShown(day, salon), firstShown(day.Add(24*time.Hour), salon)
+				start, end := max(begins.Unix()+59, 0)/60*60, min(ends.Unix()/60, lastMinute)*60
+				got := Dates(day, day, salon)
+				expectSpan(t, got, time.Unix(start, 0).UTC(), time.Unix(end, 0).UTC())
+
+				// A date that the clocks skipped, as Samoa's did 30 December 2011, has no minutes.
+				var e encoder
+				if e.span(got); (e.err != nil) != begins.Equal(ends) {
+					t.Errorf("%v gave the error %v", day, e.err)
+				}
+			}
+		})
+	}
 }
