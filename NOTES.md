@@ -1,7 +1,10 @@
 # Notes
 
 ## Open questions for the owner
-None.
+**What should a skin test be if its only day never happened?** Samoa's clocks skipped 30 December 2011,
+and a few other Pacific zones have such a date. Rule 20 wants `Dates` of just that day to be accepted,
+but it has no minutes, and an empty span is invalid. Giving it a minute of another day would break
+rule 4, so it's still refused. A span that has any other day too is accepted.
 
 ## Rules that must always hold
 1. No technician has two hands-on steps in the same minute, in one visit or across the calendar.
@@ -31,6 +34,8 @@ None.
     minutes.
 18. No offer is longer than the shortest visit from its start, by any staff whom the client accepts.
 19. The error for misplaced work gives the start of the very appointment that holds it.
+20. A skin test's days, from 1970 to 9999 in any time zone, make a span that's accepted, and that keeps
+    to the rule for `Dates` below. The open question has the one exception.
 
 ## Other rules that a user would notice
 - The client has one pair of hands on them at a time, so a hands-on step only overlaps another
@@ -87,6 +92,8 @@ None.
   bed, technician or treatment that's listed twice.
 - A name in a treatment's `after` that isn't in the visit is ignored, so no order passes through a
   treatment that's left out. A circular order is refused.
-- A time that isn't a whole minute, or is outside UTC's years 1970 to 9999, is refused and not rounded.
+- A time that the caller gives is refused, and not rounded, if it isn't a whole minute or is outside
+  UTC's years 1970 to 9999.
 - For `Dates`, a day begins when the salon's clocks first show its date, even if they skip or repeat
-  midnight. It takes any date from 1970 to 9999, in any time zone.
+  midnight, or go back to the day before. If that isn't on a whole minute, the span keeps just the whole
+  minutes inside its days.

@@ -47,7 +47,8 @@ gives the technician, the bed and that appointment's start, as in "2026-03-01 10
 appointment with no timeline just blocks its bed. The library can't tell that from a timeline that was
 dropped, so if you drop one, its technician can be booked twice.
 
-`Dates(first, last, location)` makes a skin test's valid span from its first and last days.
+`Dates(first, last, location)` makes a skin test's valid span from its first and last days. Where a
+day doesn't begin on a whole minute, as in Africa/Monrovia before 1972, it keeps the whole minutes inside.
 
 A misspelled technician is refused, but other names in a treatment aren't, since the library isn't
 given the menu. One in `After` or in a step's `Areas` is ignored, so the order or the clash isn't kept.
@@ -212,7 +213,8 @@ other requests that can't be met, have example tests.
 
 The Go package's tests copy random values through every field, in and out,
 and put a bad value in each, and they fail if Go's fields and Stet's differ. `Dates` is tried on every
-day from 2012 to 2029 in twelve time zones, and on the first and last dates that it takes.
+day from 2012 to 2029 in twelve time zones, around each change of the clocks from 1970 to 2040 in
+every zone, and on the first and last dates that it takes.
 Cancellation, each kind of error for a bad request or offer, and several clients booking at once have
 example tests.
 
