@@ -55,6 +55,16 @@ given the menu. One in `After` or in a step's `Areas` is ignored, so the order o
 One in `Skill` looks like a full salon to a client with no wishes, and one in `SkinTest` like a test
 that the client hasn't taken.
 
+## Put treatments in order
+`After` counts only the visit's own treatments, since the request doesn't hold the menu. So **an order
+is lost if its middle treatment is left out.** If the wax is after just the tint, and the tint is after
+the lamination, a client who skips the tint may be waxed before her lamination. The menu has to list
+every earlier treatment, and not just the last one:
+```go
+tint.After = []string{"lamination"}
+wax.After = []string{"tint", "lamination"} // Not just "tint".
+```
+
 ## Spread out the offered times
 ```go
 search := lashbrow.Search{Window: morning, StartEvery: 5 * time.Minute, MaxOffers: 3, Spacing: time.Hour}

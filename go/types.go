@@ -46,7 +46,8 @@ type Treatment struct {
 	Price int64
 	// SkinTest is the kind of test that the treatment needs, or "" if it needs none.
 	SkinTest string
-	// After names treatments that have to finish first, if they're in the same visit.
+	// After names treatments that have to finish first, if they're in the same visit. List every
+	// earlier one, since no order passes through a treatment that's left out.
 	After []string
 	// Terms has at most one entry for each technician.
 	Terms []Terms
