@@ -48,7 +48,8 @@ appointment with no timeline just blocks its bed. The library can't tell that fr
 dropped, so if you drop one, its technician can be booked twice.
 
 `Dates(first, last, location)` makes a skin test's valid span from its first and last days. Where a
-day doesn't begin on a whole minute, as in Africa/Monrovia before 1972, it keeps the whole minutes inside.
+day doesn't begin on a whole minute, as in Africa/Monrovia before 1972, it keeps the whole minutes
+inside those days. A span of just a date that the zone's clocks skipped is empty, and so invalid.
 
 A misspelled technician is refused, but other names in a treatment aren't, since the library isn't
 given the menu. One in `After` or in a step's `Areas` is ignored, so the order or the clash isn't kept.
@@ -136,13 +137,34 @@ minutes. The low end is for a busy calendar, and the high end for an empty one. 
 
 | Treatments | With no terms | At three paces |
 |-|-|-|
-| Two | 0.05 to 0.12 s | 0.03 to 0.13 s |
-| Four | 0.04 to 0.26 s | 0.04 to 0.17 s |
-| Six | 0.2 to 2 s | 1 to 6 s |
+| Two | 0.02 to 0.05 s | 0.02 to 0.05 s |
+| Four | 0.02 to 0.1 s | 0.02 to 0.1 s |
+| Six | 0.1 to 1 s | 0.3 to 2 s |
 
-Two treatments took up to 1.3 s if one has an hour's wait, or 1.7 s at three paces. Eight with no terms
-took 25 s. A search that has no offers, for a client whose tests don't cover the window, runs once
-more, as far as the first time that has room. A call that needs over 1 GiB fails with an error.
+Those have waits of up to 15 minutes, a pause of up to 5, and no wishes. These visits of six treatments
+are harder, and are timed in the same way. [go/hard_visits_test.go](go/hard_visits_test.go) has them.
+
+| Visit | Time |
+|-|-|
+| Waits of up to an hour | 0.1 to 0.4 s |
+| The same at three paces | 0.4 to 1.3 s |
+| Those waits and paces, a pause of 15 minutes, and a wish for one technician | 0.4 s, if empty |
+| Three paces, a pause of 15 to 60 minutes, and a wish for a technician who starts at 13:00 | 1 to 2 s, if empty |
+| Three paces, a pause of an hour, and three treatments of 95 to 160 minutes | 5 to 8 s, if empty |
+
+**What still makes a search slow.** It quickly sees when two or three treatments can't all fit, or when
+the client would wait too long for one. But where that doesn't rule out a shorter visit, it
+tries each minute for each treatment. So more treatments cost the most: eight with no terms took 8 s.
+Each pace, long wait and long pause gives it more to try, and a wish for a technician with odd hours
+leaves more time to fill. Three paces, a pause of two hours and three wishes for the late technician
+took 4 s. Among 1,000 random visits of six treatments that mix all these, one day took 0.03 s for the
+middle one, over 0.25 s for about one in a hundred, and 1.1 s for the worst. Four weeks are 28 times
+that. `sh slow/paces.sh` times those random visits and both tables.
+
+Two treatments took up to 0.5 s if one has an hour's wait, or 0.7 s at three paces, because all their
+interleavings are compared. A search that has no offers, for a client whose tests don't cover the
+window, runs once more, as far as the first time that has room. A call that needs over 1 GiB fails with
+an error.
 
 A search with a spacing takes about as long, but holds more times in memory: up to about
 2 × `MaxOffers` × `Spacing` / `StartEvery`, if the window has that many free. For one treatment,
@@ -218,14 +240,14 @@ A second model compares the starts and lengths for a real menu, with up to three
 weeks and up to five over two days, or four at three paces. The stranded minutes of a few offers from
 each such search are recounted too, and each search is tried with a spacing of up to a week. Circular
 orders are tried in every way among three treatments. Random misplaced work is tested to be refused by
-its technician, bed and start. Which reason and names are given for any other refusal, and the refusal of
-other requests that can't be met, have example tests.
+its technician, bed and start. Which reason and names are given for any other refusal, and the refusal
+of other requests that can't be met, have example tests.
 
 The Go package's tests copy random values through every field, in and out,
 and put a bad value in each, and they fail if Go's fields and Stet's differ. `Dates` is tried on every
 day from 2012 to 2029 in twelve time zones, around each change of the clocks from 1970 to 2040 in
-every zone, and on the first and last dates that it takes.
-Cancellation, each kind of error for a bad request or offer, and several clients booking at once have
-example tests.
+every zone, and on the first and last dates that it takes. Hard visits, both fixed and random, are
+tested against a time limit. Cancellation, each kind of error for a bad request or offer, and several
+clients booking at once have example tests.
 
 [NOTES.md](NOTES.md) has the decisions that the specification left open.
