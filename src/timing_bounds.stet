@@ -1,4 +1,4 @@
-// Why the two bounds that prune the search lose no plan.
+// Why the bounds on a visit's length and on its hands-on minutes lose no plan.
 
 part of timing
 
@@ -53,6 +53,7 @@ proof fn ends_within_those_begun(interleaver: Interleaver, plan: Plan, next: Int
   claim plan.starts[next] + interleaver.longest[next] + interleaver.max_pause
     <= plan.start + time_begun_by(interleaver, plan, plan.starts[next], count)
 
+  // The treatment's own minutes are enough if it starts the visit.
   starting_adds_time(interleaver, plan, plan.starts[next] - 1, next, count)
   if range_list(0, count).first_where(i => comes_soon_after(interleaver.visit, plan, next, i))
       is some(earlier) {

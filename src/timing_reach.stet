@@ -26,8 +26,7 @@ fn Interleaver.can_wait_for(self, stage: Stage, next: Pending) -> Bool {
       <= stage.pending.sum(other => @time_filled_by(other, next, earliest))
 }
 
-// The most time that `other` could fill if it starts before this minute, and leaves room for
-// `next`.
+// The most time that `other` could fill, if it starts before this minute and lets `next` fit.
 fn Interleaver.time_filled_by(self, other: Pending, next: Pending, minute: Int) -> Int {
   claim result >= 0
   claim every plan: Plan {
