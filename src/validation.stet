@@ -129,6 +129,8 @@ fn validate_salon(salon: Salon) fails Problem {
       and has_no_repeats(salon.technicians.map(technician => technician.name))
       and has_known_names(salon))
 
+  claim never fails :misplaced_work(_, _, _)
+
   beds = distinct_names(salon.beds)
   technicians = distinct_names(salon.technicians.map(technician => technician.name))
 
@@ -159,7 +161,7 @@ fn validate_timelines(calendar: [Appointment]) fails Problem {
 
 fn validate_terms(salon: Salon, visit: Visit) fails Problem {
   claim succeeds == has_sound_terms(salon, visit)
-  claim never fails :needs_skin_test(_) | :needs_new_tests(_)
+  claim never fails :misplaced_work(_, _, _) | :needs_skin_test(_) | :needs_new_tests(_)
 
   for treatment in visit.treatments {
     validate_staff_list(salon, treatment, treatment.terms.map(terms => terms.technician))
@@ -174,7 +176,7 @@ fn validate_terms(salon: Salon, visit: Visit) fails Problem {
 
 fn validate_wishes(salon: Salon, visit: Visit) fails Problem {
   claim succeeds == has_sound_wishes(salon, visit)
-  claim never fails :needs_skin_test(_) | :needs_new_tests(_)
+  claim never fails :misplaced_work(_, _, _) | :needs_skin_test(_) | :needs_new_tests(_)
 
   for treatment in visit.treatments {
     validate_staff_list(salon, treatment, treatment.accepted)
@@ -198,7 +200,7 @@ fn validate_staff_list(salon: Salon, treatment: Treatment, names: [Text]) fails 
       any technician in salon.technicians { technician.name == name }
     })
 
-  claim never fails :needs_skin_test(_) | :needs_new_tests(_)
+  claim never fails :misplaced_work(_, _, _) | :needs_skin_test(_) | :needs_new_tests(_)
 
   for done, name in names {
     if not salon.technicians.any(technician => technician.name == name) {
@@ -212,7 +214,7 @@ fn validate_staff_list(salon: Salon, treatment: Treatment, names: [Text]) fails 
 fn validate_visit(salon: Salon, visit: Visit) fails Problem {
   spec names = visit.treatments.map(treatment => treatment.name)
   claim if succeeds { has_no_repeats(names) }
-  claim never fails :needs_skin_test(_) | :needs_new_tests(_)
+  claim never fails :misplaced_work(_, _, _) | :needs_skin_test(_) | :needs_new_tests(_)
   claim every offer: Offer {
     if has_no_repeats(names) and prices_fit(salon, visit) and can_be_ordered(visit, offer) {
       succeeds
