@@ -84,29 +84,6 @@ func TestClientsBookAtTheSameTime(t *testing.T) {
 	expectNoDoubleBooking(t, calendar)
 }
 
-func expectNoDoubleBooking(t *testing.T, calendar []Appointment) {
-	t.Helper()
-	type use struct {
-		who    string
-		minute int64
-	}
-	taken := map[use]bool{}
-	take := func(who string, span Span) {
-		for now := span.Start; now.Before(span.End); now = now.Add(time.Minute) {
-			if taken[use{who, now.Unix()}] {
-				t.Fatalf("%s is booked twice at %v", who, now)
-			}
-			taken[use{who, now.Unix()}] = true
-		}
-	}
-	for _, appointment := range calendar {
-		take("the bed "+appointment.Bed, appointment.Time)
-		for _, work := range appointment.Timeline {
-			take(work.Technician, work.Time)
-		}
-	}
-}
-
 func TestEachBreachReachesTheCaller(t *testing.T) {
 	for want, change := range map[string]func(*request, *Offer){
 		"its price":      func(_ *request, o *Offer) { o.Price++ },

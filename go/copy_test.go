@@ -14,8 +14,6 @@ import (
 	"unsafe"
 )
 
-var epoch = time.Unix(0, 0)
-
 // everything has each type that's passed to the library.
 type everything struct {
 	Salon  Salon

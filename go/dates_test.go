@@ -20,10 +20,6 @@ func location(t *testing.T, name string) *time.Location {
 	return salon
 }
 
-func date(month time.Month, day int) time.Time {
-	return time.Date(2027, month, day, 0, 0, 0, 0, time.UTC)
-}
-
 func TestASkinTestCoversItsFirstAndLastDays(t *testing.T) {
 	r := liftAndTint()
 	r.Treatments = r.Treatments[1:]
@@ -151,10 +147,6 @@ func TestDatesAreAcceptedExactlyIfTheirYearsAre(t *testing.T) {
 			}
 		}
 	}
-}
-
-func utc(year int, month time.Month, day, hour, minute int) time.Time {
-	return time.Date(year, month, day, hour, minute, 0, 0, time.UTC)
 }
 
 func expectSpan(t *testing.T, got Span, start, end time.Time) {

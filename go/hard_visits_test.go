@@ -1,38 +1,12 @@
 package lashbrow
 
 import (
-	"context"
 	"fmt"
-	"math"
 	"math/rand"
 	"slices"
 	"testing"
 	"time"
 )
-
-var (
-	fourWeeks = Search{Window: at(0, days*1440), StartEvery: 5 * time.Minute, MaxOffers: 10}
-	firstDay  = Search{Window: at(0, 1440), StartEvery: 5 * time.Minute, MaxOffers: math.MaxInt}
-)
-
-// findWithin fails the test if the search takes longer, or if any of its offers can't be booked.
-func (r request) findWithin(t *testing.T, limit time.Duration) []Offer {
-	t.Helper()
-	ctx, cancel := context.WithTimeout(t.Context(), limit)
-	defer cancel()
-	began := time.Now()
-	offers, err := r.find(ctx)
-	if err != nil {
-		t.Fatal(err)
-	}
-	t.Log(time.Since(began))
-	for _, offer := range offers {
-		if err := CheckOffer(t.Context(), r.Salon, r.Visit, offer); err != nil {
-			t.Error(err)
-		}
-	}
-	return offers
-}
 
 func expectTenOffers(t *testing.T, salon Salon, visit Visit) {
 	t.Helper()

@@ -3,69 +3,11 @@ package lashbrow
 import (
 	"context"
 	"errors"
-	"fmt"
 	"reflect"
 	"strings"
 	"testing"
 	"time"
 )
-
-var zone = time.FixedZone("salon", 5*3600+1800)
-
-// at is a span, in minutes from 9:00 on the tests' day.
-func at(start, end int) Span {
-	return Span{time.Date(2027, 3, 5, 9, start, 0, 0, zone), time.Date(2027, 3, 5, 9, end, 0, 0, zone)}
-}
-
-// treatment has hands-on steps and waits in turn, of the given minutes.
-func treatment(name, skill string, price int64, minutes ...int) Treatment {
-	t := Treatment{Name: name, Skill: skill, Price: price}
-	for i, n := range minutes {
-		kind := []StepKind{HandsOn, Wait}[i%2]
-		t.Steps = append(t.Steps, Step{fmt.Sprint("step ", i), kind, time.Duration(n) * time.Minute, []string{name}})
-	}
-	return t
-}
-
-func cents(price int64) *int64 { return &price }
-
-type request struct {
-	Salon
-	Visit
-	Search
-}
-
-func liftAndTint() request {
-	tint := treatment("tint", "brows", 2500, 8, 7, 5)
-	tint.SkinTest = "dye"
-	return request{
-		Salon{
-			Technicians: []Technician{
-				{"Ana", []string{"lashes"}, []Span{at(0, 480)}},
-				{"Zoë", []string{"brows"}, []Span{at(0, 480)}},
-			},
-			Beds: []string{"window", "back"},
-		},
-		Visit{
-			Treatments: []Treatment{treatment("lift", "lashes", 6500, 15, 10, 5, 10, 5), tint},
-			SkinTests:  []SkinTest{{"dye", at(0, 480)}},
-		},
-		Search{Window: at(0, 480), StartEvery: 5 * time.Minute, MaxOffers: 3},
-	}
-}
-
-func (r request) find(ctx context.Context) ([]Offer, error) {
-	return FindOffers(ctx, r.Salon, r.Visit, r.Search)
-}
-
-func (r request) best(t *testing.T) Offer {
-	t.Helper()
-	offers, err := r.find(t.Context())
-	if err != nil || len(offers) == 0 {
-		t.Fatalf("got %d offers and the error %v", len(offers), err)
-	}
-	return offers[0]
-}
 
 func TestAWholeOffer(t *testing.T) {
 	r := liftAndTint()
@@ -116,6 +58,23 @@ func TestOrderAreasAndPausesReachTheLibrary(t *testing.T) {
 	}
 }
 
+// On the menu, the wax is after the tint, and the tint is after the lamination.
+func TestAnOrderDoesNotPassThroughATreatmentThatIsLeftOut(t *testing.T) {
+	r := anasMorning("wax", "lamination")
+	expectTimes := func(wax, lamination Span) {
+		t.Helper()
+		if got := r.best(t).Treatments; got[0].Time != wax || got[1].Time != lamination {
+			t.Errorf("with the wax after %q, got %v", r.Treatments[0].After, got)
+		}
+	}
+
+	r.Treatments[0].After = []string{"tint"}
+	expectTimes(on(monday, 900, 910), on(monday, 910, 920))
+
+	r.Treatments[0].After = []string{"tint", "lamination"}
+	expectTimes(on(monday, 910, 920), on(monday, 900, 910))
+}
+
 func TestNoRoomIsNotAnError(t *testing.T) {
 	r := liftAndTint()
 	r.Window = at(0, 44)
@@ -156,15 +115,6 @@ func TestInvalidRequests(t *testing.T) {
 			t.Errorf("got %v, want %q", err, want)
 		}
 	}
-}
-
-// hopeless has far too many treatments for a search to finish.
-func hopeless() request {
-	r := liftAndTint()
-	for i := range 30 {
-		r.Treatments = append(r.Treatments, treatment(fmt.Sprint(i), "brows", 0, 2+i%3, 3+i, 2))
-	}
-	return r
 }
 
 func TestADeadlineStopsAHopelessSearch(t *testing.T) {

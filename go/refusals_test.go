@@ -1,95 +1,16 @@
 package lashbrow
 
 import (
-	"errors"
+	"context"
 	"math/rand"
-	"regexp"
 	"slices"
 	"strings"
 	"testing"
 	"time"
 )
 
-// Days of March 2027.
-const (
-	monday = 1 + iota
-	tuesday
-	wednesday
-	thursday
-	friday
-)
-
-func march(day, hour, minute int) time.Time {
-	return time.Date(2027, 3, day, hour, minute, 0, 0, time.UTC)
-}
-
-// on takes its times as a clock shows them, so 1415 is a quarter past two.
-func on(day, start, end int) Span {
-	return Span{march(day, start/100, start%100), march(day, end/100, end%100)}
-}
-
-func wholeDays(first, last int) Span { return Span{march(first, 0, 0), march(last+1, 0, 0)} }
-
-func withoutAreas(name, skinTest string, minutes ...int) Treatment {
-	t := treatment(name, name, 1000, minutes...)
-	t.SkinTest = skinTest
-	for i := range t.Steps {
-		t.Steps[i].Areas = nil
-	}
-	return t
-}
-
-func plainWax() Treatment  { return withoutAreas("wax", "", 15) }
-func plainTint() Treatment { return withoutAreas("tint", "tint", 10, 5, 5) }
-func plainLift() Treatment { return withoutAreas("lift", "lift", 15, 10, 5) }
-
-// anasWeek searches an empty week, in which Ana works from 9:00 to 17:00 each day.
-func anasWeek(treatments ...Treatment) request {
-	ana := Technician{Name: "Ana", Skills: []string{"wax", "tint", "lift"}}
-	for day := monday; day <= friday; day++ {
-		ana.Shifts = append(ana.Shifts, on(day, 900, 1700))
-	}
-	return request{
-		Salon{Technicians: []Technician{ana}, Beds: []string{"north", "south"}},
-		Visit{Treatments: treatments},
-		Search{Window: wholeDays(monday, friday), StartEvery: 20 * time.Minute, MaxOffers: 10},
-	}
-}
-
 func onNorth(stay, work Span) Appointment {
 	return Appointment{"north", stay, []Work{{Technician: "Ana", Time: work}}}
-}
-
-// expectRefusal wants an error of just this kind, which quotes just these names, in this order.
-func expectRefusal(t *testing.T, err, want error, names ...string) {
-	t.Helper()
-	for _, kind := range []error{ErrInvalid, ErrNeedsSkinTest, ErrCannotBook} {
-		if errors.Is(err, kind) != (kind == want) {
-			t.Errorf("got %v, want %v", err, want)
-			return
-		}
-	}
-	var quoted []string
-	for _, match := range regexp.MustCompile(`"(.*?)"`).FindAllStringSubmatch(err.Error(), -1) {
-		quoted = append(quoted, match[1])
-	}
-	if !slices.Equal(quoted, names) {
-		t.Errorf("got %v, want it to name %q", err, names)
-	}
-}
-
-func (r request) expectOnlyOffer(t *testing.T, stay Span, bed string) {
-	t.Helper()
-	offers, err := r.find(t.Context())
-	if err != nil || len(offers) != 1 || offers[0].Time != stay || offers[0].Bed != bed {
-		t.Errorf("got %v and %v, want just %v on %s", offers, err, stay, bed)
-	}
-}
-
-func (r request) expectRefused(t *testing.T, want error, names ...string) {
-	t.Helper()
-	_, err := r.find(t.Context())
-	expectRefusal(t, err, want, names...)
 }
 
 func TestAnAppointmentThatMovedWithoutItsTimeline(t *testing.T) {
@@ -107,17 +28,6 @@ func TestAnAppointmentThatMovedWithoutItsTimeline(t *testing.T) {
 
 	r.Treatments = []Treatment{plainTint()} // The client has no test for this.
 	r.expectRefused(t, ErrInvalid, "Ana", "north")
-}
-
-// anasMorning searches 9:00 to 12:00 on Monday for one offer. Each treatment is ten minutes of brow work.
-func anasMorning(names ...string) request {
-	r := anasWeek()
-	r.Technicians[0] = Technician{"Ana", []string{"brows"}, []Span{on(monday, 900, 1700)}}
-	for _, name := range names {
-		r.Treatments = append(r.Treatments, treatment(name, "brows", 1000, 10))
-	}
-	r.Search = Search{Window: on(monday, 900, 1200), StartEvery: 5 * time.Minute, MaxOffers: 1}
-	return r
 }
 
 func tenMinutesFrom(start time.Time) Span { return Span{start, start.Add(10 * time.Minute)} }
@@ -261,4 +171,17 @@ func TestASkinTestThatEndsAMinuteTooSoon(t *testing.T) {
 
 	r.SkinTests = tintTestUntil(march(monday, 16, 59))
 	r.expectRefused(t, ErrNeedsSkinTest, "tint")
+}
+
+// One time with room shows that a new skin test would help, so the search needn't rank the rest.
+func TestAskingForANewSkinTestStopsAtTheFirstRoom(t *testing.T) {
+	r := anasWeek(plainTint())
+	r.Window = Span{march(monday, 9, 0), march(monday, 9, 0).AddDate(7000, 0, 0)}
+	r.StartEvery = time.Minute
+	r.Technicians[0].Shifts = []Span{r.Window}
+	r.SkinTests = tintTestUntil(march(monday, 9, 19))
+	ctx, cancel := context.WithTimeout(t.Context(), 10*time.Second)
+	defer cancel()
+	_, err := r.find(ctx)
+	expectRefusal(t, err, ErrNeedsSkinTest, "tint")
 }

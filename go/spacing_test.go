@@ -20,11 +20,6 @@ func spacedWax() request {
 	}
 }
 
-func (r request) withSpacing(spacing time.Duration) request {
-	r.Spacing = spacing
-	return r
-}
-
 // expectStarts wants just these offers, and that each can be booked. An offer is on Monday, with Ana,
 // on north and strands nothing, unless it says otherwise.
 func (r request) expectStarts(t *testing.T, want ...string) {

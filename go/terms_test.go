@@ -7,13 +7,6 @@ import (
 	"time"
 )
 
-func lengths(minutes ...time.Duration) []time.Duration {
-	for i := range minutes {
-		minutes[i] *= time.Minute
-	}
-	return minutes
-}
-
 // liftBy is a lift for a client who accepts these technicians.
 func liftBy(accepted ...string) Treatment {
 	lift := plainLift()
@@ -46,12 +39,6 @@ func mondayMorning(treatments ...Treatment) request {
 		Visit{Treatments: treatments, SkinTests: []SkinTest{{"lift", wholeDays(monday, monday)}}},
 		Search{Window: on(monday, 900, 1100), StartEvery: 30 * time.Minute, MaxOffers: 9},
 	}
-}
-
-func (r request) withBusy(technician string, start, end int) request {
-	stay := on(monday, start, end)
-	r.Appointments = []Appointment{{"south", stay, []Work{{Technician: technician, Time: stay}}}}
-	return r
 }
 
 func (r request) withTestUntil(end int) request {

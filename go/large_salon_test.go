@@ -1,0 +1,86 @@
+package lashbrow
+
+// The salon in which size_test.go and hard_visits_test.go time their searches.
+
+import (
+	"fmt"
+	"math"
+	"math/rand"
+	"testing"
+	"time"
+)
+
+const days = 28
+
+var (
+	fourWeeks = Search{Window: at(0, days*1440), StartEvery: 5 * time.Minute, MaxOffers: 10}
+	firstDay  = Search{Window: at(0, 1440), StartEvery: 5 * time.Minute, MaxOffers: math.MaxInt}
+)
+
+func menu() []Treatment {
+	lashTint := treatment("lash tint", "lashes", 2000, 6, 9, 4)
+	lashTint.After = []string{"lash lift"}
+	browTint := treatment("brow tint", "brows", 2500, 8, 7, 5)
+	browTint.After = []string{"lamination"}
+	return []Treatment{
+		treatment("lash lift", "lashes", 6500, 15, 10, 5, 10, 5),
+		browTint,
+		treatment("lamination", "brows", 5500, 7, 8, 4, 8, 6),
+		lashTint,
+		treatment("lip wax", "wax", 1200, 7),
+		treatment("mask", "wax", 1800, 3, 15, 3),
+		treatment("chin wax", "wax", 1200, 6),
+		treatment("lip mask", "wax", 900, 2, 10, 1),
+	}
+}
+
+// largeSalon has eight technicians and six beds for four weeks, and tries to book so many visits a day.
+func largeSalon(t testing.TB, visitsADay int) Salon {
+	salon := Salon{Beds: []string{"1", "2", "3", "4", "5", "6"}, UsefulGap: 20 * time.Minute}
+	skills := []string{"lashes", "brows", "wax", "lashes", "brows"}
+	for i := range 8 {
+		technician := Technician{Name: fmt.Sprint("technician ", i), Skills: skills[i%3 : i%3+2+i%2]}
+		for day := range days {
+			start, lunch := day*1440, day*1440+180+15*i
+			technician.Shifts = append(technician.Shifts, at(start, lunch), at(lunch+30, start+600))
+		}
+		salon.Technicians = append(salon.Technicians, technician)
+	}
+
+	random := rand.New(rand.NewSource(1))
+	for day := range days {
+		today := salon
+		today.Appointments = nil
+		for range visitsADay {
+			first, start := random.Intn(5), day*1440+5*random.Intn(110)
+			visit := Visit{Treatments: menu()[first : first+1+random.Intn(2)]}
+			search := Search{Window: at(start, start+90), StartEvery: 5 * time.Minute, MaxOffers: 1}
+			offers, err := FindOffers(t.Context(), today, visit, search)
+			if err != nil {
+				t.Fatal(err)
+			}
+			if len(offers) > 0 {
+				today.Appointments = append(today.Appointments, offers[0].Appointment)
+			}
+		}
+		salon.Appointments = append(salon.Appointments, today.Appointments...)
+	}
+	return salon
+}
+
+// atThreePaces makes three technicians take 80% of the usual time, and two take 150%.
+func atThreePaces(salon Salon, treatments []Treatment) []Treatment {
+	for i, usual := range treatments {
+		for j, technician := range salon.Technicians {
+			percent := []int64{100, 80, 150}[j/3]
+			terms := Terms{Technician: technician.Name, Price: cents(usual.Price * 100 / percent)}
+			for _, step := range usual.Steps {
+				if step.Kind == HandsOn {
+					terms.HandsOn = append(terms.HandsOn, (step.Duration * time.Duration(percent) / 100).Round(time.Minute))
+				}
+			}
+			treatments[i].Terms = append(treatments[i].Terms, terms)
+		}
+	}
+	return treatments
+}
