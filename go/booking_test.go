@@ -17,7 +17,7 @@ func TestAnOfferGoesStale(t *testing.T) {
 		t.Fatal(err)
 	}
 
-	r.Appointments = []Appointment{{Bed: offer.Bed, Time: at(23, 25)}}
+	r.Appointments = []Appointment{{Bed: offer.Bed, Time: between("09:23", "09:25")}}
 	err := CheckOffer(t.Context(), r.Salon, r.Visit, offer)
 	if !errors.Is(err, ErrCannotBook) || !strings.Contains(err.Error(), "the bed") {
 		t.Errorf("got %v", err)
@@ -87,14 +87,14 @@ func TestClientsBookAtTheSameTime(t *testing.T) {
 func TestEachBreachReachesTheCaller(t *testing.T) {
 	for want, change := range map[string]func(*request, *Offer){
 		"its price":      func(_ *request, o *Offer) { o.Price++ },
-		"back to back":   func(_ *request, o *Offer) { o.Treatments[0].Steps[1].Time = at(15, 26) },
+		"back to back":   func(_ *request, o *Offer) { o.Treatments[0].Steps[1].Time = between("09:15", "09:26") },
 		"its timeline":   func(_ *request, o *Offer) { o.Timeline = o.Timeline[1:] },
-		"skin test":      func(r *request, _ *Offer) { r.SkinTests[0].Valid = at(0, 34) },
+		"skin test":      func(r *request, _ *Offer) { r.SkinTests[0].Valid = between("09:00", "09:34") },
 		"wrong order":    func(r *request, _ *Offer) { r.Treatments[1].After = []string{"lift"} },
-		"lie idle":       func(_ *request, o *Offer) { o.Time = at(0, 46) },
-		"isn't on shift": func(r *request, _ *Offer) { r.Technicians[0].Shifts[0] = at(1, 480) },
+		"lie idle":       func(_ *request, o *Offer) { o.Time = between("09:00", "09:46") },
+		"isn't on shift": func(r *request, _ *Offer) { r.Technicians[0].Shifts[0] = between("09:01", "17:00") },
 		"two hands-on": func(r *request, _ *Offer) {
-			r.Appointments = []Appointment{{"back", at(0, 5), []Work{{Technician: "Ana", Time: at(0, 5)}}}}
+			r.Appointments = []Appointment{{"back", between("09:00", "09:05"), []Work{{Technician: "Ana", Time: between("09:00", "09:05")}}}}
 		},
 		"the bed": func(r *request, _ *Offer) { r.Beds = r.Beds[1:] },
 	} {

@@ -186,8 +186,8 @@ func badValuesFor(v reflect.Value, path string) []any {
 			Span{good.End, good.Start},
 			Span{good.Start.Add(time.Second), good.End},
 			Span{good.Start, good.End.Add(time.Nanosecond)},
-			Span{epoch.Add(-time.Minute), good.End},
-			Span{good.Start, time.Date(10000, 1, 1, 0, 1, 0, 0, time.UTC)},
+			Span{at("1969-12-31 23:59"), good.End},
+			Span{good.Start, at("9999-12-31 00:01").AddDate(0, 0, 1)},
 		}
 	case time.Duration:
 		return []any{-time.Minute, good + time.Second}
@@ -235,11 +235,11 @@ func TestABadValueIsRefusedInEveryField(t *testing.T) {
 }
 
 func TestTheFirstAndLastMinutes(t *testing.T) {
-	end := time.Date(10000, 1, 1, 0, 0, 0, 0, time.UTC)
+	start, end := at("1970-01-01"), at("9999-12-31").AddDate(0, 0, 1)
 	r := liftAndTint()
 	r.Treatments = r.Treatments[:1]
-	r.Window = Span{epoch.UTC(), end}
-	shifts := []Span{{epoch.UTC(), epoch.UTC().Add(45 * time.Minute)}, {end.Add(-45 * time.Minute), end}}
+	r.Window = Span{start, end}
+	shifts := []Span{{start, start.Add(45 * time.Minute)}, {end.Add(-45 * time.Minute), end}}
 	r.Technicians[0].Shifts = shifts
 	offers, err := r.find(t.Context())
 	if len(offers) != 2 || offers[0].Time != shifts[0] || offers[1].Time != shifts[1] {

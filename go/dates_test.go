@@ -3,6 +3,7 @@ package lashbrow
 import (
 	"archive/zip"
 	"errors"
+	"fmt"
 	"go/build"
 	"math"
 	"path/filepath"
@@ -23,8 +24,8 @@ func location(t *testing.T, name string) *time.Location {
 func TestASkinTestCoversItsFirstAndLastDays(t *testing.T) {
 	r := liftAndTint()
 	r.Treatments = r.Treatments[1:]
-	r.Technicians[1].Shifts = []Span{Dates(date(3, 1), date(3, 9), zone)}
-	r.SkinTests[0].Valid = Dates(date(3, 4), date(3, 5), zone)
+	r.Technicians[1].Shifts = []Span{Dates(at("2027-03-01"), at("2027-03-09"), zone)}
+	r.SkinTests[0].Valid = Dates(at("2027-03-04"), at("2027-03-05"), zone)
 	r.Search = Search{Window: r.Technicians[1].Shifts[0], StartEvery: time.Minute, MaxOffers: 10000}
 
 	offers, err := r.find(t.Context())
@@ -32,20 +33,20 @@ func TestASkinTestCoversItsFirstAndLastDays(t *testing.T) {
 		t.Fatal(err)
 	}
 	got := Span{offers[0].Time.Start, offers[len(offers)-1].Time.End}
-	if want := at(-33*60, 15*60); got != want {
+	if want := (Span{time.Date(2027, 3, 4, 0, 0, 0, 0, zone), time.Date(2027, 3, 6, 0, 0, 0, 0, zone)}); got != want {
 		t.Errorf("got %v, want %v", got, want)
 	}
 }
 
 func TestADayWhoseMidnightIsSkipped(t *testing.T) {
-	day := Dates(date(3, 14), date(3, 14), location(t, "America/Havana"))
+	day := Dates(at("2027-03-14"), at("2027-03-14"), location(t, "America/Havana"))
 	if got := day.Start.Format(time.DateTime); got != "2027-03-14 01:00:00" || day.End.Sub(day.Start) != 23*time.Hour {
 		t.Errorf("got %v", day)
 	}
 }
 
 func TestASkinTestEndsAtTheFirstOfTwoMidnights(t *testing.T) {
-	last := time.Date(2021, 10, 28, 0, 0, 0, 0, time.UTC)
+	last := at("2021-10-28")
 	end := Dates(last, last, location(t, "Asia/Amman")).End
 	if got := end.Format(time.RFC3339); got != "2021-10-29T00:00:00+03:00" {
 		t.Errorf("got %s", got)
@@ -55,7 +56,7 @@ func TestASkinTestEndsAtTheFirstOfTwoMidnights(t *testing.T) {
 func TestAChangeOfTheClocksDoesNotStretchAWait(t *testing.T) {
 	r := liftAndTint()
 	r.Treatments = r.Treatments[:1]
-	start := date(10, 31).Add(40 * time.Minute).In(location(t, "Europe/London"))
+	start := at("2027-10-31 00:40").In(location(t, "Europe/London"))
 	r.Window = Span{start, start.Add(45 * time.Minute)}
 	r.Technicians[0].Shifts = []Span{r.Window}
 
@@ -73,8 +74,8 @@ func TestEachDayBeginsWhenItsDateIsFirstShown(t *testing.T) {
 	} {
 		salon := location(t, name)
 		// This goes through time by quarter hours, and so needs no knowledge of the rules.
-		now := time.Date(2011, 11, 30, 0, 0, 0, 0, time.UTC).In(salon)
-		for day := time.Date(2011, 12, 2, 0, 0, 0, 0, time.UTC); day.Year() < 2030; day = day.AddDate(0, 0, 1) {
+		now := at("2011-11-30").In(salon)
+		for day := at("2011-12-02"); day.Year() < 2030; day = day.AddDate(0, 0, 1) {
 			for y, m, d := now.Date(); time.Date(y, m, d, 0, 0, 0, 0, time.UTC).Before(day); y, m, d = now.Date() {
 				now = now.Add(15 * time.Minute)
 			}
@@ -90,14 +91,14 @@ func TestEachDayBeginsWhenItsDateIsFirstShown(t *testing.T) {
 // A database often says "never expires" by the last day of 9999.
 func TestASkinTestThatNeverExpires(t *testing.T) {
 	r := liftAndTint()
-	r.SkinTests[0].Valid = Dates(date(1, 1), time.Date(9999, 12, 31, 0, 0, 0, 0, time.UTC), location(t, "America/New_York"))
+	r.SkinTests[0].Valid = Dates(at("2027-01-01"), at("9999-12-31"), location(t, "America/New_York"))
 	r.best(t)
 }
 
 // Go code often says it by the largest Time, which is out of range.
 func TestTheLargestTimeIsRefused(t *testing.T) {
 	r := liftAndTint()
-	r.SkinTests[0].Valid = promptDates(t, date(1, 1), time.Unix(1<<63-62135596801, 999999999), zone)
+	r.SkinTests[0].Valid = promptDates(t, at("2027-01-01"), time.Unix(1<<63-62135596801, 999999999), zone)
 	if _, err := r.find(t.Context()); !errors.Is(err, ErrInvalid) {
 		t.Errorf("got %v", err)
 	}
@@ -118,9 +119,9 @@ func promptDates(t *testing.T, first, last time.Time, salon *time.Location) Span
 }
 
 func TestDatesAreAcceptedExactlyIfTheirYearsAre(t *testing.T) {
-	end := time.Date(10000, 1, 1, 0, 0, 0, 0, time.UTC)
-	days := []time.Time{{}, date(3, 5)}
-	for _, edge := range []time.Time{epoch, end, time.Unix(math.MinInt64, 0), time.Unix(1<<63-62135596801, 0)} {
+	end := at("9999-12-31").AddDate(0, 0, 1)
+	days := []time.Time{{}, at("2027-03-05")}
+	for _, edge := range []time.Time{at("1970-01-01"), end, time.Unix(math.MinInt64, 0), time.Unix(1<<63-62135596801, 0)} {
 		for offset := -2; offset <= 1; offset++ {
 			days = append(days, edge.UTC().AddDate(0, 0, offset))
 		}
@@ -149,23 +150,23 @@ func TestDatesAreAcceptedExactlyIfTheirYearsAre(t *testing.T) {
 	}
 }
 
-func expectSpan(t *testing.T, got Span, start, end time.Time) {
+func expectSpan(t *testing.T, got, want Span) {
 	t.Helper()
-	if !got.Start.Equal(start) || !got.End.Equal(end) {
-		t.Errorf("got %v to %v, want %v to %v", got.Start.UTC(), got.End.UTC(), start, end)
+	if !got.Start.Equal(want.Start) || !got.End.Equal(want.End) {
+		t.Errorf("got %v to %v, want %v to %v", got.Start.UTC(), got.End.UTC(), want.Start, want.End)
 	}
 }
 
 // Until 1972, Monrovia was 44 minutes and 30 seconds behind UTC.
 func TestDaysThatDoNotBeginOnAWholeMinute(t *testing.T) {
 	monrovia := location(t, "Africa/Monrovia")
-	day := utc(1971, 6, 1, 0, 0)
-	expectSpan(t, Dates(day, day, monrovia), utc(1971, 6, 1, 0, 45), utc(1971, 6, 2, 0, 44))
+	day := at("1971-06-01")
+	expectSpan(t, Dates(day, day, monrovia), between("1971-06-01 00:45", "1971-06-02 00:44"))
 
 	r := anasMorning("wax")
 	r.Treatments[0].SkinTest = "wax"
-	r.SkinTests = []SkinTest{{"wax", Dates(utc(1970, 1, 1, 0, 0), date(12, 1), monrovia)}}
-	r.expectOnlyOffer(t, on(monday, 900, 910), "north")
+	r.SkinTests = []SkinTest{{"wax", Dates(at("1970-01-01"), at("2027-12-01"), monrovia)}}
+	r.expectOnlyOffer(t, between("09:00", "09:10"), "north")
 
 	r.SkinTests[0].Valid.Start = time.Date(1970, 1, 1, 0, 0, 0, 0, monrovia)
 	r.expectRefused(t, ErrInvalid)
@@ -174,9 +175,9 @@ func TestDaysThatDoNotBeginOnAWholeMinute(t *testing.T) {
 // At 2:00 on 5 March 2010, Casey's clocks went back to 23:00 on the 4th.
 func TestADayThatIsLeftAndBegunAgain(t *testing.T) {
 	casey := location(t, "Antarctica/Casey")
-	fourth, fifth := utc(2010, 3, 4, 0, 0), utc(2010, 3, 5, 0, 0)
-	expectSpan(t, Dates(fifth, fifth, casey), utc(2010, 3, 4, 13, 0), utc(2010, 3, 5, 16, 0))
-	expectSpan(t, Dates(fourth, fourth, casey), utc(2010, 3, 3, 13, 0), utc(2010, 3, 4, 13, 0))
+	fourth, fifth := at("2010-03-04"), at("2010-03-05")
+	expectSpan(t, Dates(fifth, fifth, casey), between("2010-03-04 13:00", "2010-03-05 16:00"))
+	expectSpan(t, Dates(fourth, fourth, casey), between("2010-03-03 13:00", "2010-03-04 13:00"))
 }
 
 // everyZone has the time zones that come with Go.
@@ -199,7 +200,7 @@ func everyZone(t *testing.T) (zones []*time.Location) {
 func firstShown(day time.Time, salon *time.Location) time.Time {
 	isShown := func(now time.Time) bool {
 		y, m, d := now.In(salon).Date()
-		return !utc(y, m, d, 0, 0).Before(day)
+		return !time.Date(y, m, d, 0, 0, 0, 0, time.UTC).Before(day)
 	}
 	now := day.Add(-15 * time.Hour)
 	for !isShown(now) {
@@ -217,7 +218,7 @@ func oddDays(salon *time.Location, firstYear, lastYear int) (days []time.Time) {
 		_, offset := day.In(salon).Zone()
 		return offset
 	}
-	for day := utc(firstYear, 1, 1, 0, 0); day.Year() <= lastYear; day = day.Add(24 * time.Hour) {
+	for day := at(fmt.Sprint(firstYear, "-01-01")); day.Year() <= lastYear; day = day.Add(24 * time.Hour) {
 		if day.YearDay() <= 2 || day.YearDay() >= 365 || offsetOn(day.Add(-24*time.Hour)) != offsetOn(day.Add(48*time.Hour)) {
 			days = append(days, day)
 		}
@@ -233,7 +234,7 @@ func TestADayIsItsWholeMinutesInEveryZone(t *testing.T) {
 				begins, ends := firstShown(day, salon), firstShown(day.Add(24*time.Hour), salon)
 				start, end := max(begins.Unix()+59, 0)/60*60, min(ends.Unix()/60, lastMinute)*60
 				got := Dates(day, day, salon)
-				expectSpan(t, got, time.Unix(start, 0).UTC(), time.Unix(end, 0).UTC())
+				expectSpan(t, got, Span{time.Unix(start, 0).UTC(), time.Unix(end, 0).UTC()})
 
 				// A date that the clocks skipped, as Samoa's did 30 December 2011, has no minutes.
 				var e encoder

@@ -16,39 +16,35 @@ func expectTenOffers(t *testing.T, salon Salon, visit Visit) {
 }
 
 // expectFirstDay asks for every offer, and checks their number, their range and some of their lengths.
-func expectFirstDay(t *testing.T, salon Salon, visit Visit, count int, first, last string, minutes map[string]int) {
+func expectFirstDay(t *testing.T, salon Salon, visit Visit, count int, first, last string, lasts map[string]int) {
 	t.Helper()
 	var starts []string
-	lengths := map[string]int{}
+	got := map[string]int{}
 	for _, offer := range (request{salon, visit, firstDay}).findWithin(t, 10*time.Second) {
 		start := offer.Time.Start.Format("15:04")
 		starts = append(starts, start)
-		lengths[start] = int(offer.Time.End.Sub(offer.Time.Start) / time.Minute)
+		got[start] = int(offer.Time.End.Sub(offer.Time.Start) / time.Minute)
 	}
 	if len(starts) != count || slices.Min(starts) != first || slices.Max(starts) != last {
 		t.Errorf("got %d offers, at %v", len(starts), starts)
 	}
-	for start, want := range minutes {
-		if lengths[start] != want {
-			t.Errorf("the offer at %s lasts %d minutes, want %d", start, lengths[start], want)
+	for start, want := range lasts {
+		if got[start] != want {
+			t.Errorf("the offer at %s lasts %d minutes, want %d", start, got[start], want)
 		}
 	}
 }
 
-// withHours gives one technician the same shift each day, in minutes from 9:00.
-func withHours(salon Salon, technician, start, end int) Salon {
+// withHours gives one technician the same shift each day.
+func withHours(salon Salon, technician int, shift Span) Salon {
 	salon.Technicians = slices.Clone(salon.Technicians)
-	var shifts []Span
-	for day := range days {
-		shifts = append(shifts, at(day*1440+start, day*1440+end))
-	}
-	salon.Technicians[technician].Shifts = shifts
+	salon.Technicians[technician].Shifts = daily(days, shift)
 	return salon
 }
 
 // withLateTechnician has six treatments. Those that are wished for need technician 0, who starts at 13:00.
 func withLateTechnician(t *testing.T, pause time.Duration, wishedFor ...string) (Salon, Visit) {
-	salon := withHours(largeSalon(t, 0), 0, 240, 600)
+	salon := withHours(largeSalon(t, 0), 0, between("13:00", "19:00"))
 	visit := Visit{Treatments: atThreePaces(salon, menu()[:6]), MaxPause: pause}
 	for i, each := range visit.Treatments {
 		if slices.Contains(wishedFor, each.Name) {
@@ -75,11 +71,11 @@ func TestFourWeeksWithALateTechnicianForJustTheLift(t *testing.T) {
 
 func TestEveryOfferWithAPauseAndALateTechnician(t *testing.T) {
 	salon, visit := withLateTechnician(t, 30*time.Minute, "lash lift", "lash tint")
-	minutes := map[string]int{"09:15": 289, "12:30": 94, "12:55": 83}
-	for start := 240; start <= 515; start += 5 {
-		minutes[at(start, start).Start.Format("15:04")] = 82
+	lasts := map[string]int{"09:15": 289, "12:30": 94, "12:55": 83}
+	for start := at("13:00"); !start.After(at("17:35")); start = start.Add(5 * time.Minute) {
+		lasts[start.Format("15:04")] = 82
 	}
-	expectFirstDay(t, salon, visit, 101, "09:15", "17:35", minutes)
+	expectFirstDay(t, salon, visit, 101, "09:15", "17:35", lasts)
 }
 
 func longWaits() []Treatment {
@@ -119,7 +115,7 @@ func TestFourWeeksWithThreeLongTreatments(t *testing.T) {
 	r := request{salon, Visit{Treatments: atThreePaces(salon, treatments), MaxPause: time.Hour}, fourWeeks}
 	limit := time.Minute
 	if testing.Short() {
-		r.Window, limit = at(0, 4*1440), 10*time.Second // slow/paces.sh searches all four weeks.
+		r.Window, limit = firstDays(4), 10*time.Second // slow/paces.sh searches all four weeks.
 	}
 	if offers := r.findWithin(t, limit); len(offers) != 10 {
 		t.Errorf("got %d offers", len(offers))
@@ -127,14 +123,14 @@ func TestFourWeeksWithThreeLongTreatments(t *testing.T) {
 }
 
 func TestEveryOfferWithLongWaits(t *testing.T) {
-	minutes := map[string]int{"09:00": 280, "09:10": 345, "12:40": 285, "14:20": 280}
-	expectFirstDay(t, largeSalon(t, 0), Visit{Treatments: longWaits()}, 65, "09:00", "14:20", minutes)
+	lasts := map[string]int{"09:00": 280, "09:10": 345, "12:40": 285, "14:20": 280}
+	expectFirstDay(t, largeSalon(t, 0), Visit{Treatments: longWaits()}, 65, "09:00", "14:20", lasts)
 }
 
 func TestEveryOfferWithLongWaitsAtThreePaces(t *testing.T) {
 	salon := largeSalon(t, 0)
-	minutes := map[string]int{"09:00": 241, "09:15": 307, "11:15": 259, "14:55": 241}
-	expectFirstDay(t, salon, Visit{Treatments: atThreePaces(salon, longWaits())}, 72, "09:00", "14:55", minutes)
+	lasts := map[string]int{"09:00": 241, "09:15": 307, "11:15": 259, "14:55": 241}
+	expectFirstDay(t, salon, Visit{Treatments: atThreePaces(salon, longWaits())}, 72, "09:00", "14:55", lasts)
 }
 
 // drawVisit has six treatments from a wide menu, with any mix of paces, pause, odd hours and wishes.
@@ -162,7 +158,8 @@ func drawVisit(random *rand.Rand, salon Salon) (Salon, Visit) {
 		visit.OneTechnician = true
 	case 1, 2:
 		favorite, start := random.Intn(8), 30*random.Intn(15)
-		salon = withHours(salon, favorite, start, min(start+180+30*random.Intn(10), 600))
+		end := min(start+180+30*random.Intn(10), 600)
+		salon = withHours(salon, favorite, Span{at("09:00").Add(minutes(start)), at("09:00").Add(minutes(end))})
 		technician := salon.Technicians[favorite]
 		for i, each := range visit.Treatments {
 			if slices.Contains(technician.Skills, each.Skill) && random.Intn(2) == 0 {

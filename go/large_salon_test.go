@@ -12,9 +12,12 @@ import (
 
 const days = 28
 
+// firstDays is a window of so many days, from when the salon opens on Monday.
+func firstDays(count int) Span { return Span{at("09:00"), at("09:00").AddDate(0, 0, count)} }
+
 var (
-	fourWeeks = Search{Window: at(0, days*1440), StartEvery: 5 * time.Minute, MaxOffers: 10}
-	firstDay  = Search{Window: at(0, 1440), StartEvery: 5 * time.Minute, MaxOffers: math.MaxInt}
+	fourWeeks = Search{Window: firstDays(days), StartEvery: 5 * time.Minute, MaxOffers: 10}
+	firstDay  = Search{Window: firstDays(1), StartEvery: 5 * time.Minute, MaxOffers: math.MaxInt}
 )
 
 func menu() []Treatment {
@@ -40,10 +43,8 @@ func largeSalon(t testing.TB, visitsADay int) Salon {
 	skills := []string{"lashes", "brows", "wax", "lashes", "brows"}
 	for i := range 8 {
 		technician := Technician{Name: fmt.Sprint("technician ", i), Skills: skills[i%3 : i%3+2+i%2]}
-		for day := range days {
-			start, lunch := day*1440, day*1440+180+15*i
-			technician.Shifts = append(technician.Shifts, at(start, lunch), at(lunch+30, start+600))
-		}
+		lunch := lasting(at("12:00").Add(minutes(15*i)), 30*time.Minute)
+		technician.Shifts = daily(days, Span{at("09:00"), lunch.Start}, Span{lunch.End, at("19:00")})
 		salon.Technicians = append(salon.Technicians, technician)
 	}
 
@@ -52,9 +53,9 @@ func largeSalon(t testing.TB, visitsADay int) Salon {
 		today := salon
 		today.Appointments = nil
 		for range visitsADay {
-			first, start := random.Intn(5), day*1440+5*random.Intn(110)
+			first, start := random.Intn(5), at("09:00").AddDate(0, 0, day).Add(minutes(5*random.Intn(110)))
 			visit := Visit{Treatments: menu()[first : first+1+random.Intn(2)]}
-			search := Search{Window: at(start, start+90), StartEvery: 5 * time.Minute, MaxOffers: 1}
+			search := Search{Window: lasting(start, 90*time.Minute), StartEvery: 5 * time.Minute, MaxOffers: 1}
 			offers, err := FindOffers(t.Context(), today, visit, search)
 			if err != nil {
 				t.Fatal(err)

@@ -9,25 +9,28 @@ import (
 	"time"
 )
 
+// Its times are in the zone of the window, though the rest of the request is in UTC.
 func TestAWholeOffer(t *testing.T) {
 	r := liftAndTint()
+	local := func(start, end string) Span { return Span{at(start).In(zone), at(end).In(zone)} }
+	r.Window = local("09:00", "17:00")
 	r.UsefulGap = 15 * time.Minute
-	r.Appointments = []Appointment{{"window", at(0, 30), []Work{{Technician: "Ana", Time: at(15, 25)}}}}
+	r.Appointments = []Appointment{{"window", between("09:00", "09:30"), []Work{{Technician: "Ana", Time: between("09:15", "09:25")}}}}
 	want := Offer{
-		Appointment: Appointment{"back", at(0, 45), []Work{
-			{"Ana", at(0, 15), "lift", "step 0"},
-			{"Zoë", at(15, 23), "tint", "step 0"},
-			{"Ana", at(25, 30), "lift", "step 2"},
-			{"Zoë", at(30, 35), "tint", "step 2"},
-			{"Ana", at(40, 45), "lift", "step 4"},
+		Appointment: Appointment{"back", local("09:00", "09:45"), []Work{
+			{"Ana", local("09:00", "09:15"), "lift", "step 0"},
+			{"Zoë", local("09:15", "09:23"), "tint", "step 0"},
+			{"Ana", local("09:25", "09:30"), "lift", "step 2"},
+			{"Zoë", local("09:30", "09:35"), "tint", "step 2"},
+			{"Ana", local("09:40", "09:45"), "lift", "step 4"},
 		}},
 		Treatments: []PlannedTreatment{
-			{"lift", "Ana", at(0, 45), []PlannedStep{
-				{"step 0", HandsOn, at(0, 15)}, {"step 1", Wait, at(15, 25)}, {"step 2", HandsOn, at(25, 30)},
-				{"step 3", Wait, at(30, 40)}, {"step 4", HandsOn, at(40, 45)},
+			{"lift", "Ana", local("09:00", "09:45"), []PlannedStep{
+				{"step 0", HandsOn, local("09:00", "09:15")}, {"step 1", Wait, local("09:15", "09:25")}, {"step 2", HandsOn, local("09:25", "09:30")},
+				{"step 3", Wait, local("09:30", "09:40")}, {"step 4", HandsOn, local("09:40", "09:45")},
 			}, 6500},
-			{"tint", "Zoë", at(15, 35), []PlannedStep{
-				{"step 0", HandsOn, at(15, 23)}, {"step 1", Wait, at(23, 30)}, {"step 2", HandsOn, at(30, 35)},
+			{"tint", "Zoë", local("09:15", "09:35"), []PlannedStep{
+				{"step 0", HandsOn, local("09:15", "09:23")}, {"step 1", Wait, local("09:23", "09:30")}, {"step 2", HandsOn, local("09:30", "09:35")},
 			}, 2500},
 		},
 		Price:           9000,
@@ -43,12 +46,12 @@ func TestOrderAreasAndPausesReachTheLibrary(t *testing.T) {
 		change func(*request)
 		want   Span
 	}{
-		"order": {func(r *request) { r.Treatments[1].After = []string{"lift"} }, at(0, 65)},
-		"areas": {func(r *request) { r.Treatments[1].Steps[0].Areas = []string{"lift"} }, at(0, 65)},
+		"order": {func(r *request) { r.Treatments[1].After = []string{"lift"} }, between("09:00", "10:05")},
+		"areas": {func(r *request) { r.Treatments[1].Steps[0].Areas = []string{"lift"} }, between("09:00", "10:05")},
 		"pause": {func(r *request) {
-			r.Technicians[0].Shifts, r.Technicians[1].Shifts = []Span{at(0, 45)}, []Span{at(50, 70)}
+			r.Technicians[0].Shifts, r.Technicians[1].Shifts = []Span{between("09:00", "09:45")}, []Span{between("09:50", "10:10")}
 			r.MaxPause = 5 * time.Minute
-		}, at(0, 70)},
+		}, between("09:00", "10:10")},
 	} {
 		r := liftAndTint()
 		c.change(&r)
@@ -69,15 +72,15 @@ func TestAnOrderDoesNotPassThroughATreatmentThatIsLeftOut(t *testing.T) {
 	}
 
 	r.Treatments[0].After = []string{"tint"}
-	expectTimes(on(monday, 900, 910), on(monday, 910, 920))
+	expectTimes(between("09:00", "09:10"), between("09:10", "09:20"))
 
 	r.Treatments[0].After = []string{"tint", "lamination"}
-	expectTimes(on(monday, 910, 920), on(monday, 900, 910))
+	expectTimes(between("09:10", "09:20"), between("09:00", "09:10"))
 }
 
 func TestNoRoomIsNotAnError(t *testing.T) {
 	r := liftAndTint()
-	r.Window = at(0, 44)
+	r.Window = between("09:00", "09:44")
 	if offers, err := r.find(t.Context()); len(offers) != 0 || err != nil {
 		t.Errorf("got %v and %v", offers, err)
 	}
@@ -95,7 +98,7 @@ func TestInvalidRequests(t *testing.T) {
 	for want, change := range map[string]func(*request){
 		"isn't a whole minute":   func(r *request) { r.Window.End = r.Window.End.Add(time.Second) },
 		"years 1970 to 9999":     func(r *request) { r.SkinTests[0].Valid.Start = time.Time{} },
-		"doesn't end after":      func(r *request) { r.Technicians[0].Shifts[0] = at(5, 5) },
+		"doesn't end after":      func(r *request) { r.Technicians[0].Shifts[0] = between("09:05", "09:05") },
 		`step "step 1" is 0s`:    func(r *request) { r.Treatments[0].Steps[1].Duration = 0 },
 		`"step 1" is 1m30s`:      func(r *request) { r.Treatments[0].Steps[1].Duration = 90 * time.Second },
 		"isn't a kind of step":   func(r *request) { r.Treatments[0].Steps[1].Kind = 2 },
@@ -107,7 +110,7 @@ func TestInvalidRequests(t *testing.T) {
 		"isn't UTF-8":            func(r *request) { r.Beds[0] = "\xff" },
 		"has no treatments":      func(r *request) { r.Treatments = nil },
 		`"back" is listed`:       func(r *request) { r.Beds[0] = "back" },
-		`"", which isn't one of`: func(r *request) { r.Appointments = []Appointment{{Time: at(0, 5)}} },
+		`"", which isn't one of`: func(r *request) { r.Appointments = []Appointment{{Time: between("09:00", "09:05")}} },
 	} {
 		r := liftAndTint()
 		change(&r)

@@ -15,22 +15,20 @@ func onNorth(stay, work Span) Appointment {
 
 func TestAnAppointmentThatMovedWithoutItsTimeline(t *testing.T) {
 	r := anasWeek(plainWax())
-	r.Window = on(monday, 1400, 1415)
+	r.Window = between("14:00", "14:15")
 	offer := r.best(t)
 	offer.Bed = "south"
 
-	r.Appointments = []Appointment{onNorth(on(monday, 1400, 1500), on(monday, 1000, 1100))}
+	r.Appointments = []Appointment{onNorth(between("14:00", "15:00"), between("10:00", "11:00"))}
 	r.expectRefused(t, ErrInvalid, "Ana", "north")
 	expectRefusal(t, CheckOffer(t.Context(), r.Salon, r.Visit, offer), ErrInvalid, "Ana", "north")
 
-	r.Window = wholeDays(friday, friday)
+	r.Window = between(friday, saturday)
 	r.expectRefused(t, ErrInvalid, "Ana", "north")
 
 	r.Treatments = []Treatment{plainTint()} // The client has no test for this.
 	r.expectRefused(t, ErrInvalid, "Ana", "north")
 }
-
-func tenMinutesFrom(start time.Time) Span { return Span{start, start.Add(10 * time.Minute)} }
 
 // expectMisplaced wants both calls to refuse the calendar for Ana's work on north, at this start.
 func expectMisplaced(t *testing.T, calendar []Appointment, start string) {
@@ -48,11 +46,8 @@ func expectMisplaced(t *testing.T, calendar []Appointment, start string) {
 }
 
 func TestMisplacedWorkIsRefusedWithItsAppointmentsStart(t *testing.T) {
-	in2026 := func(month time.Month, day, hour int) Span {
-		return tenMinutesFrom(time.Date(2026, month, day, hour, 0, 0, 0, time.UTC))
-	}
-	inMarch := onNorth(in2026(3, 1, 10), in2026(3, 1, 9))
-	inFebruary := onNorth(in2026(2, 2, 14), in2026(2, 2, 15))
+	inMarch := onNorth(between("2026-03-01 10:00", "2026-03-01 10:10"), between("2026-03-01 09:00", "2026-03-01 09:10"))
+	inFebruary := onNorth(between("2026-02-02 14:00", "2026-02-02 14:10"), between("2026-02-02 15:00", "2026-02-02 15:10"))
 	expectMisplaced(t, []Appointment{inMarch, inFebruary}, "2026-03-01 10:00 UTC")
 	expectMisplaced(t, []Appointment{inFebruary, inMarch}, "2026-02-02 14:00 UTC")
 }
@@ -63,7 +58,7 @@ func TestTheErrorFindsTheFirstMisplacedWorkInAnyCalendar(t *testing.T) {
 	drawSpan := func() Span {
 		latest := lastMinute - 10
 		minute := []int64{0, latest, random.Int63n(latest), random.Int63n(latest)}[random.Intn(4)]
-		return tenMinutesFrom(time.Unix(minute*60, 0).In(zone))
+		return lasting(time.Unix(minute*60, 0).In(zone), 10*time.Minute)
 	}
 	for range 1000 {
 		var calendar []Appointment
@@ -86,12 +81,12 @@ func TestTheErrorFindsTheFirstMisplacedWorkInAnyCalendar(t *testing.T) {
 
 func TestWorkMayFillItsAppointmentButNotOverrunIt(t *testing.T) {
 	r := anasWeek(plainWax())
-	r.Window = on(monday, 1400, 1515)
-	stay := on(monday, 1400, 1500)
+	r.Window = between("14:00", "15:15")
+	stay := between("14:00", "15:00")
 	r.Appointments = []Appointment{onNorth(stay, stay)}
-	r.expectOnlyOffer(t, on(monday, 1500, 1515), "north")
+	r.expectOnlyOffer(t, between("15:00", "15:15"), "north")
 
-	for _, work := range []Span{on(monday, 1359, 1500), on(monday, 1400, 1501)} {
+	for _, work := range []Span{between("13:59", "15:00"), between("14:00", "15:01")} {
 		r.Appointments = []Appointment{onNorth(stay, work)}
 		r.expectRefused(t, ErrInvalid, "Ana", "north")
 	}
@@ -99,40 +94,39 @@ func TestWorkMayFillItsAppointmentButNotOverrunIt(t *testing.T) {
 
 func TestAnAppointmentWithNoTimelineBlocksOnlyItsBed(t *testing.T) {
 	r := anasWeek(plainWax())
-	r.Window = on(monday, 1400, 1515)
-	r.Appointments = []Appointment{{Bed: "north", Time: on(monday, 1400, 1500)}}
-	if got := r.best(t); got.Time != on(monday, 1400, 1415) || got.Bed != "south" {
+	r.Window = between("14:00", "15:15")
+	r.Appointments = []Appointment{{Bed: "north", Time: between("14:00", "15:00")}}
+	if got := r.best(t); got.Time != between("14:00", "14:15") || got.Bed != "south" {
 		t.Errorf("got %v", got)
 	}
 }
 
 func TestAnOfferWithAMisplacedTimelineCannotBeBooked(t *testing.T) {
 	r := anasWeek(plainWax())
-	r.Window = on(monday, 900, 915)
+	r.Window = between("09:00", "09:15")
 	offer := r.best(t)
-	offer.Timeline[0].Time = on(monday, 1000, 1015)
+	offer.Timeline[0].Time = between("10:00", "10:15")
 	expectRefusal(t, CheckOffer(t.Context(), r.Salon, r.Visit, offer), ErrCannotBook)
 }
 
-func fullDays(first, last int) (calendar []Appointment) {
-	for day := first; day <= last; day++ {
-		calendar = append(calendar, onNorth(on(day, 900, 1700), on(day, 900, 1700)))
+// fullDays has Ana at work for all of her shift, on each day from first through last.
+func fullDays(first, last string) (calendar []Appointment) {
+	for shift := between(first+" 09:00", first+" 17:00"); !shift.Start.After(at(last + " 09:00")); shift = daysLater(1, shift) {
+		calendar = append(calendar, onNorth(shift, shift))
 	}
 	return calendar
 }
 
-func tintTestUntil(end time.Time) []SkinTest {
-	return []SkinTest{{"tint", Span{time.Date(2027, 2, 1, 0, 0, 0, 0, time.UTC), end}}}
-}
+func tintTestUntil(end string) []SkinTest { return []SkinTest{{"tint", between("2027-02-01", end)}} }
 
 func TestASkinTestThatRunsOutBeforeThereIsRoom(t *testing.T) {
 	r := anasWeek(plainTint())
 	r.Appointments = fullDays(monday, tuesday)
-	r.SkinTests = tintTestUntil(march(wednesday, 0, 0))
+	r.SkinTests = tintTestUntil(wednesday)
 	r.expectRefused(t, ErrNeedsSkinTest, "tint")
 
-	r.SkinTests = tintTestUntil(march(thursday, 0, 0))
-	if got := r.best(t).Time; got != on(wednesday, 900, 920) {
+	r.SkinTests = tintTestUntil(thursday)
+	if got := r.best(t).Time; got != between(wednesday+" 09:00", wednesday+" 09:20") {
 		t.Errorf("got %v", got)
 	}
 }
@@ -140,7 +134,7 @@ func TestASkinTestThatRunsOutBeforeThereIsRoom(t *testing.T) {
 func TestAFullSalonAsksOnlyForATestThatIsMissing(t *testing.T) {
 	r := anasWeek(plainTint())
 	r.Appointments = fullDays(monday, friday)
-	r.SkinTests = tintTestUntil(march(wednesday, 0, 0))
+	r.SkinTests = tintTestUntil(wednesday)
 	if offers, err := r.find(t.Context()); len(offers) != 0 || err != nil {
 		t.Errorf("got %v and %v", offers, err)
 	}
@@ -151,35 +145,35 @@ func TestAFullSalonAsksOnlyForATestThatIsMissing(t *testing.T) {
 
 func TestSkinTestsThatAreNeverValidTogether(t *testing.T) {
 	r := anasWeek(plainLift(), plainTint())
-	r.SkinTests = []SkinTest{{"tint", wholeDays(wednesday, friday)}, {"lift", wholeDays(monday, monday)}}
+	r.SkinTests = []SkinTest{{"tint", between(wednesday, saturday)}, {"lift", between(monday, tuesday)}}
 	r.expectRefused(t, ErrNeedsSkinTest, "lift", "tint")
 }
 
 func TestASkinTestThatCoversTheWindowIsNotNamed(t *testing.T) {
 	r := anasWeek(plainLift(), plainTint())
 	r.Appointments = fullDays(wednesday, friday)
-	r.SkinTests = []SkinTest{{"lift", wholeDays(monday, friday)}, {"tint", wholeDays(wednesday, friday)}}
+	r.SkinTests = []SkinTest{{"lift", between(monday, saturday)}, {"tint", between(wednesday, saturday)}}
 	r.expectRefused(t, ErrNeedsSkinTest, "tint")
 }
 
 func TestASkinTestThatEndsAMinuteTooSoon(t *testing.T) {
 	r := anasWeek(plainTint())
-	r.Window = wholeDays(monday, monday)
-	r.Appointments = []Appointment{onNorth(on(monday, 900, 1640), on(monday, 900, 1640))}
-	r.SkinTests = tintTestUntil(march(monday, 17, 0))
-	r.expectOnlyOffer(t, on(monday, 1640, 1700), "north")
+	r.Window = between(monday, tuesday)
+	r.Appointments = []Appointment{onNorth(between("09:00", "16:40"), between("09:00", "16:40"))}
+	r.SkinTests = tintTestUntil("17:00")
+	r.expectOnlyOffer(t, between("16:40", "17:00"), "north")
 
-	r.SkinTests = tintTestUntil(march(monday, 16, 59))
+	r.SkinTests = tintTestUntil("16:59")
 	r.expectRefused(t, ErrNeedsSkinTest, "tint")
 }
 
 // One time with room shows that a new skin test would help, so the search needn't rank the rest.
 func TestAskingForANewSkinTestStopsAtTheFirstRoom(t *testing.T) {
 	r := anasWeek(plainTint())
-	r.Window = Span{march(monday, 9, 0), march(monday, 9, 0).AddDate(7000, 0, 0)}
+	r.Window = Span{at("09:00"), at("09:00").AddDate(7000, 0, 0)}
 	r.StartEvery = time.Minute
 	r.Technicians[0].Shifts = []Span{r.Window}
-	r.SkinTests = tintTestUntil(march(monday, 9, 19))
+	r.SkinTests = tintTestUntil("09:19")
 	ctx, cancel := context.WithTimeout(t.Context(), 10*time.Second)
 	defer cancel()
 	_, err := r.find(ctx)

@@ -14,17 +14,17 @@ type request struct {
 }
 
 // treatment has hands-on steps and waits in turn, of the given minutes.
-func treatment(name, skill string, price int64, minutes ...int) Treatment {
+func treatment(name, skill string, price int64, steps ...int) Treatment {
 	t := Treatment{Name: name, Skill: skill, Price: price}
-	for i, n := range minutes {
+	for i, n := range steps {
 		kind := []StepKind{HandsOn, Wait}[i%2]
-		t.Steps = append(t.Steps, Step{fmt.Sprint("step ", i), kind, time.Duration(n) * time.Minute, []string{name}})
+		t.Steps = append(t.Steps, Step{fmt.Sprint("step ", i), kind, minutes(n), []string{name}})
 	}
 	return t
 }
 
-func withoutAreas(name, skinTest string, minutes ...int) Treatment {
-	t := treatment(name, name, 1000, minutes...)
+func withoutAreas(name, skinTest string, steps ...int) Treatment {
+	t := treatment(name, name, 1000, steps...)
 	t.SkinTest = skinTest
 	for i := range t.Steps {
 		t.Steps[i].Areas = nil
@@ -44,40 +44,37 @@ func liftAndTint() request {
 	return request{
 		Salon{
 			Technicians: []Technician{
-				{"Ana", []string{"lashes"}, []Span{at(0, 480)}},
-				{"Zoë", []string{"brows"}, []Span{at(0, 480)}},
+				{"Ana", []string{"lashes"}, []Span{between("09:00", "17:00")}},
+				{"Zoë", []string{"brows"}, []Span{between("09:00", "17:00")}},
 			},
 			Beds: []string{"window", "back"},
 		},
 		Visit{
 			Treatments: []Treatment{treatment("lift", "lashes", 6500, 15, 10, 5, 10, 5), tint},
-			SkinTests:  []SkinTest{{"dye", at(0, 480)}},
+			SkinTests:  []SkinTest{{"dye", between("09:00", "17:00")}},
 		},
-		Search{Window: at(0, 480), StartEvery: 5 * time.Minute, MaxOffers: 3},
+		Search{Window: between("09:00", "17:00"), StartEvery: 5 * time.Minute, MaxOffers: 3},
 	}
 }
 
 // anasWeek searches an empty week, in which Ana works from 9:00 to 17:00 each day.
 func anasWeek(treatments ...Treatment) request {
-	ana := Technician{Name: "Ana", Skills: []string{"wax", "tint", "lift"}}
-	for day := monday; day <= friday; day++ {
-		ana.Shifts = append(ana.Shifts, on(day, 900, 1700))
-	}
+	ana := Technician{Name: "Ana", Skills: []string{"wax", "tint", "lift"}, Shifts: daily(5, between("09:00", "17:00"))}
 	return request{
 		Salon{Technicians: []Technician{ana}, Beds: []string{"north", "south"}},
 		Visit{Treatments: treatments},
-		Search{Window: wholeDays(monday, friday), StartEvery: 20 * time.Minute, MaxOffers: 10},
+		Search{Window: between(monday, saturday), StartEvery: 20 * time.Minute, MaxOffers: 10},
 	}
 }
 
 // anasMorning searches 9:00 to 12:00 on Monday for one offer. Each treatment is ten minutes of brow work.
 func anasMorning(names ...string) request {
 	r := anasWeek()
-	r.Technicians[0] = Technician{"Ana", []string{"brows"}, []Span{on(monday, 900, 1700)}}
+	r.Technicians[0] = Technician{"Ana", []string{"brows"}, []Span{between("09:00", "17:00")}}
 	for _, name := range names {
 		r.Treatments = append(r.Treatments, treatment(name, "brows", 1000, 10))
 	}
-	r.Search = Search{Window: on(monday, 900, 1200), StartEvery: 5 * time.Minute, MaxOffers: 1}
+	r.Search = Search{Window: between("09:00", "12:00"), StartEvery: 5 * time.Minute, MaxOffers: 1}
 	return r
 }
 
@@ -90,8 +87,8 @@ func hopeless() request {
 	return r
 }
 
-func (r request) withBusy(technician string, start, end int) request {
-	stay := on(monday, start, end)
+func (r request) withBusy(technician string, start, end string) request {
+	stay := between(start, end)
 	r.Appointments = []Appointment{{"south", stay, []Work{{Technician: technician, Time: stay}}}}
 	return r
 }

@@ -17,7 +17,7 @@ func TestFourWeeksOfALargeSalon(t *testing.T) {
 			visit := Visit{Treatments: menu()[:count], MaxPause: 5 * time.Minute}
 			ctx, cancel := context.WithTimeout(t.Context(), time.Minute)
 			began := time.Now()
-			search := Search{Window: at(0, days*1440), StartEvery: 5 * time.Minute, MaxOffers: 10}
+			search := Search{Window: firstDays(days), StartEvery: 5 * time.Minute, MaxOffers: 10}
 			offers, err := FindOffers(ctx, salon, visit, search)
 			cancel()
 			t.Logf("%d appointments, %d treatments: %v", len(salon.Appointments), count, time.Since(began))
@@ -34,9 +34,9 @@ func TestFourWeeksAtThreePaces(t *testing.T) {
 		salon := largeSalon(t, visitsADay)
 		for _, count := range []int{2, 4, 6} {
 			visit := Visit{Treatments: atThreePaces(salon, menu()[:count]), MaxPause: 5 * time.Minute}
-			window := at(0, days*1440)
+			window := firstDays(days)
 			if count == 6 && testing.Short() {
-				window = at(0, 3*1440) // slow/paces.sh searches all four weeks.
+				window = firstDays(3) // slow/paces.sh searches all four weeks.
 			}
 			ctx, cancel := context.WithTimeout(t.Context(), 2*time.Minute)
 			began := time.Now()
@@ -54,7 +54,7 @@ func TestFourWeeksAtThreePaces(t *testing.T) {
 
 // With -v, this prints how long each search takes.
 func TestFourWeeksTakeAboutAsLongWithASpacing(t *testing.T) {
-	r := request{largeSalon(t, 0), Visit{Treatments: menu()[:2]}, Search{Window: at(0, days*1440), StartEvery: 5 * time.Minute}}
+	r := request{largeSalon(t, 0), Visit{Treatments: menu()[:2]}, Search{Window: firstDays(days), StartEvery: 5 * time.Minute}}
 	timeWith := func(spacing time.Duration) time.Duration {
 		began := time.Now()
 		if offers, err := r.withSpacing(spacing).find(t.Context()); len(offers) != r.MaxOffers {
@@ -85,7 +85,7 @@ func TestEightTreatmentsWithoutWaits(t *testing.T) {
 	}
 	ctx, cancel := context.WithTimeout(t.Context(), time.Minute)
 	defer cancel()
-	search := Search{Window: at(0, 7*1440), StartEvery: 5 * time.Minute, MaxOffers: 10}
+	search := Search{Window: firstDays(7), StartEvery: 5 * time.Minute, MaxOffers: 10}
 	offers, err := FindOffers(ctx, largeSalon(t, 30), visit, search)
 	if len(offers) != 10 {
 		t.Errorf("got %d offers and the error %v", len(offers), err)
@@ -99,8 +99,7 @@ func repeated(salon Salon, times int) Salon {
 		long.Technicians = append(long.Technicians, Technician{Name: technician.Name, Skills: technician.Skills})
 	}
 	for round := range times {
-		shift := time.Duration(round) * days * 24 * time.Hour
-		later := func(span Span) Span { return Span{span.Start.Add(shift), span.End.Add(shift)} }
+		later := func(span Span) Span { return daysLater(round*days, span) }
 		for i, technician := range salon.Technicians {
 			for _, span := range technician.Shifts {
 				long.Technicians[i].Shifts = append(long.Technicians[i].Shifts, later(span))
@@ -122,7 +121,7 @@ func timeOf(t *testing.T, salon Salon, rounds, maxOffers int) time.Duration {
 	t.Helper()
 	long, visit := repeated(salon, rounds), Visit{Treatments: menu()[:2]}
 	began := time.Now()
-	search := Search{Window: at(0, rounds*days*1440), StartEvery: 5 * time.Minute, MaxOffers: maxOffers}
+	search := Search{Window: firstDays(rounds * days), StartEvery: 5 * time.Minute, MaxOffers: maxOffers}
 	offers, err := FindOffers(t.Context(), long, visit, search)
 	if len(offers) < 10 {
 		t.Fatalf("got %d offers and the error %v", len(offers), err)

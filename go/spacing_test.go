@@ -12,11 +12,11 @@ import (
 func spacedWax() request {
 	return request{
 		Salon{
-			Technicians: []Technician{{"Ana", []string{"brows"}, []Span{on(monday, 900, 1700)}}},
+			Technicians: []Technician{{"Ana", []string{"brows"}, []Span{between("09:00", "17:00")}}},
 			Beds:        []string{"north", "south"},
 		},
 		Visit{Treatments: []Treatment{treatment("wax", "brows", 1500, 10)}},
-		Search{Window: on(monday, 900, 1200), StartEvery: 5 * time.Minute, MaxOffers: 3, Spacing: time.Hour},
+		Search{Window: between("09:00", "12:00"), StartEvery: 5 * time.Minute, MaxOffers: 3, Spacing: time.Hour},
 	}
 }
 
@@ -67,16 +67,16 @@ func TestASpacingNeedNotBeAMultipleOfTheInterval(t *testing.T) {
 }
 
 func TestASpacingKeepsTheTimeThatFitsBetweenBookings(t *testing.T) {
-	r := spacedWax().withBusy("Ana", 1000, 1020)
-	r.Appointments = append(r.Appointments, r.withBusy("Ana", 1030, 1050).Appointments...)
+	r := spacedWax().withBusy("Ana", "10:00", "10:20")
+	r.Appointments = append(r.Appointments, r.withBusy("Ana", "10:30", "10:50").Appointments...)
 	r.UsefulGap = 20 * time.Minute
 	r.withSpacing(0).expectStarts(t, "10:20 on south strands -20", "09:00", "09:20")
 	r.expectStarts(t, "10:20 on south strands -20", "09:00", "11:20")
 }
 
 func TestASpacingComparesStartsWhateverTheTechnician(t *testing.T) {
-	r := spacedWax().withBusy("Ana", 900, 1040)
-	r.Technicians = append(r.Technicians, Technician{"Bea", []string{"brows"}, []Span{on(monday, 900, 1700)}})
+	r := spacedWax().withBusy("Ana", "09:00", "10:40")
+	r.Technicians = append(r.Technicians, Technician{"Bea", []string{"brows"}, []Span{between("09:00", "17:00")}})
 	r.Treatments[0].Terms = []Terms{{Technician: "Bea", HandsOn: lengths(15)}}
 	r.expectStarts(t, "10:40", "11:40", "09:00 with Bea")
 	r.Treatments[0].Accepted = []string{"Bea"}
@@ -84,22 +84,22 @@ func TestASpacingComparesStartsWhateverTheTechnician(t *testing.T) {
 }
 
 func TestASpacingComparesStartsWhateverTheDay(t *testing.T) {
-	r := spacedWax().withBusy("Ana", 900, 1400).withSpacing(24 * time.Hour)
-	r.Technicians[0].Shifts = []Span{on(monday, 900, 1700), on(tuesday, 900, 1700), on(wednesday, 900, 1700)}
-	r.Window.End = march(wednesday, 17, 0)
+	r := spacedWax().withBusy("Ana", "09:00", "14:00").withSpacing(24 * time.Hour)
+	r.Technicians[0].Shifts = daily(3, between("09:00", "17:00"))
+	r.Window.End = at(wednesday + " 17:00")
 	r.expectStarts(t, "14:00", "14:00 Tuesday", "14:00 Wednesday")
 }
 
 func TestASpacingWithASkinTest(t *testing.T) {
 	r := spacedWax()
 	r.Treatments[0].SkinTest = "wax"
-	r.SkinTests = []SkinTest{{"wax", on(monday, 950, 2400)}}
+	r.SkinTests = []SkinTest{{"wax", between("09:50", tuesday)}}
 	r.expectStarts(t, "09:50", "10:50", "11:50")
-	r.withBusy("Ana", 900, 1200).expectStarts(t)
+	r.withBusy("Ana", "09:00", "12:00").expectStarts(t)
 
-	r.SkinTests = []SkinTest{{"wax", on(monday, 950, 955)}}
+	r.SkinTests = []SkinTest{{"wax", between("09:50", "09:55")}}
 	r.expectRefused(t, ErrNeedsSkinTest, "wax")
-	r.withBusy("Ana", 900, 1200).expectStarts(t)
+	r.withBusy("Ana", "09:00", "12:00").expectStarts(t)
 }
 
 func TestOneOfferIsTheBestWhateverTheSpacing(t *testing.T) {
@@ -119,9 +119,9 @@ func TestAnInvalidSpacingIsRefusedBeforeASkinTest(t *testing.T) {
 
 func TestASpacingMissesNoTimeWhileTheListHasRoom(t *testing.T) {
 	r := spacedWax()
-	r.Window = on(monday, 900, 1030)
+	r.Window = between("09:00", "10:30")
 	r.expectStarts(t, "09:00", "09:05", "10:00")
 
-	r.Window, r.MaxOffers = on(monday, 900, 925), math.MaxInt
+	r.Window, r.MaxOffers = between("09:00", "09:25"), math.MaxInt
 	r.withSpacing(time.Duration(math.MaxInt64).Truncate(time.Minute)).expectStarts(t, "09:00", "09:05", "09:10", "09:15")
 }

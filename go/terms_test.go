@@ -30,19 +30,19 @@ func mondayMorning(treatments ...Treatment) request {
 	return request{
 		Salon{
 			Technicians: []Technician{
-				{"Ana", []string{"lashes", "brows"}, []Span{on(monday, 900, 1700)}},
-				{"Bea", []string{"lashes", "brows"}, []Span{on(monday, 900, 1700)}},
-				{"Cy", []string{"brows"}, []Span{on(monday, 900, 1700)}},
+				{"Ana", []string{"lashes", "brows"}, []Span{between("09:00", "17:00")}},
+				{"Bea", []string{"lashes", "brows"}, []Span{between("09:00", "17:00")}},
+				{"Cy", []string{"brows"}, []Span{between("09:00", "17:00")}},
 			},
 			Beds: []string{"north", "south"},
 		},
-		Visit{Treatments: treatments, SkinTests: []SkinTest{{"lift", wholeDays(monday, monday)}}},
-		Search{Window: on(monday, 900, 1100), StartEvery: 30 * time.Minute, MaxOffers: 9},
+		Visit{Treatments: treatments, SkinTests: []SkinTest{{"lift", between(monday, tuesday)}}},
+		Search{Window: between("09:00", "11:00"), StartEvery: 30 * time.Minute, MaxOffers: 9},
 	}
 }
 
-func (r request) withTestUntil(end int) request {
-	r.SkinTests = []SkinTest{{"lift", on(monday, 0, end)}}
+func (r request) withTestUntil(end string) request {
+	r.SkinTests = []SkinTest{{"lift", between(monday, end)}}
 	return r
 }
 
@@ -96,16 +96,16 @@ func TestAnOfferHasItsTechniciansPaceAndPrice(t *testing.T) {
 
 	r := mondayMorning(liftBy("Bea"))
 	r.expectOffers(t, "09:00-09:45 Bea $45", "09:30-10:15 Bea $45", "10:00-10:45 Bea $45")
-	expectWork(t, r.best(t), on(monday, 900, 925), on(monday, 935, 945))
+	expectWork(t, r.best(t), between("09:00", "09:25"), between("09:35", "09:45"))
 }
 
 func TestASlowerTechnicianStandsInOnlyIfAccepted(t *testing.T) {
-	mondayMorning(liftBy()).withBusy("Ana", 900, 1000).expectOffers(t,
+	mondayMorning(liftBy()).withBusy("Ana", "09:00", "10:00").expectOffers(t,
 		"10:00-10:25 Ana $75", "10:30-10:55 Ana $75", "09:00-09:45 Bea $45", "09:30-10:15 Bea $45")
 
 	r := mondayMorning(liftBy("Ana"))
-	r.withBusy("Ana", 900, 1000).expectOffers(t, "10:00-10:25 Ana $75", "10:30-10:55 Ana $75")
-	r.withBusy("Ana", 900, 1100).expectOffers(t)
+	r.withBusy("Ana", "09:00", "10:00").expectOffers(t, "10:00-10:25 Ana $75", "10:30-10:55 Ana $75")
+	r.withBusy("Ana", "09:00", "11:00").expectOffers(t)
 }
 
 func TestLengthAndGapsCountBeforePrice(t *testing.T) {
@@ -118,18 +118,18 @@ func TestLengthAndGapsCountBeforePrice(t *testing.T) {
 
 	r := mondayMorning(waxBy())
 	r.UsefulGap = 20 * time.Minute
-	r.Technicians[2].Shifts[0] = on(monday, 900, 925)
+	r.Technicians[2].Shifts[0] = between("09:00", "09:25")
 	r.expectFirst(t, "09:00-09:10 Ana $20")
 }
 
 func TestALiftAndAWaxAtTheirTechniciansPaces(t *testing.T) {
 	r := mondayMorning(liftBy(), waxBy())
 	r.expectFirst(t, "09:00-09:25 Ana $75 Ana $20")
-	expectWork(t, r.best(t), on(monday, 900, 910), on(monday, 910, 920), on(monday, 920, 925))
+	expectWork(t, r.best(t), between("09:00", "09:10"), between("09:10", "09:20"), between("09:20", "09:25"))
 
 	r = mondayMorning(liftBy("Bea"), waxBy())
 	r.expectFirst(t, "09:00-09:45 Bea $45 Cy $15")
-	expectWork(t, r.best(t), on(monday, 900, 925), on(monday, 925, 935), on(monday, 935, 945))
+	expectWork(t, r.best(t), between("09:00", "09:25"), between("09:25", "09:35"), between("09:35", "09:45"))
 
 	r.OneTechnician = true
 	r.expectFirst(t, "09:00-10:00 Bea $45 Bea $15")
@@ -137,17 +137,17 @@ func TestALiftAndAWaxAtTheirTechniciansPaces(t *testing.T) {
 
 func TestOnlyASkinTestIsInTheWayOfAnAcceptedTechnician(t *testing.T) {
 	r := mondayMorning(liftBy("Bea"))
-	r.withTestUntil(945).expectOffers(t, "09:00-09:45 Bea $45")
-	r.withTestUntil(944).expectRefused(t, ErrNeedsSkinTest, "lift")
-	mondayMorning(liftBy()).withTestUntil(944).expectOffers(t, "09:00-09:25 Ana $75")
-	r.withTestUntil(944).withBusy("Bea", 900, 1100).expectOffers(t)
+	r.withTestUntil("09:45").expectOffers(t, "09:00-09:45 Bea $45")
+	r.withTestUntil("09:44").expectRefused(t, ErrNeedsSkinTest, "lift")
+	mondayMorning(liftBy()).withTestUntil("09:44").expectOffers(t, "09:00-09:25 Ana $75")
+	r.withTestUntil("09:44").withBusy("Bea", "09:00", "11:00").expectOffers(t)
 }
 
 func TestTheCalendarAndTheShiftGoByOwnLengths(t *testing.T) {
 	r := mondayMorning(liftBy("Bea"))
-	r.withBusy("Bea", 925, 935).expectOffers(t, "09:00-09:45 Bea $45", "10:00-10:45 Bea $45")
-	r.withBusy("Bea", 915, 925).expectOffers(t, "09:30-10:15 Bea $45", "10:00-10:45 Bea $45")
-	r.Technicians[1].Shifts[0] = on(monday, 900, 944)
+	r.withBusy("Bea", "09:25", "09:35").expectOffers(t, "09:00-09:45 Bea $45", "10:00-10:45 Bea $45")
+	r.withBusy("Bea", "09:15", "09:25").expectOffers(t, "09:30-10:15 Bea $45", "10:00-10:45 Bea $45")
+	r.Technicians[1].Shifts[0] = between("09:00", "09:44")
 	r.expectOffers(t)
 }
 

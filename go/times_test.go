@@ -3,49 +3,60 @@ package lashbrow
 // How the tests write times.
 
 import (
+	"strings"
 	"time"
 )
 
+// zone is for the tests that need a salon that isn't on UTC.
 var zone = time.FixedZone("salon", 5*3600+1800)
 
-var epoch = time.Unix(0, 0)
-
-// Days of March 2027.
 const (
-	monday = 1 + iota
-	tuesday
-	wednesday
-	thursday
-	friday
+	monday    = "2027-03-01"
+	tuesday   = "2027-03-02"
+	wednesday = "2027-03-03"
+	thursday  = "2027-03-04"
+	friday    = "2027-03-05"
+	saturday  = "2027-03-06"
 )
 
-// at is a span, in minutes from 9:00 on the tests' day.
-func at(start, end int) Span {
-	return Span{time.Date(2027, 3, 5, 9, start, 0, 0, zone), time.Date(2027, 3, 5, 9, end, 0, 0, zone)}
-}
-
-func march(day, hour, minute int) time.Time {
-	return time.Date(2027, 3, day, hour, minute, 0, 0, time.UTC)
-}
-
-// on takes its times as a clock shows them, so 1415 is a quarter past two.
-func on(day, start, end int) Span {
-	return Span{march(day, start/100, start%100), march(day, end/100, end%100)}
-}
-
-func wholeDays(first, last int) Span { return Span{march(first, 0, 0), march(last+1, 0, 0)} }
-
-func date(month time.Month, day int) time.Time {
-	return time.Date(2027, month, day, 0, 0, 0, 0, time.UTC)
-}
-
-func utc(year int, month time.Month, day, hour, minute int) time.Time {
-	return time.Date(year, month, day, hour, minute, 0, 0, time.UTC)
-}
-
-func lengths(minutes ...time.Duration) []time.Duration {
-	for i := range minutes {
-		minutes[i] *= time.Minute
+// at reads a time in UTC, such as "2026-02-02 14:00". With no date it's on Monday, and a date by
+// itself is the midnight that begins it.
+func at(text string) time.Time {
+	if !strings.Contains(text, "-") {
+		text = monday + " " + text
+	} else if !strings.Contains(text, ":") {
+		text += " 00:00"
 	}
-	return minutes
+	moment, err := time.Parse("2006-01-02 15:04", text)
+	if err != nil {
+		panic(err)
+	}
+	return moment
+}
+
+func between(start, end string) Span { return Span{at(start), at(end)} }
+
+func lasting(start time.Time, length time.Duration) Span { return Span{start, start.Add(length)} }
+
+func daysLater(days int, span Span) Span {
+	return Span{span.Start.AddDate(0, 0, days), span.End.AddDate(0, 0, days)}
+}
+
+// daily has the spans on so many days in a row.
+func daily(days int, spans ...Span) (all []Span) {
+	for day := range days {
+		for _, span := range spans {
+			all = append(all, daysLater(day, span))
+		}
+	}
+	return all
+}
+
+func minutes(count int) time.Duration { return time.Duration(count) * time.Minute }
+
+func lengths(counts ...int) (all []time.Duration) {
+	for _, count := range counts {
+		all = append(all, minutes(count))
+	}
+	return all
 }
