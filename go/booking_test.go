@@ -13,18 +13,18 @@ import (
 func TestAnOfferGoesStale(t *testing.T) {
 	r := liftAndTint()
 	offer := r.best(t)
-	if err := CheckOffer(t.Context(), r.Salon, r.Visit, offer); err != nil {
+	if err := r.check(t, offer); err != nil {
 		t.Fatal(err)
 	}
 
 	r.Appointments = []Appointment{{Bed: offer.Bed, Time: between("09:23", "09:25")}}
-	err := CheckOffer(t.Context(), r.Salon, r.Visit, offer)
+	err := r.check(t, offer)
 	if !errors.Is(err, ErrCannotBook) || !strings.Contains(err.Error(), "the bed") {
 		t.Errorf("got %v", err)
 	}
 
 	r.Beds = nil
-	if err := CheckOffer(t.Context(), r.Salon, r.Visit, offer); !errors.Is(err, ErrInvalid) {
+	if err := r.check(t, offer); !errors.Is(err, ErrInvalid) {
 		t.Errorf("got %v", err)
 	}
 }
@@ -50,7 +50,7 @@ func TestClientsBookAtTheSameTime(t *testing.T) {
 		lock.Lock()
 		defer lock.Unlock()
 		r.Appointments = calendar
-		if err := CheckOffer(t.Context(), r.Salon, r.Visit, offers[0]); err == nil {
+		if err := r.check(t, offers[0]); err == nil {
 			calendar = append(calendar, offers[0].Appointment)
 		} else if !errors.Is(err, ErrCannotBook) {
 			t.Error(err)
@@ -93,15 +93,13 @@ func TestEachBreachReachesTheCaller(t *testing.T) {
 		"wrong order":    func(r *request, _ *Offer) { r.Treatments[1].After = []string{"lift"} },
 		"lie idle":       func(_ *request, o *Offer) { o.Time = between("09:00", "09:46") },
 		"isn't on shift": func(r *request, _ *Offer) { r.Technicians[0].Shifts[0] = between("09:01", "17:00") },
-		"two hands-on": func(r *request, _ *Offer) {
-			r.Appointments = []Appointment{{"back", between("09:00", "09:05"), []Work{{Technician: "Ana", Time: between("09:00", "09:05")}}}}
-		},
-		"the bed": func(r *request, _ *Offer) { r.Beds = r.Beds[1:] },
+		"two hands-on":   func(r *request, _ *Offer) { *r = r.withBusy("Ana", "09:00", "09:05") },
+		"the bed":        func(r *request, _ *Offer) { r.Beds = r.Beds[1:] },
 	} {
 		r := liftAndTint()
 		offer := r.best(t)
 		change(&r, &offer)
-		err := CheckOffer(t.Context(), r.Salon, r.Visit, offer)
+		err := r.check(t, offer)
 		if !errors.Is(err, ErrCannotBook) || !strings.Contains(err.Error(), want) {
 			t.Errorf("got %v, want %q", err, want)
 		}
@@ -112,7 +110,7 @@ func TestAnOfferWithABadValueIsInvalid(t *testing.T) {
 	r := liftAndTint()
 	offer := r.best(t)
 	offer.Time.End = offer.Time.End.Add(time.Second)
-	if err := CheckOffer(t.Context(), r.Salon, r.Visit, offer); !errors.Is(err, ErrInvalid) {
+	if err := r.check(t, offer); !errors.Is(err, ErrInvalid) {
 		t.Errorf("got %v", err)
 	}
 }

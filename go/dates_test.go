@@ -163,10 +163,9 @@ func TestDaysThatDoNotBeginOnAWholeMinute(t *testing.T) {
 	day := at("1971-06-01")
 	expectSpan(t, Dates(day, day, monrovia), between("1971-06-01 00:45", "1971-06-02 00:44"))
 
-	r := anasMorning("wax")
-	r.Treatments[0].SkinTest = "wax"
+	r := smallSalon(needingTest(plain("wax", 10)))
 	r.SkinTests = []SkinTest{{"wax", Dates(at("1970-01-01"), at("2027-12-01"), monrovia)}}
-	r.expectOnlyOffer(t, between("09:00", "09:10"), "north")
+	r.expectOffers(t, "09:00-09:10 Ana $15")
 
 	r.SkinTests[0].Valid.Start = time.Date(1970, 1, 1, 0, 0, 0, 0, monrovia)
 	r.expectRefused(t, ErrInvalid)

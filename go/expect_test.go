@@ -5,14 +5,20 @@ package lashbrow
 import (
 	"context"
 	"errors"
+	"fmt"
 	"regexp"
 	"slices"
+	"strings"
 	"testing"
 	"time"
 )
 
 func (r request) find(ctx context.Context) ([]Offer, error) {
 	return FindOffers(ctx, r.Salon, r.Visit, r.Search)
+}
+
+func (r request) check(t *testing.T, offer Offer) error {
+	return CheckOffer(t.Context(), r.Salon, r.Visit, offer)
 }
 
 // findWithin fails the test if the search takes longer, or if any of its offers can't be booked.
@@ -26,11 +32,7 @@ func (r request) findWithin(t *testing.T, limit time.Duration) []Offer {
 		t.Fatal(err)
 	}
 	t.Log(time.Since(began))
-	for _, offer := range offers {
-		if err := CheckOffer(t.Context(), r.Salon, r.Visit, offer); err != nil {
-			t.Error(err)
-		}
-	}
+	r.expectBookable(t, offers)
 	return offers
 }
 
@@ -43,11 +45,50 @@ func (r request) best(t *testing.T) Offer {
 	return offers[0]
 }
 
-func (r request) expectOnlyOffer(t *testing.T, stay Span, bed string) {
+// describe gives an offer's time, and each treatment's technician and price, as in "09:00-09:10 Ana $15".
+// It adds the date unless that's Monday, the bed unless that's north, and any stranded minutes.
+func describe(offer Offer) string {
+	text := strings.TrimPrefix(offer.Time.Start.Format("2006-01-02 15:04"), monday+" ") + offer.Time.End.Format("-15:04")
+	for _, planned := range offer.Treatments {
+		text += fmt.Sprintf(" %s $%v", planned.Technician, float64(planned.Price)/100)
+	}
+	if offer.Bed != "north" {
+		text += " on " + offer.Bed
+	}
+	if offer.StrandedMinutes != 0 {
+		text += fmt.Sprint(" strands ", offer.StrandedMinutes)
+	}
+	return text
+}
+
+// expectOffers wants no error and just these offers, in this order, as describe gives them.
+func (r request) expectOffers(t *testing.T, want ...string) {
 	t.Helper()
 	offers, err := r.find(t.Context())
-	if err != nil || len(offers) != 1 || offers[0].Time != stay || offers[0].Bed != bed {
-		t.Errorf("got %v and %v, want just %v on %s", offers, err, stay, bed)
+	if err != nil {
+		t.Fatal(err)
+	}
+	var got []string
+	for _, offer := range offers {
+		got = append(got, describe(offer))
+	}
+	if !slices.Equal(got, want) {
+		t.Errorf("got %q, want %q", got, want)
+	}
+	r.expectBookable(t, offers)
+}
+
+// expectBookable wants each offer to pass the check, and its receipt to add up.
+func (r request) expectBookable(t *testing.T, offers []Offer) {
+	t.Helper()
+	for _, offer := range offers {
+		var total int64
+		for _, planned := range offer.Treatments {
+			total += planned.Price
+		}
+		if err := r.check(t, offer); err != nil || offer.Price != total {
+			t.Errorf("%s, for %d in all: %v", describe(offer), offer.Price, err)
+		}
 	}
 }
 

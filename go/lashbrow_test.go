@@ -15,9 +15,9 @@ func TestAWholeOffer(t *testing.T) {
 	local := func(start, end string) Span { return Span{at(start).In(zone), at(end).In(zone)} }
 	r.Window = local("09:00", "17:00")
 	r.UsefulGap = 15 * time.Minute
-	r.Appointments = []Appointment{{"window", between("09:00", "09:30"), []Work{{Technician: "Ana", Time: between("09:15", "09:25")}}}}
+	r.Appointments = []Appointment{appointment("north", between("09:00", "09:30"), "Ana", between("09:15", "09:25"))}
 	want := Offer{
-		Appointment: Appointment{"back", local("09:00", "09:45"), []Work{
+		Appointment: Appointment{"south", local("09:00", "09:45"), []Work{
 			{"Ana", local("09:00", "09:15"), "lift", "step 0"},
 			{"Zoë", local("09:15", "09:23"), "tint", "step 0"},
 			{"Ana", local("09:25", "09:30"), "lift", "step 2"},
@@ -63,7 +63,7 @@ func TestOrderAreasAndPausesReachTheLibrary(t *testing.T) {
 
 // On the menu, the wax is after the tint, and the tint is after the lamination.
 func TestAnOrderDoesNotPassThroughATreatmentThatIsLeftOut(t *testing.T) {
-	r := anasMorning("wax", "lamination")
+	r := smallSalon(plain("wax", 10), plain("lamination", 10))
 	expectTimes := func(wax, lamination Span) {
 		t.Helper()
 		if got := r.best(t).Treatments; got[0].Time != wax || got[1].Time != lamination {
@@ -81,9 +81,7 @@ func TestAnOrderDoesNotPassThroughATreatmentThatIsLeftOut(t *testing.T) {
 func TestNoRoomIsNotAnError(t *testing.T) {
 	r := liftAndTint()
 	r.Window = between("09:00", "09:44")
-	if offers, err := r.find(t.Context()); len(offers) != 0 || err != nil {
-		t.Errorf("got %v and %v", offers, err)
-	}
+	r.expectOffers(t)
 }
 
 func TestAMissingSkinTest(t *testing.T) {
@@ -109,7 +107,7 @@ func TestInvalidRequests(t *testing.T) {
 		"MaxOffers is 0":         func(r *request) { r.MaxOffers = 0 },
 		"isn't UTF-8":            func(r *request) { r.Beds[0] = "\xff" },
 		"has no treatments":      func(r *request) { r.Treatments = nil },
-		`"back" is listed`:       func(r *request) { r.Beds[0] = "back" },
+		`"south" is listed`:      func(r *request) { r.Beds[0] = "south" },
 		`"", which isn't one of`: func(r *request) { r.Appointments = []Appointment{{Time: between("09:00", "09:05")}} },
 	} {
 		r := liftAndTint()

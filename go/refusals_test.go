@@ -9,19 +9,27 @@ import (
 	"time"
 )
 
-func onNorth(stay, work Span) Appointment {
-	return Appointment{"north", stay, []Work{{Technician: "Ana", Time: work}}}
+func plainTint() Treatment { return needingTest(plain("tint", 10, 5, 5)) }
+func plainLift() Treatment { return needingTest(plain("lift", 15, 10, 5)) }
+
+// allWeek has Ana work each day through Friday, and searches them all.
+func (r request) allWeek() request {
+	r.Technicians[0].Shifts = daily(5, between("09:00", "17:00"))
+	r.Search = Search{Window: between(monday, saturday), StartEvery: 20 * time.Minute, MaxOffers: 10}
+	return r
 }
 
+func onNorth(stay, work Span) Appointment { return appointment("north", stay, "Ana", work) }
+
 func TestAnAppointmentThatMovedWithoutItsTimeline(t *testing.T) {
-	r := anasWeek(plainWax())
+	r := smallSalon(plain("wax", 15)).allWeek()
 	r.Window = between("14:00", "14:15")
 	offer := r.best(t)
 	offer.Bed = "south"
 
 	r.Appointments = []Appointment{onNorth(between("14:00", "15:00"), between("10:00", "11:00"))}
 	r.expectRefused(t, ErrInvalid, "Ana", "north")
-	expectRefusal(t, CheckOffer(t.Context(), r.Salon, r.Visit, offer), ErrInvalid, "Ana", "north")
+	expectRefusal(t, r.check(t, offer), ErrInvalid, "Ana", "north")
 
 	r.Window = between(friday, saturday)
 	r.expectRefused(t, ErrInvalid, "Ana", "north")
@@ -33,11 +41,11 @@ func TestAnAppointmentThatMovedWithoutItsTimeline(t *testing.T) {
 // expectMisplaced wants both calls to refuse the calendar for Ana's work on north, at this start.
 func expectMisplaced(t *testing.T, calendar []Appointment, start string) {
 	t.Helper()
-	r := anasMorning("wax")
+	r := smallSalon(plain("wax", 10))
 	offer := r.best(t)
 	r.Appointments = calendar
 	_, err := r.find(t.Context())
-	for _, err := range []error{err, CheckOffer(t.Context(), r.Salon, r.Visit, offer)} {
+	for _, err := range []error{err, r.check(t, offer)} {
 		expectRefusal(t, err, ErrInvalid, "Ana", "north")
 		if err == nil || !strings.Contains(err.Error(), start) {
 			t.Fatalf("got %v, want it to give %s", err, start)
@@ -64,11 +72,11 @@ func TestTheErrorFindsTheFirstMisplacedWorkInAnyCalendar(t *testing.T) {
 		var calendar []Appointment
 		for range 1 + random.Intn(8) {
 			stay := drawSpan()
-			appointment := onNorth(stay, stay)
+			booked := onNorth(stay, stay)
 			if random.Intn(2) == 0 {
-				appointment.Timeline = append(appointment.Timeline, Work{Technician: "Ana", Time: drawSpan()})
+				booked.Timeline = append(booked.Timeline, Work{Technician: "Ana", Time: drawSpan()})
 			}
-			calendar = append(calendar, appointment)
+			calendar = append(calendar, booked)
 		}
 		first := slices.IndexFunc(calendar, func(each Appointment) bool {
 			return slices.ContainsFunc(each.Timeline, func(work Work) bool { return work.Time != each.Time })
@@ -80,11 +88,11 @@ func TestTheErrorFindsTheFirstMisplacedWorkInAnyCalendar(t *testing.T) {
 }
 
 func TestWorkMayFillItsAppointmentButNotOverrunIt(t *testing.T) {
-	r := anasWeek(plainWax())
+	r := smallSalon(plain("wax", 15)).allWeek()
 	r.Window = between("14:00", "15:15")
 	stay := between("14:00", "15:00")
 	r.Appointments = []Appointment{onNorth(stay, stay)}
-	r.expectOnlyOffer(t, between("15:00", "15:15"), "north")
+	r.expectOffers(t, "15:00-15:15 Ana $15")
 
 	for _, work := range []Span{between("13:59", "15:00"), between("14:00", "15:01")} {
 		r.Appointments = []Appointment{onNorth(stay, work)}
@@ -93,7 +101,7 @@ func TestWorkMayFillItsAppointmentButNotOverrunIt(t *testing.T) {
 }
 
 func TestAnAppointmentWithNoTimelineBlocksOnlyItsBed(t *testing.T) {
-	r := anasWeek(plainWax())
+	r := smallSalon(plain("wax", 15)).allWeek()
 	r.Window = between("14:00", "15:15")
 	r.Appointments = []Appointment{{Bed: "north", Time: between("14:00", "15:00")}}
 	if got := r.best(t); got.Time != between("14:00", "14:15") || got.Bed != "south" {
@@ -102,11 +110,11 @@ func TestAnAppointmentWithNoTimelineBlocksOnlyItsBed(t *testing.T) {
 }
 
 func TestAnOfferWithAMisplacedTimelineCannotBeBooked(t *testing.T) {
-	r := anasWeek(plainWax())
+	r := smallSalon(plain("wax", 15)).allWeek()
 	r.Window = between("09:00", "09:15")
 	offer := r.best(t)
 	offer.Timeline[0].Time = between("10:00", "10:15")
-	expectRefusal(t, CheckOffer(t.Context(), r.Salon, r.Visit, offer), ErrCannotBook)
+	expectRefusal(t, r.check(t, offer), ErrCannotBook)
 }
 
 // fullDays has Ana at work for all of her shift, on each day from first through last.
@@ -120,7 +128,7 @@ func fullDays(first, last string) (calendar []Appointment) {
 func tintTestUntil(end string) []SkinTest { return []SkinTest{{"tint", between("2027-02-01", end)}} }
 
 func TestASkinTestThatRunsOutBeforeThereIsRoom(t *testing.T) {
-	r := anasWeek(plainTint())
+	r := smallSalon(plainTint()).allWeek()
 	r.Appointments = fullDays(monday, tuesday)
 	r.SkinTests = tintTestUntil(wednesday)
 	r.expectRefused(t, ErrNeedsSkinTest, "tint")
@@ -132,36 +140,34 @@ func TestASkinTestThatRunsOutBeforeThereIsRoom(t *testing.T) {
 }
 
 func TestAFullSalonAsksOnlyForATestThatIsMissing(t *testing.T) {
-	r := anasWeek(plainTint())
+	r := smallSalon(plainTint()).allWeek()
 	r.Appointments = fullDays(monday, friday)
 	r.SkinTests = tintTestUntil(wednesday)
-	if offers, err := r.find(t.Context()); len(offers) != 0 || err != nil {
-		t.Errorf("got %v and %v", offers, err)
-	}
+	r.expectOffers(t)
 
 	r.SkinTests = nil
 	r.expectRefused(t, ErrNeedsSkinTest, "tint")
 }
 
 func TestSkinTestsThatAreNeverValidTogether(t *testing.T) {
-	r := anasWeek(plainLift(), plainTint())
+	r := smallSalon(plainLift(), plainTint()).allWeek()
 	r.SkinTests = []SkinTest{{"tint", between(wednesday, saturday)}, {"lift", between(monday, tuesday)}}
 	r.expectRefused(t, ErrNeedsSkinTest, "lift", "tint")
 }
 
 func TestASkinTestThatCoversTheWindowIsNotNamed(t *testing.T) {
-	r := anasWeek(plainLift(), plainTint())
+	r := smallSalon(plainLift(), plainTint()).allWeek()
 	r.Appointments = fullDays(wednesday, friday)
 	r.SkinTests = []SkinTest{{"lift", between(monday, saturday)}, {"tint", between(wednesday, saturday)}}
 	r.expectRefused(t, ErrNeedsSkinTest, "tint")
 }
 
 func TestASkinTestThatEndsAMinuteTooSoon(t *testing.T) {
-	r := anasWeek(plainTint())
+	r := smallSalon(plainTint()).allWeek()
 	r.Window = between(monday, tuesday)
 	r.Appointments = []Appointment{onNorth(between("09:00", "16:40"), between("09:00", "16:40"))}
 	r.SkinTests = tintTestUntil("17:00")
-	r.expectOnlyOffer(t, between("16:40", "17:00"), "north")
+	r.expectOffers(t, "16:40-17:00 Ana $15")
 
 	r.SkinTests = tintTestUntil("16:59")
 	r.expectRefused(t, ErrNeedsSkinTest, "tint")
@@ -169,7 +175,7 @@ func TestASkinTestThatEndsAMinuteTooSoon(t *testing.T) {
 
 // One time with room shows that a new skin test would help, so the search needn't rank the rest.
 func TestAskingForANewSkinTestStopsAtTheFirstRoom(t *testing.T) {
-	r := anasWeek(plainTint())
+	r := smallSalon(plainTint()).allWeek()
 	r.Window = Span{at("09:00"), at("09:00").AddDate(7000, 0, 0)}
 	r.StartEvery = time.Minute
 	r.Technicians[0].Shifts = []Span{r.Window}

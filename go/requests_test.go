@@ -4,6 +4,7 @@ package lashbrow
 
 import (
 	"fmt"
+	"slices"
 	"time"
 )
 
@@ -13,7 +14,7 @@ type request struct {
 	Search
 }
 
-// treatment has hands-on steps and waits in turn, of the given minutes.
+// treatment has hands-on steps and waits in turn, of the given minutes. They tie up an area of its own.
 func treatment(name, skill string, price int64, steps ...int) Treatment {
 	t := Treatment{Name: name, Skill: skill, Price: price}
 	for i, n := range steps {
@@ -23,58 +24,44 @@ func treatment(name, skill string, price int64, steps ...int) Treatment {
 	return t
 }
 
-func withoutAreas(name, skinTest string, steps ...int) Treatment {
-	t := treatment(name, name, 1000, steps...)
-	t.SkinTest = skinTest
+// plain is a treatment for $15 whose steps name no area.
+func plain(name string, steps ...int) Treatment {
+	t := treatment(name, "brows", 1500, steps...)
 	for i := range t.Steps {
 		t.Steps[i].Areas = nil
 	}
 	return t
 }
 
-func plainWax() Treatment  { return withoutAreas("wax", "", 15) }
-func plainTint() Treatment { return withoutAreas("tint", "tint", 10, 5, 5) }
-func plainLift() Treatment { return withoutAreas("lift", "lift", 15, 10, 5) }
+// needingTest makes a treatment need a skin test of its own name.
+func needingTest(t Treatment) Treatment {
+	t.SkinTest = t.Name
+	return t
+}
 
 func cents(price int64) *int64 { return &price }
 
-func liftAndTint() request {
-	tint := treatment("tint", "brows", 2500, 8, 7, 5)
-	tint.SkinTest = "dye"
-	return request{
-		Salon{
-			Technicians: []Technician{
-				{"Ana", []string{"lashes"}, []Span{between("09:00", "17:00")}},
-				{"Zoë", []string{"brows"}, []Span{between("09:00", "17:00")}},
-			},
-			Beds: []string{"window", "back"},
-		},
-		Visit{
-			Treatments: []Treatment{treatment("lift", "lashes", 6500, 15, 10, 5, 10, 5), tint},
-			SkinTests:  []SkinTest{{"dye", between("09:00", "17:00")}},
-		},
-		Search{Window: between("09:00", "17:00"), StartEvery: 5 * time.Minute, MaxOffers: 3},
-	}
+// technician works from 9:00 to 17:00 on Monday.
+func technician(name string, skills ...string) Technician {
+	return Technician{name, skills, []Span{between("09:00", "17:00")}}
 }
 
-// anasWeek searches an empty week, in which Ana works from 9:00 to 17:00 each day.
-func anasWeek(treatments ...Treatment) request {
-	ana := Technician{Name: "Ana", Skills: []string{"wax", "tint", "lift"}, Shifts: daily(5, between("09:00", "17:00"))}
+// smallSalon is where each small test starts, and a test changes only what it's about. Ana has every
+// skill, and the search is for one offer on Monday morning.
+func smallSalon(treatments ...Treatment) request {
 	return request{
-		Salon{Technicians: []Technician{ana}, Beds: []string{"north", "south"}},
+		Salon{Technicians: []Technician{technician("Ana", "lashes", "brows")}, Beds: []string{"north", "south"}},
 		Visit{Treatments: treatments},
-		Search{Window: between(monday, saturday), StartEvery: 20 * time.Minute, MaxOffers: 10},
+		Search{Window: between("09:00", "12:00"), StartEvery: 5 * time.Minute, MaxOffers: 1},
 	}
 }
 
-// anasMorning searches 9:00 to 12:00 on Monday for one offer. Each treatment is ten minutes of brow work.
-func anasMorning(names ...string) request {
-	r := anasWeek()
-	r.Technicians[0] = Technician{"Ana", []string{"brows"}, []Span{between("09:00", "17:00")}}
-	for _, name := range names {
-		r.Treatments = append(r.Treatments, treatment(name, "brows", 1000, 10))
-	}
-	r.Search = Search{Window: between("09:00", "12:00"), StartEvery: 5 * time.Minute, MaxOffers: 1}
+// liftAndTint needs Ana for the lift, and Zoë and a skin test for the tint. It searches all of Monday.
+func liftAndTint() request {
+	r := smallSalon(treatment("lift", "lashes", 6500, 15, 10, 5, 10, 5), treatment("tint", "brows", 2500, 8, 7, 5))
+	r.Technicians = []Technician{technician("Ana", "lashes"), technician("Zoë", "brows")}
+	r.Window, r.MaxOffers = between("09:00", "17:00"), 3
+	r.Treatments[1].SkinTest, r.SkinTests = "dye", []SkinTest{{"dye", r.Window}}
 	return r
 }
 
@@ -87,9 +74,15 @@ func hopeless() request {
 	return r
 }
 
-func (r request) withBusy(technician string, start, end string) request {
+// appointment has one stretch of work, which needn't be inside the stay.
+func appointment(bed string, stay Span, technician string, work Span) Appointment {
+	return Appointment{bed, stay, []Work{{Technician: technician, Time: work}}}
+}
+
+// withBusy adds another client to the calendar, whom the technician works on throughout, on south.
+func (r request) withBusy(technician, start, end string) request {
 	stay := between(start, end)
-	r.Appointments = []Appointment{{"south", stay, []Work{{Technician: technician, Time: stay}}}}
+	r.Appointments = append(slices.Clone(r.Appointments), appointment("south", stay, technician, stay))
 	return r
 }
 

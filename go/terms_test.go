@@ -1,7 +1,6 @@
 package lashbrow
 
 import (
-	"fmt"
 	"slices"
 	"testing"
 	"time"
@@ -9,7 +8,7 @@ import (
 
 // liftBy is a lift for a client who accepts these technicians.
 func liftBy(accepted ...string) Treatment {
-	lift := plainLift()
+	lift := needingTest(plain("lift", 15, 10, 5))
 	lift.Skill, lift.Price, lift.Accepted = "lashes", 6000, accepted
 	lift.Terms = []Terms{
 		{Technician: "Ana", Price: cents(7500), HandsOn: lengths(10, 5)},
@@ -19,67 +18,23 @@ func liftBy(accepted ...string) Treatment {
 }
 
 func waxBy(accepted ...string) Treatment {
-	wax := withoutAreas("wax", "", 10)
-	wax.Skill, wax.Price, wax.Accepted = "brows", 1500, accepted
+	wax := plain("wax", 10)
+	wax.Accepted = accepted
 	wax.Terms = []Terms{{Technician: "Ana", Price: cents(2000)}, {Technician: "Bea", HandsOn: lengths(15)}}
 	return wax
 }
 
-// mondayMorning searches from 9:00 to 11:00, while Ana, Bea and Cy are all free.
-func mondayMorning(treatments ...Treatment) request {
-	return request{
-		Salon{
-			Technicians: []Technician{
-				{"Ana", []string{"lashes", "brows"}, []Span{between("09:00", "17:00")}},
-				{"Bea", []string{"lashes", "brows"}, []Span{between("09:00", "17:00")}},
-				{"Cy", []string{"brows"}, []Span{between("09:00", "17:00")}},
-			},
-			Beds: []string{"north", "south"},
-		},
-		Visit{Treatments: treatments, SkinTests: []SkinTest{{"lift", between(monday, tuesday)}}},
-		Search{Window: between("09:00", "11:00"), StartEvery: 30 * time.Minute, MaxOffers: 9},
-	}
+// withThreeStaff adds Bea and Cy to the salon, and asks for each half hour from 9:00 to 11:00.
+func withThreeStaff(treatments ...Treatment) request {
+	r := smallSalon(treatments...)
+	r.Technicians = append(r.Technicians, technician("Bea", "lashes", "brows"), technician("Cy", "brows"))
+	r.Search = Search{Window: between("09:00", "11:00"), StartEvery: 30 * time.Minute, MaxOffers: 9}
+	return r.withTestUntil(tuesday)
 }
 
 func (r request) withTestUntil(end string) request {
 	r.SkinTests = []SkinTest{{"lift", between(monday, end)}}
 	return r
-}
-
-// summaries gives each offer's time, and each treatment's technician and price.
-func (r request) summaries(t *testing.T) (all []string) {
-	t.Helper()
-	offers, err := r.find(t.Context())
-	if err != nil {
-		t.Fatal(err)
-	}
-	for _, offer := range offers {
-		summary := offer.Time.Start.Format("15:04") + "-" + offer.Time.End.Format("15:04")
-		var total int64
-		for _, planned := range offer.Treatments {
-			summary += fmt.Sprintf(" %s $%v", planned.Technician, float64(planned.Price)/100)
-			total += planned.Price
-		}
-		if offer.Bed != "north" || offer.Price != total {
-			t.Errorf("%s is on %s, for %d in all", summary, offer.Bed, offer.Price)
-		}
-		all = append(all, summary)
-	}
-	return all
-}
-
-func (r request) expectOffers(t *testing.T, want ...string) {
-	t.Helper()
-	if got := r.summaries(t); !slices.Equal(got, want) {
-		t.Errorf("got %q, want %q", got, want)
-	}
-}
-
-func (r request) expectFirst(t *testing.T, want string) {
-	t.Helper()
-	if got := r.summaries(t); len(got) == 0 || got[0] != want {
-		t.Errorf("got %q, want %q first", got, want)
-	}
 }
 
 func expectWork(t *testing.T, offer Offer, want ...Span) {
@@ -89,62 +44,68 @@ func expectWork(t *testing.T, offer Offer, want ...Span) {
 	}
 }
 
-var anasLifts = []string{"09:00-09:25 Ana $75", "09:30-09:55 Ana $75", "10:00-10:25 Ana $75", "10:30-10:55 Ana $75"}
+// eachHalfHour has the same offer from each of the search's starts at which it would end in time.
+func eachHalfHour(length int, staff string) (offers []string) {
+	for start := at("09:00"); !start.Add(minutes(length)).After(at("11:00")); start = start.Add(30 * time.Minute) {
+		offers = append(offers, start.Format("15:04-")+start.Add(minutes(length)).Format("15:04 ")+staff)
+	}
+	return offers
+}
 
 func TestAnOfferHasItsTechniciansPaceAndPrice(t *testing.T) {
-	mondayMorning(liftBy()).expectOffers(t, anasLifts...)
+	withThreeStaff(liftBy()).expectOffers(t, eachHalfHour(25, "Ana $75")...)
 
-	r := mondayMorning(liftBy("Bea"))
+	r := withThreeStaff(liftBy("Bea"))
 	r.expectOffers(t, "09:00-09:45 Bea $45", "09:30-10:15 Bea $45", "10:00-10:45 Bea $45")
 	expectWork(t, r.best(t), between("09:00", "09:25"), between("09:35", "09:45"))
 }
 
 func TestASlowerTechnicianStandsInOnlyIfAccepted(t *testing.T) {
-	mondayMorning(liftBy()).withBusy("Ana", "09:00", "10:00").expectOffers(t,
+	withThreeStaff(liftBy()).withBusy("Ana", "09:00", "10:00").expectOffers(t,
 		"10:00-10:25 Ana $75", "10:30-10:55 Ana $75", "09:00-09:45 Bea $45", "09:30-10:15 Bea $45")
 
-	r := mondayMorning(liftBy("Ana"))
+	r := withThreeStaff(liftBy("Ana"))
 	r.withBusy("Ana", "09:00", "10:00").expectOffers(t, "10:00-10:25 Ana $75", "10:30-10:55 Ana $75")
 	r.withBusy("Ana", "09:00", "11:00").expectOffers(t)
 }
 
 func TestLengthAndGapsCountBeforePrice(t *testing.T) {
-	mondayMorning(waxBy()).expectFirst(t, "09:00-09:10 Cy $15")
-	mondayMorning(waxBy("Bea", "Ana")).expectFirst(t, "09:00-09:10 Ana $20")
+	withThreeStaff(waxBy()).expectOffers(t, eachHalfHour(10, "Cy $15")...)
+	withThreeStaff(waxBy("Bea", "Ana")).expectOffers(t, eachHalfHour(10, "Ana $20")...)
 
 	free := waxBy()
 	free.Terms[0].Price = cents(0)
-	mondayMorning(free).expectFirst(t, "09:00-09:10 Ana $0")
+	withThreeStaff(free).expectOffers(t, eachHalfHour(10, "Ana $0")...)
 
-	r := mondayMorning(waxBy())
+	r := withThreeStaff(waxBy())
 	r.UsefulGap = 20 * time.Minute
 	r.Technicians[2].Shifts[0] = between("09:00", "09:25")
-	r.expectFirst(t, "09:00-09:10 Ana $20")
+	r.expectOffers(t, eachHalfHour(10, "Ana $20")...)
 }
 
 func TestALiftAndAWaxAtTheirTechniciansPaces(t *testing.T) {
-	r := mondayMorning(liftBy(), waxBy())
-	r.expectFirst(t, "09:00-09:25 Ana $75 Ana $20")
+	r := withThreeStaff(liftBy(), waxBy())
+	r.expectOffers(t, eachHalfHour(25, "Ana $75 Ana $20")...)
 	expectWork(t, r.best(t), between("09:00", "09:10"), between("09:10", "09:20"), between("09:20", "09:25"))
 
-	r = mondayMorning(liftBy("Bea"), waxBy())
-	r.expectFirst(t, "09:00-09:45 Bea $45 Cy $15")
+	r = withThreeStaff(liftBy("Bea"), waxBy())
+	r.expectOffers(t, eachHalfHour(45, "Bea $45 Cy $15")...)
 	expectWork(t, r.best(t), between("09:00", "09:25"), between("09:25", "09:35"), between("09:35", "09:45"))
 
 	r.OneTechnician = true
-	r.expectFirst(t, "09:00-10:00 Bea $45 Bea $15")
+	r.expectOffers(t, eachHalfHour(60, "Bea $45 Bea $15")...)
 }
 
 func TestOnlyASkinTestIsInTheWayOfAnAcceptedTechnician(t *testing.T) {
-	r := mondayMorning(liftBy("Bea"))
+	r := withThreeStaff(liftBy("Bea"))
 	r.withTestUntil("09:45").expectOffers(t, "09:00-09:45 Bea $45")
 	r.withTestUntil("09:44").expectRefused(t, ErrNeedsSkinTest, "lift")
-	mondayMorning(liftBy()).withTestUntil("09:44").expectOffers(t, "09:00-09:25 Ana $75")
+	withThreeStaff(liftBy()).withTestUntil("09:44").expectOffers(t, "09:00-09:25 Ana $75")
 	r.withTestUntil("09:44").withBusy("Bea", "09:00", "11:00").expectOffers(t)
 }
 
 func TestTheCalendarAndTheShiftGoByOwnLengths(t *testing.T) {
-	r := mondayMorning(liftBy("Bea"))
+	r := withThreeStaff(liftBy("Bea"))
 	r.withBusy("Bea", "09:25", "09:35").expectOffers(t, "09:00-09:45 Bea $45", "10:00-10:45 Bea $45")
 	r.withBusy("Bea", "09:15", "09:25").expectOffers(t, "09:30-10:15 Bea $45", "10:00-10:45 Bea $45")
 	r.Technicians[1].Shifts[0] = between("09:00", "09:44")
@@ -152,53 +113,52 @@ func TestTheCalendarAndTheShiftGoByOwnLengths(t *testing.T) {
 }
 
 func TestConfirmingGoesByTheTermsAndWishesNowGiven(t *testing.T) {
-	check := func(r request, offer Offer) error { return CheckOffer(t.Context(), r.Salon, r.Visit, offer) }
-	withBea, withAnyone := mondayMorning(liftBy("Bea")), mondayMorning(liftBy())
+	withBea, withAnyone := withThreeStaff(liftBy("Bea")), withThreeStaff(liftBy())
 	offer, older := withBea.best(t), withBea.best(t)
 	older.Treatments[0].Price = 0
-	for _, err := range []error{check(withBea, offer), check(withAnyone, offer), check(withBea, older)} {
+	for _, err := range []error{withBea.check(t, offer), withAnyone.check(t, offer), withBea.check(t, older)} {
 		if err != nil {
 			t.Error(err)
 		}
 	}
 
-	expectRefusal(t, check(mondayMorning(liftBy("Ana")), offer), ErrCannotBook)
+	expectRefusal(t, withThreeStaff(liftBy("Ana")).check(t, offer), ErrCannotBook)
 
 	repriced := offer
 	repriced.Price = 6000
-	expectRefusal(t, check(withBea, repriced), ErrCannotBook)
+	expectRefusal(t, withBea.check(t, repriced), ErrCannotBook)
 
 	swapped := withBea.best(t)
 	swapped.Treatments[0].Technician, swapped.Timeline[0].Technician, swapped.Timeline[1].Technician = "Ana", "Ana", "Ana"
 	swapped.Price, swapped.Treatments[0].Price = 7500, 7500
-	expectRefusal(t, check(withAnyone, swapped), ErrCannotBook)
+	expectRefusal(t, withAnyone.check(t, swapped), ErrCannotBook)
 
 	withBea.Treatments[0].Terms[1].HandsOn = lengths(20, 10)
-	expectRefusal(t, check(withBea, offer), ErrCannotBook)
+	expectRefusal(t, withBea.check(t, offer), ErrCannotBook)
 
-	r := mondayMorning(liftBy("Bea"), waxBy())
+	r := withThreeStaff(liftBy("Bea"), waxBy())
 	shared := r.best(t)
 	r.OneTechnician = true
-	expectRefusal(t, check(r, shared), ErrCannotBook)
+	expectRefusal(t, r.check(t, shared), ErrCannotBook)
 }
 
 func TestInvalidTermsAndWishesAreRefusedBeforeASkinTest(t *testing.T) {
-	offer := mondayMorning(liftBy()).best(t)
+	offer := withThreeStaff(liftBy()).best(t)
 	expectInvalid := func(r request, names ...string) {
 		t.Helper()
 		r.SkinTests = nil
 		r.expectRefused(t, ErrInvalid, names...)
-		expectRefusal(t, CheckOffer(t.Context(), r.Salon, r.Visit, offer), ErrInvalid, names...)
+		expectRefusal(t, r.check(t, offer), ErrInvalid, names...)
 	}
 	liftOn := func(terms ...Terms) request {
 		lift := liftBy()
 		lift.Terms = terms
-		return mondayMorning(lift)
+		return withThreeStaff(lift)
 	}
 
-	expectInvalid(mondayMorning(liftBy("Ana", "Cy")), "lift", "Cy")
-	expectInvalid(mondayMorning(liftBy("Anna")), "lift", "Anna")
-	expectInvalid(mondayMorning(liftBy("Bea", "Ana", "Bea")), "lift", "Bea")
+	expectInvalid(withThreeStaff(liftBy("Ana", "Cy")), "lift", "Cy")
+	expectInvalid(withThreeStaff(liftBy("Anna")), "lift", "Anna")
+	expectInvalid(withThreeStaff(liftBy("Bea", "Ana", "Bea")), "lift", "Bea")
 	expectInvalid(liftOn(Terms{Technician: "Anna", Price: cents(1)}), "lift", "Anna")
 	expectInvalid(liftOn(Terms{Technician: "Bea", Price: cents(1)}, Terms{Technician: "Bea", HandsOn: lengths(9, 9)}), "lift", "Bea")
 	expectInvalid(liftOn(Terms{Technician: "Bea", Price: cents(-1)}), "lift", "Bea")
@@ -206,7 +166,7 @@ func TestInvalidTermsAndWishesAreRefusedBeforeASkinTest(t *testing.T) {
 		expectInvalid(liftOn(Terms{Technician: "Bea", HandsOn: bad}), "lift", "Bea")
 	}
 
-	r := mondayMorning(liftBy("Ana"), waxBy("Cy"))
+	r := withThreeStaff(liftBy("Ana"), waxBy("Cy"))
 	r.OneTechnician = true
 	expectInvalid(r)
 }
@@ -214,5 +174,5 @@ func TestInvalidTermsAndWishesAreRefusedBeforeASkinTest(t *testing.T) {
 func TestTermsGiveNobodyASkill(t *testing.T) {
 	lift := liftBy()
 	lift.Terms = append(lift.Terms, Terms{Technician: "Cy", Price: cents(100), HandsOn: lengths(1, 1)})
-	mondayMorning(lift).expectOffers(t, anasLifts...)
+	withThreeStaff(lift).expectOffers(t, eachHalfHour(25, "Ana $75")...)
 }
