@@ -69,9 +69,7 @@ func TestClientsBookAtTheSameTime(t *testing.T) {
 		}()
 		go func() {
 			defer clients.Done()
-			ctx, cancel := context.WithTimeout(t.Context(), time.Duration(i)*time.Millisecond)
-			defer cancel()
-			if _, err := hopeless().find(ctx); err != context.DeadlineExceeded {
+			if _, err := hopeless().findWithin(t, time.Duration(i)*time.Millisecond); err != context.DeadlineExceeded {
 				t.Errorf("got %v", err)
 			}
 		}()

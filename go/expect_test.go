@@ -21,19 +21,10 @@ func (r request) check(t *testing.T, offer Offer) error {
 	return CheckOffer(t.Context(), r.Salon, r.Visit, offer)
 }
 
-// findWithin fails the test if the search takes longer, or if any of its offers can't be booked.
-func (r request) findWithin(t *testing.T, limit time.Duration) []Offer {
-	t.Helper()
+func (r request) findWithin(t *testing.T, limit time.Duration) ([]Offer, error) {
 	ctx, cancel := context.WithTimeout(t.Context(), limit)
 	defer cancel()
-	began := time.Now()
-	offers, err := r.find(ctx)
-	if err != nil {
-		t.Fatal(err)
-	}
-	t.Log(time.Since(began))
-	r.expectBookable(t, offers)
-	return offers
+	return r.find(ctx)
 }
 
 func (r request) best(t *testing.T) Offer {

@@ -8,25 +8,18 @@ import (
 	"time"
 )
 
-func expectTenOffers(t *testing.T, salon Salon, visit Visit) {
-	t.Helper()
-	if offers := (request{salon, visit, fourWeeks}).findWithin(t, 10*time.Second); len(offers) != 10 {
-		t.Errorf("got %d offers", len(offers))
-	}
-}
-
 // expectFirstDay asks for every offer, and checks their number, their range and some of their lengths.
 func expectFirstDay(t *testing.T, salon Salon, visit Visit, count int, first, last string, lasts map[string]int) {
 	t.Helper()
 	var starts []string
 	got := map[string]int{}
-	for _, offer := range (request{salon, visit, firstDay}).findWithin(t, 10*time.Second) {
+	for _, offer := range (request{salon, visit, firstDay}).expectCount(t, count, 10*time.Second) {
 		start := offer.Time.Start.Format("15:04")
 		starts = append(starts, start)
 		got[start] = int(offer.Time.End.Sub(offer.Time.Start) / time.Minute)
 	}
-	if len(starts) != count || slices.Min(starts) != first || slices.Max(starts) != last {
-		t.Errorf("got %d offers, at %v", len(starts), starts)
+	if slices.Min(starts) != first || slices.Max(starts) != last {
+		t.Errorf("got offers at %v", starts)
 	}
 	for start, want := range lasts {
 		if got[start] != want {
@@ -58,7 +51,7 @@ func TestFourWeeksWithAPauseAndALateTechnician(t *testing.T) {
 	for _, pause := range []time.Duration{15 * time.Minute, 30 * time.Minute, time.Hour} {
 		t.Run(fmt.Sprint(pause), func(t *testing.T) {
 			salon, visit := withLateTechnician(t, pause, "lash lift", "lash tint")
-			expectTenOffers(t, salon, visit)
+			request{salon, visit, fourWeeks}.expectCount(t, 10, 10*time.Second)
 		})
 	}
 }
@@ -66,7 +59,7 @@ func TestFourWeeksWithAPauseAndALateTechnician(t *testing.T) {
 // The lash tint could start at 9:00, but it can't fill the morning, since it comes after the lift.
 func TestFourWeeksWithALateTechnicianForJustTheLift(t *testing.T) {
 	salon, visit := withLateTechnician(t, 30*time.Minute, "lash lift")
-	expectTenOffers(t, salon, visit)
+	request{salon, visit, fourWeeks}.expectCount(t, 10, 10*time.Second)
 }
 
 func TestEveryOfferWithAPauseAndALateTechnician(t *testing.T) {
@@ -93,10 +86,10 @@ func TestFourWeeksWithLongWaits(t *testing.T) {
 	for _, visitsADay := range []int{0, 30} {
 		salon := largeSalon(t, visitsADay)
 		t.Run(fmt.Sprint(visitsADay, " a day"), func(t *testing.T) {
-			expectTenOffers(t, salon, Visit{Treatments: longWaits()})
+			request{salon, Visit{Treatments: longWaits()}, fourWeeks}.expectCount(t, 10, 10*time.Second)
 		})
 		t.Run(fmt.Sprint(visitsADay, " a day at three paces"), func(t *testing.T) {
-			expectTenOffers(t, salon, Visit{Treatments: atThreePaces(salon, longWaits())})
+			request{salon, Visit{Treatments: atThreePaces(salon, longWaits())}, fourWeeks}.expectCount(t, 10, 10*time.Second)
 		})
 	}
 }
@@ -105,7 +98,7 @@ func TestFourWeeksWithLongWaits(t *testing.T) {
 func TestFourWeeksWithLongWaitsAndOneTechnician(t *testing.T) {
 	salon := largeSalon(t, 0)
 	visit := Visit{Treatments: atThreePaces(salon, longWaits()), MaxPause: 15 * time.Minute, OneTechnician: true}
-	expectTenOffers(t, salon, visit)
+	request{salon, visit, fourWeeks}.expectCount(t, 10, 10*time.Second)
 }
 
 // Any two of the long treatments would be over much sooner than all three.
@@ -117,9 +110,7 @@ func TestFourWeeksWithThreeLongTreatments(t *testing.T) {
 	if testing.Short() {
 		r.Window, limit = firstDays(4), 10*time.Second // slow/paces.sh searches all four weeks.
 	}
-	if offers := r.findWithin(t, limit); len(offers) != 10 {
-		t.Errorf("got %d offers", len(offers))
-	}
+	r.expectCount(t, 10, limit)
 }
 
 func TestEveryOfferWithLongWaits(t *testing.T) {
@@ -180,7 +171,10 @@ func TestADayIsQuickForSixDrawnTreatments(t *testing.T) {
 	for seed := range draws {
 		t.Run(fmt.Sprint(seed), func(t *testing.T) {
 			salon, visit := drawVisit(rand.New(rand.NewSource(int64(seed))), salons[seed%2])
-			request{salon, visit, firstDay}.findWithin(t, 3*time.Second)
+			r := request{salon, visit, firstDay}
+			offers, took := r.timed(t, 3*time.Second)
+			t.Log(took)
+			r.expectBookable(t, offers)
 		})
 	}
 }

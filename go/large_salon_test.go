@@ -1,6 +1,6 @@
 package lashbrow
 
-// The salon in which size_test.go and hard_visits_test.go time their searches.
+// The salon in which size_test.go and hard_visits_test.go search, and how they time a search.
 
 import (
 	"fmt"
@@ -84,4 +84,29 @@ func atThreePaces(salon Salon, treatments []Treatment) []Treatment {
 		}
 	}
 	return treatments
+}
+
+// timed fails the test if the search gives an error, or takes longer than the limit.
+func (r request) timed(t *testing.T, limit time.Duration) ([]Offer, time.Duration) {
+	t.Helper()
+	began := time.Now()
+	offers, err := r.findWithin(t, limit)
+	took := time.Since(began)
+	if err != nil || took >= limit {
+		t.Fatalf("got the error %v, in %v", err, took)
+	}
+	return offers, took
+}
+
+// expectCount wants so many offers within the limit, each of which can be booked. With -v, it prints
+// how long the search took.
+func (r request) expectCount(t *testing.T, count int, limit time.Duration) []Offer {
+	t.Helper()
+	offers, took := r.timed(t, limit)
+	t.Logf("%d appointments, %d treatments: %v", len(r.Appointments), len(r.Treatments), took)
+	if len(offers) != count {
+		t.Fatalf("got %d offers, want %d", len(offers), count)
+	}
+	r.expectBookable(t, offers)
+	return offers
 }

@@ -119,9 +119,7 @@ func TestInvalidRequests(t *testing.T) {
 }
 
 func TestADeadlineStopsAHopelessSearch(t *testing.T) {
-	ctx, cancel := context.WithTimeout(t.Context(), 50*time.Millisecond)
-	defer cancel()
-	if _, err := hopeless().find(ctx); err != context.DeadlineExceeded {
+	if _, err := hopeless().findWithin(t, 50*time.Millisecond); err != context.DeadlineExceeded {
 		t.Errorf("got %v", err)
 	}
 	liftAndTint().best(t)

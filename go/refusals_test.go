@@ -1,7 +1,6 @@
 package lashbrow
 
 import (
-	"context"
 	"math/rand"
 	"slices"
 	"strings"
@@ -180,8 +179,6 @@ func TestAskingForANewSkinTestStopsAtTheFirstRoom(t *testing.T) {
 	r.StartEvery = time.Minute
 	r.Technicians[0].Shifts = []Span{r.Window}
 	r.SkinTests = tintTestUntil("09:19")
-	ctx, cancel := context.WithTimeout(t.Context(), 10*time.Second)
-	defer cancel()
-	_, err := r.find(ctx)
+	_, err := r.findWithin(t, 10*time.Second)
 	expectRefusal(t, err, ErrNeedsSkinTest, "tint")
 }
