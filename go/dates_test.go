@@ -179,6 +179,17 @@ func TestADayThatIsLeftAndBegunAgain(t *testing.T) {
 	expectSpan(t, Dates(fourth, fourth, casey), between("2010-03-03 13:00", "2010-03-04 13:00"))
 }
 
+// Samoa went from 29 to 31 December 2011.
+func TestADateThatTheClocksSkipped(t *testing.T) {
+	apia, skipped := location(t, "Pacific/Apia"), at("2011-12-30")
+	expectSpan(t, Dates(at("2011-12-29"), skipped, apia), between("2011-12-29 10:00", "2011-12-30 10:00"))
+	expectSpan(t, Dates(skipped, at("2011-12-31"), apia), between("2011-12-30 10:00", "2011-12-31 10:00"))
+
+	r := smallSalon(needingTest(plain("wax", 10)))
+	r.SkinTests = []SkinTest{{"wax", Dates(skipped, skipped, apia)}}
+	r.expectRefused(t, ErrInvalid)
+}
+
 // everyZone has the time zones that come with Go.
 func everyZone(t *testing.T) (zones []*time.Location) {
 	archive, err := zip.OpenReader(filepath.Join(build.Default.GOROOT, "lib", "time", "zoneinfo.zip"))

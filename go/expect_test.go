@@ -129,3 +129,10 @@ func expectNoDoubleBooking(t *testing.T, calendar []Appointment) {
 		}
 	}
 }
+
+func expectWork(t *testing.T, offer Offer, want ...Span) {
+	t.Helper()
+	if !slices.EqualFunc(offer.Timeline, want, func(work Work, span Span) bool { return work.Time == span }) {
+		t.Errorf("got %v, want %v", offer.Timeline, want)
+	}
+}

@@ -78,6 +78,46 @@ func TestAnOrderDoesNotPassThroughATreatmentThatIsLeftOut(t *testing.T) {
 	expectTimes(between("09:10", "09:20"), between("09:00", "09:10"))
 }
 
+func TestTheWindowsStartFixesTheStartsOnLaterDays(t *testing.T) {
+	r := smallSalon(plain("facial", 60))
+	r.Technicians[0].Shifts = []Span{between(tuesday+" 09:00", tuesday+" 10:00")}
+	r.Window, r.StartEvery = between("10:00", wednesday), 15*time.Minute
+	r.expectOffers(t, tuesday+" 09:00-10:00 Ana $15")
+	r.Window.Start = at("10:07")
+	r.expectOffers(t)
+}
+
+func TestATimeThatHasGoneByIsOfferedAndConfirmed(t *testing.T) {
+	r := smallSalon(plain("wax", 10))
+	r.Technicians[0].Shifts = []Span{between("2026-03-01 09:00", "2026-03-01 17:00")}
+	r.Window = between("2026-03-01 09:00", "2026-03-01 12:00")
+	r.expectOffers(t, "2026-03-01 09:00-09:10 Ana $15")
+}
+
+func TestAWaitHasRoomForAnotherClientButNotForABreak(t *testing.T) {
+	r := smallSalon(plain("peel", 10, 40, 10))
+	r.Window = between("09:00", "10:00")
+	r.withBusy("Ana", "09:20", "09:35").expectOffers(t, "09:00-10:00 Ana $15")
+	r.Technicians[0].Shifts = []Span{between("09:00", "09:20"), between("09:35", "17:00")}
+	r.expectOffers(t)
+}
+
+func TestAPauseMayPassWithNobodyOnShift(t *testing.T) {
+	r := smallSalon(plain("lip wax", 10), plain("chin wax", 10))
+	r.Technicians[0].Shifts = []Span{between("09:00", "09:10"), between("09:40", "09:50")}
+	r.MaxPause = 30 * time.Minute
+	r.expectOffers(t, "09:00-09:50 Ana $15 Ana $15")
+	r.MaxPause = 29 * time.Minute
+	r.expectOffers(t)
+}
+
+func TestATreatmentThatIsOnlyAWaitNeedsNoFreeHands(t *testing.T) {
+	r := smallSalon(plain("rest", 20)).withBusy("Ana", "09:00", "12:00")
+	r.Treatments[0].Steps[0].Kind = Wait
+	r.expectOffers(t, "09:00-09:20 Ana $15")
+	expectWork(t, r.best(t))
+}
+
 func TestNoRoomIsNotAnError(t *testing.T) {
 	r := liftAndTint()
 	r.Window = between("09:00", "09:44")

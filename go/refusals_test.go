@@ -1,6 +1,8 @@
 package lashbrow
 
 import (
+	"errors"
+	"math"
 	"math/rand"
 	"slices"
 	"strings"
@@ -19,6 +21,38 @@ func (r request) allWeek() request {
 }
 
 func onNorth(stay, work Span) Appointment { return appointment("north", stay, "Ana", work) }
+
+func TestTheErrorIsForTheFirstThingThatIsStillWrong(t *testing.T) {
+	r := smallSalon(needingTest(plain("wax", 10)), plain("tint", 10))
+	wax, tint := &r.Treatments[0], &r.Treatments[1]
+	r.Beds = []string{"north", "south", "north"}
+	wax.Price = math.MaxInt64
+	wax.After, tint.After = []string{"tint"}, []string{"wax"}
+	r.Appointments = []Appointment{onNorth(between("10:00", "10:10"), between("09:00", "09:10"))}
+	wax.Terms, wax.Accepted = []Terms{{Technician: "Cy"}}, []string{"Di"}
+
+	for _, fault := range []struct {
+		kind  error
+		words string
+		mend  func()
+	}{
+		{ErrInvalid, `the name "north" is listed twice`, func() { r.Beds = r.Beds[:2] }},
+		{ErrInvalid, "the total price doesn't fit in 64 bits", func() { wax.Price = 1500 }},
+		{ErrInvalid, "the treatments have to come after one another in a circle", func() { wax.After = nil }},
+		{ErrInvalid, `work by "Ana" is outside the time of its appointment on "north", which starts at 2027-03-01 10:00 UTC`,
+			func() { r.Appointments[0].Timeline[0].Time = r.Appointments[0].Time }},
+		{ErrInvalid, `the terms or wishes for "wax" name "Cy", who isn't a technician`, func() { wax.Terms = nil }},
+		{ErrInvalid, `the terms or wishes for "wax" name "Di", who isn't a technician`, func() { wax.Accepted = nil }},
+		{ErrNeedsSkinTest, `the client has no "wax" skin test that's valid on those dates`,
+			func() { r.SkinTests = []SkinTest{{"wax", r.Window}} }},
+	} {
+		if _, err := r.find(t.Context()); !errors.Is(err, fault.kind) || err.Error() != fault.kind.Error()+": "+fault.words {
+			t.Fatalf("got %v, want %s", err, fault.words)
+		}
+		fault.mend()
+	}
+	r.expectOffers(t, "09:00-09:20 Ana $15 Ana $15")
+}
 
 func TestAnAppointmentThatMovedWithoutItsTimeline(t *testing.T) {
 	r := smallSalon(plain("wax", 15)).allWeek()

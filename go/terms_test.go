@@ -1,7 +1,6 @@
 package lashbrow
 
 import (
-	"slices"
 	"testing"
 	"time"
 )
@@ -35,13 +34,6 @@ func withThreeStaff(treatments ...Treatment) request {
 func (r request) withTestUntil(end string) request {
 	r.SkinTests = []SkinTest{{"lift", between(monday, end)}}
 	return r
-}
-
-func expectWork(t *testing.T, offer Offer, want ...Span) {
-	t.Helper()
-	if !slices.EqualFunc(offer.Timeline, want, func(work Work, span Span) bool { return work.Time == span }) {
-		t.Errorf("got %v, want %v", offer.Timeline, want)
-	}
 }
 
 // eachHalfHour has the same offer from each of the search's starts at which it would end in time.
@@ -94,6 +86,26 @@ func TestALiftAndAWaxAtTheirTechniciansPaces(t *testing.T) {
 
 	r.OneTechnician = true
 	r.expectOffers(t, eachHalfHour(60, "Bea $45 Bea $15")...)
+}
+
+// Bea's lamination is cheaper, but it would hold up the tint, which has to be over before the mask comes off.
+func TestThreeTreatmentsInOrderAtTwoPacesHoweverTheyAreListed(t *testing.T) {
+	tint, lamination, mask := plain("tint", 10), plain("lamination", 10, 5), plain("mask", 5, 25, 5)
+	tint.Skill, tint.After, mask.Skill = "lashes", []string{"lamination"}, "lashes"
+	lamination.Terms = []Terms{{Technician: "Bea", Price: cents(1000), HandsOn: lengths(12)}}
+	want := map[string]time.Time{"mask": at("09:00"), "lamination": at("09:05"), "tint": at("09:20")}
+
+	for _, treatments := range [][]Treatment{{tint, lamination, mask}, {mask, lamination, tint}} {
+		r := smallSalon(treatments...)
+		r.Technicians = []Technician{technician("Ana", "brows"), technician("Bea", "lashes", "brows")}
+		r.Window = between("09:00", "09:35")
+		r.expectOffers(t, "09:00-09:35 Bea $15 Ana $15 Bea $15")
+		for _, planned := range r.best(t).Treatments {
+			if planned.Time.Start != want[planned.Name] {
+				t.Errorf("the %s starts at %v", planned.Name, planned.Time.Start)
+			}
+		}
+	}
 }
 
 func TestOnlyASkinTestIsInTheWayOfAnAcceptedTechnician(t *testing.T) {
