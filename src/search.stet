@@ -228,7 +228,7 @@ fn best_from(
 
   var candidates = List<Candidate>()
   for position, team in availability.teams {
-    for timing in interleaver.choices(team.starts, start, shortest) {
+    for timing in interleaver.ties(team.starts, start, shortest) {
       candidates.push(candidate_for(availability, position, start, timing))
     }
   }

@@ -5,7 +5,9 @@
 // block another. So this search needs to know only when each treatment could start at each pace,
 // and not with whom.
 
-part timing_bounds, timing_choices, timing_reach, timing_room, timing_ties
+// The first three parts rule out what needn't be tried, and the next says why the rest is all
+// tried.
+part timing_reach, timing_room, timing_work, timing_leaders, timing_ties
 
 import ./fitting {
   Plan, comes_soon_after, is_allowed, is_bad_delay, is_good_plan, is_hands_on, length_of, offset_of,
@@ -62,6 +64,12 @@ type Pending { index: Size, starts: List<TimeSet> }
 
 // What's still to be placed, the latest that the next may start, and when the rest finish.
 type Stage { pending: List<Pending>, latest_start: Int, end: Int }
+
+spec fn are_distinct(pending: [Pending], count: Int) -> Bool {
+  every j, next in pending {
+    next.index < count and every i in 0..j { pending[i].index != next.index }
+  }
+}
 
 type Progress {
   start: Int,
@@ -133,7 +141,7 @@ pub fn Interleaver.shortest(self, allowed: [List<TimeSet>], start: Int, deadline
 // Tries each pending treatment as the next to start, at each pace and time that the stage allows.
 // allow(may-not-terminate): each level of the recursion has one treatment fewer.
 fn Interleaver.place_next(self, edit progress: Progress, take stage: Stage) {
-  // When it returns, no way to go on from here beats the best timing. See timing_choices.stet.
+  // When it returns, no way to go on from here beats the best timing. See timing_leaders.stet.
   proved require are_distinct(stage.pending, @shapes.size),
     stage.latest_start <= stage.end + @max_pause
   proved require @remembers_only_dead_ends(progress)
@@ -219,21 +227,6 @@ fn Interleaver.place_next(self, edit progress: Progress, take stage: Stage) {
 
   // A stage that the bounds rule out at once is quicker to search again than to remember.
   if is_worth_remembering { progress.tried.add(stage) }
-}
-
-// The hands-on minutes of the quickest pace that has a start left.
-fn Interleaver.least_work(self, next: Pending) -> Int {
-  claim result == @work_floor(next)
-
-  var least: Int? = none
-  for pace, starts in next.starts {
-    invariant least == @least_work_among(next, pace)
-
-    work = @shapes[next.index][pace].hands_on_minutes
-    if not starts.is_empty() { least = min(work, least else work) }
-  }
-
-  least else 0
 }
 
 // What's left once the treatment `placed` starts at `start` with this shape, or none if another

@@ -50,10 +50,9 @@ test "the client pauses only as long as they allow" {
 }
 
 // The paces of each timing from 10:00 that's worth comparing.
-fn paces_of_choices(interleaver: Interleaver, allowed: [List<TimeSet>]) -> List<List<Size>> {
+fn paces_of_ties(interleaver: Interleaver, allowed: [List<TimeSet>]) -> List<List<Size>> {
   shortest = interleaver.shortest(allowed, 600, 1440) else return []
-  interleaver.choices(allowed, 600, shortest)
-    .map(choice => choice.placements.map(each => each.pace))
+  interleaver.ties(allowed, 600, shortest).map(tie => tie.placements.map(each => each.pace))
 }
 
 test "a slower pace is chosen if a quick one would leave the client lying idle" {
@@ -64,9 +63,9 @@ test "a slower pace is chosen if a quick one would leave the client lying idle" 
     [quick("oil", 5)],
   ]
   allowed: List<List<TimeSet>> = [[all_day(), all_day()], [from(615)], [from(615)]]
-  expect paces_of_choices(interleaver_for(paces[..count], 4), allowed[..count]).map(each => each[0])
+  expect paces_of_ties(interleaver_for(paces[..count], 4), allowed[..count]).map(each => each[0])
     == [1]
-  expect paces_of_choices(interleaver_for(paces[..count], 5), allowed[..count]).map(each => each[0])
+  expect paces_of_ties(interleaver_for(paces[..count], 5), allowed[..count]).map(each => each[0])
     == [0, 1]
 }
 
@@ -74,7 +73,7 @@ test "each pace that fits in the same wait is a choice" {
   waxes: List<Treatment> = [quick("wax", 8), quick("wax", 11), quick("wax", 10)]
   interleaver = interleaver_for([[lash_lift()], waxes, [quick("oil", 10)]])
   allowed: List<List<TimeSet>> = [[all_day()], waxes.map(_ => all_day()), [all_day()]]
-  expect paces_of_choices(interleaver, allowed) == [[0, 0, 0], [0, 2, 0]]
+  expect paces_of_ties(interleaver, allowed) == [[0, 0, 0], [0, 2, 0]]
 }
 
 // The treatment at this position, with one pace, may start from `first` through `last`.

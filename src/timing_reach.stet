@@ -1,5 +1,5 @@
-// Rules out a stage in which the client would lie idle for too long. Otherwise the search would try
-// every way of filling the time, and find each one too short.
+// Rules out a stage or an end that would leave the client lying idle for too long. Otherwise the
+// search would try every way of filling the time, and find each one too short.
 
 part of timing
 
@@ -152,6 +152,66 @@ proof fn beginning_adds_time(
 
   if not pending.is_empty() {
     beginning_adds_time(interleaver, plan, pending[..pending.size - 1], start, minute)
+  }
+}
+
+// No visit lasts longer than its treatments would one by one, with a full pause after each.
+proof fn no_plan_is_longer(interleaver: Interleaver, plan: Plan) {
+  require is_good_plan(interleaver.visit, plan)
+
+  spec longest = interleaver.longest
+  spec pause = interleaver.max_pause
+  claim plan.end <= plan.start + longest.sum(minutes => minutes + pause)
+
+  prove every i, minutes in longest {
+    plan.starts[i] + minutes <= plan.start + longest.sum(each => each + pause)
+  } by {
+    ends_within_those_begun(interleaver, plan, i)
+  }
+}
+
+// The minutes, with a pause after each, of those of the first `count` treatments that have started.
+spec fn time_begun_by(interleaver: Interleaver, plan: Plan, minute: Int, count: Int) -> Int {
+  minutes = interleaver.longest.get(count - 1) else return 0
+  start = plan.starts.get(count - 1) else return 0
+  time_begun_by(interleaver, plan, minute, count - 1)
+    + if start <= minute { minutes + interleaver.max_pause } else { 0 }
+}
+
+proof fn starting_adds_time(
+  interleaver: Interleaver,
+  plan: Plan,
+  earlier: Int,
+  next: Int,
+  count: Int,
+) {
+  require 0 <= count <= interleaver.shapes.size == plan.starts.size
+  require 0 <= next < plan.starts.size, earlier < plan.starts[next]
+
+  spec before = time_begun_by(interleaver, plan, earlier, count)
+  spec added = if next < count { interleaver.longest[next] + interleaver.max_pause } else { 0 }
+
+  claim before >= 0 and time_begun_by(interleaver, plan, plan.starts[next], count) >= before + added
+
+  if count > 0 {
+    starting_adds_time(interleaver, plan, earlier, next, count - 1)
+  }
+}
+
+proof fn ends_within_those_begun(interleaver: Interleaver, plan: Plan, next: Int) {
+  require is_good_plan(interleaver.visit, plan), 0 <= next < plan.starts.size
+  decreases plan.starts[next] - plan.start
+
+  spec count = plan.starts.size
+  claim plan.starts[next] + interleaver.longest[next] + interleaver.max_pause
+    <= plan.start + time_begun_by(interleaver, plan, plan.starts[next], count)
+
+  // The treatment's own minutes are enough if it starts the visit.
+  starting_adds_time(interleaver, plan, plan.starts[next] - 1, next, count)
+  if range_list(0, count).first_where(i => comes_soon_after(interleaver.visit, plan, next, i))
+      is some(earlier) {
+    ends_within_those_begun(interleaver, plan, earlier)
+    starting_adds_time(interleaver, plan, plan.starts[earlier], next, count)
   }
 }
 

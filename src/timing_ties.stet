@@ -5,7 +5,7 @@ part of timing
 // The allowed timings from `start` that are worth comparing, given that none is shorter than
 // `shortest`. For two treatments, that's all those that are as short. More than two can have
 // thousands, so it's just those in which each treatment starts when it does in `shortest`.
-pub fn Interleaver.choices(
+pub fn Interleaver.ties(
   self,
   allowed: [List<TimeSet>],
   start: Int,
@@ -14,13 +14,13 @@ pub fn Interleaver.choices(
   claim every timing in result { timing.minutes == shortest.minutes }
 
   minutes = shortest.minutes
-  choices = if @shapes.size == 2 {
+  ties = if @shapes.size == 2 {
     @pairs_within(allowed, start, minutes)
   } else {
     @at_every_pace(allowed, start, shortest)
   }
 
-  choices.map(placements => Timing { placements, minutes })
+  ties.map(placements => Timing { placements, minutes })
 }
 
 // Each way to place two treatments, one of them at `start`, so that they take at most `minutes`.

@@ -1,65 +1,20 @@
-// Why the bounds on a visit's length and on its hands-on minutes lose no plan.
+// Rules out a start that leaves too little time for the hands-on work that's still to be done.
 
 part of timing
 
-// No visit lasts longer than its treatments would one by one, with a full pause after each.
-proof fn no_plan_is_longer(interleaver: Interleaver, plan: Plan) {
-  require is_good_plan(interleaver.visit, plan)
+// The hands-on minutes of the quickest pace that has a start left.
+fn Interleaver.least_work(self, next: Pending) -> Int {
+  claim result == @work_floor(next)
 
-  spec longest = interleaver.longest
-  spec pause = interleaver.max_pause
-  claim plan.end <= plan.start + longest.sum(minutes => minutes + pause)
+  var least: Int? = none
+  for pace, starts in next.starts {
+    invariant least == @least_work_among(next, pace)
 
-  prove every i, minutes in longest {
-    plan.starts[i] + minutes <= plan.start + longest.sum(each => each + pause)
-  } by {
-    ends_within_those_begun(interleaver, plan, i)
+    work = @shapes[next.index][pace].hands_on_minutes
+    if not starts.is_empty() { least = min(work, least else work) }
   }
-}
 
-// The minutes, with a pause after each, of those of the first `count` treatments that have started.
-spec fn time_begun_by(interleaver: Interleaver, plan: Plan, minute: Int, count: Int) -> Int {
-  minutes = interleaver.longest.get(count - 1) else return 0
-  start = plan.starts.get(count - 1) else return 0
-  time_begun_by(interleaver, plan, minute, count - 1)
-    + if start <= minute { minutes + interleaver.max_pause } else { 0 }
-}
-
-proof fn starting_adds_time(
-  interleaver: Interleaver,
-  plan: Plan,
-  earlier: Int,
-  next: Int,
-  count: Int,
-) {
-  require 0 <= count <= interleaver.shapes.size == plan.starts.size
-  require 0 <= next < plan.starts.size, earlier < plan.starts[next]
-
-  spec before = time_begun_by(interleaver, plan, earlier, count)
-  spec added = if next < count { interleaver.longest[next] + interleaver.max_pause } else { 0 }
-
-  claim before >= 0 and time_begun_by(interleaver, plan, plan.starts[next], count) >= before + added
-
-  if count > 0 {
-    starting_adds_time(interleaver, plan, earlier, next, count - 1)
-  }
-}
-
-proof fn ends_within_those_begun(interleaver: Interleaver, plan: Plan, next: Int) {
-  require is_good_plan(interleaver.visit, plan), 0 <= next < plan.starts.size
-  decreases plan.starts[next] - plan.start
-
-  spec count = plan.starts.size
-  claim plan.starts[next] + interleaver.longest[next] + interleaver.max_pause
-    <= plan.start + time_begun_by(interleaver, plan, plan.starts[next], count)
-
-  // The treatment's own minutes are enough if it starts the visit.
-  starting_adds_time(interleaver, plan, plan.starts[next] - 1, next, count)
-  if range_list(0, count).first_where(i => comes_soon_after(interleaver.visit, plan, next, i))
-      is some(earlier) {
-    ends_within_those_begun(interleaver, plan, earlier)
-    starting_adds_time(interleaver, plan, plan.starts[earlier], next, count)
-  }
+  least else 0
 }
 
 // Hands-on steps never overlap, so treatments need at least the sum of those minutes.
@@ -114,12 +69,6 @@ proof fn no_pace_is_quicker(interleaver: Interleaver, plan: Plan, pending: [Pend
 spec fn work_of(plan: Plan, next: Pending) -> Int {
   treatment = plan.treatments.get(next.index) else return 0
   work_in(treatment.steps)
-}
-
-spec fn are_distinct(pending: [Pending], count: Int) -> Bool {
-  every j, next in pending {
-    next.index < count and every i in 0..j { pending[i].index != next.index }
-  }
 }
 
 // The hands-on minutes of a treatment, before this minute from its start.

@@ -1,5 +1,5 @@
-// Why the search of the choices loses no plan. In any plan, some pending treatment starts first, or
-// "leads". The search rules out each treatment as the leader, at one pace and start after another.
+// Why `place_next` loses no plan. In any plan, some pending treatment starts first, or "leads". The
+// search rules out each treatment as the leader, at one pace and start after another.
 
 part of timing
 
