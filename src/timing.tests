@@ -126,3 +126,13 @@ test "three treatments may have no room, though each two of them have" {
   expect interleaver.each_pair_has_room(trio)
   expect interleaver.each_trio_has_room(trio) == (last == 620)
 }
+
+test "a treatment joins another only in their order, whichever is listed first" {
+  wax = quick("wax", 10)
+  oil = Treatment { ..quick("oil", 5), after: ["wax"] }
+  delay = each(-20..=20)
+  waxing = Placement { offset: 20 }
+  oiling = Placement { offset: 20 + delay }
+  expect interleaver_for([[wax], [oil]]).can_join([waxing], oiling) == (delay >= 10)
+  expect interleaver_for([[oil], [wax]]).can_join([oiling], waxing) == (delay >= 10)
+}

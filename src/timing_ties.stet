@@ -84,7 +84,6 @@ fn Interleaver.can_join(self, placed: [Placement], next: Placement) -> Bool {
   index = placed.size
   every i, other in placed {
     not @shapes[i][other.pace].bad_delays[index][next.pace].has(next.offset - other.offset)
-      and not @shapes[index][next.pace].bad_delays[i][other.pace].has(other.offset - next.offset)
   }
 }
 
