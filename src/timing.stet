@@ -138,87 +138,40 @@ pub fn Interleaver.shortest(self, allowed: [List<TimeSet>], start: Int, deadline
   progress.best
 }
 
-// Tries each pending treatment as the next to start, at each pace and time that the stage allows.
+// Tries each pending treatment as the next to start, at each of its paces.
 // allow(may-not-terminate): each level of the recursion has one treatment fewer.
 fn Interleaver.place_next(self, edit progress: Progress, take stage: Stage) {
   // When it returns, no way to go on from here beats the best timing. See timing_leaders.stet.
-  proved require are_distinct(stage.pending, @shapes.size),
-    stage.latest_start <= stage.end + @max_pause
-  proved require @remembers_only_dead_ends(progress)
+  proved require @can_search(stage, progress)
   claim @is_dead_end(old stage, progress.deadline)
   claim if (old stage).end <= (old progress).deadline or not (old stage).pending.is_empty() {
     progress.improves_on(old progress) and @remembers_only_dead_ends(progress)
   }
 
-  Stage { pending, latest_start, end } = stage
-  if pending.is_empty() {
-    progress.best = Timing { placements: progress.placements, minutes: end - progress.start }
-    progress.deadline = end - 1
+  if stage.pending.is_empty() {
+    progress.best = Timing { placements: progress.placements, minutes: stage.end - progress.start }
+    progress.deadline = stage.end - 1
     return
   }
 
-  if not pending.all(next => @can_wait_for(stage, next)) { return }
-  if not @each_pair_has_room(pending) { return }
+  if @rules_out(stage, progress) { return }
 
-  // Many orders of the earlier treatments leave the same choices for the rest.
-  if progress.tried.has(stage) { return }
-
-  // This costs more, and if just three are left, it's no quicker than placing them.
-  if pending.size > 3 and not @each_trio_has_room(pending) { return }
-
-  // Hands-on steps never overlap, so all of these minutes have to fit after the next start.
-  work_left = pending.sum(next => @least_work(next))
-
+  work_left = stage.pending.sum(next => @least_work(next))
   var is_worth_remembering = false
   spec entry = progress
-  for done, next in pending {
+  for position, next in stage.pending {
     // No plan that would beat the best so far begins with a treatment that has been tried here.
-    invariant @cannot_lead(stage, done, progress.deadline)
+    invariant @cannot_lead(stage, position, progress.deadline)
 
     other_work = work_left - @least_work(next)
-    for pace, starts in next.starts {
-      shape = @shapes[next.index][pace]
-      for runs_done, run in starts.runs {
-        invariant runs_done == 0
-          or @cannot_lead_before(
-            stage,
-            done,
-            pace,
-            starts.runs[runs_done - 1].end,
-            progress.deadline,
-          )
+    for pace in 0..next.starts.size {
+      // The deadline only moves earlier, so what was ruled out stays so.
+      invariant progress.improves_on(entry) and @remembers_only_dead_ends(progress)
+      invariant @cannot_lead(stage, position, progress.deadline)
+      invariant @cannot_lead_at_paces(stage, position, pace, progress.deadline)
 
-        for start in run.start..min(run.end, latest_start + 1) {
-          // The deadline only moves earlier, so what was ruled out stays so.
-          invariant progress.improves_on(entry) and @remembers_only_dead_ends(progress)
-          invariant @cannot_lead_at_paces(stage, done, pace, progress.deadline)
-          invariant @cannot_lead_before(stage, done, pace, start, progress.deadline)
-
-          new_end = max(end, start + shape.minutes)
-          if max(new_end, start + shape.hands_on_minutes + other_work) > progress.deadline {
-            proof too_late_to_lead(self, stage, done, pace, start, run.end, progress.deadline)
-            break
-          }
-
-          is_worth_remembering = true
-          rest = @pending_after(pending, next.index, shape, start, progress.deadline) else {
-            proof no_room_rules_out_start(self, stage, done, pace, start, progress.deadline)
-            continue
-          }
-
-          progress.placements[next.index] = Placement { offset: start - progress.start, pace }
-          spec before = progress
-          spec left = rest
-          @place_next(edit progress, Stage {
-            pending: rest,
-            latest_start: new_end + @max_pause,
-            end: new_end,
-          })
-
-          proof dead_end_rules_out_start(
-            self, stage, done, pace, start, left, before.deadline, progress.deadline,
-          )
-        }
+      if @try_starts(edit progress, stage, position, pace, other_work) {
+        is_worth_remembering = true
       }
     }
   }
@@ -227,6 +180,105 @@ fn Interleaver.place_next(self, edit progress: Progress, take stage: Stage) {
 
   // A stage that the bounds rule out at once is quicker to search again than to remember.
   if is_worth_remembering { progress.tried.add(stage) }
+}
+
+// Whether it's clear, without placing anything, that no way to go on beats the best timing.
+fn Interleaver.rules_out(self, stage: Stage, progress: Progress) -> Bool {
+  proved require @can_search(stage, progress)
+  claim if result { @is_dead_end(stage, progress.deadline) }
+
+  pending = stage.pending
+  if not pending.all(next => @can_wait_for(stage, next)) { return true }
+  if not @each_pair_has_room(pending) { return true }
+
+  // Many orders of the earlier treatments leave the same choices for the rest.
+  if progress.tried.has(stage) { return true }
+
+  // This costs more, and if just three are left, it's no quicker than placing them.
+  pending.size > 3 and not @each_trio_has_room(pending)
+}
+
+// Tries each start of the pending treatment at this position and pace, if it leaves time for the
+// others' hands-on work. Returns whether any did.
+fn Interleaver.try_starts(
+  self,
+  edit progress: Progress,
+  stage: Stage,
+  position: Size,
+  pace: Size,
+  other_work: Int,
+) -> Bool {
+  proved require @can_search(stage, progress), position < stage.pending.size
+  proved require other_work == @work_besides(stage.pending, position)
+  claim progress.improves_on(old progress) and @remembers_only_dead_ends(progress)
+  claim @cannot_lead_before(stage, position, pace, stage.latest_start + 1, progress.deadline)
+
+  next = stage.pending[position]
+  shape = @shapes[next.index][pace]
+  runs = next.starts[pace].runs
+  var has_tried = false
+  for done, run in runs {
+    invariant progress.improves_on(old progress) and @remembers_only_dead_ends(progress)
+    invariant done == 0
+      or @cannot_lead_before(stage, position, pace, runs[done - 1].end, progress.deadline)
+
+    for start in run.start..min(run.end, stage.latest_start + 1) {
+      invariant progress.improves_on(old progress) and @remembers_only_dead_ends(progress)
+      invariant @cannot_lead_before(stage, position, pace, start, progress.deadline)
+
+      // Hands-on steps never overlap, so all that are left have to fit after this start.
+      end = max(stage.end, start + shape.minutes)
+      if max(end, start + shape.hands_on_minutes + other_work) > progress.deadline {
+        proof too_late_to_lead(self, stage, position, pace, start, run.end, progress.deadline)
+        break
+      }
+
+      has_tried = true
+      @place_at(edit progress, stage, position, pace, start)
+    }
+  }
+
+  has_tried
+}
+
+// Starts the pending treatment at this position, and goes on to place the rest.
+fn Interleaver.place_at(
+  self,
+  edit progress: Progress,
+  stage: Stage,
+  position: Size,
+  pace: Size,
+  start: Int,
+) {
+  proved require @can_search(stage, progress), position < stage.pending.size
+  proved require pace < @shapes[stage.pending[position].index].size
+  proved require max(stage.end, start + @shapes[stage.pending[position].index][pace].minutes)
+    <= progress.deadline
+  proved require @cannot_lead_before(stage, position, pace, start, progress.deadline)
+  claim progress.improves_on(old progress) and @remembers_only_dead_ends(progress)
+  claim @cannot_lead_before(stage, position, pace, start + 1, progress.deadline)
+
+  index = stage.pending[position].index
+  shape = @shapes[index][pace]
+  rest = @pending_after(stage.pending, index, shape, start, progress.deadline) else {
+    proof no_room_rules_out_start(self, stage, position, pace, start, progress.deadline)
+    return
+  }
+
+  progress.placements[index] = Placement { offset: start - progress.start, pace }
+  end = max(stage.end, start + shape.minutes)
+  spec left = rest
+  @place_next(edit progress, Stage { pending: rest, latest_start: end + @max_pause, end })
+  proof dead_end_rules_out_start(
+    self,
+    stage,
+    position,
+    pace,
+    start,
+    left,
+    (old progress).deadline,
+    progress.deadline,
+  )
 }
 
 // What's left once the treatment `placed` starts at `start` with this shape, or none if another

@@ -143,6 +143,13 @@ spec fn Interleaver.remembers_only_dead_ends(self, progress: Progress) -> Bool {
   every stage in progress.tried { @is_dead_end(stage, progress.deadline) }
 }
 
+// What holds each time that the search reaches a stage.
+spec fn Interleaver.can_search(self, stage: Stage, progress: Progress) -> Bool {
+  are_distinct(stage.pending, @shapes.size)
+    and stage.latest_start <= stage.end + @max_pause
+    and @remembers_only_dead_ends(progress)
+}
+
 proof fn something_leads(interleaver: Interleaver, stage: Stage, deadline: Int) {
   require stage.pending.size > 0, interleaver.cannot_lead(stage, stage.pending.size, deadline)
   claim interleaver.is_dead_end(stage, deadline)
@@ -184,9 +191,7 @@ proof fn too_late_to_lead(
   require 0 <= pace < interleaver.shapes[leader.index].size
 
   spec shape = interleaver.shapes[leader.index][pace]
-  spec work = stage.pending.sum(next => interleaver.work_floor(next))
-    - interleaver.work_floor(leader)
-    + shape.hands_on_minutes
+  spec work = interleaver.work_besides(stage.pending, position) + shape.hands_on_minutes
 
   require max(stage.end, start + max(shape.minutes, work)) > deadline
 
@@ -255,12 +260,8 @@ proof fn dead_end_rules_out_start(
 
   require interleaver.is_rest_of(rest, stage.pending, placed, shape, start, old_deadline),
     interleaver.is_dead_end(next, deadline)
-  require interleaver.cannot_lead(stage, position, old_deadline),
-    interleaver.cannot_lead_at_paces(stage, position, pace, old_deadline),
-    interleaver.cannot_lead_before(stage, position, pace, start, old_deadline)
+  require interleaver.cannot_lead_before(stage, position, pace, start, old_deadline)
 
-  claim interleaver.cannot_lead(stage, position, deadline)
-  claim interleaver.cannot_lead_at_paces(stage, position, pace, deadline)
   claim interleaver.cannot_lead_before(stage, position, pace, start + 1, deadline)
 
   prove every plan: Plan {

@@ -50,6 +50,13 @@ spec fn Interleaver.work_floor(self, next: Pending) -> Int {
   @least_work_among(next, next.starts.size) else 0
 }
 
+// The least hands-on minutes of all the pending treatments but the one at this position.
+spec fn Interleaver.work_besides(self, pending: [Pending], position: Int) -> Int {
+  require 0 <= position < pending.size
+
+  pending.sum(next => @work_floor(next)) - @work_floor(pending[position])
+}
+
 // A plan has at least the work of one treatment at its own pace, and the others at their quickest.
 proof fn no_pace_is_quicker(interleaver: Interleaver, plan: Plan, pending: [Pending]) {
   require is_good_plan(interleaver.visit, plan)
