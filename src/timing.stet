@@ -119,22 +119,22 @@ pub fn Interleaver.shortest(self, allowed: [List<TimeSet>], start: Int, deadline
     Pending { index, starts: allowed[index].map(starts => starts.between(start, latest_end)) }
   })
 
+  stage = Stage { pending, latest_start: start, end: start }
   prove every plan: Plan {
     if is_good_plan(@visit, plan)
         and plan.start == start
         and plan.end <= deadline
         and is_allowed(plan, allowed) {
-      plan.end <= latest_end
-        and @completes(plan, Stage { pending, latest_start: start, end: start })
+      plan.end <= latest_end and @completes(plan, stage)
     }
   } by {
-    no_plan_is_longer(self, plan)
+    no_plan_is_longer(self, plan, stage)
   }
 
-  reach = try @end_of_reach(pending, start)
+  reach = try @end_of_reach(stage.pending, start)
   placements = List.filled(allowed.size, Placement { offset: 0 })
   var progress = Progress { start, placements, deadline: min(latest_end, reach) }
-  @place_next(edit progress, Stage { pending, latest_start: start, end: start })
+  @place_next(edit progress, stage)
   progress.best
 }
 

@@ -3,13 +3,24 @@
 
 part of timing
 
-// Whether the plan is one of the ways to go on from this stage.
-spec fn Interleaver.completes(self, plan: Plan, stage: Stage) -> Bool {
-  is_good_plan(@visit, plan) and stage.end <= plan.end and every next in stage.pending {
-    starts_among(plan, next.index, next.starts)
+// Whether the plan is a good one, and each pending treatment still has its start in it.
+spec fn Interleaver.is_left_open(self, plan: Plan, pending: [Pending]) -> Bool {
+  is_good_plan(@visit, plan)
+    and every next in pending { starts_among(plan, next.index, next.starts) }
+}
+
+// Whether each pending treatment starts by the stage's latest start, or soon after another.
+spec fn Interleaver.follows_on(self, plan: Plan, stage: Stage) -> Bool {
+  every next in stage.pending {
+    next.index < plan.starts.size
       and (plan.starts[next.index] <= stage.latest_start
         or any other in stage.pending { comes_soon_after(@visit, plan, next.index, other.index) })
   }
+}
+
+// Whether the plan is one of the ways to go on from this stage.
+spec fn Interleaver.completes(self, plan: Plan, stage: Stage) -> Bool {
+  @is_left_open(plan, stage.pending) and @follows_on(plan, stage) and stage.end <= plan.end
 }
 
 spec fn Interleaver.is_dead_end(self, stage: Stage, deadline: Int) -> Bool {
@@ -66,7 +77,7 @@ spec fn Interleaver.cannot_lead_before(
 }
 
 // Whether `other` can still start at this pace and minute, once `first` has started at `start`.
-spec fn Interleaver.is_left(
+spec fn Interleaver.can_still_start(
   self,
   other: Pending,
   pace: Int,
@@ -93,7 +104,9 @@ spec fn Interleaver.has_none_left(
   deadline: Int,
 ) -> Bool {
   every pace in 0..other.starts.size {
-    every minute: Int { not @is_left(other, pace, minute, first, start, deadline) }
+    every minute: Int {
+      not @can_still_start(other, pace, minute, first, start, deadline)
+    }
   }
 }
 
@@ -109,7 +122,9 @@ spec fn Interleaver.keeps_all_left(
     and kept.starts.size == other.starts.size
     and every pace, starts in kept.starts {
       every minute: Int {
-        if @is_left(other, pace, minute, first, start, deadline) { is_in(minute, starts.runs) }
+        if @can_still_start(other, pace, minute, first, start, deadline) {
+          is_in(minute, starts.runs)
+        }
       }
     }
 }

@@ -102,6 +102,7 @@ fn Interleaver.end_of_reach(self, pending: [Pending], start: Int) -> Int? {
   stretch.end - @max_pause
 }
 
+// The most that a treatment and a pause after it could last, if it starts before this minute.
 spec fn Interleaver.time_begun_before(self, plan: Plan, next: Pending, minute: Int) -> Int {
   minutes = @longest.get(next.index) else return 0
   start = plan.starts.get(next.index) else return 0
@@ -116,9 +117,8 @@ proof fn those_before_fill_the_time(
   next: Pending,
   minute: Int,
 ) {
-  require interleaver.completes(plan, stage),
-    stage.pending.has(next),
-    minute <= plan.starts[next.index]
+  require is_good_plan(interleaver.visit, plan), interleaver.follows_on(plan, stage)
+  require stage.pending.has(next), minute <= plan.starts[next.index]
   decreases plan.starts[next.index] - plan.start
   claim minute
     <= stage.latest_start
@@ -156,62 +156,26 @@ proof fn beginning_adds_time(
 }
 
 // No visit lasts longer than its treatments would one by one, with a full pause after each.
-proof fn no_plan_is_longer(interleaver: Interleaver, plan: Plan) {
-  require is_good_plan(interleaver.visit, plan)
+proof fn no_plan_is_longer(interleaver: Interleaver, plan: Plan, stage: Stage) {
+  spec pending = stage.pending
 
-  spec longest = interleaver.longest
-  spec pause = interleaver.max_pause
-  claim plan.end <= plan.start + longest.sum(minutes => minutes + pause)
+  require is_good_plan(interleaver.visit, plan), stage.latest_start == plan.start
+  require pending.size == plan.starts.size, every i, next in pending { next.index == i }
 
-  prove every i, minutes in longest {
-    plan.starts[i] + minutes <= plan.start + longest.sum(each => each + pause)
+  spec total = interleaver.longest.sum(minutes => minutes + interleaver.max_pause)
+  claim plan.end <= plan.start + total
+
+  prove interleaver.follows_on(plan, stage)
+  prove every count in 0..=pending.size {
+    pending[..count].sum(next => interleaver.time_begun_before(plan, next, plan.end))
+      <= interleaver.longest[..count].sum(minutes => minutes + interleaver.max_pause)
+  }
+
+  prove every i, minutes in interleaver.longest {
+    plan.starts[i] + minutes <= plan.start + total
   } by {
-    ends_within_those_begun(interleaver, plan, i)
-  }
-}
-
-// The minutes, with a pause after each, of those of the first `count` treatments that have started.
-spec fn time_begun_by(interleaver: Interleaver, plan: Plan, minute: Int, count: Int) -> Int {
-  minutes = interleaver.longest.get(count - 1) else return 0
-  start = plan.starts.get(count - 1) else return 0
-  time_begun_by(interleaver, plan, minute, count - 1)
-    + if start <= minute { minutes + interleaver.max_pause } else { 0 }
-}
-
-proof fn starting_adds_time(
-  interleaver: Interleaver,
-  plan: Plan,
-  earlier: Int,
-  next: Int,
-  count: Int,
-) {
-  require 0 <= count <= interleaver.shapes.size == plan.starts.size
-  require 0 <= next < plan.starts.size, earlier < plan.starts[next]
-
-  spec before = time_begun_by(interleaver, plan, earlier, count)
-  spec added = if next < count { interleaver.longest[next] + interleaver.max_pause } else { 0 }
-
-  claim before >= 0 and time_begun_by(interleaver, plan, plan.starts[next], count) >= before + added
-
-  if count > 0 {
-    starting_adds_time(interleaver, plan, earlier, next, count - 1)
-  }
-}
-
-proof fn ends_within_those_begun(interleaver: Interleaver, plan: Plan, next: Int) {
-  require is_good_plan(interleaver.visit, plan), 0 <= next < plan.starts.size
-  decreases plan.starts[next] - plan.start
-
-  spec count = plan.starts.size
-  claim plan.starts[next] + interleaver.longest[next] + interleaver.max_pause
-    <= plan.start + time_begun_by(interleaver, plan, plan.starts[next], count)
-
-  // The treatment's own minutes are enough if it starts the visit.
-  starting_adds_time(interleaver, plan, plan.starts[next] - 1, next, count)
-  if range_list(0, count).first_where(i => comes_soon_after(interleaver.visit, plan, next, i))
-      is some(earlier) {
-    ends_within_those_begun(interleaver, plan, earlier)
-    starting_adds_time(interleaver, plan, plan.starts[earlier], next, count)
+    those_before_fill_the_time(interleaver, plan, stage, pending[i], plan.starts[i])
+    beginning_adds_time(interleaver, plan, pending, plan.starts[i], plan.end)
   }
 }
 

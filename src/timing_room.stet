@@ -150,17 +150,8 @@ fn Pending.beside(self, shape: Shape, start: Int) -> Pending {
   Pending { index: @index, starts }
 }
 
-// Whether the plan is a good one, and each pending treatment still has its start in it.
-spec fn Interleaver.is_left_open(self, plan: Plan, pending: [Pending]) -> Bool {
-  is_good_plan(@visit, plan)
-    and every next in pending { starts_among(plan, next.index, next.starts) }
-}
-
 spec fn Interleaver.pair_fits(self, plan: Plan, a: Pending, b: Pending) -> Bool {
-  is_good_plan(@visit, plan)
-    and a.index != b.index
-    and starts_among(plan, a.index, a.starts)
-    and starts_among(plan, b.index, b.starts)
+  a.index != b.index and @is_left_open(plan, [a, b])
 }
 
 spec fn Interleaver.trio_fits(self, plan: Plan, a: Pending, b: Pending, c: Pending) -> Bool {
