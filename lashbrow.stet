@@ -3,10 +3,9 @@
 import ./src/excerpt { Excerpt }
 import ./src/offer { Offer }
 import ./src/promises {
-  are_ranked, are_spread_out, are_uncovered_kinds, fits, has_clear_names, has_no_room,
-  has_sound_terms, has_sound_wishes, has_tests_in, has_tests_throughout, has_work_in_place,
-  is_an_answer, is_first_misplaced, is_shortest, is_when_asked, keeps_promises, makes_sense,
-  misses_no_time, shows_own_prices,
+  are_ranked, are_spread_out, are_uncovered_kinds, fits, has_clear_names, has_no_room, has_tests_in,
+  has_tests_throughout, has_work_in_place, is_an_answer, is_first_misplaced, is_shortest,
+  is_well_formed, is_when_asked, keeps_promises, makes_sense, misses_no_time, shows_own_prices,
 }
 import ./src/request { Salon, Search, Visit }
 import ./src/retesting { no_other_tests_help, uncovered_kinds, with_new_tests }
@@ -46,11 +45,7 @@ export fn find_offers(salon: Salon, visit: Visit, search: Search) -> List<Offer>
 
   claim if succeeds { are_ranked(result) }
   claim if succeeds { are_spread_out(salon, visit, search, result) }
-  claim if succeeds { has_clear_names(salon, visit) }
-  claim if succeeds { has_work_in_place(salon.appointments) }
-  claim if succeeds {
-    has_sound_terms(salon, visit) and has_sound_wishes(salon, visit)
-  }
+  claim if succeeds { is_well_formed(salon, visit) }
 
   // The error for misplaced work leads to the very appointment that holds it.
   claim if fails :misplaced_work(technician, bed, start) {
@@ -73,10 +68,7 @@ export fn find_offers(salon: Salon, visit: Visit, search: Search) -> List<Offer>
 
   // Nobody is sent for a test if theirs cover the window, or if the request needs correcting.
   claim if fails :needs_skin_test(_) | :needs_new_tests(_) {
-    not has_tests_throughout(search.window, visit)
-      and has_work_in_place(salon.appointments)
-      and has_sound_terms(salon, visit)
-      and has_sound_wishes(salon, visit)
+    not has_tests_throughout(search.window, visit) and is_well_formed(salon, visit)
   }
 
   // A client whom some salon could book gets no other error, even if this one is full.
@@ -149,11 +141,7 @@ fn check_proposals(salon: Salon, visit: Visit, search: Search, offers: [Offer]) 
 // calendar when confirming, since another client may have taken the time since it was offered.
 export fn check_offer(salon: Salon, visit: Visit, offer: Offer) -> Breach? fails Problem {
   claim if succeeds { (result is none) == keeps_promises(salon, visit, offer) }
-  claim if succeeds { has_clear_names(salon, visit) }
-  claim if succeeds { has_work_in_place(salon.appointments) }
-  claim if succeeds {
-    has_sound_terms(salon, visit) and has_sound_wishes(salon, visit)
-  }
+  claim if succeeds { is_well_formed(salon, visit) }
 
   claim if fails :misplaced_work(technician, bed, start) {
     is_first_misplaced(salon.appointments, technician, bed, start)

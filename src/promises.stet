@@ -224,12 +224,17 @@ pub spec fn one_test_covers(window: Span, visit: Visit, kind: Text) -> Bool {
   any passed in visit.skin_tests { passed.kind == kind and is_inside(window, passed.valid) }
 }
 
-// A request like this is called invalid only if no salon could meet it.
-pub spec fn makes_sense(salon: Salon, visit: Visit) -> Bool {
+// What's true of every request that isn't refused as invalid.
+pub spec fn is_well_formed(salon: Salon, visit: Visit) -> Bool {
   has_clear_names(salon, visit)
     and has_work_in_place(salon.appointments)
     and has_sound_terms(salon, visit)
     and has_sound_wishes(salon, visit)
+}
+
+// A request like this is called invalid only if no salon could meet it.
+pub spec fn makes_sense(salon: Salon, visit: Visit) -> Bool {
+  is_well_formed(salon, visit)
     and prices_fit(salon, visit)
     and every treatment in visit.treatments { not treatment.after.has(treatment.name) }
 }

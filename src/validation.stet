@@ -2,8 +2,9 @@
 
 import ./offer { Offer }
 import ./promises {
-  has_clear_names, has_known_names, has_no_repeats, has_sound_terms, has_sound_wishes, has_tests_in,
-  has_work_in_place, is_first_misplaced, keeps_promises, makes_sense, prices_fit, top_price,
+  has_known_names, has_no_repeats, has_sound_terms, has_sound_wishes, has_tests_in,
+  has_work_in_place, is_first_misplaced, is_well_formed, keeps_promises, makes_sense, prices_fit,
+  top_price,
 }
 import ./request { Appointment, Price, Salon, Treatment, Visit }
 import ./span { Minute, Span, utc_text }
@@ -62,11 +63,7 @@ Problem is Shown {
 }
 
 pub fn validate(salon: Salon, visit: Visit) fails Problem {
-  claim if succeeds { has_clear_names(salon, visit) }
-  claim if succeeds { has_work_in_place(salon.appointments) }
-  claim if succeeds {
-    has_sound_terms(salon, visit) and has_sound_wishes(salon, visit)
-  }
+  claim if succeeds { is_well_formed(salon, visit) }
 
   claim if fails :misplaced_work(technician, bed, start) {
     is_first_misplaced(salon.appointments, technician, bed, start)
