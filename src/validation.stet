@@ -76,8 +76,12 @@ pub fn validate(salon: Salon, visit: Visit) fails Problem {
     }
   }
 
+  // If several things are wrong, this order decides which one the caller is told of. Each check
+  // claims which problems it can report, since the claims above depend on who reports what.
   validate_salon(salon)
-  validate_visit(salon, visit)
+  validate_steps(visit)
+  validate_total(salon, visit)
+  validate_order(visit)
   validate_timelines(salon.appointments)
   validate_terms(salon, visit)
   validate_wishes(salon, visit)
@@ -96,37 +100,13 @@ pub fn validate_skin_tests(visit: Visit, window: Span) fails Problem {
   }
 }
 
-// The most that the visit could cost. Once this fits, the search can add up any staff's prices.
-fn highest_total(salon: Salon, visit: Visit) -> Price fails Problem {
-  claim if succeeds {
-    result == visit.treatments.sum(treatment => top_price(salon, treatment))
-  }
-
-  claim succeeds == prices_fit(salon, visit)
-  claim succeeds or fails :price_too_large
-
-  var total: Price = 0
-  for treatment in visit.treatments {
-    total = total.checked_add(highest_price(salon, treatment)) else fail :price_too_large
-  }
-
-  total
-}
-
-fn highest_price(salon: Salon, treatment: Treatment) -> Price {
-  claim result == top_price(salon, treatment)
-
-  staff = salon.technicians.filter(technician => technician.may_do(treatment))
-  staff.map(technician => treatment.price_with(technician.name)).max() else treatment.price
-}
-
 fn validate_salon(salon: Salon) fails Problem {
   claim succeeds
     == (has_no_repeats(salon.beds)
       and has_no_repeats(salon.technicians.map(technician => technician.name))
       and has_known_names(salon))
 
-  claim never fails :misplaced_work(_, _, _)
+  claim succeeds or fails :repeated_name(_) | :unknown_bed(_) | :unknown_technician(_)
 
   beds = distinct_names(salon.beds)
   technicians = distinct_names(salon.technicians.map(technician => technician.name))
@@ -140,9 +120,67 @@ fn validate_salon(salon: Salon) fails Problem {
   }
 }
 
+fn validate_steps(visit: Visit) fails Problem {
+  claim succeeds
+    == (visit.treatments.size > 0 and every each in visit.treatments { each.steps.size > 0 })
+  claim succeeds or fails :no_treatments | :no_steps(_)
+
+  if visit.treatments.is_empty() { fail :no_treatments }
+  for treatment in visit.treatments {
+    if treatment.steps.is_empty() { fail :no_steps(treatment.name) }
+  }
+}
+
+// Once the most that the visit could cost fits, the search can add up any staff's prices.
+fn validate_total(salon: Salon, visit: Visit) fails Problem {
+  claim succeeds == prices_fit(salon, visit)
+  claim succeeds or fails :price_too_large
+
+  var total: Price = 0
+  for treatment in visit.treatments {
+    total = total.checked_add(highest_price(salon, treatment)) else fail :price_too_large
+  }
+}
+
+fn highest_price(salon: Salon, treatment: Treatment) -> Price {
+  claim result == top_price(salon, treatment)
+
+  staff = salon.technicians.filter(technician => technician.may_do(treatment))
+  staff.map(technician => treatment.price_with(technician.name)).max() else treatment.price
+}
+
+// An order goes by the treatments' names, so each needs its own, and they can't form a circle.
+fn validate_order(visit: Visit) fails Problem {
+  spec names = visit.treatments.map(treatment => treatment.name)
+  claim if succeeds { has_no_repeats(names) }
+  claim every offer: Offer {
+    if has_no_repeats(names) and can_be_ordered(visit, offer) { succeeds }
+  }
+
+  claim succeeds or fails :repeated_name(_) | :circular_order
+
+  var waiting = distinct_names(visit.treatments.map(treatment => treatment.name))
+  while not waiting.is_empty() {
+    prove every offer: Offer {
+      if can_be_ordered(visit, offer) {
+        any treatment in visit.treatments { is_ready(treatment, waiting) }
+      }
+    } by {
+      one_is_ready(visit, offer, waiting)
+    }
+
+    ready = visit.treatments.first_where(treatment => {
+      waiting.has(treatment.name) and not treatment.after.any(name => waiting.has(name))
+    }) else fail :circular_order
+
+    _ = waiting.swap_remove(ready.name)
+  }
+}
+
 // If an appointment has moved without its timeline, its technician would look free at the new time.
 fn validate_timelines(calendar: [Appointment]) fails Problem {
   claim succeeds == has_work_in_place(calendar)
+  claim succeeds or fails :misplaced_work(_, _, _)
   claim if fails :misplaced_work(technician, bed, start) {
     is_first_misplaced(calendar, technician, bed, start)
   }
@@ -158,7 +196,7 @@ fn validate_timelines(calendar: [Appointment]) fails Problem {
 
 fn validate_terms(salon: Salon, visit: Visit) fails Problem {
   claim succeeds == has_sound_terms(salon, visit)
-  claim never fails :misplaced_work(_, _, _) | :needs_skin_test(_) | :needs_new_tests(_)
+  claim succeeds or fails :not_in_salon(_, _) | :named_twice(_, _) | :wrong_length_count(_, _)
 
   for treatment in visit.treatments {
     validate_staff_list(salon, treatment, treatment.terms.map(terms => terms.technician))
@@ -173,7 +211,8 @@ fn validate_terms(salon: Salon, visit: Visit) fails Problem {
 
 fn validate_wishes(salon: Salon, visit: Visit) fails Problem {
   claim succeeds == has_sound_wishes(salon, visit)
-  claim never fails :misplaced_work(_, _, _) | :needs_skin_test(_) | :needs_new_tests(_)
+  claim succeeds
+    or fails :not_in_salon(_, _) | :named_twice(_, _) | :lacks_skill(_, _) | :nobody_does_all
 
   for treatment in visit.treatments {
     validate_staff_list(salon, treatment, treatment.accepted)
@@ -197,7 +236,7 @@ fn validate_staff_list(salon: Salon, treatment: Treatment, names: [Text]) fails 
       any technician in salon.technicians { technician.name == name }
     })
 
-  claim never fails :misplaced_work(_, _, _) | :needs_skin_test(_) | :needs_new_tests(_)
+  claim succeeds or fails :not_in_salon(_, _) | :named_twice(_, _)
 
   for done, name in names {
     if not salon.technicians.any(technician => technician.name == name) {
@@ -208,46 +247,13 @@ fn validate_staff_list(salon: Salon, treatment: Treatment, names: [Text]) fails 
   }
 }
 
-fn validate_visit(salon: Salon, visit: Visit) fails Problem {
-  spec names = visit.treatments.map(treatment => treatment.name)
-  claim if succeeds { has_no_repeats(names) }
-  claim never fails :misplaced_work(_, _, _) | :needs_skin_test(_) | :needs_new_tests(_)
-  claim every offer: Offer {
-    if has_no_repeats(names) and prices_fit(salon, visit) and can_be_ordered(visit, offer) {
-      succeeds
-    }
-  }
-
-  if visit.treatments.is_empty() { fail :no_treatments }
-  for treatment in visit.treatments {
-    if treatment.steps.is_empty() { fail :no_steps(treatment.name) }
-  }
-
-  _ = highest_total(salon, visit)
-
-  var waiting = distinct_names(visit.treatments.map(treatment => treatment.name))
-  while not waiting.is_empty() {
-    prove every offer: Offer {
-      if can_be_ordered(visit, offer) {
-        any treatment in visit.treatments { is_ready(treatment, waiting) }
-      }
-    } by {
-      one_is_ready(visit, offer, waiting)
-    }
-
-    ready = visit.treatments.first_where(treatment => {
-      waiting.has(treatment.name) and not treatment.after.any(name => waiting.has(name))
-    }) else fail :circular_order
-
-    _ = waiting.swap_remove(ready.name)
-  }
-}
-
 fn distinct_names(names: [Text]) -> Set<Text> fails Problem {
   claim succeeds == has_no_repeats(names)
   claim if succeeds {
     every name: Text { result.has(name) == names.has(name) }
   }
+
+  claim succeeds or fails :repeated_name(_)
 
   var seen = Set<Text>()
   for done, name in names {

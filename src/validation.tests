@@ -62,7 +62,8 @@ test "the skin test that's named is the one that's missing" {
 
 test "a total price that overflows is refused" {
   costly = Treatment { ..lash_lift(), price: Int.max_value() }
-  expect highest_total(small_salon(), visit_for([costly])) == Int.max_value()
+  validate_treatments([costly, Treatment { ..brow_tint(), price: 0 }])
+  expect validate_treatments([costly, Treatment { ..brow_tint(), price: 1 }]) fails :price_too_large
   expect validate_treatments([costly, brow_tint()]) fails :price_too_large
 }
 
