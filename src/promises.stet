@@ -13,7 +13,7 @@ import ./span { Span }
 pub spec fn keeps_promises(salon: Salon, visit: Visit, offer: Offer) -> Bool {
   is_what_was_asked(visit, offer)
     and wishes_are_kept(visit, offer)
-    and no_wait_is_stretched(visit, offer)
+    and steps_take_exact_times(visit, offer)
     and timeline_has_all_work(offer)
     and timeline_has_nothing_else(offer)
     and skin_tests_are_valid(visit, offer)
@@ -45,7 +45,8 @@ pub spec fn wishes_are_kept(visit: Visit, offer: Offer) -> Bool {
   }
 }
 
-pub spec fn no_wait_is_stretched(visit: Visit, offer: Offer) -> Bool {
+// No wait is stretched or cut short, and each hands-on step takes its technician's own time.
+pub spec fn steps_take_exact_times(visit: Visit, offer: Offer) -> Bool {
   offer.treatments.size == visit.treatments.size
     and every i, treatment in visit.treatments { runs_exactly(treatment, offer.treatments[i]) }
 }

@@ -29,7 +29,7 @@ pub fn first_breach(salon: Salon, visit: Visit, offer: Offer) -> Breach? {
   if not has_true_timeline(offer) { return :wrong_timeline }
   if not has_skin_tests(visit, offer) { return :no_skin_test }
   if not has_no_clash(visit, offer) { return :clash }
-  if not has_short_pauses(visit, offer) { return :long_pause }
+  if not fills_its_appointment(visit, offer) { return :long_pause }
   if not has_able_staff(salon, visit, offer) { return :technician_unavailable }
   if not has_free_staff(salon, offer.appointment) { return :technician_busy }
   if not has_own_bed(salon, offer) { return :bed_unavailable }
@@ -76,7 +76,7 @@ fn keeps_wishes(visit: Visit, offer: Offer) -> Bool {
 
 fn has_exact_steps(visit: Visit, offer: Offer) -> Bool {
   proved require offer.treatments.size == visit.treatments.size
-  claim result == promises.no_wait_is_stretched(visit, offer)
+  claim result == promises.steps_take_exact_times(visit, offer)
 
   every i, treatment in visit.treatments { follows(offer.treatments[i], treatment) }
 }
@@ -130,7 +130,7 @@ fn is_tested_for(treatment: Treatment, time: Span, tests: [SkinTest]) -> Bool {
 }
 
 fn has_no_clash(visit: Visit, offer: Offer) -> Bool {
-  proved require promises.no_wait_is_stretched(visit, offer)
+  proved require promises.steps_take_exact_times(visit, offer)
   claim result == promises.nothing_clashes(visit, offer)
 
   every i, first in visit.treatments {
@@ -158,8 +158,9 @@ fn go_together(
   }
 }
 
-// The appointment begins and ends with a treatment, and each other one starts soon enough.
-fn has_short_pauses(visit: Visit, offer: Offer) -> Bool {
+// The bed is held no longer than the treatments last, and no pause between them is too long. That
+// is, the appointment begins and ends with a treatment, and each other one starts soon enough.
+fn fills_its_appointment(visit: Visit, offer: Offer) -> Bool {
   claim if result {
     promises.bed_is_held_no_longer(offer) and promises.pauses_are_short(visit, offer)
   }
