@@ -1,10 +1,8 @@
 import ./src/request { Appointment, SkinTest, Technician, Treatment }
 import ./src/samples {
-  booked, brow_tint, lash_lift, quick, small_salon, span, technician, visit_for,
+  booked, brow_tint, lash_lift, lift_and_tint, quick, small_salon, span, technician, visit_for,
 }
 import ./src/span as spans { Span, last_minute }
-
-fn lift_and_tint() -> Visit { visit_for([lash_lift(), brow_tint()]) }
 
 fn offers_in(salon: Salon, visit: Visit, window: Span = span(0, 1440)) -> List<Offer> {
   find_offers(salon, visit, Search { window, start_every: 5, max_offers: 1000 })

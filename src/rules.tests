@@ -1,8 +1,8 @@
 import ./offer { appointment_for, plan_treatment }
 import ./request { Terms }
-import ./samples { booked, brow_tint, lash_lift, quick, small_salon, span, technician, visit_for }
-
-fn lift_and_tint() -> Visit { visit_for([lash_lift(), brow_tint()]) }
+import ./samples {
+  booked, brow_tint, lash_lift, lift_and_tint, quick, small_salon, span, technician, visit_for,
+}
 
 fn offer_at(visit: Visit, starts: [Int]) -> Offer {
   treatments =

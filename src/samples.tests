@@ -63,6 +63,8 @@ pub fn visit_for(treatments: List<Treatment>) -> Visit {
   Visit { treatments, skin_tests: [SkinTest { kind: "tint", valid: span(0, 1440) }] }
 }
 
+pub fn lift_and_tint() -> Visit { visit_for([lash_lift(), brow_tint()]) }
+
 // An appointment that's hands-on throughout.
 pub fn booked(name: Str, bed: Str, time: Span) -> Appointment {
   Appointment { bed, time, timeline: [Work { technician: name, time }] }

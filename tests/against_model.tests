@@ -1,104 +1,16 @@
-// Compares the library with the model, in small random salons. Their shifts and bookings come in
-// any order, and may touch or overlap.
+// Compares the library with the model, in small random salons.
 
 import random
 import /lashbrow { check_offer, find_offers }
 import /src/offer { Offer, appointment_for, plan_treatment }
-import /src/request {
-  Appointment, Salon, Search, SkinTest, Step, Technician, Terms, Treatment, Visit, Work,
-}
-import /src/span { Span }
+import /src/request { Appointment, Salon, Search, Treatment, Visit, Work }
 import ./model {
-  Plan, Slot, all_plans, day_end, far_apart, filled_up, head_count, is_in, longest_cover, plan_of,
-  prices, stay, stranded,
+  Plan, all_plans, far_apart, filled_up, head_count, is_in, longest_cover, plan_of, prices, stay,
+  stranded,
 }
-
-const names: List<Text> = ["a", "b", "c", "d"]
-
-fn some_of(edit rng: random.Rng, items: [Text], percent: Int) -> List<Text> {
-  items.filter(_ => rng.below(100) < percent)
-}
-
-fn one_of(edit rng: random.Rng, items: [Text]) -> Text { items[rng.below(items.size)] }
-
-fn random_span(edit rng: random.Rng, shortest: Int, longest: Int) -> Span {
-  minutes = shortest + rng.below(longest - shortest + 1)
-  start = rng.below(day_end - minutes + 1)
-  Span { start, end: start + minutes }
-}
-
-fn random_salon(edit rng: random.Rng) -> Salon {
-  staff = names[..1 + rng.below(3)]
-  var beds = copy names[..1 + rng.below(3)]
-  rng.shuffle(edit beds)  // So that the first one listed isn't always the first by name.
-  technicians = staff.map(name => Technician {
-    name,
-    skills: some_of(edit rng, ["lashes", "brows"], 85),
-    shifts: List.filled_by(1 + rng.below(3), _ => random_span(edit rng, 4, 18)),
-  })
-
-  appointments = List.filled_by(rng.below(5), _ => {
-    time = random_span(edit rng, 1, 6)
-    timeline = List.filled_by(rng.below(4), _ => {
-      start = time.start + rng.below(time.end - time.start)
-      end = min(start + 1 + rng.below(2), time.end)
-      Work { technician: one_of(edit rng, staff), time: Span { start, end } }
-    })
-
-    Appointment { bed: one_of(edit rng, beds), time, timeline }
-  })
-
-  Salon { technicians, beds, appointments, useful_gap: rng.below(7) }
-}
-
-fn random_visit(edit rng: random.Rng) -> Visit {
-  var treatments = List.filled_by(1 + rng.below(4), i => Treatment {
-    name: names[i],
-    skill: one_of(edit rng, ["lashes", "brows"]),
-    steps: List.filled_by(1 + rng.below(3), j => Step {
-      name: names[j],
-      kind: if rng.below(5) < 3 { :hands_on } else { :wait },
-      minutes: 1 + rng.below(3),
-      areas: some_of(edit rng, ["lashes", "brows"], 20),
-    }),
-    price: rng.below(100),
-    skin_test: if rng.below(4) == 0 { "tint" } else { none },
-    after: some_of(edit rng, names[..i], 20),
-  })
-
-  rng.shuffle(edit treatments)
-
-  skin_tests = List.filled_by(rng.below(4), _ => {
-    SkinTest {
-      kind: one_of(edit rng, ["tint", "tint", "glue"]),
-      valid: random_span(edit rng, 4, 20),
-    }
-  })
-
-  Visit { treatments, skin_tests, max_pause: rng.below(3) }
-}
-
-// Gives the visit terms and wishes that the salon wouldn't refuse.
-fn personalize(edit rng: random.Rng, salon: Salon, edit visit: Visit) {
-  for edit treatment in visit.treatments {
-    skilled = salon.technicians.filter(technician => technician.skills.has(treatment.skill))
-    treatment.accepted = some_of(edit rng, skilled.map(technician => technician.name), 25)
-    rng.shuffle(edit treatment.accepted)
-
-    staff = some_of(edit rng, salon.technicians.map(technician => technician.name), 70)
-    hands_on = treatment.steps.filter(step => step.kind == :hands_on)
-    treatment.terms = staff.map(technician => Terms {
-      technician,
-      price: if rng.below(3) == 0 { none } else { 25 * rng.below(5) },
-      hands_on: if rng.below(3) == 0 { [] } else { hands_on.map(_ => 1 + rng.below(4)) },
-    })
-
-    rng.shuffle(edit treatment.terms)
-  }
-
-  visit.one_technician = rng.below(3) == 0 and salon.technicians.any(technician => {
-    visit.treatments.all(treatment => technician.may_do(treatment))
-  })
+import ./small_salons {
+  add_terms_and_wishes, names, one_of, random_salon, random_span, random_visit,
+  visit_with_short_tests,
 }
 
 fn plans_for(salon: Salon, visit: Visit, search: Search) -> List<Plan> {
@@ -137,11 +49,11 @@ fn cost(salon: Salon, visit: Visit, plan: Plan) -> (Int, Int, Int, Int) {
   (stranded(salon, visit, plan), head_count(plan.slots), prices(visit, plan.slots).sum(), bed)
 }
 
-fn compare_search(seed: Int, is_personal: Bool, edit seen: Seen) {
+fn compare_search(seed: Int, has_terms_and_wishes: Bool, edit seen: Seen) {
   var rng = random.new(u64(seed))
   salon = random_salon(edit rng)
   var visit = random_visit(edit rng)
-  if is_personal { personalize(edit rng, salon, edit visit) }
+  if has_terms_and_wishes { add_terms_and_wishes(edit rng, salon, edit visit) }
   search = Search {
     window: random_span(edit rng, 16, 24),
     start_every: 1 + rng.below(3),
@@ -202,7 +114,7 @@ fn compare_search(seed: Int, is_personal: Bool, edit seen: Seen) {
 test "the search agrees with trying every plan" {
   set_time_limit(480s)
   var seen = Seen {}
-  for seed in 0..1000 { compare_search(seed, is_personal: false, edit seen) }
+  for seed in 0..1000 { compare_search(seed, has_terms_and_wishes: false, edit seen) }
   expect seen.searches_with_offers > 400 and seen.staff_ties > 500 and seen.bed_ties > 500
   expect seen.costlier_timings > 500 and seen.spread_lists > 200 and seen.filled_lists > 200
 }
@@ -210,42 +122,20 @@ test "the search agrees with trying every plan" {
 test "a search with terms and wishes agrees with trying every plan" {
   set_time_limit(480s)
   var seen = Seen {}
-  for seed in 0..2000 { compare_search(seed, is_personal: true, edit seen) }
+  for seed in 0..2000 { compare_search(seed, has_terms_and_wishes: true, edit seen) }
   expect seen.searches_with_offers > 800 and seen.staff_ties > 200 and seen.costlier_timings > 500
   expect seen.price_ties > 200 and seen.spread_lists > 200 and seen.filled_lists > 200
 }
 
-// Most of its treatments need a test, and the client has several short ones.
-fn visit_with_short_tests(edit rng: random.Rng) -> Visit {
-  kinds: List<Text> = ["tint", "glue", "lift"]
-  var visit = random_visit(edit rng)
-  visit.treatments.truncate(3)
-  for edit treatment in visit.treatments {
-    treatment.skin_test = if rng.below(5) == 0 { none } else { one_of(edit rng, kinds) }
-  }
-
-  visit.skin_tests = List.filled_by(4 + rng.below(5), _ => {
-    valid = if rng.below(6) == 0 {
-      random_span(edit rng, 20, 24)
-    } else {
-      random_span(edit rng, 1, 7)
-    }
-
-    SkinTest { kind: one_of(edit rng, kinds), valid }
-  })
-
-  visit
-}
-
 test "a client who can't be booked is told exactly which tests would help, or that there's no room" {
   set_time_limit(120s)
-  is_personal = each(false, true)
+  has_terms_and_wishes = each(false, true)
   var untested = 0, full = 0, named_several = 0, spared_one = 0
   for seed in 0..1000 {
     var rng = random.new(u64(seed))
     salon = random_salon(edit rng)
     var visit = visit_with_short_tests(edit rng)
-    if is_personal { personalize(edit rng, salon, edit visit) }
+    if has_terms_and_wishes { add_terms_and_wishes(edit rng, salon, edit visit) }
     window = random_span(edit rng, 12, 24)
     search = Search { window, start_every: 1 + rng.below(3), max_offers: 1 + rng.below(3) }
 
@@ -278,13 +168,13 @@ test "a client who can't be booked is told exactly which tests would help, or th
 
 test "a plan passes the check exactly if the model allows it" {
   set_time_limit(120s)
-  is_personal = each(false, true)
+  has_terms_and_wishes = each(false, true)
   var allowed = 0, refused = 0
   for seed in 0..300 {
     var rng = random.new(u64(seed))
     salon = random_salon(edit rng)
     var visit = random_visit(edit rng)
-    if is_personal { personalize(edit rng, salon, edit visit) }
+    if has_terms_and_wishes { add_terms_and_wishes(edit rng, salon, edit visit) }
     plans = all_plans(salon, visit)
 
     // Each is a good plan with a small change, so that it's near the edge of some rule.

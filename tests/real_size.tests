@@ -55,7 +55,7 @@ fn menu() -> List<Treatment> {
 
 // Each technician lacks at most one skill, has a break, and takes some days off. The bookings are
 // dropped anywhere, so they leave gaps of every length.
-fn random_salon(edit rng: random.Rng, days: Int) -> Salon {
+fn busy_salon(edit rng: random.Rng, days: Int) -> Salon {
   skills: List<Text> = ["lashes", "brows", "skin"]
   var technicians = List.filled_by(3, i => {
     Technician {
@@ -88,7 +88,7 @@ fn random_salon(edit rng: random.Rng, days: Int) -> Salon {
 }
 
 // The client's first skin test runs out during a shift, and their second begins on a later day.
-fn random_visit(edit rng: random.Rng, count: Int, days: Int) -> Visit {
+fn visit_from_menu(edit rng: random.Rng, count: Int, days: Int) -> Visit {
   var treatments = menu()
   rng.shuffle(edit treatments)
   treatments.truncate(count)
@@ -102,7 +102,7 @@ fn random_visit(edit rng: random.Rng, count: Int, days: Int) -> Visit {
 }
 
 // The technician who has every skill is slow, and another is quick.
-fn personalize(edit rng: random.Rng, edit visit: Visit) {
+fn add_paces_and_wishes(edit rng: random.Rng, edit visit: Visit) {
   for edit treatment in visit.treatments {
     steps = treatment.steps.filter(step => step.kind == :hands_on)
     for (technician, percent) in [("technician 0", 150), ("technician 1", 80)] {
@@ -132,15 +132,20 @@ fn stranded_by(salon: Salon, visit: Visit, offer: Offer) -> Int {
 }
 
 // Returns the number of offers.
-fn compare_search(seed: Int, treatments: Int, days: Int, is_personal: Bool = false) -> Int {
+fn compare_with_long_model(
+  seed: Int,
+  treatments: Int,
+  days: Int,
+  has_terms_and_wishes: Bool = false,
+) -> Int {
   var rng = random.new(u64(seed))
-  salon = random_salon(edit rng, days)
-  var visit = random_visit(edit rng, treatments, days)
-  if is_personal { personalize(edit rng, edit visit) }
+  salon = busy_salon(edit rng, days)
+  var visit = visit_from_menu(edit rng, treatments, days)
+  if has_terms_and_wishes { add_paces_and_wishes(edit rng, edit visit) }
   window = span(opening + rng.below(200), opening + (days - 1) * day + 300 + rng.below(200))
   search = Search { window, start_every: [5, 7, 15][seed % 3], max_offers: 1_000_000 }
 
-  expected = if is_personal {
+  expected = if has_terms_and_wishes {
     shortest_stays_with_any_staff(salon, visit, search)
   } else {
     shortest_stays(salon, visit, search)
@@ -177,14 +182,20 @@ fn compare_search(seed: Int, treatments: Int, days: Int, is_personal: Bool = fal
 test "no time is missed in four weeks" {
   set_time_limit(120s)
   var offers = 0
-  for seed in 0..12 { offers += compare_search(seed, 2 + seed % 2, days: 28) }
+  for seed in 0..12 {
+    offers += compare_with_long_model(seed, 2 + seed % 2, days: 28)
+  }
+
   expect offers > 6000
 }
 
 test "no time is missed for a visit of four or five treatments" {
   set_time_limit(120s)
   var offers = 0
-  for seed in 12..24 { offers += compare_search(seed, 4 + seed % 2, days: 2) }
+  for seed in 12..24 {
+    offers += compare_with_long_model(seed, 4 + seed % 2, days: 2)
+  }
+
   expect offers > 200
 }
 
@@ -192,7 +203,7 @@ test "no time is missed with technicians at three paces" {
   set_time_limit(480s)
   var offers = 0
   for seed in 24..42 {
-    offers += compare_search(seed, 2 + seed / 3 % 3, days: 2, is_personal: true)
+    offers += compare_with_long_model(seed, 2 + seed / 3 % 3, days: 2, has_terms_and_wishes: true)
   }
 
   expect offers > 400
