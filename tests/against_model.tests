@@ -5,8 +5,8 @@ import /lashbrow { check_offer, find_offers }
 import /src/offer { Offer, appointment_for, plan_treatment }
 import /src/request { Appointment, Salon, Search, Treatment, Visit, Work }
 import ./model {
-  Plan, all_plans, far_apart, filled_up, head_count, is_in, longest_cover, plan_of, prices, stay,
-  stranded,
+  Plan, all_plans, far_apart, filled_up, head_count, is_in, longest_cover, plan_of, prices, rank_of,
+  stay, stay_of, stranded,
 }
 import ./small_salons {
   add_terms_and_wishes, names, one_of, random_salon, random_span, random_visit,
@@ -43,10 +43,70 @@ fn are_rivals(visit: Visit, a: Plan, b: Plan) -> Bool {
   stay(visit, a.slots) == stay(visit, b.slots)
 }
 
-// Among rivals, lower is better.
-fn cost(salon: Salon, visit: Visit, plan: Plan) -> (Int, Int, Int, Int) {
-  bed = salon.beds.find(plan.bed) else panic("a plan's bed is the salon's")
-  (stranded(salon, visit, plan), head_count(plan.slots), prices(visit, plan.slots).sum(), bed)
+// Among rivals, lower is better, and each field only breaks a tie in those before it.
+data Cost { stranded: Int, people: Int, price: Int, bed: Int }
+
+Cost is Ordered
+
+fn cost(salon: Salon, visit: Visit, plan: Plan) -> Cost {
+  Cost {
+    stranded: stranded(salon, visit, plan),
+    people: head_count(plan.slots),
+    price: prices(visit, plan.slots).sum(),
+    bed: salon.beds.find(plan.bed) else panic("a plan's bed is the salon's"),
+  }
+}
+
+// A request, with the plans that the model allows and every offer that the library gave.
+data Trial { salon: Salon, visit: Visit, search: Search, plans: List<Plan>, offers: List<Offer> }
+
+// Each start that has a plan is offered once, with the earliest end.
+fn Trial.expect_every_start(self) {
+  var earliest = @plans.map(plan => stay(@visit, plan.slots)).sorted()
+  earliest.dedup_by(times => times.0)
+  expect @offers.map(offer => stay_of(offer)).sorted() == earliest
+}
+
+// The offer is one of the plans, and gives that plan's prices and stranded minutes.
+fn Trial.expect_true_details(self, offer: Offer) {
+  plan = plan_of(offer)
+  expect @plans.has(plan)
+  expect offer.appointment.timeline.map(work => work.time.start).is_sorted()
+  expect offer.price == prices(@visit, plan.slots).sum()
+  expect offer.treatments.map(planned => Int(planned.price)) == prices(@visit, plan.slots)
+  expect offer.stranded_minutes == stranded(@salon, @visit, plan) - stranded(@salon, @visit, none)
+}
+
+fn Trial.expect_no_better_rival(self, plan: Plan, edit seen: Seen) {
+  ours = cost(@salon, @visit, plan)
+  for rival in @plans {
+    if not are_rivals(@visit, plan, rival) { continue }
+    theirs = cost(@salon, @visit, rival)
+    expect theirs >= ours
+    if theirs.stranded == ours.stranded {
+      if theirs.people != ours.people { seen.staff_ties += 1 }
+      if theirs.people == ours.people and theirs.price != ours.price { seen.price_ties += 1 }
+      if theirs.bed != ours.bed { seen.bed_ties += 1 }
+    } else if starts_of(rival) != starts_of(plan) {
+      seen.costlier_timings += 1
+    }
+  }
+}
+
+// The best offers come first, and a shorter list is the top of the whole one.
+fn Trial.expect_ranking(self) {
+  expect @offers.map(offer => rank_of(offer)).is_sorted()
+  expect find_offers(@salon, @visit, Search { ..@search, max_offers: 2 }) == @offers.first_items(2)
+}
+
+fn Trial.expect_spacing(self, max_offers: Int, spacing: Int, edit seen: Seen) {
+  spaced = Search { ..@search, max_offers, spacing }
+  apart = far_apart(@offers, spaced)
+  spread = find_offers(@salon, @visit, spaced)
+  expect spread == filled_up(apart, @offers, spaced)
+  expect spread.first_items(1) == @offers.first_items(1)
+  if spread != @offers.first_items(max_offers) { seen.spread_lists += 1 }
+  if spread != apart { seen.filled_lists += 1 }
 }
 
 fn compare_search(seed: Int, has_terms_and_wishes: Bool, edit seen: Seen) {
@@ -54,11 +114,8 @@ fn compare_search(seed: Int, has_terms_and_wishes: Bool, edit seen: Seen) {
   salon = random_salon(edit rng)
   var visit = random_visit(edit rng)
   if has_terms_and_wishes { add_terms_and_wishes(edit rng, salon, edit visit) }
-  search = Search {
-    window: random_span(edit rng, 16, 24),
-    start_every: 1 + rng.below(3),
-    max_offers: 99,
-  }
+  window = random_span(edit rng, 16, 24)
+  search = Search { window, start_every: 1 + rng.below(3), max_offers: 99 }
 
   plans = plans_for(salon, visit, search)
   offers = find_offers(salon, visit, search) catch :needs_skin_test(_) | :needs_new_tests(_) {
@@ -66,48 +123,17 @@ fn compare_search(seed: Int, has_terms_and_wishes: Bool, edit seen: Seen) {
     return
   }
 
-  // Each start that has a plan is offered once, with the earliest end.
-  stays = offers.map(offer => (Int(offer.appointment.time.start), Int(offer.appointment.time.end)))
-  var earliest = plans.map(plan => stay(visit, plan.slots)).sorted()
-  earliest.dedup_by(times => times.0)
-  expect stays.sorted() == earliest
-
-  before = stranded(salon, visit, none)
-  for offer in offers {
-    plan = plan_of(offer)
-    expect plans.has(plan)
-    expect offer.appointment.timeline.map(work => work.time.start).is_sorted()
-    (after, people, price, bed) = cost(salon, visit, plan)
-    expect offer.price == price
-    expect offer.treatments.map(planned => Int(planned.price)) == prices(visit, plan.slots)
-    expect offer.stranded_minutes == after - before
-    for rival in plans {
-      if not are_rivals(visit, plan, rival) { continue }
-      theirs = cost(salon, visit, rival)
-      expect theirs >= (after, people, price, bed)
-      if theirs.0 == after and theirs.1 != people { seen.staff_ties += 1 }
-      if theirs.0 == after and theirs.1 == people and theirs.2 != price { seen.price_ties += 1 }
-      if theirs.0 == after and theirs.3 != bed { seen.bed_ties += 1 }
-      if theirs.0 > after and starts_of(rival) != starts_of(plan) { seen.costlier_timings += 1 }
-    }
+  if not offers.is_empty() { seen.searches_with_offers += 1 }
+  trial = Trial { salon, visit, search, plans, offers }
+  trial.expect_every_start()
+  for offer in trial.offers {
+    trial.expect_true_details(offer)
+    trial.expect_no_better_rival(plan_of(offer), edit seen)
   }
 
-  ranks = List.filled_by(
-    offers.size,
-    i => (offers[i].stranded_minutes, stays[i].1 - stays[i].0, stays[i].0),
-  )
-  expect ranks.is_sorted()
-  expect find_offers(salon, visit, Search { ..search, max_offers: 2 }) == offers.first_items(2)
-  if not offers.is_empty() { seen.searches_with_offers += 1 }
-
+  trial.expect_ranking()
   for _ in 0..4 {
-    spaced = Search { ..search, max_offers: 1 + rng.below(4), spacing: rng.below(9) }
-    apart = far_apart(offers, spaced)
-    spread = find_offers(salon, visit, spaced)
-    expect spread == filled_up(apart, offers, spaced)
-    expect spread.first_items(1) == offers.first_items(1)
-    if spread != offers.first_items(spaced.max_offers) { seen.spread_lists += 1 }
-    if spread != apart { seen.filled_lists += 1 }
+    trial.expect_spacing(1 + rng.below(4), rng.below(9), edit seen)
   }
 }
 

@@ -253,3 +253,13 @@ pub fn plan_of(offer: Offer) -> Plan {
 
   Plan { slots, bed: offer.appointment.bed }
 }
+
+pub fn stay_of(offer: Offer) -> (Int, Int) {
+  (offer.appointment.time.start, offer.appointment.time.end)
+}
+
+// Offers are listed from the lowest rank to the highest.
+pub fn rank_of(offer: Offer) -> (Int, Int, Int) {
+  (start, end) = stay_of(offer)
+  (offer.stranded_minutes, end - start, start)
+}

@@ -6,7 +6,7 @@ import /src/offer { Offer, appointment_for, plan_treatment }
 import /src/request { Appointment, Salon, Search, SkinTest, Technician, Terms, Treatment, Visit }
 import /src/samples { brow_tint, hands_on, lash_lift, quick, span, wait }
 import ./long_model { shortest_stays, shortest_stays_with_any_staff }
-import ./model { far_apart, filled_up, plan_of, stranded }
+import ./model { far_apart, filled_up, plan_of, rank_of, stay_of, stranded }
 
 const day = 1440
 
@@ -118,10 +118,6 @@ fn add_paces_and_wishes(edit rng: random.Rng, edit visit: Visit) {
   visit.one_technician = rng.below(3) == 0
 }
 
-fn stay_of(offer: Offer) -> (Int, Int) {
-  (offer.appointment.time.start, offer.appointment.time.end)
-}
-
 // Counts over just the offer's day, since the model is slow, and no gap lasts through a night.
 fn stranded_by(salon: Salon, visit: Visit, offer: Offer) -> Int {
   morning = opening + (offer.appointment.time.start - opening) / day * day
@@ -161,13 +157,7 @@ fn compare_with_long_model(
 
   offers = find_offers(salon, visit, search)
   expect offers.map(offer => stay_of(offer)).sorted() == expected
-
-  ranks = offers.map(offer => {
-    (start, end) = stay_of(offer)
-    (offer.stranded_minutes, end - start, start)
-  })
-
-  expect ranks.is_sorted()
+  expect offers.map(offer => rank_of(offer)).is_sorted()
   expect find_offers(salon, visit, Search { ..search, max_offers: 10 }) == offers.first_items(10)
   for i in 0..offers.size by offers.size / 3 + 1 {
     expect offers[i].stranded_minutes == stranded_by(salon, visit, offers[i])
