@@ -55,3 +55,6 @@ SPEC.md and README.md give the rest.
   to fit in 64 bits.
 - A planned treatment's own price is invalid if it's negative, though confirming compares it with nothing.
 - Names are compared exactly.
+- If a request has several faults, the error is for the first of these: a value that's out of range, the
+  salon's names, no treatments or no steps, the total, the treatments' names, a circular order,
+  misplaced work, terms, wishes, and a skin test.
