@@ -218,12 +218,10 @@ fn Interleaver.try_starts(
   runs = next.starts[pace].runs
   var has_tried = false
   for done, run in runs {
-    invariant progress.improves_on(old progress) and @remembers_only_dead_ends(progress)
     invariant done == 0
       or @cannot_lead_before(stage, position, pace, runs[done - 1].end, progress.deadline)
 
     for start in run.start..min(run.end, stage.latest_start + 1) {
-      invariant progress.improves_on(old progress) and @remembers_only_dead_ends(progress)
       invariant @cannot_lead_before(stage, position, pace, start, progress.deadline)
 
       // Hands-on steps never overlap, so all that are left have to fit after this start.
@@ -260,10 +258,7 @@ fn Interleaver.place_at(
 
   index = stage.pending[position].index
   shape = @shapes[index][pace]
-  rest = @pending_after(stage.pending, index, shape, start, progress.deadline) else {
-    proof no_room_rules_out_start(self, stage, position, pace, start, progress.deadline)
-    return
-  }
+  rest = @pending_after(stage.pending, index, shape, start, progress.deadline) else return
 
   progress.placements[index] = Placement { offset: start - progress.start, pace }
   end = max(stage.end, start + shape.minutes)

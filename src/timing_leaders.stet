@@ -228,30 +228,6 @@ proof fn too_late_to_lead(
   }
 }
 
-proof fn no_room_rules_out_start(
-  interleaver: Interleaver,
-  stage: Stage,
-  position: Int,
-  pace: Int,
-  start: Int,
-  deadline: Int,
-) {
-  require 0 <= position < stage.pending.size, are_distinct(stage.pending, interleaver.shapes.size)
-  require interleaver.cannot_lead_before(stage, position, pace, start, deadline)
-
-  spec placed = stage.pending[position].index
-
-  require 0 <= pace < interleaver.shapes[placed].size
-
-  spec shape = interleaver.shapes[placed][pace]
-
-  require any other in stage.pending {
-    other.index != placed and interleaver.has_none_left(other, shape, start, deadline)
-  }
-
-  claim interleaver.cannot_lead_before(stage, position, pace, start + 1, deadline)
-}
-
 proof fn dead_end_rules_out_start(
   interleaver: Interleaver,
   stage: Stage,

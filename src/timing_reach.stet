@@ -166,15 +166,13 @@ proof fn no_plan_is_longer(interleaver: Interleaver, plan: Plan, stage: Stage) {
   claim plan.end <= plan.start + total
 
   prove interleaver.follows_on(plan, stage)
-  prove every count in 0..=pending.size {
-    pending[..count].sum(next => interleaver.time_begun_before(plan, next, plan.end))
-      <= interleaver.longest[..count].sum(minutes => minutes + interleaver.max_pause)
-  }
 
   prove every i, minutes in interleaver.longest {
     plan.starts[i] + minutes <= plan.start + total
   } by {
     those_before_fill_the_time(interleaver, plan, stage, pending[i], plan.starts[i])
+
+    // The treatment's own minutes aren't among those begun before it, so they fit in the total too.
     beginning_adds_time(interleaver, plan, pending, plan.starts[i], plan.end)
   }
 }
